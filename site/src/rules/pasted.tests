@@ -1,0 +1,24 @@
+fn cells_of(text: Str) -> List<List<Text>> { read_rows(text).map(row => row.cells) }
+
+test "cells can be split by commas, tabs or semicolons" {
+  separator = each(",", "\t", ";")
+  expect cells_of("a{separator} b \r\n1{separator}2\r\n") == [["a", "b"], ["1", "2"]]
+}
+
+test "blank rows are skipped, and the others keep their line numbers" {
+  expect read_rows("a,b\n\n,\n1,2").map(row => row.line) == [1, 4]
+}
+
+test "a quote that's never closed is reported with its line" {
+  expect read_rows("a,b\n\"1,2") fails Unreadable { .. }
+}
+
+expect cells_of("a,b\n\"Hills, north\",2") == [["a", "b"], ["Hills, north", "2"]]
+expect cells_of("a\tb\tc\n\t\"x\"\t") == [["a", "b", "c"], ["", "x", ""]]
+
+expect read_number("12.5") == 12.5
+expect read_number("12,5 %") == 12.5
+expect read_number("0,125") == 0.125
+expect read_number("12,500") == 12500.0
+expect read_number("-1,234,567.5") == -1234567.5
+expect ["", "many", "1,2,3", "NaN", "1e300"].all(cell => read_number(cell) is none)

@@ -1,0 +1,55 @@
+// The responses as they were pasted: a row of headings, and then a row for each respondent.
+import unicode
+import ./pasted { Row, Unreadable }
+
+// The page rakes as soon as it's asked to, and would keep someone waiting with more than this.
+pub const max_responses = 50_000
+
+pub type Survey { pub readonly columns: List<Text>, pub readonly rows: List<List<Text>> }
+  claim 1 <= @rows.size <= max_responses
+  claim every row in @rows { row.size == @columns.size }
+
+pub fn Survey.read(text: Str) -> Survey fails Unreadable {
+  lines = pasted.read_rows(text)
+  if lines.size < 2 {
+    fail Unreadable { message: "Paste a row of headings, and then a row for each response." }
+  }
+
+  if lines.size - 1 > max_responses {
+    fail Unreadable { message: "This page takes up to {max_responses.with_commas()} responses." }
+  }
+
+  columns = read_headings(lines[0])
+  var rows = List<List<Text>>()
+  for row in lines[1..] {
+    if row.cells.size != columns.size {
+      found = row.cells.size.with_noun("cell", "cells")
+      fail Unreadable {
+        message: "Line {row.line} has {found}, but the headings have {columns.size}.",
+      }
+    }
+
+    rows.push(row.cells)
+  }
+
+  Survey { columns, rows }
+}
+
+fn read_headings(row: Row) -> List<Text> fails Unreadable {
+  var columns = List<Text>(), seen = Set<Text>()
+  for at, cell in row.cells {
+    name: Text = if cell.is_empty() { "Column {at + 1}" } else { cell }
+    if not seen.add(unicode.name_key(name)) {
+      fail Unreadable { message: "Two columns are called “{name}”." }
+    }
+
+    columns.push(name)
+  }
+
+  columns
+}
+
+// Finds a column by its heading, ignoring case.
+pub fn Survey.find_column(self, name: Str) -> Size? {
+  @columns.find_where(column => unicode.name_key(column) == unicode.name_key(name))
+}
