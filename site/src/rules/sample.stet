@@ -1,0 +1,101 @@
+// A sample that's ready to rake. Responses with the same combination of categories form a group,
+// and weights belong to groups, so two such responses can never be weighted differently.
+import ./study { Category, Coding, Profile, Trait }
+
+pub data Group { profile: Profile, size: Size }
+
+pub type Sample {
+  pub readonly traits: List<Trait>,
+  pub readonly profiles: List<Profile>,
+  pub readonly groups: List<Group>,
+  pub readonly group_of: List<Size>,
+}
+  // Every response is in one group, which has its combination of categories.
+  claim @group_of.size == @profiles.size
+  claim every response, group in @group_of {
+    group < @groups.size and @groups[group].profile == @profiles[response]
+  }
+  // No combination is split between two groups, and each group knows its size.
+  claim every a in 0..@groups.size {
+    every b in 0..a { @groups[a].profile != @groups[b].profile }
+  }
+  claim every at, group in @groups { group.size == @group_of.count(other => other == at) }
+  // Raking never starts on a category that has nobody in it, or that would need weights of zero.
+  claim every t, scheme in @traits {
+    every c, category in scheme.categories { is_rakeable(@profiles, t, c, category) }
+  }
+
+spec fn is_rakeable(profiles: [Profile], t: Int, c: Int, category: Category) -> Bool {
+  category.target > 0 and profiles.count(profile => profile.get(t) == c) > 0
+}
+
+// A category that has no respondents, or has some but no share of the population.
+pub data Obstacle { trait_name: Text, category: Category, respondents: Size }
+pub data Stopped { obstacles: List<Obstacle> }
+
+pub fn Sample.new(take coding: Coding) -> Sample fails Stopped {
+  claim succeeds == every t, scheme in coding.traits {
+    every c, category in scheme.categories { is_rakeable(coding.profiles, t, c, category) }
+  }
+
+  claim if succeeds {
+    result.traits == coding.traits and result.profiles == coding.profiles
+  }
+
+  obstacles = find_obstacles(coding)
+  if not obstacles.is_empty() { fail Stopped { obstacles } }
+  (groups, group_of) = gather(coding.profiles)
+  Sample { traits: coding.traits, profiles: coding.profiles, groups, group_of }
+}
+
+fn find_obstacles(coding: Coding) -> List<Obstacle> {
+  // Every target category that has no respondents is named.
+  claim every t, scheme in coding.traits {
+    every c, category in scheme.categories {
+      if coding.profiles.count(profile => profile.get(t) == c) == 0 {
+        result.has(Obstacle { trait_name: scheme.name, category, respondents: 0 })
+      }
+    }
+  }
+
+  var obstacles = List<Obstacle>()
+  for t, scheme in coding.traits {
+    counts = count_respondents(coding.profiles, t, scheme.categories.size)
+    for c, category in scheme.categories {
+      if counts[c] == 0 or category.target == 0 {
+        obstacles.push(Obstacle { trait_name: scheme.name, category, respondents: counts[c] })
+      }
+    }
+  }
+
+  obstacles
+}
+
+fn count_respondents(profiles: [Profile], t: Size, categories: Size) -> List<Size> {
+  claim result.size == categories
+  claim every c, count in result { count == profiles.count(profile => profile.get(t) == c) }
+
+  var counts: List<Size> = List.filled(categories, 0)
+  for profile in profiles { counts[profile[t]] += 1 }
+  counts
+}
+
+// Returns the groups, and the group of each response.
+fn gather(profiles: [Profile]) -> (List<Group>, List<Size>) {
+  var groups = List<Group>(), group_of = List<Size>(), places = Map<Profile, Size>()
+  for profile in profiles {
+    place = places.get_or_insert(profile, groups.size)
+    if place == groups.size { groups.push(Group { profile, size: 0 }) }
+    groups[place].size += 1
+    group_of.push(place)
+  }
+
+  (groups, group_of)
+}
+
+pub fn Sample.size(self) -> Size { @profiles.size }
+
+// The number of respondents in each of a trait's categories.
+pub fn Sample.respondents(self, t: Size) -> List<Size> {
+  count_respondents(@profiles, t, @traits[t].categories.size)
+}
