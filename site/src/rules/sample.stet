@@ -10,20 +10,23 @@ pub type Sample {
   pub readonly groups: List<Group>,
   pub readonly group_of: List<Size>,
 }
-  // Every response is in one group, which has its combination of categories.
-  claim @group_of.size == @profiles.size
-  claim every response, group in @group_of {
-    group < @groups.size and @groups[group].profile == @profiles[response]
-  }
-  // No combination is split between two groups, and each group knows its size.
-  claim every a in 0..@groups.size {
-    every b in 0..a { @groups[a].profile != @groups[b].profile }
-  }
-  claim every at, group in @groups { group.size == @group_of.count(other => other == at) }
+  claim is_grouping(@profiles, @groups, @group_of)
   // Raking never starts on a category that has nobody in it, or that would need weights of zero.
   claim every t, scheme in @traits {
     every c, category in scheme.categories { is_rakeable(@profiles, t, c, category) }
   }
+
+// Every response is in the one group that has its combination, and each group knows its size.
+spec fn is_grouping(profiles: [Profile], groups: [Group], group_of: [Size]) -> Bool {
+  group_of.size == profiles.size
+    and every response, g in group_of {
+      g < groups.size and groups[g].profile == profiles[response]
+    }
+    and every a in 0..groups.size {
+      every b in 0..a { groups[a].profile != groups[b].profile }
+    }
+    and every g, group in groups { group.size == group_of.count(other => other == g) }
+}
 
 spec fn is_rakeable(profiles: [Profile], t: Int, c: Int, category: Category) -> Bool {
   category.target > 0 and profiles.count(profile => profile.get(t) == c) > 0
@@ -82,8 +85,14 @@ fn count_respondents(profiles: [Profile], t: Size, categories: Size) -> List<Siz
 
 // Returns the groups, and the group of each response.
 fn gather(profiles: [Profile]) -> (List<Group>, List<Size>) {
+  claim is_grouping(profiles, result.0, result.1)
+
   var groups = List<Group>(), group_of = List<Size>(), places = Map<Profile, Size>()
-  for profile in profiles {
+  for at, profile in profiles {
+    invariant is_grouping(profiles[..at], groups, group_of)
+    invariant every g, group in groups { places.get(group.profile) == g }
+    invariant every known, g in places { g < groups.size and groups[g].profile == known }
+
     place = places.get_or_insert(profile, groups.size)
     if place == groups.size { groups.push(Group { profile, size: 0 }) }
     groups[place].size += 1

@@ -1,0 +1,171 @@
+// Weights, and whether they meet their targets. A weight is a whole number of millionths, so the
+// weights that are judged here are exactly the ones that are exported.
+import ./plan { Tolerance }
+import ./population { Share, everyone }
+import ./sample { Group, Sample }
+import ./survey
+
+// The weight that every response starts with, which stays the average.
+pub const one = 1_000_000
+
+// One response could at most stand in for all the others.
+pub const heaviest = one * survey.max_responses
+
+pub type Weight = Int where 1 <= it <= heaviest
+
+// Hands each response the weight of its group.
+pub fn of_responses(sample: Sample, weights: [Weight]) -> List<Weight> {
+  require weights.size == sample.groups.size
+
+  // Each response has exactly one weight, and it's positive.
+  claim result.size == sample.profiles.size
+  claim every weight in result { weight > 0 }
+
+  // Identical combinations of categories get identical weights.
+  claim every a in 0..result.size {
+    every b in 0..a {
+      if sample.profiles[a] == sample.profiles[b] { result[a] == result[b] }
+    }
+  }
+
+  sample.group_of.map(group => weights[group])
+}
+
+// The weight of the responses in category `c` of trait `t`, added up one response at a time.
+spec fn weight_in(sample: Sample, weights: [Weight], t: Int, c: Int) -> Int {
+  require weights.size == sample.groups.size
+
+  sample.group_of.sum(group => if sample.groups[group].profile.get(t) == c {
+    weights[group]
+  } else {
+    0
+  })
+}
+
+spec fn weight_of_all(sample: Sample, weights: [Weight]) -> Int {
+  require weights.size == sample.groups.size
+
+  sample.group_of.sum(group => weights[group])
+}
+
+// What it means to have converged: every category of every trait is within tolerance of its
+// target, under the same weights.
+pub spec fn meets_targets(sample: Sample, weights: [Weight], tolerance: Int) -> Bool {
+  require weights.size == sample.groups.size
+
+  all = weight_of_all(sample, weights)
+  every t, scheme in sample.traits {
+    every c, category in scheme.categories {
+      (category.target - tolerance) * all
+        <= weight_in(sample, weights, t, c) * 1_000_000
+        <= (category.target + tolerance) * all
+    }
+  }
+}
+
+pub fn total(sample: Sample, weights: [Weight]) -> Int {
+  require weights.size == sample.groups.size
+  claim result == weight_of_all(sample, weights)
+
+  var sum = 0
+  for at, group in sample.groups {
+    invariant sum == all_so_far(sample.group_of, weights, at)
+
+    proof all_grows_by_group(sample.group_of, weights, at)
+    sum += group.size * weights[at]
+  }
+
+  sum
+}
+
+// The weight in each of a trait's categories.
+pub fn tally(sample: Sample, weights: [Weight], t: Size) -> List<Int> {
+  require weights.size == sample.groups.size, t < sample.traits.size
+  claim result.size == sample.traits[t].categories.size
+  claim every c, sum in result { sum == weight_in(sample, weights, t, c) }
+
+  var sums = List.filled(sample.traits[t].categories.size, 0)
+  for at, group in sample.groups {
+    invariant every c, sum in sums {
+      sum == part_so_far(sample.group_of, sample.groups, weights, t, c, at)
+    }
+
+    proof parts_grow_by_group(sample.group_of, sample.groups, weights, t, at)
+    sums[group.profile[t]] += group.size * weights[at]
+  }
+
+  sums
+}
+
+pub fn is_within(part: Int, whole: Int, target: Share, tolerance: Tolerance) -> Bool {
+  (part * everyone - target * whole).abs() <= tolerance * whole
+}
+
+pub fn are_on_target(sample: Sample, weights: [Weight], tolerance: Tolerance) -> Bool {
+  require weights.size == sample.groups.size
+  claim result == meets_targets(sample, weights, tolerance)
+
+  whole = total(sample, weights)
+  for t, scheme in sample.traits {
+    parts = tally(sample, weights, t)
+    for c, category in scheme.categories {
+      if not is_within(parts[c], whole, category.target, tolerance) { return false }
+    }
+  }
+
+  true
+}
+
+// Writes a weight with all six of its decimals, so even the smallest isn't written as zero.
+pub fn written(weight: Weight) -> Text { "{weight / one}.{(weight % one).zero_pad(6)}" }
+
+// A weight as a multiple of the average.
+pub fn multiple(weight: Int) -> F64 { F64(weight) / F64(one) }
+
+// The code adds up a group at a time, and the claims a response at a time. The rest of this file
+// shows that those agree, by summing the responses that are in the first `done` groups.
+
+spec fn all_so_far(group_of: [Size], weights: [Weight], done: Int) -> Int {
+  require done <= weights.size
+
+  group_of.sum(g => if g < done { weights[g] } else { 0 })
+}
+
+proof fn all_grows_by_group(group_of: [Size], weights: [Weight], next: Size) {
+  require next < weights.size
+  claim all_so_far(group_of, weights, next + 1)
+    == all_so_far(group_of, weights, next) + group_of.count(g => g == next) * weights[next]
+}
+
+spec fn part_so_far(
+  group_of: [Size],
+  groups: [Group],
+  weights: [Weight],
+  t: Int,
+  c: Int,
+  done: Int,
+) -> Int {
+  require done <= weights.size == groups.size
+
+  group_of.sum(g => if g < done and groups[g].profile.get(t) == c { weights[g] } else { 0 })
+}
+
+proof fn parts_grow_by_group(
+  group_of: [Size],
+  groups: [Group],
+  weights: [Weight],
+  t: Int,
+  next: Size,
+) {
+  require next < weights.size == groups.size
+  claim every c: Int {
+    added = if groups[next].profile.get(t) == c {
+      group_of.count(g => g == next) * weights[next]
+    } else {
+      0
+    }
+
+    part_so_far(group_of, groups, weights, t, c, next + 1)
+      == part_so_far(group_of, groups, weights, t, c, next) + added
+  }
+}
