@@ -1,0 +1,136 @@
+// Raking: scale the weights to match one trait, then the next, and go round until all of them
+// match.
+import ./plan { Cap, Tolerance }
+import ./sample { Sample }
+import ./scaling { Part }
+import ./weights { Weight, meets_targets }
+
+pub const max_rounds = 60
+
+// The weight of each group after a step.
+pub data Step { weights: List<Weight> }
+
+// A run has `stalled` if a whole round left the weights where they were.
+pub type Ending = converged | stalled | out_of_rounds
+
+// Every step is kept, so that the page can rewind. Step 0 has the equal weights that it starts
+// from.
+pub type Run {
+  pub readonly sample: Sample,
+  pub readonly cap: Cap?,
+  pub readonly tolerance: Tolerance,
+  pub readonly steps: List<Step>,
+  pub readonly ending: Ending,
+}
+  claim @steps.size >= 1
+  claim every step in @steps { step.weights.size == @sample.groups.size }
+  // No weight is ever over the cap, which is in tenths.
+  claim if @cap is some(tenths) {
+    every step in @steps {
+      every weight in step.weights { weight * 10 <= tenths * weights.one }
+    }
+  }
+  // The run says that it converged just when its last weights meet every target at once.
+  claim (@ending == :converged)
+    == meets_targets(@sample, @steps[@steps.size - 1].weights, @tolerance)
+
+pub fn Run.new(take sample: Sample, cap: Cap?, tolerance: Tolerance) -> Run {
+  claim result.sample == sample and result.cap == cap and result.tolerance == tolerance
+
+  ceiling = ceiling_of(cap)
+
+  // These are what the weights would be without the cap. Keeping them lets a group that has been
+  // capped come back down only when it should, so the order of the traits can't change the result.
+  var uncapped = List.filled(sample.groups.size, 1.0)
+  var round_start = copy uncapped
+  var steps: List<Step> = [capped(uncapped, ceiling)]
+  var ending = Ending.converged
+  while not weights.are_on_target(sample, steps[steps.size - 1].weights, tolerance) {
+    done = steps.size - 1
+    t = done % sample.traits.size
+    if t == 0 and done > 0 {
+      if is_unmoved(round_start, uncapped) {
+        ending = :stalled
+        break
+      }
+
+      if done >= max_rounds * sample.traits.size {
+        ending = :out_of_rounds
+        break
+      }
+
+      round_start = copy uncapped
+    }
+
+    match_trait(sample, t, weights.multiple(ceiling), edit uncapped)
+    steps.push(capped(uncapped, ceiling))
+  }
+
+  Run { sample, cap, tolerance, steps, ending }
+}
+
+pub fn ceiling_of(cap: Cap?) -> Weight {
+  if cap is some(tenths) { tenths * (weights.one / 10) } else { weights.heaviest }
+}
+
+fn capped(uncapped: [F64], ceiling: Weight) -> Step {
+  Step {
+    weights: uncapped.map(weight => (weight * F64(weights.one)).round().to_int_clamped(1, ceiling)),
+  }
+}
+
+fn is_unmoved(before: [F64], after: [F64]) -> Bool {
+  for at, weight in before {
+    if not after[at].is_near(weight, weight * 1e-6) { return false }
+  }
+
+  true
+}
+
+// Multiplies all the weights in each of a trait's categories by one factor.
+fn match_trait(sample: Sample, t: Size, ceiling: F64, edit uncapped: [F64]) {
+  var members = List.filled(sample.traits[t].categories.size, List<Part>())
+  for at, group in sample.groups {
+    size = F64(group.size)
+    members[group.profile[t]].push(Part { amount: size * uncapped[at], limit: size * ceiling })
+  }
+
+  totals = category_totals(sample, t, members)
+  factors = List.filled_by(members.size, c => scaling.factor_for(members[c], totals[c]))
+  for at, group in sample.groups {
+    // Targets that conflict can push a weight towards zero or infinity for ever.
+    uncapped[at] = (uncapped[at] * factors[group.profile[t]]).clamp(1e-30, 1e30)
+  }
+}
+
+// The weight that each category should hold. If the cap keeps one short of its target, the others
+// share the rest, so that the average weight stays at one and the cap keeps its meaning.
+fn category_totals(sample: Sample, t: Size, members: [List<Part>]) -> List<F64> {
+  categories = List.filled_by(members.size, c => Part {
+    amount: F64(sample.traits[t].categories[c].target),
+    limit: members[c].sum(member => member.limit),
+  })
+
+  factor = scaling.factor_for(categories, F64(sample.size()))
+  categories.map(category => category.scaled(factor))
+}
+
+pub fn Run.last_step(self) -> Size { @steps.size - 1 }
+
+// The trait that a step matches, and the round that it's in. Steps and rounds count from 1.
+pub fn Run.trait_at(self, step: Int) -> Size {
+  require step >= 1
+
+  (step - 1) % @sample.traits.size
+}
+
+pub fn Run.round_at(self, step: Int) -> Int { step.ceil_div(@sample.traits.size) }
+
+// Whatever the page says or exports about convergence comes from here.
+pub fn Run.is_converged_at(self, step: Size) -> Bool {
+  claim if result {
+    step < @steps.size and meets_targets(@sample, @steps[step].weights, @tolerance)
+  }
+
+  step == @last_step() and @ending == :converged
+}
