@@ -1,0 +1,108 @@
+// The headline estimate: the share who gave some answer to a question, or the average answer.
+import unicode
+import ./pasted
+import ./sample { Sample }
+import ./study { Study }
+import ./survey { Survey }
+import ./weights { Weight }
+
+// A column with more different answers than this is free text.
+const max_answers = 12
+
+// Without an `answer`, it's the column's average.
+pub data Outcome { column: Size, label: Text, answer: Text? }
+
+pub fn Outcome.is_share(self) -> Bool { @answer is not none }
+
+// Lists what can be estimated from the columns that aren't raked on.
+pub fn choices(study: Study) -> List<Outcome> {
+  raked = study.traits().filter_map(scheme => study.survey.find_column(scheme.name))
+  var outcomes = List<Outcome>()
+  for column, heading in study.survey.columns {
+    if not raked.has(column) and not is_identifier(heading) {
+      outcomes.append(choices_in(study.survey, column))
+    }
+  }
+
+  outcomes
+}
+
+fn is_identifier(heading: Str) -> Bool {
+  heading.lower_ascii().replace("_", " ").words().list().last() == "id"
+}
+
+fn is_missing(cell: Str) -> Bool { cell.is_empty() or cell == "NA" or cell == "." }
+
+fn choices_in(survey: Survey, column: Size) -> List<Outcome> {
+  heading = survey.columns[column]
+  var spellings = Map<Text, Text>(), answered = 0, numbers = 0
+  for row in survey.rows {
+    if is_missing(row[column]) { continue }
+    answered += 1
+    if pasted.read_number(row[column]) is not none { numbers += 1 }
+    if spellings.size <= max_answers {
+      _ = spellings.get_or_insert(unicode.name_key(row[column]), row[column])
+    }
+  }
+
+  is_flag = spellings.all((key, _) => key == "0" or key == "1")
+  var outcomes = List<Outcome>()
+  if numbers * 2 > answered and not is_flag {
+    outcomes.push(Outcome { column, label: "{heading}: average", answer: none })
+  }
+
+  if spellings.size <= max_answers {
+    // A headline is usually about those who said yes.
+    for key in spellings.keys().sorted_by(key => (key is not ("yes" | "y" | "true" | "1"), key)) {
+      outcomes.push(Outcome { column, label: "{heading}: {spellings[key]}", answer: key })
+    }
+  }
+
+  outcomes
+}
+
+// Each response's value, which for a share is 100 or 0. It's none for someone who didn't answer.
+pub fn Outcome.values(self, survey: Survey) -> List<F64?> {
+  survey.rows.map(row => @value_of(row[@column]))
+}
+
+fn Outcome.value_of(self, cell: Str) -> F64? {
+  if is_missing(cell) { return none }
+  wanted = @answer else return pasted.read_number(cell)
+  if unicode.name_key(cell) == wanted { 100.0 } else { 0.0 }
+}
+
+// A group's answers, added up once so that each step's estimate is quick.
+pub data Sums { answered: F64 = 0.0, values: F64 = 0.0, squares: F64 = 0.0 }
+
+pub fn sum_by_group(sample: Sample, values: [F64?]) -> List<Sums> {
+  var by_group = List.filled(sample.groups.size, Sums {})
+  for response, group in sample.group_of {
+    value = values[response] else continue
+    edit sums = by_group[group]
+    sums.answered += 1.0
+    sums.values += value
+    sums.squares += value * value
+  }
+
+  by_group
+}
+
+// `margin` is a rough 95% margin of error, from the effective size of those who answered.
+pub data Estimate { value: F64, margin: F64 }
+
+// Someone must have answered, as they have for every outcome that `choices` lists.
+pub fn estimate(by_group: [Sums], group_weights: [Weight]) -> Estimate {
+  var total = 0.0, weight_squares = 0.0, values = 0.0, squares = 0.0
+  for at, sums in by_group {
+    weight = weights.multiple(group_weights[at])
+    total += weight * sums.answered
+    weight_squares += weight * weight * sums.answered
+    values += weight * sums.values
+    squares += weight * sums.squares
+  }
+
+  mean = values / total
+  variance = max(0.0, squares / total - mean * mean)
+  Estimate { value: mean, margin: 1.96 * (variance * weight_squares).sqrt() / total }
+}

@@ -1,0 +1,38 @@
+import ./fixtures { village, village_responses, village_shares }
+import ./population
+
+fn labels(responses: Str) -> List<Text> {
+  study = Study(Survey.read(responses), population.read("Region,Town,100"))
+  choices(study).map(outcome => outcome.label)
+}
+
+fn village_estimate(label: Str, by_group: [Weight]) -> Estimate {
+  study = Study(Survey.read(village_responses), population.read(village_shares))
+  outcome = choices(study).first_where(it => it.label == label) else panic("no such outcome")
+  estimate(sum_by_group(village(), outcome.values(study.survey)), by_group)
+}
+
+expect labels("Region,Well\nTown,No\nTown,Yes\nTown,yes\nTown,NA") == ["Well: Yes", "Well: No"]
+expect labels("Region,Well\nTown,0\nTown,1") == ["Well: 1", "Well: 0"]
+expect labels("Region,Goats\nTown,2\nTown,3") == ["Goats: average", "Goats: 2", "Goats: 3"]
+expect labels("Household ID,Region,Notes\n7,Town,\n8,Town,") == []
+
+test "free text can't be estimated, but numbers with a few stray words can" {
+  var responses = "Region,Remark,Goats\nTown,none,unsure"
+  for n in 0..20 { responses.add("\nTown,remark {n},{n}") }
+  expect labels(responses) == ["Goats: average"]
+}
+
+test "a share is weighted, and its margin widens with unequal weights" {
+  equal = village_estimate("Water: yes", [1, 1, 1, 1])
+  expect equal.value.is_near(60.0, 1e-9) and equal.margin.is_near(30.364, 0.001)
+
+  // Five old townspeople at 0.4 and one young one at 1 have water. The effective size is 4.647.
+  raked = village_estimate("Water: yes", [400_000, 1_000_000, 1_600_000, 4_000_000])
+  expect raked.value.is_near(30.0, 1e-9) and raked.margin.is_near(41.667, 0.001)
+}
+
+test "someone who didn't answer is left out of an average, weight and all" {
+  raked = village_estimate("Minutes: average", [400_000, 1_000_000, 1_600_000, 4_000_000])
+  expect raked.value.is_near((16.0 + 40.0 + 64.0 + 240.0) / 9.6, 1e-9)
+}
