@@ -1,0 +1,96 @@
+// Says in words what a step did.
+import ./fit { CategoryFit, TraitFit }
+import ./raking { Run }
+
+pub data Caption { title: Text, detail: Text }
+
+pub fn share_text(percent: F64) -> Text { "{percent.to_fixed(1)}%" }
+
+// Small gaps get more decimals, so that one that's over the tolerance doesn't look like zero.
+pub fn points_text(gap: F64) -> Text {
+  gap.abs().to_fixed(if gap.abs() < 0.995 { 2 } else { 1 })
+}
+
+pub fn times_text(factor: F64) -> Text {
+  if factor < 0.005 { "×<0.01" } else { "×{factor.to_fixed(2)}" }
+}
+
+pub fn tolerance_text(tolerance: Int) -> Text {
+  points = fit.percent(tolerance).without_exponent()
+  if points == "1" { "1 point" } else { "{points} points" }
+}
+
+pub fn caption(run: Run, fits: [List<TraitFit>], step: Size) -> Caption {
+  if step == run.last_step() { return ending(run, fits[step]) }
+  if step == 0 {
+    return Caption { title: "Everyone counts once", detail: worst_miss(fits[0], "the sample") }
+  }
+
+  t = run.trait_at(step)
+  (before, after) = (fits[step - 1], fits[step])
+  Caption {
+    title: if after[t].is_within() {
+      "Matched {after[t].name}"
+    } else {
+      "Couldn't match {after[t].name}"
+    },
+    detail: "{correction(before[t], after[t])} {side_effect(before, after, t)}".trim(),
+  }
+}
+
+fn worst_miss(fits: [TraitFit], of_what: Str) -> Text {
+  worst_trait = fits.max_by(it => it.gap()) else panic("a run has a trait")
+  category = worst_trait.worst()
+  "{worst_trait.name} is furthest off: “{category.name}” is {share_text(category.share)} of {of_what}, but {share_text(category.target)} of the population."
+}
+
+fn correction(before: TraitFit, after: TraitFit) -> Text {
+  changes = List.filled_by(after.categories.size, c => {
+    (after.categories[c].name, after.categories[c].share / before.categories[c].share)
+  })
+
+  (raised, most) = changes.max_by(change => change.1) else panic("a trait has a category")
+  (lowered, least) = changes.min_by(change => change.1) else panic("a trait has a category")
+  if times_text(most) == times_text(least) { return "Its weights hardly had to move." }
+  "“{raised}” went up {times_text(most)} and “{lowered}” down {times_text(least)}."
+}
+
+// The trait that was matched last matters most. If that's unharmed, another may not be.
+fn side_effect(before: [TraitFit], after: [TraitFit], matched: Size) -> Text {
+  others = List.filled_by(after.size - 1, back => (matched - 1 - back).floor_mod(after.size))
+  if others.first_where(t => before[t].is_within() and not after[t].is_within()) is some(t) {
+    return "That knocked {after[t].name} off again, by {points_text(after[t].gap())} points."
+  }
+
+  t = others.filter(t => not after[t].is_within()).max_by(t => after[t].gap()) else return ""
+  "{after[t].name} is still {points_text(after[t].gap())} points off."
+}
+
+fn ending(run: Run, fits: [TraitFit]) -> Caption {
+  steps = run.last_step().with_noun("step", "steps")
+  if run.is_converged_at(run.last_step()) {
+    return Caption {
+      title: if run.last_step() == 0 { "Already on target" } else { "Settled after {steps}" },
+      detail: "Every target is within {tolerance_text(run.tolerance)}, all at once.",
+    }
+  }
+
+  Caption {
+    title: if run.ending == :stalled {
+      "Stuck after {steps}"
+    } else {
+      "Still unsettled after {raking.max_rounds} rounds"
+    },
+    detail: "{worst_miss(fits, "the weight")} {advice(run, fits)}",
+  }
+}
+
+fn advice(run: Run, fits: [TraitFit]) -> Text {
+  cap = run.cap else return "The targets may conflict in this sample. Try merging categories."
+  categories = fits.flat_map(it => it.categories)
+  neediest =
+    categories.max_by(it => it.target / F64(it.respondents)) else panic("a run has a trait")
+  needed = neediest.target / 100.0 * F64(run.sample.size()) / F64(neediest.respondents)
+  if needed * 10.0 <= F64(cap) { return "Try a higher cap, or merging categories." }
+  "“{neediest.name}” alone needs a cap of at least {((needed * 10.0 - 1e-9).ceil() / 10.0).to_fixed(1)}."
+}

@@ -1,0 +1,33 @@
+import ./fixtures { sample_of, village }
+
+fn told(run: Run, step: Size? = none) -> Text {
+  said = caption(run, fit.of_run(run), step else run.last_step())
+  "{said.title}. {said.detail}"
+}
+
+test "each step says what it scaled and what that disturbed" {
+  run = Run(village(), none, 1000)
+  expect told(run, step: 0).starts_with(
+    "Everyone counts once. Region is furthest off: “Town” is 80.0% of the sample, but 50.0% of the population."
+  )
+  expect told(run, step: 1)
+    == "Matched Region. “Hills” went up ×2.50 and “Town” down ×0.63. Age is still 22.5 points off."
+  expect told(run, step: 2)
+    == "Matched Age. “Young” went up ×1.60 and “Old” down ×0.64. That knocked Region off again, by 6.0 points."
+  expect told(run) == "Settled after 6 steps. Every target is within 0.1 points, all at once."
+}
+
+test "a cap that's too low is blamed, with the least that could work" {
+  run = Run(village(), 20, 1000)
+  expect told(run, step: 1).starts_with("Couldn't match Region.")
+  expect told(run).starts_with("Stuck after")
+  expect told(run).ends_with("“Hills” alone needs a cap of at least 2.5.")
+}
+
+test "conflicting targets aren't blamed on a cap that isn't there" {
+  run = Run(sample_of("Region,Age\nTown,Old\nHills,Young", fixtures.village_shares), none, 1000)
+  expect told(run).ends_with("The targets may conflict in this sample. Try merging categories.")
+}
+
+expect [0.004, 0.126, -0.999, 12.34].map(gap => points_text(gap)) == ["0.00", "0.13", "1.0", "12.3"]
+expect [100, 5000, 10_000].map(it => tolerance_text(it)) == ["0.01 points", "0.5 points", "1 point"]
