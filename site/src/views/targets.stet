@@ -1,0 +1,84 @@
+// Each category's weighted share, as a bar beside its population target.
+import ../playback
+import ../rules/fit { CategoryFit, TraitFit }
+import ../rules/raking { Run }
+import ../rules/story
+import ../workspace
+
+pub view Targets(run: Run) {
+  live step = playback.step
+  live fits = workspace.fits[@step]
+  live before = workspace.fits[max(@step - 1, 0)]
+
+  // The bars share one scale for the whole run, so a bar only moves when its share does.
+  live full_bar = largest_share(workspace.fits) * 1.04
+
+  <section class="panel targets" aria-label="Targets">
+    <hgroup>
+      <h2>"Sample and population"</h2>
+      <p class="hint">"Each bar is a weighted share, and its tick is the target."</p>
+    </hgroup>
+    <div class="traits">
+      for t, now in @fits key now.name {
+        <div class="trait" class.matched={@step > 0 and run.trait_at(@step) == t}>
+          <header>
+            <h3>{now.name}</h3>
+            <Standing now={now} before={@before[t]}/>
+          </header>
+          <ul>
+            for c, category in now.categories key c {
+              <Bar category={category} full_bar={@full_bar}/>
+            }
+          </ul>
+        </div>
+      }
+    </div>
+  </section>
+}
+
+fn largest_share(fits: [List<TraitFit>]) -> F64 {
+  var largest = 0.0
+  for step in fits {
+    for fit in step {
+      for category in fit.categories {
+        largest = max(largest, max(category.share, category.target))
+      }
+    }
+  }
+
+  largest
+}
+
+view Standing(now: TraitFit, before: TraitFit) {
+  <span class="standing" class.off={not now.is_within()}>
+    if now.is_within() {
+      "✓ on target"
+    } else if before.is_within() {
+      <strong>"knocked {story.points_text(now.gap())} off"</strong>
+    } else {
+      "{story.points_text(now.gap())} points off"
+    }
+  </span>
+}
+
+view Bar(category: CategoryFit, full_bar: F64) {
+  live share = 100.0 * category.share / full_bar
+  live target = 100.0 * category.target / full_bar
+
+  <li class.off={not category.is_within}>
+    <span class="name" title={category.name}>{category.name}</span>
+    <span class="track" aria-hidden="true">
+      <span class="fill" style.width="{@share}%"></span>
+      <span
+        class="miss"
+        style.left="{min(@share, @target)}%"
+        style.width="{(@share - @target).abs()}%"
+      ></span>
+      <span class="tick" style.left="{@target}%"></span>
+    </span>
+    <span class="shares">
+      <b>{category.share.to_fixed(1)}</b>
+      " / {story.share_text(category.target)}"
+    </span>
+  </li>
+}

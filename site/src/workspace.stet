@@ -1,0 +1,32 @@
+// The data, the plan for raking it, and everything that follows from those two.
+import ./rules/examples { Source }
+import ./rules/fit { TraitFit }
+import ./rules/pasted { Unreadable }
+import ./rules/plan { Plan }
+import ./rules/population
+import ./rules/raking { Run }
+import ./rules/sample { Obstacle, Sample, Stopped }
+import ./rules/study { Study }
+import ./rules/survey { Survey }
+
+pub var source = examples.water_survey()
+pub var plan = Plan {}
+
+pub live study = read(@source) catch _ { panic("the example can be read") }
+live attempt = rake(@study, @plan)
+
+// There's no run while a category stops the process.
+pub live run: Run? = if @attempt is :raked(run) { run } else { none }
+pub live obstacles: List<Obstacle> = if @attempt is :stopped(found) { found } else { [] }
+pub live fits: List<List<TraitFit>> = @run.map(it => fit.of_run(it)) else []
+
+type Attempt = raked(Run) | stopped(List<Obstacle>)
+
+fn read(texts: Source) -> Study fails Unreadable {
+  Study(Survey.read(texts.responses), population.read(texts.shares))
+}
+
+fn rake(loaded: Study, chosen: Plan) -> Attempt {
+  ready = Sample(loaded.code(chosen)) catch Stopped(stopped) { return :stopped(stopped.obstacles) }
+  :raked(Run(ready, chosen.cap, chosen.tolerance))
+}
