@@ -1,5 +1,6 @@
 import widgets/tooltips
 import ./rules/raking { Run }
+import ./views/headline { Headline }
 import ./views/targets { Targets }
 import ./views/transport { Transport }
 import ./workspace
@@ -23,5 +24,6 @@ view Raking(run: Run) {
   <Transport run={run}/>
   <div class="stage">
     <Targets run={run}/>
+    <Headline run={run}/>
   </div>
 }

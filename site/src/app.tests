@@ -52,3 +52,25 @@ test "playing runs to the end and stops, and can be paused, interrupted or repla
   tab.click("Replay")
   expect tab.is_visible("Step 0 of 11") and tab.is_visible("Pause")
 }
+
+test "the estimate and its cost follow the step" {
+  tab = open_tab("/")
+  expect tab.texts(css(".estimate, .margin, .shift")) == ["65.2%", "± 4.3", "Unweighted"]
+  expect tab.texts(css(".headline dd b")) == ["480", "1.00", "×1.00"]
+  tab.click("Match Region")
+  expect tab.texts(css(".estimate, .shift")) == ["56.4%", "8.8 points below the unweighted 65.2%"]
+  expect tab.texts(css(".headline dd b")) == ["378", "1.27", "×2.88"]
+  tab.click("Skip to the end")
+  expect tab.texts(css(".estimate, .margin")) == ["53.9%", "± 6.3"]
+  expect tab.texts(css(".headline dd b")) == ["242", "1.99", "×10.14"]
+  tab.type("What to estimate", "Safe water: no")
+  expect tab.texts(css(".estimate, .shift")) == ["46.1%", "11.3 points above the unweighted 34.8%"]
+}
+
+// The axis runs from 45 at y = 178 to 70 at y = 8, so 65.21 is at 40.6 and 56.39 at 100.6.
+test "the estimate's line is drawn as far as the step on show" {
+  tab = open_tab("/")
+  tab.click("Match Region")
+  expect tab.texts(css(".headline .tick")) == ["45", "50", "55", "60", "65", "70"]
+  expect tab.attribute(css(".so-far"), "points") == "36.0,40.6 57.5,100.6"
+}

@@ -1,6 +1,7 @@
 // The data, the plan for raking it, and everything that follows from those two.
 import ./rules/examples { Source }
 import ./rules/fit { TraitFit }
+import ./rules/outcome { Estimate, Outcome }
 import ./rules/pasted { Unreadable }
 import ./rules/plan { Plan }
 import ./rules/population
@@ -11,6 +12,7 @@ import ./rules/survey { Survey }
 
 pub var source = examples.water_survey()
 pub var plan = Plan {}
+var outcome_label = ""
 
 pub live study = read(@source) catch _ { panic("the example can be read") }
 live attempt = rake(@study, @plan)
@@ -19,6 +21,22 @@ live attempt = rake(@study, @plan)
 pub live run: Run? = if @attempt is :raked(run) { run } else { none }
 pub live obstacles: List<Obstacle> = if @attempt is :stopped(found) { found } else { [] }
 pub live fits: List<List<TraitFit>> = @run.map(it => fit.of_run(it)) else []
+
+pub live outcomes = outcome.choices(@study)
+
+pub live headline: Outcome? =
+  @outcomes.first_where(it => it.label == @outcome_label) else @outcomes.first()
+
+pub live answers: List<F64?> = @headline.map(it => it.values(@study.survey)) else []
+
+// The estimate at each step, if there's something to estimate.
+pub live estimates: List<Estimate> = if @run is some(run) and @headline is not none {
+  outcome.over_run(run, @answers)
+} else {
+  []
+}
+
+pub fn choose_outcome(label: Str) { @outcome_label = label }
 
 type Attempt = raked(Run) | stopped(List<Obstacle>)
 

@@ -1,6 +1,7 @@
 // The headline estimate: the share who gave some answer to a question, or the average answer.
 import unicode
 import ./pasted
+import ./raking { Run }
 import ./sample { Sample }
 import ./study { Study }
 import ./survey { Survey }
@@ -13,6 +14,15 @@ const max_answers = 12
 pub data Outcome { column: Size, label: Text, answer: Text? }
 
 pub fn Outcome.is_share(self) -> Bool { @answer is not none }
+
+// Writes an estimate, or a difference between two, with as many decimals as its size deserves.
+pub fn Outcome.amount_text(self, amount: F64) -> Text {
+  amount.to_fixed(if @is_share() or amount.abs() >= 10.0 { 1 } else { 2 })
+}
+
+pub fn Outcome.value_text(self, value: F64) -> Text {
+  if @is_share() { "{@amount_text(value)}%" } else { @amount_text(value) }
+}
 
 // Lists what can be estimated from the columns that aren't raked on.
 pub fn choices(study: Study) -> List<Outcome> {
@@ -90,6 +100,11 @@ pub fn sum_by_group(sample: Sample, values: [F64?]) -> List<Sums> {
 
 // `margin` is a rough 95% margin of error, from the effective size of those who answered.
 pub data Estimate { value: F64, margin: F64 }
+
+pub fn over_run(run: Run, values: [F64?]) -> List<Estimate> {
+  by_group = sum_by_group(run.sample, values)
+  run.steps.map(step => estimate(by_group, step.weights))
+}
 
 // Someone must have answered, as they have for every outcome that `choices` lists.
 pub fn estimate(by_group: [Sums], group_weights: [Weight]) -> Estimate {

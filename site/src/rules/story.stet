@@ -11,6 +11,8 @@ pub fn points_text(gap: F64) -> Text {
   gap.abs().to_fixed(if gap.abs() < 0.995 { 2 } else { 1 })
 }
 
+pub fn count_text(count: F64) -> Text { count.round().to_int_clamped().with_commas() }
+
 pub fn times_text(factor: F64) -> Text {
   if factor < 0.005 { "×<0.01" } else { "×{factor.to_fixed(2)}" }
 }
