@@ -25,7 +25,9 @@
   :root { --glide: 0s; }
 }
 
-body { background: var(--paper); font-variant-numeric: tabular-nums; }
+html, body { background: var(--paper); }
+body { font-variant-numeric: tabular-nums; }
+h1, h2 { font-family: var(--font-heading); letter-spacing: -0.01em; }
 
 .panel {
   display: flex;
@@ -38,5 +40,5 @@ body { background: var(--paper); font-variant-numeric: tabular-nums; }
   background: var(--sheet);
 }
 
-.panel h2 { font-size: 1.2rem; }
+.panel h2 { font-size: 1.3rem; }
 .hint { color: var(--muted-foreground); font-size: 0.85rem; }

@@ -1,6 +1,7 @@
 import widgets/tooltips
 import ./rules/raking { Run }
 import ./views/headline { Headline }
+import ./views/mosaic { Mosaic }
 import ./views/targets { Targets }
 import ./views/transport { Transport }
 import ./workspace
@@ -24,6 +25,7 @@ view Raking(run: Run) {
   <Transport run={run}/>
   <div class="stage">
     <Targets run={run}/>
+    <Mosaic run={run}/>
     <Headline run={run}/>
   </div>
 }

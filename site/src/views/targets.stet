@@ -16,7 +16,7 @@ pub view Targets(run: Run) {
   <section class="panel targets" aria-label="Targets">
     <hgroup>
       <h2>"Sample and population"</h2>
-      <p class="hint">"Each bar is a weighted share, and its tick is the target."</p>
+      <p class="hint">"Bars are weighted shares. Ticks are targets."</p>
     </hgroup>
     <div class="traits">
       for t, now in @fits key now.name {

@@ -1,0 +1,71 @@
+// Lays out a mosaic. Each column is a category of one trait, split by the categories of another, so
+// a tile's area is its share of all the weight. Places and lengths are in percent of the mosaic.
+import ./fit
+import ./sample { Sample }
+import ./weights { Weight }
+
+pub data Span { start: F64, length: F64 }
+
+// `target_end` is where the column would end if the trait were on target.
+pub data Column { name: Text, span: Span, target_end: F64 }
+
+pub data Tile {
+  column: Size,
+  row: Size,
+  across: Span,
+  down: Span,
+  responses: List<Size>,
+  mean_weight: F64,
+}
+
+pub fn Tile.share(self) -> F64 { @across.length * @down.length / 100.0 }
+
+pub data Tiling { columns: List<Column>, tiles: List<Tile> }
+
+// If `across` and `down` are the same trait, each column is a single tile.
+pub fn lay_out(sample: Sample, by_group: [Weight], across: Size, down: Size) -> Tiling {
+  parts = weights.tally(sample, by_group, across)
+  columns = lay_out_columns(sample, across, parts)
+  var members = Map<(Size, Size), List<Size>>()
+  for response, profile in sample.profiles {
+    members.get_or_insert((profile[across], profile[down]), []).push(response)
+  }
+
+  var tiles = List<Tile>(), filled = List.filled(columns.size, 0.0)
+  for (column, row) in members.keys().sorted() {
+    responses = members[(column, row)]
+    weight = responses.sum(response => by_group[sample.group_of[response]])
+    height = 100.0 * F64(weight) / F64(parts[column])
+    tiles.push(Tile {
+      column,
+      row,
+      across: columns[column].span,
+      down: Span { start: filled[column], length: height },
+      responses,
+      mean_weight: weights.multiple(weight) / F64(responses.size),
+    })
+
+    filled[column] += height
+  }
+
+  Tiling { columns, tiles }
+}
+
+fn lay_out_columns(sample: Sample, across: Size, parts: [Int]) -> List<Column> {
+  whole = F64(parts.sum())
+  var columns = List<Column>(), start = 0.0, target_end = 0.0
+  for c, category in sample.traits[across].categories {
+    length = 100.0 * F64(parts[c]) / whole
+    target_end += fit.percent(category.target)
+    columns.push(Column { name: category.name(), span: Span { start, length }, target_end })
+    start += length
+  }
+
+  columns
+}
+
+// Where one of a tile's dots goes, in percent of the tile. Steps of the golden ratio keep the dots
+// evenly spread however the tile is stretched, so they never have to change places.
+pub fn dot_place(at: Size, count: Size) -> (F64, F64) {
+  (100.0 * (0.5 + F64(at) * 0.6180339887).floor_mod(1.0), 100.0 * (F64(at) + 0.5) / F64(count))
+}

@@ -1,0 +1,17 @@
+import ./fixtures { village }
+
+const raked: List<Weight> = [400_000, 1_000_000, 1_600_000, 4_000_000]
+
+test "each tile's area is its share of the weight" {
+  tiling = lay_out(village(), raked, 0, 1)
+  expect tiling.columns.map(it => (it.span.start, it.span.length, it.target_end))
+    == [(0.0, 44.0, 50.0), (44.0, 56.0, 100.0)]
+  expect tiling.tiles.map(tile => tile.share().round_to(6)) == [20.0, 24.0, 40.0, 16.0]
+  expect tiling.tiles.map(tile => tile.down.start.round_to(2)) == [0.0, 45.45, 0.0, 71.43]
+  expect tiling.tiles.map(tile => tile.responses) == [[6, 7], [0, 1, 2, 3, 4, 5], [9], [8]]
+}
+
+test "one trait gives whole columns, each with its average weight" {
+  tiles = lay_out(village(), raked, 0, 0).tiles
+  expect tiles.map(tile => (tile.down.length, tile.mean_weight)) == [(100.0, 0.55), (100.0, 2.8)]
+}

@@ -1,0 +1,39 @@
+import test_tabs { css, open_tab }
+
+with test_tabs
+
+test "the columns meet the population's edges once their trait is matched" {
+  tab = open_tab("/")
+  remote = css(`.tile[aria-label^="Remote villages, 60+"]`)
+  expect tab.attribute(remote, "aria-label")
+    == "Remote villages, 60+: 18 responses, ×1.00 on average, 3.8% of all the weight"
+  tab.click("Match Region")
+  expect tab.attribute(remote, "aria-label")
+    == "Remote villages, 60+: 18 responses, ×2.88 on average, 10.8% of all the weight"
+  for style in ["left: 82%", "width: 18%", "top: 40%", "height: 60%"] {
+    expect (tab.attribute(remote, "style") else "").contains(style)
+  }
+
+  expect ["30%", "57%", "82%"].all(edge => tab.count(css(".target-edge[style*='{edge}']")) == 1)
+}
+
+// 313 of the 480 have safe water. A remote dot's size is the square root of 2.88 / 480.
+test "each response has a dot, which shows its answer and its weight" {
+  tab = open_tab("/")
+  tab.click("Match Region")
+  expect tab.count(css(".dots i")) == 480 and tab.count(css(".dots .hollow")) == 167
+  expect tab.count(css(".dots i[style*='--size: 0.0775']")) == 30
+  tab.type("What to estimate", "Minutes to water: average")
+  expect tab.count(css(".dots .hollow")) == 0
+}
+
+test "the mosaic can be split by any two traits, or by one" {
+  tab = open_tab("/")
+  tab.type("Columns", "Sex")
+  tab.type("Rows", "Schooling")
+  expect tab.texts(css(".column-names span")) == ["Women", "Men"]
+  expect tab.texts(css(".row-names span")) == ["None", "Primary", "Secondary"]
+  expect tab.count(css(".tile")) == 6
+  tab.type("Rows", "Sex")
+  expect tab.count(css(".tile")) == 2
+}
