@@ -3,6 +3,7 @@ import ./rules/raking { Run }
 import ./views/headline { Headline }
 import ./views/mosaic { Mosaic }
 import ./views/targets { Targets }
+import ./views/timeline { Timeline }
 import ./views/transport { Transport }
 import ./workspace
 
@@ -28,4 +29,5 @@ view Raking(run: Run) {
     <Mosaic run={run}/>
     <Headline run={run}/>
   </div>
+  <Timeline run={run}/>
 }
