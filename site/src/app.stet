@@ -1,5 +1,7 @@
+import icons { Icon }
 import widgets/tooltips
 import ./rules/raking { Run }
+import ./views/data_dialog { DataDialog }
 import ./views/headline { Headline }
 import ./views/mosaic { Mosaic }
 import ./views/targets { Targets }
@@ -8,6 +10,8 @@ import ./views/transport { Transport }
 import ./workspace
 
 view Page() {
+  var is_editing = false
+
   <main>
     <header class="masthead">
       <hgroup>
@@ -16,8 +20,22 @@ view Page() {
           "Match the population one trait at a time. Each correction disturbs the last, so go round until they settle."
         </p>
       </hgroup>
+      <div class="row">
+        <span class="hint source">
+          "{workspace.source.name} · {workspace.study.survey.rows.size.with_noun("response", "responses")}"
+        </span>
+        <button on.click={@is_editing = true}>
+          <Icon name={icons.clipboard_paste}/> "Paste your data"
+        </button>
+      </div>
     </header>
+    if workspace.is_unsaved {
+      <p class="alert warning">
+        "This browser couldn't keep a copy of your data, so reloading the page will lose it."
+      </p>
+    }
     if workspace.run is some(run) { <Raking run={run}/> }
+    if @is_editing { <DataDialog on.close={@is_editing = false}/> }
     <tooltips.Tooltips/>
   </main>
 }

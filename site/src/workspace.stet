@@ -1,4 +1,6 @@
 // The data, the plan for raking it, and everything that follows from those two.
+import json
+import storage
 import ./rules/examples { Source }
 import ./rules/fit { TraitFit }
 import ./rules/outcome { Estimate, Outcome }
@@ -10,11 +12,21 @@ import ./rules/sample { Obstacle, Sample, Stopped }
 import ./rules/study { Study }
 import ./rules/survey { Survey }
 
-pub var source = examples.water_survey()
+// The data lasts through a reload, but goes with the tab, since it's other people's answers.
+live saved_source = storage.slot(
+  "source",
+  examples.water_survey(),
+  area: :session,
+  from_text: restore,
+  shows_notice: false,
+)
+
+pub live source = @saved_source.value
+pub live is_unsaved = @saved_source.has_failed
 pub var plan = Plan {}
 var outcome_label = ""
 
-pub live study = read(@source) catch _ { panic("the example can be read") }
+pub live study = read(@source) catch _ { panic("only data that can be read is kept") }
 live attempt = rake(@study, @plan)
 
 // There's no run while a category stops the process.
@@ -36,12 +48,24 @@ pub live estimates: List<Estimate> = if @run is some(run) and @headline is not n
   []
 }
 
+// The caller has checked that the texts can be read.
+pub fn load(texts: Source) {
+  @saved_source.set(texts)
+  @plan = Plan {}
+}
+
 pub fn choose_outcome(label: Str) { @outcome_label = label }
 
 type Attempt = raked(Run) | stopped(List<Obstacle>)
 
 fn read(texts: Source) -> Study fails Unreadable {
   Study(Survey.read(texts.responses), population.read(texts.shares))
+}
+
+fn restore(saved: Str) -> Source? {
+  texts = try json.try_decode<Source>(saved)
+  _ = read(texts) catch _ { return none }
+  texts
 }
 
 fn rake(loaded: Study, chosen: Plan) -> Attempt {

@@ -85,3 +85,11 @@ pub fn conflicting_targets() -> Source {
     shares: "Trait,Category,Share\nArea,Town,45\nArea,Hills,55\nWork,Trade,60\nWork,Farming,40",
   }
 }
+
+pub fn all() -> List<Source> { [water_survey(), missed_islands(), conflicting_targets()] }
+
+// An example keeps its name only while it's unchanged.
+pub fn named(responses: Str, shares: Str) -> Source {
+  all().first_where(example => example.responses == responses and example.shares == shares)
+    else Source { name: "Your data", responses, shares }
+}

@@ -10,6 +10,7 @@ pub view Timeline(run: Run) {
   live fits = workspace.fits
   live slot = 100.0 / F64(@fits.size)
 
+  // From the keyboard, the slider above does the same job.
   fn go_to_place(x: F64, width: F64) {
     playback.go_to((x / width * F64(@fits.size)).floor().to_int_clamped(0, run.last_step()))
   }
@@ -21,16 +22,16 @@ pub view Timeline(run: Run) {
         "Each bar is a trait's worst miss, in points, on a log scale. A green dot marks the trait that a step matched. Click a step to go there."
       </p>
     </header>
-    <div class="chart" class.crowded={@fits.size > 24}>
+    <div
+      class="chart"
+      role="img"
+      aria-label="Each trait's worst miss at each step"
+      class.crowded={@fits.size > 24}
+    >
       <div class="names">
         for scheme in run.sample.traits key scheme.name { <span>{scheme.name}</span> }
       </div>
-      <div
-        class="steps"
-        role="img"
-        aria-label="Each trait's worst miss at each step"
-        on.click={go_to_place(event.x, event.width)}
-      >
+      <div class="steps" role="presentation" on.click={go_to_place(event.x, event.width)}>
         <span
           class="cursor"
           style.left="{@slot * F64(playback.step)}%"

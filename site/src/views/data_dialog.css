@@ -1,0 +1,20 @@
+.data { width: min(62rem, 100vw - 1.5rem); max-width: none; }
+form { max-width: none; }
+.fields { display: grid; grid-template-columns: 3fr 2fr; gap: 1.25rem; }
+.field { display: flex; flex-direction: column; gap: 0.4rem; min-width: 0; }
+header { display: flex; align-items: center; justify-content: space-between; }
+
+textarea {
+  width: 100%;
+  height: min(19rem, 38vh);
+  max-height: none;
+  field-sizing: fixed;
+  font: 0.8rem / 1.5 ui-monospace, Menlo, Consolas, monospace;
+  white-space: pre;
+  resize: none;
+}
+
+@media (max-width: 700px) {
+  .fields { grid-template-columns: minmax(0, 1fr); }
+  textarea { height: 8rem; }
+}

@@ -1,0 +1,122 @@
+// Where the responses and the population's shares are pasted. Nothing changes until both can be
+// read.
+import browser
+import uploads
+import widgets/dialog
+import ../playback
+import ../rules/examples { Source }
+import ../rules/population
+import ../rules/study { Study }
+import ../rules/survey { Survey }
+import ../workspace
+
+pub view DataDialog(on.close) {
+  var responses = workspace.source.responses
+  var shares = workspace.source.shares
+  var responses_problem: Text? = none
+  var shares_problem: Text? = none
+
+  fn fill_in(texts: Source) {
+    (@responses, @shares) = (texts.responses, texts.shares)
+    (@responses_problem, @shares_problem) = (none, none)
+  }
+
+  fn submit() {
+    (@responses_problem, @shares_problem) = find_problems(@responses, @shares)
+    if @responses_problem is not none or @shares_problem is not none { return }
+    if @responses != workspace.source.responses or @shares != workspace.source.shares {
+      workspace.load(examples.named(@responses, @shares))
+      playback.go_to(0)
+    }
+
+    on.close()
+  }
+
+  <dialog.AlertDialog class="data" aria-label="Your data" on.close={on.close()}>
+    <form on.submit={submit()}>
+      <hgroup>
+        <h2>"Your data"</h2>
+        <p class="muted">
+          "Paste from a spreadsheet, or open CSV files. Nothing leaves this browser."
+        </p>
+      </hgroup>
+      <div class="fields">
+        <PasteField label="Responses" text={edit @responses} problem={edit @responses_problem}>
+          "Headings, then a row for each response. Have a column for each trait, and others for the answers to estimate."
+        </PasteField>
+        <PasteField label="Population shares" text={edit @shares} problem={edit @shares_problem}>
+          "A trait, a category and a share on each row. Use percentages, proportions or head counts."
+        </PasteField>
+      </div>
+      <div class="row">
+        <span class="hint">"Or try a made-up one:"</span>
+        for example in examples.all() key example.name {
+          <button type="button" class="small" on.click={fill_in(example)}>{example.name}</button>
+        }
+      </div>
+      <footer>
+        <button
+          type="button"
+          class="ghost"
+          on.click={fill_in(Source { name: "", responses: "", shares: "" })}
+        >
+          "Clear both"
+        </button>
+        <button type="button" on.click={on.close()}>"Cancel"</button>
+        <button class="primary">"Use this data"</button>
+      </footer>
+    </form>
+  </dialog.AlertDialog>
+}
+
+// Returns what's wrong with the responses, and what's wrong with the shares.
+fn find_problems(responses: Str, shares: Str) -> (Text?, Text?) {
+  margins = population.read(shares) catch in_shares {
+    _ = Survey.read(responses) catch in_responses {
+      return (in_responses.message, in_shares.message)
+    }
+
+    return (none, in_shares.message)
+  }
+
+  _ = Study(Survey.read(responses), margins) catch problem { return (problem.message, none) }
+  (none, none)
+}
+
+view PasteField(label: Str, edit text: Text, edit problem: Text?, children: view()) {
+  action open(files: List<File>) {
+    restart if running
+
+    file = files.first() else return
+    if await Files.read_text(file) is some(contents) {
+      (@text, @problem) = (contents, none)
+    } else {
+      @problem = "That file isn't UTF-8 text. Save it as “CSV UTF-8”, or copy and paste its cells."
+    }
+  }
+
+  <uploads.DropZone class="field" on.files={open(value)}>
+    <header>
+      <h3>{label}</h3>
+      <uploads.FileButton
+        class="small"
+        aria-label="Open a file of {label.lower_ascii()}"
+        accept=".csv,.tsv,.txt"
+        multiple={false}
+        on.files={open(value)}
+      >
+        "Open a file"
+      </uploads.FileButton>
+    </header>
+    <p class="hint">children()</p>
+    <textarea
+      aria-label={label}
+      aria-invalid={@problem is not none}
+      wrap="off"
+      spellcheck="false"
+      value={edit @text}
+      on.input={@problem = none}
+    ></textarea>
+    if @problem is some(message) { <p class="danger" role="alert">{message}</p> }
+  </uploads.DropZone>
+}
