@@ -11,3 +11,15 @@ main {
 h1 { font-size: 1.9rem; }
 
 .stage { display: grid; grid-template-columns: 22.5rem minmax(0, 1fr) 19.5rem; gap: 0.875rem; }
+.aftermath { display: grid; grid-template-columns: minmax(0, 3fr) minmax(0, 2fr); gap: 0.875rem; }
+
+@media (max-width: 1240px) {
+  .stage { grid-template-columns: repeat(2, minmax(0, 1fr)); }
+  .stage > :global(.mosaic) { grid-column: 1 / -1; order: -1; }
+  .aftermath { grid-template-columns: minmax(0, 1fr); }
+}
+
+@media (max-width: 700px) {
+  h1 { font-size: 1.6rem; }
+  .stage { grid-template-columns: minmax(0, 1fr); }
+}

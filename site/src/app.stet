@@ -1,9 +1,11 @@
 import icons { Icon }
 import widgets/tooltips
 import ./rules/raking { Run }
+import ./views/adjust { Adjust }
 import ./views/data_dialog { DataDialog }
 import ./views/headline { Headline }
 import ./views/mosaic { Mosaic }
+import ./views/stop { Stop }
 import ./views/targets { Targets }
 import ./views/timeline { Timeline }
 import ./views/transport { Transport }
@@ -34,7 +36,11 @@ view Page() {
         "This browser couldn't keep a copy of your data, so reloading the page will lose it."
       </p>
     }
-    if workspace.run is some(run) { <Raking run={run}/> }
+    if workspace.run is some(run) {
+      <Raking run={run}/>
+    } else {
+      <Stop on.edit={@is_editing = true}/>
+    }
     if @is_editing { <DataDialog on.close={@is_editing = false}/> }
     <tooltips.Tooltips/>
   </main>
@@ -48,4 +54,7 @@ view Raking(run: Run) {
     <Headline run={run}/>
   </div>
   <Timeline run={run}/>
+  <div class="aftermath">
+    <Adjust run={run}/>
+  </div>
 }

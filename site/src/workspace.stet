@@ -21,9 +21,11 @@ live saved_source = storage.slot(
   shows_notice: false,
 )
 
+live saved_plan = storage.slot("plan", Plan {}, area: :session, shows_notice: false)
+
 pub live source = @saved_source.value
-pub live is_unsaved = @saved_source.has_failed
-pub var plan = Plan {}
+pub live is_unsaved = @saved_source.has_failed or @saved_plan.has_failed
+pub live plan = @saved_plan.value
 var outcome_label = ""
 
 pub live study = read(@source) catch _ { panic("only data that can be read is kept") }
@@ -51,8 +53,10 @@ pub live estimates: List<Estimate> = if @run is some(run) and @headline is not n
 // The caller has checked that the texts can be read.
 pub fn load(texts: Source) {
   @saved_source.set(texts)
-  @plan = Plan {}
+  @saved_plan.set(Plan {})
 }
+
+pub fn use_plan(next: Plan) { @saved_plan.set(next) }
 
 pub fn choose_outcome(label: Str) { @outcome_label = label }
 

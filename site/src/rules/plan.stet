@@ -1,9 +1,21 @@
 // The evaluator's choices about how to rake. The same plan and data always give the same weights.
 import json { Json }
+import ./pasted
 
 // The most that a response may count, in tenths of the average weight. No cap can be below the
 // average itself.
 pub type Cap = Int where 10 <= it <= 1000
+
+// Reads a multiple of the average, such as 4.5, with at most one decimal.
+pub fn read_cap(typed: Str) -> Cap? {
+  tenths = (try pasted.read_number(typed)) * 10.0
+  if not tenths.is_near(tenths.round(), 1e-6) { return none }
+  Cap.of(try tenths.round().to_int())
+}
+
+pub fn cap_text(cap: Cap) -> Text {
+  if cap % 10 == 0 { "×{cap / 10}" } else { "×{cap / 10}.{cap % 10}" }
+}
 
 // How far a weighted share may be from its target, in millionths. 1,000 is a tenth of a point.
 pub type Tolerance = Int where 100 <= it <= 10_000
@@ -40,6 +52,9 @@ pub fn Plan.split(edit self, trait_name: Str, members: [Text]) {
 fn Merge.touches(self, trait_name: Str, members: [Text]) -> Bool {
   @trait_name == trait_name and @members.any(member => members.has(member))
 }
+
+expect ["1", " 4,5 ", "100"].map(typed => read_cap(typed)) == [10, 45, 1000]
+expect ["", "0.9", "-3", "4.55", "101", "five"].all(typed => read_cap(typed) is none)
 
 test "merging into a merged category makes one merge, and splitting undoes all of it" {
   var plan = Plan {}

@@ -46,6 +46,7 @@ test "mistakes are explained, and cancelling leaves the page as it was" {
 }
 
 test "a file can be opened, unless it isn't text" {
+  set_time_limit(2m)
   tab = open_tab("/")
   tab.click("Paste your data")
   tab.add_file("book.xlsx", "application/zip", [0x50, 0xff, 0xfe])

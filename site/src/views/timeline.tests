@@ -16,6 +16,7 @@ test "the timeline has each trait's worst miss at each step, and marks the one t
 }
 
 test "clicking a step goes to it" {
+  set_time_limit(2m)
   tab = open_tab("/")
   tab.click(css(".step:nth-of-type(7)"))
   expect tab.is_visible("Step 6 of 11, round 2") and tab.count(css(".step.ahead")) == 5

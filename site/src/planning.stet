@@ -1,0 +1,35 @@
+// The changes that can be made to the plan. Each one rewinds to equal weights, since the run that
+// follows from it is a new one.
+import ./playback
+import ./rules/plan { Cap, Plan, Tolerance }
+import ./workspace
+
+pub fn switch_to(next: Plan) {
+  if next == workspace.plan { return }
+  workspace.use_plan(next)
+  playback.go_to(0)
+}
+
+pub fn merge(trait_name: Str, members: [Text]) {
+  var next = copy workspace.plan
+  next.merge(trait_name, members)
+  switch_to(next)
+}
+
+pub fn split(trait_name: Str, members: [Text]) {
+  var next = copy workspace.plan
+  next.split(trait_name, members)
+  switch_to(next)
+}
+
+pub fn set_cap(cap: Cap?) { switch_to(Plan { ..workspace.plan, cap }) }
+
+pub fn set_tolerance(tolerance: Tolerance) { switch_to(Plan { ..workspace.plan, tolerance }) }
+
+// Going back to the order that was pasted gives the same plan as never having left it.
+pub fn set_order(names: List<Text>) {
+  is_as_pasted = names == workspace.study.traits().map(scheme => scheme.name)
+  switch_to(Plan { ..workspace.plan, order: if is_as_pasted { [] } else { names } })
+}
+
+pub fn undo_merges() { switch_to(Plan { ..workspace.plan, merges: [] }) }
