@@ -4,6 +4,7 @@ import ./rules/raking { Run }
 import ./views/adjust { Adjust }
 import ./views/data_dialog { DataDialog }
 import ./views/headline { Headline }
+import ./views/heaviest { Heaviest }
 import ./views/mosaic { Mosaic }
 import ./views/stop { Stop }
 import ./views/targets { Targets }
@@ -55,6 +56,7 @@ view Raking(run: Run) {
   </div>
   <Timeline run={run}/>
   <div class="aftermath">
+    <Heaviest run={run}/>
     <Adjust run={run}/>
   </div>
 }

@@ -117,6 +117,8 @@ fn category_totals(sample: Sample, t: Size, members: [List<Part>]) -> List<F64> 
 
 pub fn Run.last_step(self) -> Size { @steps.size - 1 }
 
+pub fn Run.final_weights(self) -> [Weight] { @steps[@last_step()].weights }
+
 // The trait that a step matches, and the round that it's in. Steps and rounds count from 1.
 pub fn Run.trait_at(self, step: Int) -> Size {
   require step >= 1
