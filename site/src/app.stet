@@ -10,6 +10,7 @@ import ./views/stop { Stop }
 import ./views/targets { Targets }
 import ./views/timeline { Timeline }
 import ./views/transport { Transport }
+import ./views/trials { Trials }
 import ./workspace
 
 view Page() {
@@ -59,4 +60,5 @@ view Raking(run: Run) {
     <Heaviest run={run}/>
     <Adjust run={run}/>
   </div>
+  <Trials/>
 }

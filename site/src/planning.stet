@@ -1,11 +1,30 @@
 // The changes that can be made to the plan. Each one rewinds to equal weights, since the run that
 // follows from it is a new one.
 import ./playback
+import ./rules/examples { Source }
 import ./rules/plan { Cap, Plan, Tolerance }
+import ./rules/trial { Trial }
 import ./workspace
+
+var earlier = List<Trial>()
+
+// Each plan that has been raked with this data, in the order that they were first tried.
+pub live trials: List<Trial> = match workspace.run {
+  some(run) if not @earlier.any(it => it.plan == workspace.plan) =>
+    @earlier + [Trial.of(workspace.plan, run)]
+  else => @earlier
+}
+
+// The caller has checked that the texts can be read.
+pub fn start_over(texts: Source) {
+  @earlier = []
+  workspace.load(texts)
+  playback.go_to(0)
+}
 
 pub fn switch_to(next: Plan) {
   if next == workspace.plan { return }
+  @earlier = @trials
   workspace.use_plan(next)
   playback.go_to(0)
 }

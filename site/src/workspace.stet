@@ -50,7 +50,6 @@ pub live estimates: List<Estimate> = if @run is some(run) and @headline is not n
   []
 }
 
-// The caller has checked that the texts can be read.
 pub fn load(texts: Source) {
   @saved_source.set(texts)
   @saved_plan.set(Plan {})

@@ -22,6 +22,13 @@ pub fn tolerance_text(tolerance: Int) -> Text {
   if points == "1" { "1 point" } else { "{points} points" }
 }
 
+// Names each category that was made by merging, as in "Age: 18–24 + 25–39".
+pub fn merged_categories(run: Run) -> List<Text> {
+  run.sample.traits.flat_map(scheme => {
+    scheme.categories.filter(it => it.members.size > 1).map(it => "{scheme.name}: {it.name()}")
+  })
+}
+
 pub fn caption(run: Run, fits: [List<TraitFit>], step: Size) -> Caption {
   if step == run.last_step() { return ending(run, fits[step]) }
   if step == 0 {

@@ -3,7 +3,7 @@
 import browser
 import uploads
 import widgets/dialog
-import ../playback
+import ../planning
 import ../rules/examples { Source }
 import ../rules/population
 import ../rules/study { Study }
@@ -25,8 +25,7 @@ pub view DataDialog(on.close) {
     (@responses_problem, @shares_problem) = find_problems(@responses, @shares)
     if @responses_problem is not none or @shares_problem is not none { return }
     if @responses != workspace.source.responses or @shares != workspace.source.shares {
-      workspace.load(examples.named(@responses, @shares))
-      playback.go_to(0)
+      planning.start_over(examples.named(@responses, @shares))
     }
 
     on.close()

@@ -1,0 +1,50 @@
+// What came of one plan, kept so that it can be compared with the others.
+import ./fit
+import ./plan { Plan }
+import ./raking { Run }
+import ./story
+import ./weights { Weight }
+
+// The weights are kept by response, so that a trial can estimate an outcome that's chosen later.
+pub data Trial {
+  plan: Plan,
+  description: Text,
+  is_converged: Bool,
+  effective_size: F64,
+  by_response: List<Weight>,
+}
+
+pub fn Trial.of(chosen: Plan, run: Run) -> Trial {
+  Trial {
+    plan: chosen,
+    description: describe(chosen, run),
+    is_converged: run.is_converged_at(run.last_step()),
+    effective_size: fit.effective_size(run.sample, run.final_weights()),
+    by_response: weights.of_responses(run.sample, run.final_weights()),
+  }
+}
+
+// The weighted average of the values that are there.
+pub fn Trial.estimate(self, values: [F64?]) -> F64 {
+  var total = 0.0, sum = 0.0
+  for response, weight in @by_response {
+    value = values[response] else continue
+    total += F64(weight)
+    sum += F64(weight) * value
+  }
+
+  sum / total
+}
+
+// Lists the ways in which a plan differs from plain raking.
+fn describe(chosen: Plan, run: Run) -> Text {
+  var parts = List<Text>()
+  if chosen.cap is some(cap) { parts.push("Capped at {plan.cap_text(cap)}") }
+  parts.append(story.merged_categories(run).map(name => "Merged {name}"))
+  if chosen.tolerance != (Plan {}).tolerance {
+    parts.push("Within {story.tolerance_text(chosen.tolerance)}")
+  }
+
+  if not chosen.order.is_empty() { parts.push(chosen.order.join(" → ")) }
+  if parts.is_empty() { "Plain raking" } else { parts.join(" · ") }
+}
