@@ -1,8 +1,10 @@
 import icons { Icon }
+import widgets/toasts
 import widgets/tooltips
 import ./rules/raking { Run }
 import ./views/adjust { Adjust }
 import ./views/data_dialog { DataDialog }
+import ./views/export_dialog { ExportDialog }
 import ./views/headline { Headline }
 import ./views/heaviest { Heaviest }
 import ./views/mosaic { Mosaic }
@@ -15,6 +17,7 @@ import ./workspace
 
 view Page() {
   var is_editing = false
+  var is_exporting = false
 
   <main>
     <header class="masthead">
@@ -31,6 +34,9 @@ view Page() {
         <button on.click={@is_editing = true}>
           <Icon name={icons.clipboard_paste}/> "Paste your data"
         </button>
+        <button disabled={workspace.run is none} on.click={@is_exporting = true}>
+          <Icon name={icons.download}/> "Export"
+        </button>
       </div>
     </header>
     if workspace.is_unsaved {
@@ -44,6 +50,10 @@ view Page() {
       <Stop on.edit={@is_editing = true}/>
     }
     if @is_editing { <DataDialog on.close={@is_editing = false}/> }
+    if @is_exporting and workspace.run is some(run) {
+      <ExportDialog run={run} on.close={@is_exporting = false}/>
+    }
+    <toasts.ToastList/>
     <tooltips.Tooltips/>
   </main>
 }

@@ -1,0 +1,78 @@
+import ./fixtures { sample_of, village, village_responses, village_shares }
+import ./plan { Plan }
+
+fn exported(responses: Str, shares: Str, cap: plan.Cap? = none) -> List<Text> {
+  run = Run(sample_of(responses, shares), cap, 1000)
+  file = weights_csv(Survey.read(responses), run)
+  expect file.starts_with("\u{feff}")
+  file.lines().map(line => Text(line))
+}
+
+test "each response is written in its place, with one weight" {
+  lines = exported(village_responses, village_shares)
+  expect lines.size == 11
+  expect lines[0] == "Region,Age,Water,Minutes,weight,effective_sample_size,converged"
+  expect lines[5] == "Town,Old,yes,,0.440000,5.25,yes"
+  expect lines[7] == "Town,Young,yes,10,1.178571,5.25,yes"
+  expect lines[10] == "Hills,Young,no,60,3.642857,5.25,yes"
+}
+
+test "weights that didn't converge say so on every row" {
+  expect exported(village_responses, village_shares, cap: 20)[1..]
+    .all(line => line.ends_with(",no"))
+}
+
+test "a column that's already called weight is kept, and no cell can run as a formula" {
+  expect exported("Region,Weight,Note\nTown,-70,=1+1", "Region,Town,100") == [
+    "Region,Weight,Note,weight_2,effective_sample_size,converged",
+    `"Town","-70","'=1+1","1.000000","1.00","yes"`,
+  ]
+}
+
+test "the note gives the plan, the verdict and the cost" {
+  var merging = Plan {}
+  merging.merge("Age", ["Old", "Young"])
+  expect method_note(Run(sample_of(village_responses, village_shares, merging), 30, 1000))
+    == [
+      "We raked 10 responses to population shares for Region, Age.",
+      "We merged Age: Young + Old.",
+      "Weights were capped at ×3 the average.",
+      "Raking converged after 1 step, with every share within 0.1 points of its target.",
+      "Weights average 1, and run from 0.625000 to 2.500000.",
+      "Kish's effective sample size is 6.40, a design effect of 1.56.",
+    ].join(" ")
+  expect method_note(Run(village(), 20, 1000)).contains("Raking did not converge")
+}
+
+type Level = Int where 0 <= it <= 2
+
+// This goes from text to text, so it covers the reading and writing that the claims leave out.
+test "the file keeps the rules" (people: List<(Level, Level)>, is_capped: Bool, is_merged: Bool) {
+  var responses = "A,B\n0,0\n1,1\n2,2", chosen = Plan {}
+  for (a, b) in people { responses.add("\n{a},{b}") }
+  if is_merged { chosen.merge("A", ["0", "2"]) }
+  sample = sample_of(responses, "A,0,20\nA,1,30\nA,2,50\nB,0,40\nB,1,35\nB,2,25", chosen)
+  run = Run(sample, if is_capped { 25 } else { none }, 1000)
+  rows = csv.rows(weights_csv(Survey.read(responses), run), ',')
+  body = rows[1..]
+  expect body.map(row => "{row[0]},{row[1]}").join("\n") == responses[4..]
+  expect body.all(row => weight_of(row) > 0.0)
+  expect body.all(row => body.all(other => row[..2] != other[..2] or row[2] == other[2]))
+
+  misses_in_a: List<F64> = if is_merged {
+    [miss(body, 0, "1", 0.3)]
+  } else {
+    [miss(body, 0, "0", 0.2), miss(body, 0, "1", 0.3), miss(body, 0, "2", 0.5)]
+  }
+
+  misses =
+    misses_in_a + [miss(body, 1, "0", 0.4), miss(body, 1, "1", 0.35), miss(body, 1, "2", 0.25)]
+  expect (body[0][4] == "yes") == misses.all(it => it <= 0.001)
+}
+
+fn weight_of(row: [Text]) -> F64 { row[2].to_float() else panic("a weight is a number") }
+
+fn miss(rows: [List<Text>], column: Size, category: Str, target: F64) -> F64 {
+  part = rows.filter(row => row[column] == category).sum(row => weight_of(row))
+  (part / rows.sum(row => weight_of(row)) - target).abs()
+}

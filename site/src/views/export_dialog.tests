@@ -1,0 +1,30 @@
+import test_tabs { css }
+import ../pages { open_village }
+
+with test_tabs
+
+test "the export has the final weights, even from the first step" {
+  tab = open_village()
+  tab.click("Export")
+  expect tab.texts(css(".export dd")) == ["10", "5"] and tab.count(css(".export .alert")) == 0
+  tab.click("Download CSV")
+  file = tab.downloads()[0]
+  expect file.name == "weights.csv"
+  expect file.body.ends_with("Hills,Young,no,60,3.642857,5.25,yes\r\n")
+  tab.click("Copy the note")
+  expect (tab.copied() else "").contains("Kish's effective sample size is 5.25")
+}
+
+test "weights that didn't converge come with a warning" {
+  tab = open_village()
+  tab.type("Another cap", "2")
+  tab.click("Set the cap")
+  tab.click("Export")
+  expect tab.has_text(css(".export .alert"), "did not converge")
+  tab.click("Download CSV")
+  expect tab.downloads()[0].name == "weights-not-converged.csv"
+}
+
+test "there's nothing to export while raking is stopped" {
+  expect open_village("Region,Town,50\nRegion,Hills,40\nRegion,Isles,10").is_disabled("Export")
+}
