@@ -30,6 +30,9 @@ body { font-variant-numeric: tabular-nums; }
 h1, h2 { font-family: var(--font-heading); letter-spacing: -0.01em; }
 
 .panel {
+  /* Tables and sortable lists take their color from this. */
+  --background: var(--sheet);
+
   display: flex;
   flex-direction: column;
   gap: 0.75rem;
@@ -40,5 +43,6 @@ h1, h2 { font-family: var(--font-heading); letter-spacing: -0.01em; }
   background: var(--sheet);
 }
 
-.panel h2 { font-size: 1.3rem; }
+.panel h2, dialog h2 { font-size: 1.3rem; }
+h2, h3, h4 { margin-block: 0; }
 .hint { color: var(--muted-foreground); font-size: 0.85rem; }

@@ -11,7 +11,7 @@ main {
 h1 { font-size: 1.9rem; }
 
 .stage { display: grid; grid-template-columns: 22.5rem minmax(0, 1fr) 19.5rem; gap: 0.875rem; }
-.aftermath { display: grid; grid-template-columns: minmax(0, 3fr) minmax(0, 2fr); gap: 0.875rem; }
+.aftermath { display: grid; grid-template-columns: minmax(0, 6fr) minmax(0, 5fr); gap: 0.875rem; }
 
 @media (max-width: 1240px) {
   .stage { grid-template-columns: repeat(2, minmax(0, 1fr)); }

@@ -32,7 +32,7 @@ pub fn merged_categories(run: Run) -> List<Text> {
 pub fn caption(run: Run, fits: [List<TraitFit>], step: Size) -> Caption {
   if step == run.last_step() { return ending(run, fits[step]) }
   if step == 0 {
-    return Caption { title: "Everyone counts once", detail: worst_miss(fits[0], "the sample") }
+    return Caption { title: "Everyone counts once", detail: imbalance(fits[0]) }
   }
 
   t = run.trait_at(step)
@@ -47,10 +47,21 @@ pub fn caption(run: Run, fits: [List<TraitFit>], step: Size) -> Caption {
   }
 }
 
-fn worst_miss(fits: [TraitFit], of_what: Str) -> Text {
+fn imbalance(fits: [TraitFit]) -> Text {
+  named = fits.flat_map(it => it.categories.map(category => (it.name, category)))
+  (scarce_trait, scarce) = named.min_by(it => it.1.gap()) else panic("a run has a trait")
+  (common_trait, common) = named.max_by(it => it.1.gap()) else panic("a run has a trait")
+  "The sample has too few in {against_target(scarce_trait, scarce)}, and too many in {against_target(common_trait, common)}."
+}
+
+fn against_target(trait_name: Str, category: CategoryFit) -> Text {
+  "{trait_name} “{category.name}” ({share_text(category.share)}, target {share_text(category.target)})"
+}
+
+fn worst_miss(fits: [TraitFit]) -> Text {
   worst_trait = fits.max_by(it => it.gap()) else panic("a run has a trait")
   category = worst_trait.worst()
-  "{worst_trait.name} is furthest off: “{category.name}” is {share_text(category.share)} of {of_what}, but {share_text(category.target)} of the population."
+  "{worst_trait.name} is furthest off: “{category.name}” is {share_text(category.share)} of the weight, but {share_text(category.target)} of the population."
 }
 
 fn correction(before: TraitFit, after: TraitFit) -> Text {
@@ -90,7 +101,7 @@ fn ending(run: Run, fits: [TraitFit]) -> Caption {
     } else {
       "Still unsettled after {raking.max_rounds} rounds"
     },
-    detail: "{worst_miss(fits, "the weight")} {advice(run, fits)}",
+    detail: "{worst_miss(fits)} {advice(run, fits)}",
   }
 }
 

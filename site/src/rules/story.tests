@@ -8,7 +8,7 @@ fn told(run: Run, step: Size? = none) -> Text {
 test "each step says what it scaled and what that disturbed" {
   run = Run(village(), none, 1000)
   expect told(run, step: 0).starts_with(
-    "Everyone counts once. Region is furthest off: “Town” is 80.0% of the sample, but 50.0% of the population."
+    "Everyone counts once. The sample has too few in Region “Hills” (20.0%, target 50.0%), and too many in Region “Town” (80.0%, target 50.0%)."
   )
   expect told(run, step: 1)
     == "Matched Region. “Hills” went up ×2.50 and “Town” down ×0.63. Age is still 22.5 points off."
@@ -21,6 +21,7 @@ test "a cap that's too low is blamed, with the least that could work" {
   run = Run(village(), 20, 1000)
   expect told(run, step: 1).starts_with("Couldn't match Region.")
   expect told(run).starts_with("Stuck after")
+  expect told(run).contains("“Town” is 60.0% of the weight, but 50.0% of the population.")
   expect told(run).ends_with("“Hills” alone needs a cap of at least 2.5.")
 }
 

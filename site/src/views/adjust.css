@@ -1,13 +1,13 @@
 h3 { font-size: 0.95rem; }
 .setting { display: flex; flex-wrap: wrap; align-items: center; gap: 0.375rem 0.5rem; }
-.setting h3 { width: 9rem; }
+.setting h3 { width: 9.25rem; }
 form { display: flex; flex-direction: row; gap: 0.25rem; }
-form input { width: 4.25rem; }
+form input { width: 4.5rem; }
 
 .ending { padding: 0.6rem 0.75rem; border-radius: 8px; background: color-mix(in oklab, var(--on) 11%, transparent); font-size: 0.9rem; }
 .ending.off { background: color-mix(in oklab, var(--off) 11%, transparent); }
 
-.merger { display: grid; flex: 1; gap: 0.3rem; min-width: 0; }
+.merger { display: grid; flex: 1; gap: 0.3rem; min-width: 0; padding-block: 0.25rem; }
 h4 { font-size: 0.9rem; }
 .chips { display: flex; flex-wrap: wrap; gap: 0.3rem; max-height: 12rem; overflow-y: auto; }
 

@@ -20,7 +20,10 @@ header { display: flex; flex-wrap: wrap; align-items: center; justify-content: s
   transition: all var(--glide);
 }
 
-.column-names span { bottom: 0.3rem; max-height: 1.8rem; padding-inline: 2px; text-align: center; grid-template-columns: minmax(0, 1fr); }
+.column-names span { display: block; bottom: 0.3rem; max-height: 2.2em; padding-inline: 2px; text-align: center; text-overflow: ellipsis; }
+
+/* The last name can lean into the panel's padding. */
+.column-names span:last-child { min-width: 3.1rem; padding: 0; }
 .row-names span { inset-inline: 0 0.4rem; align-content: center; text-align: end; grid-template-columns: minmax(0, 1fr); overflow-wrap: anywhere; }
 
 .tile {

@@ -1,4 +1,4 @@
-.traits { display: grid; gap: 0.25rem; max-height: 36rem; margin-inline: -0.625rem; overflow-y: auto; }
+.traits { display: grid; gap: 0.4rem; max-height: 36rem; margin-inline: -0.625rem; overflow-y: auto; }
 .trait { padding: 0.375rem 0.625rem; border-radius: 8px; transition: background-color var(--glide); }
 .matched { background: color-mix(in oklab, var(--on) 11%, transparent); }
 header { display: flex; align-items: baseline; justify-content: space-between; gap: 0.5rem; }
@@ -17,7 +17,7 @@ li {
   gap: 0.375rem;
   margin: 0;
   font-size: 0.82rem;
-  line-height: 1.6;
+  line-height: 1.7;
 }
 
 .name { overflow: hidden; text-overflow: ellipsis; white-space: nowrap; }

@@ -1,6 +1,6 @@
 header { display: flex; flex-wrap: wrap; align-items: baseline; gap: 0.125rem 1rem; }
 
-.chart { --row: 2.1rem; display: grid; grid-template-columns: auto minmax(0, 1fr); gap: 0.75rem; }
+.chart { --row: 2.2rem; display: grid; grid-template-columns: auto minmax(0, 1fr); gap: 0.75rem; }
 
 .names span {
   display: block;
@@ -16,7 +16,7 @@ header { display: flex; flex-wrap: wrap; align-items: baseline; gap: 0.125rem 1r
 
 .steps { position: relative; display: flex; cursor: pointer; }
 .step { position: relative; flex: 1; min-width: 0; transition: opacity var(--glide); }
-.step.ahead { opacity: 0.4; }
+.step.ahead { opacity: 0.55; }
 .step:hover { background: color-mix(in oklab, var(--foreground) 5%, transparent); opacity: 1; }
 
 .cursor {
@@ -31,8 +31,9 @@ header { display: flex; flex-wrap: wrap; align-items: baseline; gap: 0.125rem 1r
   display: flex;
   align-items: end;
   justify-content: center;
-  gap: 0.3rem;
+  position: relative;
   height: var(--row);
+  padding-top: 0.4rem;
   border-bottom: 1px solid var(--border);
   color: var(--on);
 }
@@ -40,9 +41,9 @@ header { display: flex; flex-wrap: wrap; align-items: baseline; gap: 0.125rem 1r
 .miss.off { color: var(--off); }
 .bar { width: min(1.5rem, 70%); min-height: 2px; border-radius: 2px 2px 0 0; background: currentColor; }
 .matched { width: min(0.7rem, 100%); aspect-ratio: 1; border-radius: 50%; background: currentColor; translate: 0 50%; }
-.gap { font-size: 0.75rem; line-height: 1.3; }
+.gap { position: absolute; left: calc(50% + 1rem); font-size: 0.75rem; line-height: 1.3; }
 .crowded .gap { display: none; }
 
-@media (max-width: 1100px) {
+@media (max-width: 1240px) {
   .gap { display: none; }
 }

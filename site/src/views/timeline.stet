@@ -26,7 +26,7 @@ pub view Timeline(run: Run) {
       class="chart"
       role="img"
       aria-label="Each trait's worst miss at each step"
-      class.crowded={@fits.size > 24}
+      class.crowded={@fits.size > 14}
     >
       <div class="names">
         for scheme in run.sample.traits key scheme.name { <span>{scheme.name}</span> }
