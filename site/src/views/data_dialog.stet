@@ -5,14 +5,18 @@ import uploads
 import widgets/dialog
 import ../planning
 import ../rules/examples { Source }
+import ../rules/plan { Plan }
 import ../rules/population
 import ../rules/study { Study }
 import ../rules/survey { Survey }
 import ../workspace
 
-pub view DataDialog(on.close) {
-  var responses = workspace.source.responses
-  var shares = workspace.source.shares
+const sample_responses = "Region,Age,Safe water\nTown,60+,yes\nHills,Under 60,no\n…"
+const sample_shares = "Region,Town,45\nRegion,Hills,55\nAge,Under 60,80\nAge,60+,20"
+
+pub view DataDialog(start: Source, on.close) {
+  var responses = start.responses
+  var shares = start.shares
   var responses_problem: Text? = none
   var shares_problem: Text? = none
 
@@ -40,10 +44,20 @@ pub view DataDialog(on.close) {
         </p>
       </hgroup>
       <div class="fields">
-        <PasteField label="Responses" text={edit @responses} problem={edit @responses_problem}>
+        <PasteField
+          label="Responses"
+          placeholder={sample_responses}
+          text={edit @responses}
+          problem={edit @responses_problem}
+        >
           "Headings, then a row for each response. Have a column for each trait, and others for the answers to estimate."
         </PasteField>
-        <PasteField label="Population shares" text={edit @shares} problem={edit @shares_problem}>
+        <PasteField
+          label="Population shares"
+          placeholder={sample_shares}
+          text={edit @shares}
+          problem={edit @shares_problem}
+        >
           "A trait, a category and a share on each row. Use percentages, proportions or head counts."
         </PasteField>
       </div>
@@ -54,13 +68,9 @@ pub view DataDialog(on.close) {
         }
       </div>
       <footer>
-        <button
-          type="button"
-          class="ghost"
-          on.click={fill_in(Source { name: "", responses: "", shares: "" })}
-        >
-          "Clear both"
-        </button>
+        if workspace.plan != (Plan {}) {
+          <span class="hint">"New data clears your cap and merges."</span>
+        }
         <button type="button" on.click={on.close()}>"Cancel"</button>
         <button class="primary">"Use this data"</button>
       </footer>
@@ -82,7 +92,13 @@ fn find_problems(responses: Str, shares: Str) -> (Text?, Text?) {
   (none, none)
 }
 
-view PasteField(label: Str, edit text: Text, edit problem: Text?, children: view()) {
+view PasteField(
+  label: Str,
+  placeholder: Str,
+  edit text: Text,
+  edit problem: Text?,
+  children: view(),
+) {
   action open(files: List<File>) {
     restart if running
 
@@ -111,6 +127,7 @@ view PasteField(label: Str, edit text: Text, edit problem: Text?, children: view
     <textarea
       aria-label={label}
       aria-invalid={@problem is not none}
+      placeholder={placeholder}
       wrap="off"
       spellcheck="false"
       value={edit @text}

@@ -40,9 +40,21 @@ test "mistakes are explained, and cancelling leaves the page as it was" {
   expect tab.is_visible("The responses have no column called “Region”.")
   tab.click("Cancel")
   expect tab.is_visible("Step 1 of 11, round 1")
-  tab.click("Paste your data")
+  tab.click("Edit")
   tab.click("Use this data")
   expect tab.is_visible("Step 1 of 11, round 1")
+}
+
+test "pasting starts from empty fields, and editing from the data in use" {
+  tab = open_village()
+  tab.click("Paste your data")
+  expect tab.value("Responses") == "" and tab.value("Population shares") == ""
+  tab.click("Use this data")
+  expect tab.count(css(".field [role=alert]")) == 2
+  tab.press("escape")
+  tab.click("Edit")
+  expect tab.value("Responses") == village_responses
+  expect tab.value("Population shares") == village_shares
 }
 
 test "a file can be opened, unless it isn't text" {
