@@ -64,8 +64,29 @@ fn lay_out_columns(sample: Sample, across: Size, parts: [Int]) -> List<Column> {
   columns
 }
 
-// Where one of a tile's dots goes, in percent of the tile. Steps of the golden ratio keep the dots
-// evenly spread however the tile is stretched, so they never have to change places.
-pub fn dot_place(at: Size, count: Size) -> (F64, F64) {
-  (100.0 * (0.5 + F64(at) * 0.6180339887).floor_mod(1.0), 100.0 * (F64(at) + 0.5) / F64(count))
+// Whether a response gave the answer that's being estimated, another one, or none.
+pub type Mark = solid | hollow | faint
+
+// The dots of a tile that have the same weight and mark, as an SVG path in percent of the tile.
+pub data Cluster { group: Size, mark: Mark, path: Text }
+
+// Steps of the golden ratio keep the dots evenly spread however the tile is stretched, so they
+// never have to change places. With no `answers`, they're all solid.
+pub fn scatter(sample: Sample, responses: [Size], answers: [F64?]) -> List<Cluster> {
+  var clusters = Map<(Size, Mark), Cluster>()
+  for at, response in responses {
+    group = sample.group_of[response]
+    mark = if answers.is_empty() { Mark.solid } else { mark_for(answers[response]) }
+    x = 100.0 * (0.5 + F64(at) * 0.6180339887).floor_mod(1.0)
+    y = 100.0 * (F64(at) + 0.5) / F64(responses.size)
+    edit cluster = clusters.get_or_insert((group, mark), Cluster { group, mark, path: "" })
+    cluster.path.add("M{x.to_fixed(1)} {y.to_fixed(1)}h.01")
+  }
+
+  clusters.values()
+}
+
+fn mark_for(answer: F64?) -> Mark {
+  value = answer else return :faint
+  if value > 0.0 { :solid } else { :hollow }
 }

@@ -7,8 +7,8 @@ import ../rules/tiling { Tile, Tiling }
 import ../rules/weights
 import ../workspace
 
-// With more responses than this, the dots would be specks, and slow to move.
-const max_dots = 1500
+// With more responses than this, the dots would be specks.
+const max_dots = 2000
 
 pub view Mosaic(run: Run) {
   var across_name = ""
@@ -50,7 +50,11 @@ view Picture(run: Run, laid_out: Tiling, rows: Trait, has_rows: Bool) {
   <div class="picture" class.has-rows={has_rows}>
     <div class="column-names" aria-hidden="true">
       for c, column in laid_out.columns key c {
-        <span style.left="{column.span.start}%" style.width="{column.span.length}%">
+        <span
+          class.narrow={column.span.length < 5.0}
+          style.left="{column.span.start}%"
+          style.width="{column.span.length}%"
+        >
           {column.name}
         </span>
       }
@@ -106,24 +110,25 @@ view Patch(run: Run, tile: Tile, name: Str) {
   </div>
 }
 
-// A dot's area is its response's share of the weight.
+// A dot is the round end of a very short line, so it stays round however its tile is stretched.
+// Dots that look alike share a path, which is much quicker to animate than an element for each.
 view Dots(run: Run, responses: [Size]) {
-  live by_group = run.steps[playback.step].weights
   live is_share = workspace.headline?.is_share() else false
+  live clusters =
+    tiling.scatter(run.sample, responses, if @is_share { workspace.answers[..] } else { [] })
+  live by_group = run.steps[playback.step].weights
 
-  <div class="dots">
-    for at, response in responses key at {
-      (x, y) = tiling.dot_place(at, responses.size)
-      share = weights.multiple(@by_group[run.sample.group_of[response]]) / F64(run.sample.size())
-      <i
-        class.hollow={@is_share and workspace.answers[response] == 0.0}
-        class.unanswered={@is_share and workspace.answers[response] is none}
-        style.left="{x.round_to(2)}%"
-        style.top="{y.round_to(2)}%"
-        style.--size={share.sqrt().round_to(4)}
-      ></i>
+  <svg class="dots" viewBox="0 0 100 100" preserveAspectRatio="none" aria-hidden="true">
+    for cluster in @clusters key (cluster.group, cluster.mark) {
+      // A dot's area is its response's share of the weight.
+      size =
+        (weights.multiple(@by_group[cluster.group]) / F64(run.sample.size())).sqrt().round_to(4)
+      <path class="dot-{cluster.mark.name}" d={cluster.path} style.--size={size}/>
+      if cluster.mark == :hollow {
+        <path class="hole" d={cluster.path} style.--size={size}/>
+      }
     }
-  </div>
+  </svg>
 }
 
 view Legend(has_dots: Bool) {

@@ -1,4 +1,4 @@
-import test_tabs { css, open_tab }
+import test_tabs { BrowserTab, css, open_tab }
 
 with test_tabs
 
@@ -17,14 +17,30 @@ test "the columns meet the population's edges once their trait is matched" {
   expect ["30%", "57%", "82%"].all(edge => tab.count(css(".target-edge[style*='{edge}']")) == 1)
 }
 
+fn count_dots(tab: BrowserTab, selector: Str) -> Int {
+  var dots = 0
+  for tile in 1..=tab.count(css(".tile")) {
+    paths = ".tile:nth-of-type({tile}) path"
+    for at in 1..=tab.count(css(paths)) {
+      path = css("{paths}:nth-of-type({at}){selector}")
+      if tab.count(path) == 1 {
+        dots += (tab.attribute(path, "d") else "").bytes.count(byte => byte == 'M')
+      }
+    }
+  }
+
+  dots
+}
+
 // 313 of the 480 have safe water. A remote dot's size is the square root of 2.88 / 480.
 test "each response has a dot, which shows its answer and its weight" {
+  set_time_limit(2m)
   tab = open_tab("/")
   tab.click("Match Region")
-  expect tab.count(css(".dots i")) == 480 and tab.count(css(".dots .hollow")) == 167
-  expect tab.count(css(".dots i[style*='--size: 0.0775']")) == 30
+  expect count_dots(tab, ".dot-solid") == 313 and count_dots(tab, ".dot-hollow") == 167
+  expect count_dots(tab, ":not(.hole)[style*='--size: 0.0775']") == 30
   tab.type("What to estimate", "Minutes to water: average")
-  expect tab.count(css(".dots .hollow")) == 0
+  expect count_dots(tab, ".dot-solid") == 480
 }
 
 test "the mosaic can be split by any two traits, or by one" {

@@ -16,7 +16,7 @@
 
 h2 { font-size: 1.45rem; }
 .caption { display: grid; gap: 0.125rem; overflow-wrap: anywhere; }
-.controls { display: grid; gap: 0.375rem; }
+.controls { display: grid; grid-template-columns: minmax(0, 1fr); gap: 0.375rem; }
 .buttons, .scrubber { display: flex; align-items: center; gap: 0.375rem; }
 .next { flex: 1; min-width: 0; justify-content: space-between; }
 .next span { overflow: hidden; text-overflow: ellipsis; white-space: nowrap; }
