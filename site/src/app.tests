@@ -1,5 +1,6 @@
 // The example's figures come from a separate program, which rakes one response at a time.
 import test_tabs { css, open_tab, wait }
+import ./pages
 
 with test_tabs
 
@@ -73,4 +74,20 @@ test "the estimate's line is drawn as far as the step on show" {
   tab.click("Match Region")
   expect tab.texts(css(".headline .tick")) == ["45", "50", "55", "60", "65", "70"]
   expect tab.attribute(css(".so-far"), "points") == "36.0,40.6 57.5,100.6"
+}
+
+test "the page fits a phone" {
+  set_time_limit(2m)
+  tab = open_tab("/")
+  tab.resize(360, 740)
+  expect not tab.overflows_horizontally(css("html"))
+  tab.click("Cap at ×3")
+  tab.click("Skip to the end")
+  expect not tab.overflows_horizontally(css("html"))
+}
+
+test "clicking and typing at random never breaks the page" {
+  set_time_limit(3m)
+  tab = pages.open_village()
+  tab.run_random_steps(60)
 }

@@ -4,8 +4,8 @@ import ./rules/fixtures
 
 pub fn paste_data(tab: BrowserTab, responses: Str, shares: Str) {
   tab.click("Paste your data")
-  tab.type("Responses", responses)
-  tab.type("Population shares", shares)
+  tab.paste("Responses", responses)
+  tab.paste("Population shares", shares)
   tab.click("Use this data")
 }
 

@@ -1,0 +1,38 @@
+// The largest survey that the page takes, from pasting it to exporting its weights.
+import random
+import test_tabs { css, open_tab }
+import ./pages { paste_data }
+
+with test_tabs
+
+// Six traits of four categories, so nearly all 4,096 combinations turn up. Each trait's first
+// category has about 40% of the responses, and a target of 25%.
+fn large_survey() -> (Text, Text) {
+  var rng = random.new(1), responses = "T0,T1,T2,T3,T4,T5,Answer\n", shares = ""
+  for _ in 0..50_000 {
+    for _ in 0..6 { responses.add("c{rng.below(5) % 4},") }
+    responses.add(if rng.chance(0.5) { "yes\n" } else { "no\n" })
+  }
+
+  for t in 0..6 {
+    for c in 0..4 { shares.add("T{t},c{c},25\n") }
+  }
+
+  (responses, shares)
+}
+
+test "50,000 responses are raked, capped and exported" {
+  set_time_limit(3m)
+  (responses, shares) = large_survey()
+  tab = open_tab("/")
+  paste_data(tab, responses, shares)
+  tab.click("Skip to the end")
+  expect tab.texts(css(".verdict")) == ["Converged"]
+  tab.type("Another cap", "1.3")
+  tab.click("Set the cap")
+  tab.click("Skip to the end")
+  expect tab.texts(css(".verdict")) == ["Did not converge"]
+  tab.click("Export")
+  tab.click("Download CSV")
+  expect tab.downloads()[0].body.count(byte => byte == '\n') == 50_001
+}
