@@ -35,9 +35,8 @@ task play {
 
 // The early steps move the most and need time to be read. The later ones only fine-tune.
 table pause_after(done: Size) -> Duration {
-  0       => 900ms
-  1..=4   => 2s
-  5..=12  => 900ms
-  13..=30 => 300ms
-  else    => 60ms
+  0      => 900ms
+  1..=4  => 2s
+  5..=12 => 900ms
+  else   => 200ms
 }

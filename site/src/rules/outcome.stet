@@ -17,6 +17,7 @@ pub fn Outcome.is_share(self) -> Bool { @answer is not none }
 
 // Writes an estimate, or a difference between two, with as many decimals as its size deserves.
 pub fn Outcome.amount_text(self, amount: F64) -> Text {
+  if amount.abs() >= 1000.0 { return amount.round().to_int_clamped().with_commas() }
   amount.to_fixed(if @is_share() or amount.abs() >= 10.0 { 1 } else { 2 })
 }
 
@@ -58,7 +59,7 @@ fn choices_in(survey: Survey, column: Size) -> List<Outcome> {
   is_flag = spellings.all((key, _) => key == "0" or key == "1")
   var outcomes = List<Outcome>()
   if numbers * 2 > answered and not is_flag {
-    outcomes.push(Outcome { column, label: "{heading}: average", answer: none })
+    outcomes.push(Outcome { column, label: "{heading} (average)", answer: none })
   }
 
   if spellings.size <= max_answers {

@@ -14,13 +14,13 @@ fn village_estimate(label: Str, by_group: [Weight]) -> Estimate {
 
 expect labels("Region,Well\nTown,No\nTown,Yes\nTown,yes\nTown,NA") == ["Well: Yes", "Well: No"]
 expect labels("Region,Well\nTown,0\nTown,1") == ["Well: 1", "Well: 0"]
-expect labels("Region,Goats\nTown,2\nTown,3") == ["Goats: average", "Goats: 2", "Goats: 3"]
+expect labels("Region,Goats\nTown,2\nTown,3") == ["Goats (average)", "Goats: 2", "Goats: 3"]
 expect labels("Household ID,Region,Notes\n7,Town,\n8,Town,") == []
 
 test "free text can't be estimated, but numbers with a few stray words can" {
   var responses = "Region,Remark,Goats\nTown,none,unsure"
   for n in 0..20 { responses.add("\nTown,remark {n},{n}") }
-  expect labels(responses) == ["Goats: average"]
+  expect labels(responses) == ["Goats (average)"]
 }
 
 test "a share is weighted, and its margin widens with unequal weights" {
@@ -33,6 +33,16 @@ test "a share is weighted, and its margin widens with unequal weights" {
 }
 
 test "someone who didn't answer is left out of an average, weight and all" {
-  raked = village_estimate("Minutes: average", [400_000, 1_000_000, 1_600_000, 4_000_000])
+  raked = village_estimate("Minutes (average)", [400_000, 1_000_000, 1_600_000, 4_000_000])
   expect raked.value.is_near((16.0 + 40.0 + 64.0 + 240.0) / 9.6, 1e-9)
+}
+
+test "an answer that's the word average isn't confused with the column's average" {
+  expect labels("Region,Score\nTown,2\nTown,2\nTown,average")
+    == ["Score (average)", "Score: 2", "Score: average"]
+}
+
+test "larger amounts get fewer decimals" {
+  spend = Outcome { column: 0, label: "Spend (average)", answer: none }
+  expect [1.234, 12.34, 46583.7].map(it => spend.value_text(it)) == ["1.23", "12.3", "46,584"]
 }

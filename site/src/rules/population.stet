@@ -21,12 +21,11 @@ pub fn read(text: Str) -> List<Margin> fails Unreadable {
     fail Unreadable { message: "Paste a row for each category, such as “Region, Town, 35”." }
   }
 
-  var listings = Map<Text, Listing>()
+  var listings = Map<Text, Listing>(), seen = Set<(Text, Text)>()
   for row in rows {
     (name, entry) = read_entry(row)
     edit listing = listings.get_or_insert(unicode.name_key(name), Listing { name })
-    key = unicode.name_key(entry.category)
-    if listing.entries.any(other => unicode.name_key(other.category) == key) {
+    if not seen.add((unicode.name_key(name), unicode.name_key(entry.category))) {
       fail Unreadable { message: "Line {row.line} lists {listing.name}: {entry.category} again." }
     }
 

@@ -14,7 +14,7 @@ pub fn points_text(gap: F64) -> Text {
 pub fn count_text(count: F64) -> Text { count.round().to_int_clamped().with_commas() }
 
 pub fn times_text(factor: F64) -> Text {
-  if factor < 0.005 { "×<0.01" } else { "×{factor.to_fixed(2)}" }
+  if factor < 0.005 { "under ×0.01" } else { "×{factor.to_fixed(2)}" }
 }
 
 pub fn tolerance_text(tolerance: Int) -> Text {

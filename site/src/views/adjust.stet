@@ -10,8 +10,11 @@ import ../workspace
 const usual_caps: List<Cap> = [30, 40, 50, 80]
 const tolerances: List<Tolerance> = [100, 1000, 5000, 10_000]
 
-// By a common rule of thumb, a category is thin if it has under 5% of the responses.
-const thin_percent = 5
+// The usual rule of thumb is 5% of the sample, but a large category isn't thin for having many
+// others beside it.
+fn is_thin(respondents: Size, sample_size: Size) -> Bool {
+  respondents * 20 < sample_size and respondents < 30
+}
 
 pub view Adjust(run: Run) {
   live names = run.sample.traits.map(scheme => scheme.name)
@@ -30,7 +33,7 @@ pub view Adjust(run: Run) {
     </hgroup>
     <CapChoice cap={run.cap}/>
     <div class="setting">
-      <h3>"Tolerance, in points"</h3>
+      <h3>"Tolerance"</h3>
       <div class="segmented" role="group" aria-label="Tolerance">
         for tolerance in tolerances {
           <button
@@ -42,6 +45,7 @@ pub view Adjust(run: Run) {
           </button>
         }
       </div>
+      <span class="hint">"percentage points"</span>
     </div>
     <p class="ending" class.off={run.ending != :converged} role="status">
       <strong>"{@ending.title}."</strong> " {@ending.detail}"
@@ -83,7 +87,7 @@ view CapChoice(cap: Cap?) {
   }
 
   <div class="setting">
-    <h3>"Cap large weights"</h3>
+    <h3>"Cap weights"</h3>
     <div class="segmented" role="group" aria-label="Cap">
       <button aria-pressed={cap is none} on.click={choose(none)}>"No cap"</button>
       for choice in @offered {
@@ -124,19 +128,26 @@ view Merger(run: Run, t: Size) {
   }
 
   <div class="merger" role="group" aria-label="Categories of {@scheme.name}">
-    <h4>{@scheme.name}</h4>
+    <header>
+      <h4>{@scheme.name}</h4>
+      if @ticked.size >= 2 {
+        <button class="primary small" aria-label="Merge in {@scheme.name}" on.click={merge()}>
+          "Merge these {@ticked.size}"
+        </button>
+      }
+    </header>
     <div class="chips">
       for c, category in workspace.fits[0][t].categories key c {
         members = @scheme.categories[c].members
-        is_thin = category.respondents * 100 < run.sample.size() * thin_percent
-        <span class="category" class.thin={is_thin}>
+        is_flagged = is_thin(category.respondents, run.sample.size())
+        <span class="category" class.thin={is_flagged}>
           <Tick
             trait_name={@scheme.name}
             category={category}
             is_ticked={@ticked.has(c)}
             on.toggle={if value { _ = @ticked.add(c) } else { _ = @ticked.swap_remove(c) }}
           />
-          if is_thin { <em>"thin"</em> }
+          if is_flagged { <em>"thin"</em> }
           if members.size > 1 {
             <button
               class="link"
@@ -147,11 +158,6 @@ view Merger(run: Run, t: Size) {
             </button>
           }
         </span>
-      }
-      if @ticked.size >= 2 {
-        <button class="primary small" aria-label="Merge in {@scheme.name}" on.click={merge()}>
-          "Merge these {@ticked.size}"
-        </button>
       }
     </div>
   </div>

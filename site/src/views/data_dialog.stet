@@ -58,7 +58,7 @@ pub view DataDialog(start: Source, on.close) {
           text={edit @shares}
           problem={edit @shares_problem}
         >
-          "A trait, a category and a share on each row. Use percentages, proportions or head counts."
+          "A trait, a category and a share on each row. Use percentages, proportions or head counts that total 1,000 or more."
         </PasteField>
       </div>
       <div class="row">

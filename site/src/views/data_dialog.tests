@@ -13,7 +13,7 @@ test "pasted data is raked, and lasts through a reload" {
   expect tab.texts(css(".shares"))
     == ["44.0 / 50.0%", "56.0 / 50.0%", "60.0 / 60.0%", "40.0 / 40.0%"]
   expect tab.texts(css(".estimate")) == ["30.0%"]
-  tab.type("What to estimate", "Minutes: average")
+  tab.type("What to estimate", "Minutes (average)")
   expect tab.texts(css(".estimate, .answered")) == ["37.5", "Among the 9 who answered"]
 }
 

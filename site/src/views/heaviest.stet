@@ -21,7 +21,7 @@ pub view Heaviest(run: Run) {
       </p>
     </hgroup>
     <Skyline ranked={@ranked} size={@size} cap={run.cap}/>
-    <Groups ranked={@ranked} heading={run.sample.traits.map(scheme => scheme.name).join(" · ")}/>
+    <Groups ranked={@ranked} traits={run.sample.traits.map(scheme => scheme.name).join(" · ")}/>
   </section>
 }
 
@@ -72,11 +72,11 @@ fn outline(groups: [Ranked], start: Int) -> Text {
   "{points} {x},0"
 }
 
-view Groups(ranked: List<Ranked>, heading: Str) {
+view Groups(ranked: List<Ranked>, traits: Str) {
   var query = data_table.Query { page_size: 6 }
 
   live columns = [
-    data_table.column("name", heading, cell_class: "wrap"),
+    data_table.column("name", "Group", cell_class: "wrap"),
     data_table.column("responses", "Responses", searchable: false),
     data_table.column("weight", "Weight each", searchable: false),
     data_table.column("share", "Of all weight", searchable: false),
@@ -90,7 +90,7 @@ view Groups(ranked: List<Ranked>, heading: Str) {
     on.query: @query = value,
   )
 
-  <data_table.Search table={@groups} label="Find a group"/>
+  <data_table.Search table={@groups} label="Find a group: {traits}"/>
   <data_table.Table table={@groups} label="Groups" class="groups">
     view cell(row, field) {
       match field {

@@ -39,7 +39,7 @@ test "each response has a dot, which shows its answer and its weight" {
   tab.click("Match Region")
   expect count_dots(tab, ".dot-solid") == 313 and count_dots(tab, ".dot-hollow") == 167
   expect count_dots(tab, ":not(.hole)[style*='--size: 0.0775']") == 30
-  tab.type("What to estimate", "Minutes to water: average")
+  tab.type("What to estimate", "Minutes to water (average)")
   expect count_dots(tab, ".dot-solid") == 480
 }
 

@@ -46,7 +46,11 @@ view Remedy(obstacle: Obstacle, scheme: Trait) {
   var partner_name = ""
 
   live name = obstacle.category.name()
-  live others = scheme.categories.filter(category => category != obstacle.category)
+
+  // Merging two categories that both lack a target would mend neither.
+  live others = scheme.categories.filter(
+    other => other != obstacle.category and other.target + obstacle.category.target > 0
+  )
   live partner = @others.first_where(category => category.name() == @partner_name)
 
   fn merge() {
@@ -59,7 +63,7 @@ view Remedy(obstacle: Obstacle, scheme: Trait) {
       <h3>"{scheme.name}: {@name}"</h3>
       <p class="reason">
         if obstacle.respondents == 0 {
-          "has no respondents, but a target of {story.share_text(fit.percent(obstacle.category.target))}."
+          "has no respondents, and a target of {story.share_text(fit.percent(obstacle.category.target))}."
         } else {
           "has {obstacle.respondents.with_noun("respondent", "respondents")}, but no share of the population."
         }

@@ -9,7 +9,7 @@ test "a target with no respondents stops the process by name, until it's merged"
   tab.click("Islands that nobody visited")
   tab.click("Use this data")
   expect tab.texts(css(".stop h3, .reason"))
-    == ["Region: Islands", "has no respondents, but a target of 3.0%."]
+    == ["Region: Islands", "has no respondents, and a target of 3.0%."]
   expect tab.count(css(".tile, .estimate, .verdict")) == 0
   expect tab.is_disabled("Merge Region: Islands")
   tab.type("Merge Region: Islands with", "Remote villages")
@@ -34,7 +34,7 @@ test "merging two empty categories isn't enough, and can be undone" {
   tab.type("Merge Region: Reef with", "Isles")
   tab.click("Merge Region: Reef")
   expect tab.texts(css(".stop h3, .reason"))
-    == ["Region: Isles + Reef", "has no respondents, but a target of 20.0%."]
+    == ["Region: Isles + Reef", "has no respondents, and a target of 20.0%."]
   tab.click("Undo all merges")
   expect tab.texts(css(".stop h3")) == ["Region: Isles", "Region: Reef"]
 }

@@ -10,8 +10,9 @@ pub view Targets(run: Run) {
   live fits = workspace.fits[@step]
   live before = workspace.fits[max(@step - 1, 0)]
 
-  // The bars share one scale for the whole run, so a bar only moves when its share does.
-  live full_bar = largest_share(workspace.fits) * 1.04
+  // A trait keeps one scale for the whole run, so a bar only moves when its share does.
+  live full_bars =
+    List.filled_by(run.sample.traits.size, t => largest_share(workspace.fits, t) * 1.04)
 
   <section class="panel targets" aria-label="Targets">
     <hgroup>
@@ -27,7 +28,7 @@ pub view Targets(run: Run) {
           </header>
           <ul>
             for c, category in now.categories key c {
-              <Bar category={category} full_bar={@full_bar}/>
+              <Bar category={category} full_bar={@full_bars[t]}/>
             }
           </ul>
         </div>
@@ -36,13 +37,11 @@ pub view Targets(run: Run) {
   </section>
 }
 
-fn largest_share(fits: [List<TraitFit>]) -> F64 {
+fn largest_share(fits: [List<TraitFit>], t: Size) -> F64 {
   var largest = 0.0
   for step in fits {
-    for fit in step {
-      for category in fit.categories {
-        largest = max(largest, max(category.share, category.target))
-      }
+    for category in step[t].categories {
+      largest = max(largest, max(category.share, category.target))
     }
   }
 

@@ -27,7 +27,7 @@ test "each plan is listed once with what came of it, and can be gone back to" {
 // minutes, so the average is (0.625 × 80 + 2.5 × 100) / 9.375.
 test "a plan is described by all that it changes" {
   tab = open_village()
-  tab.type("What to estimate", "Minutes: average")
+  tab.type("What to estimate", "Minutes (average)")
   tab.click("Age: Old")
   tab.click("Age: Young")
   tab.click("Merge in Age")
