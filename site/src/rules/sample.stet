@@ -45,6 +45,17 @@ pub fn Sample.new(take coding: Coding) -> Sample fails Stopped {
     result.traits == coding.traits and result.profiles == coding.profiles
   }
 
+  // Every target category that has no respondents is named.
+  claim if fails Stopped(stopped) {
+    every t, scheme in coding.traits {
+      every c, category in scheme.categories {
+        if coding.profiles.count(profile => profile.get(t) == c) == 0 {
+          stopped.obstacles.has(Obstacle { trait_name: scheme.name, category, respondents: 0 })
+        }
+      }
+    }
+  }
+
   obstacles = find_obstacles(coding)
   if not obstacles.is_empty() { fail Stopped { obstacles } }
   (groups, group_of) = gather(coding.profiles)
@@ -52,15 +63,6 @@ pub fn Sample.new(take coding: Coding) -> Sample fails Stopped {
 }
 
 fn find_obstacles(coding: Coding) -> List<Obstacle> {
-  // Every target category that has no respondents is named.
-  claim every t, scheme in coding.traits {
-    every c, category in scheme.categories {
-      if coding.profiles.count(profile => profile.get(t) == c) == 0 {
-        result.has(Obstacle { trait_name: scheme.name, category, respondents: 0 })
-      }
-    }
-  }
-
   var obstacles = List<Obstacle>()
   for t, scheme in coding.traits {
     counts = count_respondents(coding.profiles, t, scheme.categories.size)

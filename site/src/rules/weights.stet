@@ -17,9 +17,11 @@ pub type Weight = Int where 1 <= it <= heaviest
 pub fn of_responses(sample: Sample, weights: [Weight]) -> List<Weight> {
   require weights.size == sample.groups.size
 
-  // Each response has exactly one weight, and it's positive.
+  // Each response has exactly one weight, which is its group's and is positive.
   claim result.size == sample.profiles.size
-  claim every weight in result { weight > 0 }
+  claim every response, weight in result {
+    weight > 0 and weight == weights[sample.group_of[response]]
+  }
 
   // Identical combinations of categories get identical weights.
   claim every a in 0..result.size {
