@@ -74,6 +74,18 @@ test "the estimate's line is drawn as far as the step on show" {
   tab.click("Match Region")
   expect tab.texts(css(".headline .tick")) == ["45", "50", "55", "60", "65", "70"]
   expect tab.attribute(css(".so-far"), "points") == "36.0,40.6 57.5,100.6"
+  expect (tab.attribute(css(".now"), "cy") else "").starts_with("100.5")
+
+  // The band begins and ends at the unweighted estimate, plus and then minus its margin of 4.26.
+  band = tab.attribute(css(".band"), "points") else ""
+  expect band.starts_with("36.0,11.6 ") and band.ends_with(" 36.0,69.6")
+}
+
+test "when a step knocks two traits off, the caption names the one that was matched last" {
+  tab = open_tab("/")
+  tab.type("Step", "5")
+  expect tab.count(css(".standing strong")) == 2
+  expect tab.has_text(css(".caption"), "That knocked Sex off again, by 0.11 points.")
 }
 
 test "the page fits a phone" {

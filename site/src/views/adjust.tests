@@ -69,6 +69,12 @@ test "the traits can be matched in another order" {
   tab.click("Match Age")
   expect tab.texts(css(".trait h3")) == ["Age", "Region"]
   expect tab.texts(css(".shares"))[..2] == ["60.0 / 60.0%", "40.0 / 40.0%"]
+
+  // Moving it back is the first plan again, and not a third.
+  tab.press_in("Move Age", "enter")
+  tab.press("down")
+  tab.press("enter")
+  expect tab.texts(css(".trials td.wrap")) == ["Plain raking", "Age → Region"]
 }
 
 test "new data starts with a fresh plan" {

@@ -22,6 +22,7 @@ test "a cap is marked only if some weight reaches it" {
   tab = open_village()
   tab.click("Cap at ×4")
   expect tab.texts(css(".level")) == ["Largest ×3.64", "Average ×1"]
+  expect tab.texts(css(`.level[style*="bottom: 27.45"]`)) == ["Average ×1"]
   tab.click("Cap at ×3")
   expect tab.texts(css(".level")) == ["Capped at ×3", "Average ×1"]
 }

@@ -17,6 +17,16 @@ test "the columns meet the population's edges once their trait is matched" {
   expect ["30%", "57%", "82%"].all(edge => tab.count(css(".target-edge[style*='{edge}']")) == 1)
 }
 
+test "tiles are colored by weight, and the rows are named beside the first column" {
+  tab = open_tab("/")
+  tab.click("Match Region")
+  expect tab.count(css(".tile.more")) == 8
+  expect tab.count(css(`.tile.more[aria-label^="Remote"][style*="--strength: 76%"]`)) == 4
+
+  // Nine of the town's 206 are in its first row.
+  expect tab.texts(css(`.row-names span[style*="top: 4.36"]`)) == ["25–39"]
+}
+
 fn count_dots(tab: BrowserTab, selector: Str) -> Int {
   var dots = 0
   for tile in 1..=tab.count(css(".tile")) {
