@@ -26,6 +26,9 @@
 }
 
 html, body { background: var(--paper); }
+
+/* A control that gets the focus scrolls clear of the step bar, which stays at the top. */
+html { scroll-padding-top: 7rem; }
 body { font-variant-numeric: tabular-nums; }
 h1, h2 { font-family: var(--font-heading); letter-spacing: -0.01em; }
 

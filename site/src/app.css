@@ -7,8 +7,21 @@ main {
   padding: 1.125rem clamp(0.75rem, 2vw, 2rem) 3rem;
 }
 
-.masthead { display: flex; flex-wrap: wrap; align-items: center; justify-content: space-between; gap: 0.75rem 2rem; }
-.masthead button:not(:hover) { background: var(--sheet); box-shadow: inset 0 0 0 1px var(--border); }
+.masthead {
+  display: flex;
+  flex-wrap: wrap;
+  align-items: center;
+  justify-content: space-between;
+  gap: 0.75rem 2rem;
+}
+
+.masthead hgroup { flex: 1 1 26rem; }
+
+.masthead button:not(:hover) {
+  background: var(--sheet);
+  box-shadow: inset 0 0 0 1px var(--border);
+}
+
 h1 { font-size: 1.9rem; }
 
 .stage { display: grid; grid-template-columns: 22.5rem minmax(0, 1fr) 19.5rem; gap: 0.875rem; }

@@ -60,7 +60,7 @@ const district_shares = """
   """
 
 pub fn water_survey() -> Source {
-  Source { name: "A district's water survey", responses: households(480), shares: district_shares }
+  Source { name: "An example water survey", responses: households(480), shares: district_shares }
 }
 
 pub fn missed_islands() -> Source {

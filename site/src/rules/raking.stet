@@ -39,8 +39,8 @@ pub fn Run.new(take sample: Sample, cap: Cap?, tolerance: Tolerance) -> Run {
 
   ceiling = ceiling_of(cap)
 
-  // These are what the weights would be without the cap. Keeping them lets a group that has been
-  // capped come back down only when it should, so the order of the traits can't change the result.
+  // These are what the weights would be without the cap. Keeping them means that a capped run
+  // heads for the same weights whichever order the traits are matched in.
   var uncapped = List.filled(sample.groups.size, 1.0)
   var round_start = copy uncapped
   var steps: List<Step> = [capped(uncapped, ceiling)]

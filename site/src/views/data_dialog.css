@@ -1,7 +1,9 @@
 .data { width: min(62rem, 100vw - 1.5rem); max-width: none; }
 form { max-width: none; }
-.fields { display: grid; grid-template-columns: 3fr 2fr; gap: 1.25rem; }
-.field { display: flex; flex-direction: column; gap: 0.4rem; min-width: 0; }
+.fields { display: grid; grid-template-columns: 3fr 2fr; gap: 0.4rem 1.25rem; }
+
+/* The fields share their rows, so the two boxes line up however the hints wrap. */
+.field { display: grid; grid-row: span 4; grid-template-rows: subgrid; min-width: 0; }
 header { display: flex; align-items: center; justify-content: space-between; }
 
 textarea {

@@ -99,5 +99,5 @@ test "saved data that can't be read gives way to the example" {
   tab = open_tab("/")
   tab.store(:session, "source", `{"name":"x","responses":"","shares":""}`)
   tab.reload()
-  expect tab.is_visible("A district's water survey · 480 responses")
+  expect tab.is_visible("An example water survey · 480 responses")
 }

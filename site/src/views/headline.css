@@ -1,6 +1,11 @@
 select { width: 100%; }
 .figure { display: flex; flex-wrap: wrap; align-items: baseline; gap: 0 0.6rem; }
-.estimate { font: 600 2.9rem / 1.1 var(--font-heading); font-variant-numeric: lining-nums tabular-nums; }
+
+.estimate {
+  font: 600 2.9rem / 1.1 var(--font-heading);
+  font-variant-numeric: lining-nums tabular-nums;
+}
+
 .margin { text-decoration: underline dotted; text-underline-offset: 3px; cursor: help; }
 
 svg { width: 100%; max-width: 26rem; margin-block: auto; overflow: visible; }
@@ -16,5 +21,19 @@ dl { display: grid; grid-template-columns: 1fr; gap: 0.3rem; margin: auto 0 0; f
 dl div { display: flex; flex-wrap: wrap; justify-content: space-between; gap: 0.3rem; }
 dt { color: var(--muted-foreground); }
 dd { margin: 0; }
-.meter { width: 100%; height: 0.5rem; margin-bottom: 0.3rem; border-radius: 2px; background: var(--track); }
-.meter span { display: block; height: 100%; border-radius: inherit; background: var(--primary-text); transition: width var(--glide); }
+
+.meter {
+  width: 100%;
+  height: 0.5rem;
+  margin-bottom: 0.3rem;
+  border-radius: 2px;
+  background: var(--track);
+}
+
+.meter span {
+  display: block;
+  height: 100%;
+  border-radius: inherit;
+  background: var(--primary-text);
+  transition: width var(--glide);
+}

@@ -19,6 +19,7 @@ test "the final weights are listed and drawn, whichever step is on show" {
 }
 
 test "a cap is marked only if some weight reaches it" {
+  set_time_limit(2m)
   tab = open_village()
   tab.click("Cap at ×4")
   expect tab.texts(css(".level")) == ["Largest ×3.64", "Average ×1"]

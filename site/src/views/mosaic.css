@@ -1,7 +1,21 @@
 .mosaic { --dot: light-dark(#2b3a3f, #f0e9dd); --dot-scale: 190px; }
 
-header { display: flex; flex-wrap: wrap; align-items: center; justify-content: space-between; gap: 0.5rem; }
-.axes { display: flex; align-items: center; gap: 0.4rem; color: var(--muted-foreground); font-size: 0.9rem; }
+header {
+  display: flex;
+  flex-wrap: wrap;
+  align-items: center;
+  justify-content: space-between;
+  gap: 0.5rem;
+}
+
+.axes {
+  display: flex;
+  align-items: center;
+  gap: 0.4rem;
+  color: var(--muted-foreground);
+  font-size: 0.9rem;
+}
+
 .axes select { width: auto; max-width: 9rem; }
 
 .picture { display: grid; flex: 1; grid-template: 2rem minmax(22rem, 1fr) / 0 minmax(0, 1fr); }
@@ -22,14 +36,28 @@ header { display: flex; flex-wrap: wrap; align-items: center; justify-content: s
   transition: all var(--glide);
 }
 
-.column-names span { display: block; bottom: 0.3rem; max-height: 2.2em; padding-inline: 2px; text-align: center; text-overflow: ellipsis; }
+.column-names span {
+  display: block;
+  bottom: 0.3rem;
+  max-height: 2.2em;
+  padding-inline: 2px;
+  text-align: center;
+  text-overflow: ellipsis;
+}
 
 /* A sliver of a name can't be read, and the tile's tooltip has all of it. */
 .column-names .narrow { opacity: 0; }
 
 /* The last name can lean into the panel's padding. */
 .column-names span:last-child:not(.narrow) { min-width: 3.1rem; padding: 0; }
-.row-names span { inset-inline: 0 0.4rem; align-content: safe center; text-align: end; grid-template-columns: minmax(0, 1fr); overflow-wrap: anywhere; }
+
+.row-names span {
+  inset-inline: 0 0.4rem;
+  align-content: safe center;
+  text-align: end;
+  grid-template-columns: minmax(0, 1fr);
+  overflow-wrap: anywhere;
+}
 
 .tile {
   --tone: var(--less);
@@ -56,7 +84,15 @@ header { display: flex; flex-wrap: wrap; align-items: center; justify-content: s
   font-weight: 600;
 }
 
-.dots { position: absolute; top: min(10px, 14%); left: min(10px, 14%); width: calc(100% - min(20px, 28%)); height: calc(100% - min(20px, 28%)); overflow: visible; pointer-events: none; }
+.dots {
+  position: absolute;
+  top: min(10px, 14%);
+  left: min(10px, 14%);
+  width: calc(100% - min(20px, 28%));
+  height: calc(100% - min(20px, 28%));
+  overflow: visible;
+  pointer-events: none;
+}
 
 path {
   --diameter: calc(var(--size) * var(--dot-scale));
@@ -68,7 +104,11 @@ path {
   transition: stroke-width var(--glide);
 }
 
-path.hole { stroke: var(--sheet); stroke-width: max(var(--diameter) - 2.5px, var(--diameter) * 0.6); }
+path.hole {
+  stroke: var(--sheet);
+  stroke-width: max(var(--diameter) - 2.5px, var(--diameter) * 0.6);
+}
+
 path.dot-faint { stroke-opacity: 0.2; }
 
 .target-edge {
@@ -80,11 +120,35 @@ path.dot-faint { stroke-opacity: 0.2; }
   pointer-events: none;
 }
 
-.legend { display: flex; flex-wrap: wrap; gap: 0.1rem 1.25rem; margin: 0; padding: 0; font-size: 0.8rem; list-style: none; }
+.legend {
+  display: flex;
+  flex-wrap: wrap;
+  gap: 0.1rem 1.25rem;
+  margin: 0;
+  padding: 0;
+  font-size: 0.8rem;
+  list-style: none;
+}
+
 .legend li { display: flex; align-items: center; gap: 0.35rem; margin: 0; }
-.legend i { flex: none; width: 0.6rem; height: 0.6rem; border: 1.25px solid var(--dot); border-radius: 50%; }
+
+.legend i {
+  flex: none;
+  width: 0.6rem;
+  height: 0.6rem;
+  border: 1.25px solid var(--dot);
+  border-radius: 50%;
+}
+
 .legend i:not(.hollow) { background: var(--dot); }
-.ramp { width: 3.5rem; height: 0.6rem; border-radius: 2px; background: linear-gradient(to right, var(--less), var(--even), var(--more)); }
+
+.ramp {
+  width: 3.5rem;
+  height: 0.6rem;
+  border-radius: 2px;
+  background: linear-gradient(to right, var(--less), var(--even), var(--more));
+}
+
 .dashes { height: 0.9rem; border-left: 2px dashed var(--foreground); }
 
 @media (max-width: 700px) {

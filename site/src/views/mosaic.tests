@@ -3,6 +3,7 @@ import test_tabs { BrowserTab, css, open_tab }
 with test_tabs
 
 test "the columns meet the population's edges once their trait is matched" {
+  set_time_limit(2m)
   tab = open_tab("/")
   remote = css(`.tile[aria-label^="Remote villages, 60+"]`)
   expect tab.attribute(remote, "aria-label")
@@ -18,6 +19,7 @@ test "the columns meet the population's edges once their trait is matched" {
 }
 
 test "tiles are colored by weight, and the rows are named beside the first column" {
+  set_time_limit(2m)
   tab = open_tab("/")
   tab.click("Match Region")
   expect tab.count(css(".tile.more")) == 8

@@ -1,5 +1,21 @@
-.stop { gap: 1.25rem; width: min(48rem, 100%); margin: 2rem auto; padding: clamp(1rem, 3vw, 2rem); border-top: 4px solid var(--off); outline: none; }
-.stop h2 { display: flex; align-items: center; gap: 0.5rem; margin-bottom: 0.4rem; color: var(--off); font-size: 1.7rem; }
+.stop {
+  gap: 1.25rem;
+  width: min(48rem, 100%);
+  margin: 2rem auto;
+  padding: clamp(1rem, 3vw, 2rem);
+  border-top: 4px solid var(--off);
+  outline: none;
+}
+
+.stop h2 {
+  display: flex;
+  align-items: center;
+  gap: 0.5rem;
+  margin-bottom: 0.4rem;
+  color: var(--off);
+  font-size: 1.7rem;
+}
+
 ul { display: grid; gap: 0.5rem; margin: 0; padding: 0; list-style: none; }
 
 li {

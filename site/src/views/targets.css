@@ -1,12 +1,30 @@
-.traits { display: grid; gap: 0.4rem; max-height: 36rem; margin-inline: -0.625rem; overflow-y: auto; }
-.trait { padding: 0.375rem 0.625rem; border-radius: 8px; transition: background-color var(--glide); }
+.traits {
+  display: grid;
+  gap: 0.4rem;
+  max-height: 36rem;
+  margin-inline: -0.625rem;
+  overflow-y: auto;
+}
+
+.trait {
+  padding: 0.375rem 0.625rem;
+  border-radius: 8px;
+  transition: background-color var(--glide);
+}
+
 .matched { background: color-mix(in oklab, var(--on) 11%, transparent); }
 header { display: flex; align-items: baseline; justify-content: space-between; gap: 0.5rem; }
 h3 { font: 600 0.95rem var(--font-sans); overflow-wrap: anywhere; }
 
 .standing { color: var(--on); font-size: 0.8rem; white-space: nowrap; }
 .standing.off { color: var(--off); }
-.standing strong { padding: 0.1rem 0.45rem; border-radius: 1rem; background: var(--off); color: var(--sheet); }
+
+.standing strong {
+  padding: 0.1rem 0.45rem;
+  border-radius: 1rem;
+  background: var(--off);
+  color: var(--sheet);
+}
 
 ul { margin: 0.125rem 0 0; padding: 0; list-style: none; }
 

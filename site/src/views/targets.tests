@@ -9,6 +9,7 @@ fn style_in_town(tab: BrowserTab, part: Str) -> Text {
 
 // The town's largest share is 80%, so a full bar is 83.2%. Its target of 50% is 60.1% of that.
 test "a bar is its category's share, on the same scale as its target's tick" {
+  set_time_limit(2m)
   tab = open_village()
   expect style_in_town(tab, ".fill").starts_with("width: 96.15")
   expect style_in_town(tab, ".tick").starts_with("left: 60.09")

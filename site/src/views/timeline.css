@@ -39,8 +39,22 @@ header { display: flex; flex-wrap: wrap; align-items: baseline; gap: 0.125rem 1r
 }
 
 .miss.off { color: var(--off); }
-.bar { width: min(1.5rem, 70%); min-height: 2px; border-radius: 2px 2px 0 0; background: currentColor; }
-.matched { width: min(0.7rem, 100%); aspect-ratio: 1; border-radius: 50%; background: currentColor; translate: 0 50%; }
+
+.bar {
+  width: min(1.5rem, 70%);
+  min-height: 2px;
+  border-radius: 2px 2px 0 0;
+  background: currentColor;
+}
+
+.matched {
+  width: min(0.7rem, 100%);
+  aspect-ratio: 1;
+  border-radius: 50%;
+  background: currentColor;
+  translate: 0 50%;
+}
+
 .gap { position: absolute; left: calc(50% + 1rem); font-size: 0.75rem; line-height: 1.3; }
 .crowded .gap { display: none; }
 
