@@ -19,7 +19,7 @@ header {
 .axes select { width: auto; max-width: 9rem; }
 
 .picture { display: grid; flex: 1; grid-template: 2rem minmax(22rem, 1fr) / 0 minmax(0, 1fr); }
-.picture.has-rows { grid-template-columns: 3.75rem minmax(0, 1fr); }
+.picture.has-rows { margin-right: 0.625rem; grid-template-columns: 3.75rem minmax(0, 1fr); }
 
 .column-names, .row-names, .field { position: relative; }
 .column-names { grid-area: 1 / 2; }
@@ -153,5 +153,5 @@ path.dot-faint { stroke-opacity: 0.2; }
 
 @media (max-width: 700px) {
   .mosaic { --dot-scale: 120px; }
-  .picture { margin-right: 1.25rem; }
+  .picture, .picture.has-rows { margin-right: 1.25rem; }
 }
