@@ -56,6 +56,30 @@ pub fn Sample.new(take coding: Coding) -> Sample fails Stopped {
     }
   }
 
+  // So is every category that has no share, and nothing that could have been raked.
+  claim if fails Stopped(stopped) {
+    every t, scheme in coding.traits {
+      every c, category in scheme.categories {
+        respondents = coding.profiles.count(profile => profile.get(t) == c)
+        if category.target == 0 {
+          stopped.obstacles.has(Obstacle { trait_name: scheme.name, category, respondents })
+        }
+      }
+    }
+  }
+
+  claim if fails Stopped(stopped) {
+    every obstacle in stopped.obstacles {
+      any t, scheme in coding.traits {
+        any c, category in scheme.categories {
+          obstacle.trait_name == scheme.name
+            and obstacle.category == category
+            and not is_rakeable(coding.profiles, t, c, category)
+        }
+      }
+    }
+  }
+
   obstacles = find_obstacles(coding)
   if not obstacles.is_empty() { fail Stopped { obstacles } }
   (groups, group_of) = gather(coding.profiles)

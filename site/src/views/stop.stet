@@ -3,15 +3,13 @@ import icons { Icon }
 import ../planning
 import ../rules/fit
 import ../rules/sample { Obstacle }
+import ../rules/stoppage
 import ../rules/story
 import ../rules/study { Trait }
 import ../workspace
 
-// A column that was matched to the wrong trait can have thousands.
-const max_listed = 50
-
 pub view Stop(on.edit) {
-  live obstacles = workspace.obstacles
+  live listing = stoppage.list(workspace.obstacles)
   live traits = workspace.study.code(workspace.plan).traits
 
   <section class="panel stop" aria-label="Raking has stopped" tabindex="-1">
@@ -22,17 +20,14 @@ pub view Stop(on.edit) {
       </p>
     </hgroup>
     <ul>
-      for obstacle in @obstacles[..min(@obstacles.size, max_listed)]
-          key (obstacle.trait_name, obstacle.category.members) {
-        scheme = @traits.first_where(it => it.name == obstacle.trait_name) else continue
+      for obstacle in @listing.offered key (obstacle.trait_name, obstacle.category.members) {
+        scheme = @traits.first_where(it => it.name == obstacle.trait_name)
+          else panic("an obstacle is in one of the traits")
         <Remedy obstacle={obstacle} scheme={scheme}/>
       }
     </ul>
-    if @obstacles.size > max_listed {
-      <p class="muted">
-        "There are {(@obstacles.size - max_listed).with_commas()} more like these."
-      </p>
-    }
+    <More names={@listing.empty} reason="no respondents"/>
+    <More names={@listing.without_share} reason="respondents, but no share of the population"/>
     <div class="row">
       <button on.click={on.edit()}>"Edit the data"</button>
       if not workspace.plan.merges.is_empty() {
@@ -42,10 +37,19 @@ pub view Stop(on.edit) {
   </section>
 }
 
+view More(names: [Text], reason: Str) {
+  if not names.is_empty() {
+    <div class="more">
+      <p class="muted">"{names.size.with_commas()} more with {reason}:"</p>
+      <p class="names" tabindex="0">{names.join("; ")}</p>
+    </div>
+  }
+}
+
 view Remedy(obstacle: Obstacle, scheme: Trait) {
   var partner_name = ""
 
-  live name = obstacle.category.name()
+  live label = stoppage.label(obstacle)
 
   // Merging two categories that both lack a target would mend neither.
   live others = scheme.categories.filter(
@@ -60,7 +64,7 @@ view Remedy(obstacle: Obstacle, scheme: Trait) {
 
   <li>
     <div>
-      <h3>"{scheme.name}: {@name}"</h3>
+      <h3>{@label}</h3>
       <p class="reason">
         if obstacle.respondents == 0 {
           "has no respondents, and a target of {story.share_text(fit.percent(obstacle.category.target))}."
@@ -70,13 +74,13 @@ view Remedy(obstacle: Obstacle, scheme: Trait) {
       </p>
     </div>
     <form on.submit={merge()}>
-      <select aria-label="Merge {scheme.name}: {@name} with" value={edit @partner_name}>
+      <select aria-label="Merge {@label} with" value={edit @partner_name}>
         <option value="">"Merge with…"</option>
         for other in @others key other.members {
           <option value={other.name()}>{other.name()}</option>
         }
       </select>
-      <button class="primary" aria-label="Merge {scheme.name}: {@name}" disabled={@partner is none}>
+      <button class="primary" aria-label="Merge {@label}" disabled={@partner is none}>
         "Merge"
       </button>
     </form>

@@ -1,5 +1,5 @@
 import test_tabs { css, open_tab }
-import ../pages { open_village }
+import ../pages { open_village, paste_data }
 
 with test_tabs
 
@@ -37,4 +37,38 @@ test "merging two empty categories isn't enough, and can be undone" {
     == ["Region: Isles + Reef", "has no respondents, and a target of 20.0%."]
   tab.click("Undo all merges")
   expect tab.texts(css(".stop h3")) == ["Region: Isles", "Region: Reef"]
+}
+
+// Everyone is old, and `strays` of them have each spelled their region in a way of their own.
+fn with_strays(strays: Int) -> Text {
+  var responses = "Region,Age\nTown,Old"
+  for n in 0..strays { responses.add("\nStray {n},Old") }
+  responses
+}
+
+test "a target with no respondents is named first, however many stray spellings come before it" {
+  tab = open_tab("/")
+  paste_data(tab, with_strays(55), "Region,Town,100\nAge,Young,60\nAge,Old,40")
+  expect tab.texts(css(".stop h3")) == ["Age: Young"] + List.filled_by(49, n => "Region: Stray {n}")
+  expect tab.texts(css(".more p")) == [
+    "6 more with respondents, but no share of the population:",
+    List.filled_by(6, n => "Region: Stray {n + 49}").join("; "),
+  ]
+  tab.type("Merge Age: Young with", "Old")
+  tab.click("Merge Age: Young")
+  expect tab.texts(css(".stop h3")) == List.filled_by(50, n => "Region: Stray {n}")
+}
+
+test "every target with no respondents is named, even past the 50 that get a menu" {
+  var shares = "Region,Town,1000\nAge,Old,1000"
+  for n in 0..52 { shares.add("\nAge,Band {n},10") }
+  tab = open_tab("/")
+  paste_data(tab, with_strays(1), shares)
+  expect tab.texts(css(".stop h3")) == List.filled_by(50, n => "Age: Band {n}")
+  expect tab.texts(css(".more p")) == [
+    "2 more with no respondents:",
+    "Age: Band 50; Age: Band 51",
+    "1 more with respondents, but no share of the population:",
+    "Region: Stray 0",
+  ]
 }

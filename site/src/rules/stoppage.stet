@@ -1,0 +1,36 @@
+// How the categories that stop raking are listed. However many there are, each one is named.
+import ./sample { Obstacle }
+
+// A column that was matched to the wrong trait can have thousands, and each offer has a long menu.
+const max_offered = 50
+
+// Those that are `offered` come with a way to merge them, and the rest are only named.
+pub data Listing { offered: List<Obstacle>, empty: List<Text>, without_share: List<Text> }
+
+pub fn label(obstacle: Obstacle) -> Text { "{obstacle.trait_name}: {obstacle.category.name()}" }
+
+// Targets that nobody is in come first, so that stray spellings can't crowd them out.
+pub fn list(obstacles: [Obstacle]) -> Listing {
+  claim every obstacle in obstacles {
+    result.offered.has(obstacle)
+      or if obstacle.respondents == 0 {
+        result.empty.has(label(obstacle))
+      } else {
+        result.without_share.has(label(obstacle))
+      }
+  }
+
+  claim result.offered.size + result.empty.size + result.without_share.size == obstacles.size
+  claim result.offered.size == min(obstacles.size, max_offered)
+  claim result.empty.is_empty() or result.offered.all(obstacle => obstacle.respondents == 0)
+
+  empty = obstacles.filter(obstacle => obstacle.respondents == 0)
+  without_share = obstacles.filter(obstacle => obstacle.respondents != 0)
+  first = min(empty.size, max_offered)
+  then = min(without_share.size, max_offered - first)
+  Listing {
+    offered: empty[..first] + without_share[..then],
+    empty: empty[first..].map(obstacle => label(obstacle)),
+    without_share: without_share[then..].map(obstacle => label(obstacle)),
+  }
+}
