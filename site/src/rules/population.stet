@@ -8,21 +8,56 @@ pub const everyone = 1_000_000
 pub type Share = Int where 0 <= it <= everyone
 
 pub data Target { category: Text, share: Share }
-pub data Margin { name: Text, targets: List<Target> }
+
+pub type Margin { pub readonly name: Text, pub readonly targets: List<Target> }
+  // No answer can match two targets.
+  claim are_distinct(@targets.map(target => target.category))
+
+pub spec fn are_distinct(names: [Text]) -> Bool {
+  every a in 0..names.size {
+    every b in 0..a { unicode.name_key(names[a]) != unicode.name_key(names[b]) }
+  }
+}
 
 data Entry { category: Text, amount: F64 }
 data Listing { name: Text, entries: List<Entry> = [] }
 
 // Returns a margin for each trait, in the order that they first appear. Headings are optional.
 pub fn read(text: Str) -> List<Margin> fails Unreadable {
-  var rows = pasted.read_rows(text)
-  if rows.first() is some(first) and is_headings(first) { _ = rows.remove(0) }
+  // No row is lost, unless it's the first and is taken for headings.
+  claim if succeeds and pasted.read_rows(text) returns lines {
+    every at, row in lines { (at == 0 and has_headings(lines)) or is_listed(row, result) }
+  }
+
+  lines = pasted.read_rows(text)
+  to_margins(if has_headings(lines) { lines[1..] } else { lines })
+}
+
+spec fn is_listed(row: Row, margins: [Margin]) -> Bool {
+  row.cells.size == 3 and any margin in margins {
+    unicode.name_key(margin.name) == unicode.name_key(row.cells[0])
+      and any target in margin.targets { target.category == row.cells[1] }
+  }
+}
+
+fn to_margins(rows: [Row]) -> List<Margin> fails Unreadable {
+  claim if succeeds {
+    every row in rows { is_listed(row, result) }
+  }
+
   if rows.is_empty() {
     fail Unreadable { message: "Paste a row for each category, such as “Region, Town, 35”." }
   }
 
   var listings = Map<Text, Listing>(), seen = Set<(Text, Text)>()
-  for row in rows {
+  for at, row in rows {
+    invariant every done in rows[..at] { is_entered(done, listings) }
+    invariant every key, listing in listings {
+      unicode.name_key(listing.name) == key
+        and are_distinct(listing.entries.map(entry => entry.category))
+        and every entry in listing.entries { seen.has((key, unicode.name_key(entry.category))) }
+    }
+
     (name, entry) = read_entry(row)
     edit listing = listings.get_or_insert(unicode.name_key(name), Listing { name })
     if not seen.add((unicode.name_key(name), unicode.name_key(entry.category))) {
@@ -35,11 +70,20 @@ pub fn read(text: Str) -> List<Margin> fails Unreadable {
   listings.values().map(listing => to_margin(listing))
 }
 
-fn is_headings(row: Row) -> Bool {
+spec fn is_entered(row: Row, listings: Map<Text, Listing>) -> Bool {
   row.cells.size == 3
-    and not row.cells[2].is_empty()
-    and not row.cells[2][0].is_digit()
-    and pasted.read_number(row.cells[2]) is none
+    and listings.get(unicode.name_key(row.cells[0])) is some(listing)
+    and any entry in listing.entries { entry.category == row.cells[1] }
+}
+
+// A first row that names one of the traits below it is a target, even if its share is mistyped.
+fn has_headings(rows: [Row]) -> Bool {
+  first = rows.first() else return false
+  [name, _, share] = first.cells else return false
+  not share.is_empty()
+    and not share[0].is_digit()
+    and pasted.read_number(share) is none
+    and not rows[1..].any(row => unicode.name_key(row.cells[0]) == unicode.name_key(name))
 }
 
 fn read_entry(row: Row) -> (Text, Entry) fails Unreadable {
@@ -59,6 +103,12 @@ fn read_entry(row: Row) -> (Text, Entry) fails Unreadable {
 // Published shares are rounded, so they may miss their total a little. A larger miss is a typo or a
 // forgotten category, and scaling it away would hide that.
 fn to_margin(listing: Listing) -> Margin fails Unreadable {
+  proved require are_distinct(listing.entries.map(entry => entry.category))
+  claim if succeeds {
+    result.name == listing.name
+      and result.targets.map(it => it.category) == listing.entries.map(it => it.category)
+  }
+
   total = listing.entries.sum(entry => entry.amount)
   is_shares = total.is_near(100.0, 2.0001) or total.is_near(1.0, 0.020001)
   is_counts = total >= 1000.0 and listing.entries.all(entry => entry.amount == entry.amount.round())

@@ -32,3 +32,36 @@ expect complaint("A,x,110\nA,y,-10") == "Line 2 has a share below zero."
 
 expect complaint("trait,category,share")
   == "Paste a row for each category, such as “Region, Town, 35”."
+
+// The others add up to within 2% of 100, so nothing else would notice that the row had gone.
+test "a first target whose share can't be read isn't taken for headings" {
+  share = each("<1", "~1", "n/a")
+  expect complaint("Region,Isles,{share}\nregion,Town,60\nregion,Hills,39.5")
+    == "Line 1 has “{share}” in place of a number."
+}
+
+type Pick = Int where 0 <= it <= 2
+
+test "each row becomes one target of its own trait, however the traits are interleaved" (
+  picks: List<(Pick, u8)>,
+  has_headings: Bool,
+) {
+  var text: Text = if has_headings { "Trait,Category,People\n" } else { "" }
+  listed = [(Pick(0), u8(0))] + picks
+  for at, (t, people) in listed {
+    text.add("{if at % 2 == 0 { "T" } else { "t" }}{t},c{at},{1000 + Int(people) * 50}\n")
+  }
+
+  margins = read(text)
+  expect margins.map(margin => margin.name[1..].to_int())
+    == Set.of(listed.map(it => Int(it.0))).keys().map(t => some(t))
+  for margin in margins {
+    own = List.filled_by(listed.size, at => at).filter(at => "{listed[at].0}" == margin.name[1..])
+    all = own.sum(at => 1000 + Int(listed[at].1) * 50)
+    expect margin.targets.map(target => target.category) == own.map(at => "c{at}")
+    for place, at in own {
+      exact = 1e6 * F64(1000 + Int(listed[at].1) * 50) / F64(all)
+      expect F64(margin.targets[place].share).is_near(exact, 0.500001)
+    }
+  }
+}

@@ -10,6 +10,11 @@ pub type Survey { pub readonly columns: List<Text>, pub readonly rows: List<List
   claim every row in @rows { row.size == @columns.size }
 
 pub fn Survey.read(text: Str) -> Survey fails Unreadable {
+  // Each row under the headings is one response, in its own place and with its own cells.
+  claim if succeeds and pasted.read_rows(text) returns lines {
+    lines.size >= 1 and result.rows == lines[1..].map(line => line.cells)
+  }
+
   lines = pasted.read_rows(text)
   if lines.size < 2 {
     fail Unreadable { message: "Paste a row of headings, and then a row for each response." }
@@ -51,5 +56,10 @@ fn read_headings(row: Row) -> List<Text> fails Unreadable {
 
 // Finds a column by its heading, ignoring case.
 pub fn Survey.find_column(self, name: Str) -> Size? {
+  claim match result {
+    some(at) => at < @columns.size and unicode.name_key(@columns[at]) == unicode.name_key(name)
+    none => every column in @columns { unicode.name_key(column) != unicode.name_key(name) }
+  }
+
   @columns.find_where(column => unicode.name_key(column) == unicode.name_key(name))
 }
