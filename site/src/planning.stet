@@ -47,7 +47,7 @@ pub fn set_tolerance(tolerance: Tolerance) { switch_to(Plan { ..workspace.plan, 
 
 // Going back to the order that was pasted gives the same plan as never having left it.
 pub fn set_order(names: List<Text>) {
-  is_as_pasted = names == workspace.study.traits().map(scheme => scheme.name)
+  is_as_pasted = names == workspace.study.trait_names()
   switch_to(Plan { ..workspace.plan, order: if is_as_pasted { [] } else { names } })
 }
 

@@ -27,7 +27,7 @@ pub fn Outcome.value_text(self, value: F64) -> Text {
 
 // Lists what can be estimated from the columns that aren't raked on.
 pub fn choices(study: Study) -> List<Outcome> {
-  raked = study.traits().filter_map(scheme => study.survey.find_column(scheme.name))
+  raked = study.trait_names().filter_map(name => study.survey.find_column(name))
   var outcomes = List<Outcome>()
   for column, heading in study.survey.columns {
     if not raked.has(column) and not is_identifier(heading) {

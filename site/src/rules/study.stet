@@ -2,7 +2,7 @@
 import unicode
 import ./pasted { Unreadable }
 import ./plan { Plan }
-import ./population { Margin, Share }
+import ./population { Margin, Share, Target, are_distinct }
 import ./survey { Survey }
 
 // A category has several members once it has been merged. One that turns up only in the responses
@@ -18,39 +18,86 @@ pub type Profile = List<Size>
 // The traits in the order that they're raked, and a profile for each response.
 pub data Coding { traits: List<Trait>, profiles: List<Profile> }
 
-// One trait, and each response's category in it.
-data Column { scheme: Trait, codes: List<Size> }
+// A trait as it was pasted, and the position of each response's answer among its targets.
+pub data Column { name: Text, targets: List<Target>, codes: List<Size> }
 
-pub type Study { pub readonly survey: Survey, columns: List<Column> }
+pub type Study { pub readonly survey: Survey, pub readonly columns: List<Column> }
+  claim every column in @columns { is_coded(@survey, column) }
+
+// Each response is coded as the one target that's spelled like its answer, ignoring case.
+pub spec fn is_coded(survey: Survey, column: Column) -> Bool {
+  are_distinct(column.targets.map(target => target.category))
+    and column.codes.size == survey.rows.size
+    and survey.find_column(column.name) is some(at)
+    and every response, code in column.codes {
+      code < column.targets.size
+        and unicode.name_key(column.targets[code].category)
+          == unicode.name_key(answer_in(survey.rows[response][at]))
+    }
+}
+
+pub fn answer_in(cell: Str) -> Str {
+  if cell.is_empty() { "(blank)" } else { cell }
+}
+
+// The column has all of the margin's targets, and adds only answers that someone gave.
+pub spec fn keeps_targets(column: Column, margin: Margin) -> Bool {
+  column.name == margin.name
+    and margin.targets.size <= column.targets.size
+    and column.targets[..margin.targets.size] == margin.targets
+    and every c in margin.targets.size..column.targets.size {
+      column.targets[c].share == 0 and column.codes.has(c)
+    }
+}
 
 pub fn Study.new(take survey: Survey, margins: [Margin]) -> Study fails Unreadable {
+  claim succeeds == every margin in margins { survey.find_column(margin.name) is not none }
+  claim if succeeds {
+    result.survey == survey
+      and result.columns.size == margins.size
+      and every t, margin in margins { keeps_targets(result.columns[t], margin) }
+  }
+
   columns = margins.map(margin => code_column(survey, margin))
   Study { survey, columns }
 }
 
 fn code_column(survey: Survey, margin: Margin) -> Column fails Unreadable {
+  claim succeeds == (survey.find_column(margin.name) is not none)
+  claim if succeeds { is_coded(survey, result) and keeps_targets(result, margin) }
+
   at = survey.find_column(margin.name)
     else fail Unreadable { message: "The responses have no column called “{margin.name}”." }
 
-  var categories = List<Category>(), positions = Map<Text, Size>()
-  for target in margin.targets {
-    positions[unicode.name_key(target.category)] = categories.size
-    categories.push(Category { members: [target.category], target: target.share })
+  var targets = copy margin.targets, positions = Map<Text, Size>()
+  for c, target in margin.targets {
+    invariant is_index(positions, margin.targets[..c])
+
+    positions[unicode.name_key(target.category)] = c
   }
 
   var codes = List<Size>()
   for row in survey.rows {
-    answer: Str = if row[at].is_empty() { "(blank)" } else { row[at] }
-    code = positions.get_or_insert(unicode.name_key(answer), categories.size)
-    if code == categories.size { categories.push(Category { members: [answer], target: 0 }) }
+    invariant is_index(positions, targets)
+
+    answer = answer_in(row[at])
+    code = positions.get_or_insert(unicode.name_key(answer), targets.size)
+    if code == targets.size { targets.push(Target { category: answer, share: 0 }) }
     codes.push(code)
   }
 
-  Column { scheme: Trait { name: margin.name, categories }, codes }
+  Column { name: margin.name, targets, codes }
 }
 
-// The traits as they were pasted, before any merging or reordering.
-pub fn Study.traits(self) -> List<Trait> { @columns.map(column => column.scheme) }
+spec fn is_index(positions: Map<Text, Size>, targets: [Target]) -> Bool {
+  every c, target in targets { positions.get(unicode.name_key(target.category)) == c }
+    and every key, c in positions {
+      c < targets.size and unicode.name_key(targets[c].category) == key
+    }
+}
+
+// The traits in the order that they were pasted.
+pub fn Study.trait_names(self) -> List<Text> { @columns.map(column => column.name) }
 
 // Applies a plan's order and merges.
 pub fn Study.code(self, plan: Plan) -> Coding {
@@ -62,27 +109,30 @@ pub fn Study.code(self, plan: Plan) -> Coding {
   }
 }
 
+// One trait under a plan, and each response's category in it.
+data Merged { scheme: Trait, codes: List<Size> }
+
 // A merged category takes the place of its first member, and the sum of its members' targets.
-fn merged(column: Column, plan: Plan) -> Column {
-  merges = plan.merges.filter(merge => merge.trait_name == column.scheme.name)
+fn merged(column: Column, plan: Plan) -> Merged {
+  merges = plan.merges.filter(merge => merge.trait_name == column.name)
   var categories = List<Category>(), new_codes = List<Size>(), places = Map<Size, Size>()
-  for category in column.scheme.categories {
-    place = match merges.find_where(merge => merge.members.has(category.name())) {
+  for target in column.targets {
+    place = match merges.find_where(merge => merge.members.has(target.category)) {
       some(merge) => places.get_or_insert(merge, categories.size)
       none => categories.size
     }
 
     if place == categories.size { categories.push(Category { members: [], target: 0 }) }
     edit joined = categories[place]
-    joined.members.extend(category.members)
+    joined.members.push(target.category)
 
     // Targets were rounded one by one, so all of them together may be a few millionths over.
-    joined.target = min(joined.target + category.target, population.everyone)
+    joined.target = min(joined.target + target.share, population.everyone)
     new_codes.push(place)
   }
 
-  Column {
-    scheme: Trait { name: column.scheme.name, categories },
+  Merged {
+    scheme: Trait { name: column.name, categories },
     codes: column.codes.map(code => new_codes[code]),
   }
 }
