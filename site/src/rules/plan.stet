@@ -33,6 +33,45 @@ pub data Plan {
 pub Merge is Json
 pub Plan is Json
 
+// Traits that the order leaves out come last.
+pub fn Plan.turn_of(self, trait_name: Text) -> Int { @order.find(trait_name) else @order.size }
+
+// Whether the plan puts two pasted categories together.
+pub spec fn Plan.joins(self, trait_name: Text, a: Text, b: Text) -> Bool {
+  a == b or any merge in @merges {
+    merge.trait_name == trait_name and merge.members.has(a) and merge.members.has(b)
+  }
+}
+
+// No category is in two merges.
+pub spec fn Plan.is_tidy(self) -> Bool {
+  every a in @merges {
+    every b in @merges {
+      a == b
+        or a.trait_name != b.trait_name
+        or every member in a.members { not b.members.has(member) }
+    }
+  }
+}
+
+// Categories with the same home are raked as one.
+pub type Home = in_merge(Size) | alone(Text)
+
+pub fn Plan.home(self, trait_name: Text, category: Text) -> Home {
+  match @merges.find_where(it => it.trait_name == trait_name and it.members.has(category)) {
+    some(at) => :in_merge(at)
+    none => :alone(category)
+  }
+}
+
+pub proof fn shares_home(plan: Plan, trait_name: Text, a: Text, b: Text) {
+  about plan.joins(trait_name, a, b)
+  claim if plan.home(trait_name, a) == plan.home(trait_name, b) { plan.joins(trait_name, a, b) }
+  claim if plan.is_tidy() and plan.joins(trait_name, a, b) {
+    plan.home(trait_name, a) == plan.home(trait_name, b)
+  }
+}
+
 // A merge that takes in earlier ones replaces them, so no category is ever in two.
 pub fn Plan.merge(edit self, trait_name: Str, members: [Text]) {
   var joined: List<Text> = members

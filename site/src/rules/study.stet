@@ -1,5 +1,6 @@
 // Joins the responses to the population's shares, and sorts each response into its categories.
 import unicode
+import ./merging { is_merged, is_placed }
 import ./pasted { Unreadable }
 import ./plan { Plan }
 import ./population { Margin, Share, Target, are_distinct }
@@ -99,40 +100,50 @@ spec fn is_index(positions: Map<Text, Size>, targets: [Target]) -> Bool {
 // The traits in the order that they were pasted.
 pub fn Study.trait_names(self) -> List<Text> { @columns.map(column => column.name) }
 
-// Applies a plan's order and merges.
-pub fn Study.code(self, plan: Plan) -> Coding {
-  var columns = @columns.map(column => merged(column, plan))
-  columns.sort_by(column => plan.order.find(column.scheme.name) else plan.order.size)
-  Coding {
-    traits: columns.map(column => column.scheme),
-    profiles: List.filled_by(@survey.rows.size, row => columns.map(column => column.codes[row])),
-  }
+// Trait `t` of the coding is this column under the plan, for its targets and for every response.
+pub spec fn is_trait_of(coding: Coding, t: Int, column: Column, plan: Plan) -> Bool {
+  0 <= t < coding.traits.size
+    and is_merged(coding.traits[t], column, plan)
+    and coding.profiles.size == column.codes.size
+    and every response, code in column.codes {
+      code < column.targets.size
+        and t < coding.profiles[response].size
+        and is_placed(coding.profiles[response][t], coding.traits[t], column.targets[code].category)
+    }
 }
 
-// One trait under a plan, and each response's category in it.
-data Merged { scheme: Trait, codes: List<Size> }
+// Applies a plan's order and merges.
+pub fn Study.code(self, plan: Plan) -> Coding {
+  // Each pasted row gives one profile, which has a category for each trait.
+  claim result.profiles.size == @survey.rows.size
+  claim every profile in result.profiles { profile.size == result.traits.size }
 
-// A merged category takes the place of its first member, and the sum of its members' targets.
-fn merged(column: Column, plan: Plan) -> Merged {
-  merges = plan.merges.filter(merge => merge.trait_name == column.name)
-  var categories = List<Category>(), new_codes = List<Size>(), places = Map<Size, Size>()
-  for target in column.targets {
-    place = match merges.find_where(merge => merge.members.has(target.category)) {
-      some(merge) => places.get_or_insert(merge, categories.size)
-      none => categories.size
-    }
-
-    if place == categories.size { categories.push(Category { members: [], target: 0 }) }
-    edit joined = categories[place]
-    joined.members.push(target.category)
-
-    // Targets were rounded one by one, so all of them together may be a few millionths over.
-    joined.target = min(joined.target + target.share, population.everyone)
-    new_codes.push(place)
+  // In any order, no trait is lost, repeated or made up, and each keeps its own responses.
+  claim is_permutation(result.traits.map(scheme => scheme.name), @trait_names())
+  claim every column in @columns {
+    any t in 0..result.traits.size { is_trait_of(result, t, column, plan) }
   }
 
-  Merged {
-    scheme: Trait { name: column.name, categories },
-    codes: column.codes.map(code => new_codes[code]),
+  claim every t in 0..result.traits.size {
+    any column in @columns { is_trait_of(result, t, column, plan) }
   }
+
+  // The traits are in the plan's order.
+  claim every t in 1..result.traits.size {
+    plan.turn_of(result.traits[t - 1].name) <= plan.turn_of(result.traits[t].name)
+  }
+
+  ordered = @columns.sorted_by(column => plan.turn_of(column.name))
+  merged = ordered.map(column => merging.merge(column, plan))
+  coding = Coding {
+    traits: merged.map(it => it.scheme),
+    profiles: List.filled_by(@survey.rows.size, row => merged.map(it => it.codes[row])),
+  }
+
+  prove every t, column in ordered { is_trait_of(coding, t, column, plan) }
+  prove coding.traits.map(scheme => scheme.name) == ordered.map(column => column.name)
+  proof permutation_map(ordered, @columns, column => column.name)
+  prove every column in @columns { ordered.has(column) }
+  prove every column in ordered { @columns.has(column) }
+  coding
 }
