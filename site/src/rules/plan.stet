@@ -74,17 +74,49 @@ pub proof fn shares_home(plan: Plan, trait_name: Text, a: Text, b: Text) {
 
 // A merge that takes in earlier ones replaces them, so no category is ever in two.
 pub fn Plan.merge(edit self, trait_name: Str, members: [Text]) {
-  var joined: List<Text> = members
-  for earlier in @merges {
-    if earlier.touches(trait_name, members) { joined.extend(earlier.members) }
+  claim if (old self).is_tidy() { @is_tidy() }
+  claim every a in members {
+    every b in members { @joins(trait_name, a, b) }
+  }
+
+  // No earlier merge comes apart, and nothing else in the plan changes.
+  claim every earlier in old @merges {
+    every a in earlier.members {
+      every b in earlier.members { @joins(earlier.trait_name, a, b) }
+    }
+  }
+
+  claim identical(self, Plan { ..old self, merges: @merges })
+
+  replaced = @merges.filter(earlier => earlier.touches(trait_name, members))
+  joined = Set.of(members + replaced.flat_map(earlier => earlier.members)).keys().sorted()
+  prove every earlier in replaced {
+    every member in earlier.members { joined.has(member) }
+  }
+
+  prove every member in joined {
+    members.has(member) or any earlier in replaced { earlier.members.has(member) }
   }
 
   @split(trait_name, members)
-  @merges.push(Merge { trait_name, members: Set.of(joined).keys().sorted() })
+  @merges.push(Merge { trait_name, members: joined })
+  prove if (old self).is_tidy() { @is_tidy() }
   @merges.sort_by(merge => (merge.trait_name[..], merge.members[..]))
 }
 
 pub fn Plan.split(edit self, trait_name: Str, members: [Text]) {
+  claim if (old self).is_tidy() { @is_tidy() }
+
+  // A merge goes just if it has one of these members.
+  claim every merge: Merge {
+    @merges.has(merge)
+      == ((old @merges).has(merge)
+        and (merge.trait_name != trait_name
+          or every member in members { not merge.members.has(member) }))
+  }
+
+  claim identical(self, Plan { ..old self, merges: @merges })
+
   @merges.retain(merge => not merge.touches(trait_name, members))
 }
 
@@ -103,4 +135,42 @@ test "merging into a merged category makes one merge, and splitting undoes all o
   expect plan.merges.map(merge => merge.members.join("")) == ["abc", "ab"]
   plan.split("Age", ["c"])
   expect plan.merges == [Merge { trait_name: "Region", members: ["a", "b"] }]
+}
+
+type Place = Int where 0 <= it <= 4
+type Change = merge(is_age: Bool, Place, Place) | split(is_age: Bool, Place)
+
+// The model gives each category of the two traits a label, and merged ones have the same label.
+test "any run of merges and splits joins just the categories that a plain model does" (
+  changes: List<Change>,
+) {
+  var plan = Plan {}, labels = [[0, 1, 2, 3, 4]; 2]
+  for change in changes {
+    match change {
+      :merge(is_age, a, b) => {
+        plan.merge(if is_age { "1" } else { "0" }, ["{a}", "{b}"])
+        edit own = labels[if is_age { 1 } else { 0 }]
+        (kept, lost) = (copy own[a], copy own[b])
+        for edit label in own {
+          if label == lost { label = kept }
+        }
+      }
+      :split(is_age, a) => {
+        plan.split(if is_age { "1" } else { "0" }, ["{a}"])
+        edit own = labels[if is_age { 1 } else { 0 }]
+        lost = copy own[a]
+        for c in 0..5 {
+          if own[c] == lost { own[c] = c }
+        }
+      }
+    }
+
+    for t, own in labels {
+      for a in 0..5 {
+        for b in 0..a {
+          expect (plan.home("{t}", "{a}") == plan.home("{t}", "{b}")) == (own[a] == own[b])
+        }
+      }
+    }
+  }
 }
