@@ -1,5 +1,6 @@
 // Raking: scale the weights to match one trait, then the next, and go round until all of them
 // match.
+import ./matching { matches }
 import ./plan { Cap, Tolerance }
 import ./sample { Sample }
 import ./scaling { Part }
@@ -33,11 +34,44 @@ pub type Run {
   // The run says that it converged just when its last weights meet every target at once.
   claim (@ending == :converged)
     == meets_targets(@sample, @steps[@steps.size - 1].weights, @tolerance)
+  // It never goes on from weights that meet them.
+  claim every step in @steps[..@steps.size - 1] {
+    not meets_targets(@sample, step.weights, @tolerance)
+  }
+  // It starts from equal weights, and each step matches the next trait as far as the cap allows.
+  claim every weight in @steps[0].weights { weight == weights.one }
+  claim takes_turns(@sample, @steps, @cap)
+  // It gives up only after a whole round that moved no weight, or after the last round.
+  claim @steps.size - 1 <= max_rounds * @sample.traits.size
+  claim if @ending == :out_of_rounds { @steps.size - 1 == max_rounds * @sample.traits.size }
+  claim if @ending == :stalled {
+    round = @sample.traits.size
+    @steps.size > round > 0
+      and (@steps.size - 1) % round == 0
+      and are_alike(@steps[@steps.size - 1 - round], @steps[@steps.size - 1])
+  }
+
+spec fn takes_turns(sample: Sample, steps: [Step], cap: Cap?) -> Bool {
+  every done in 0..steps.size - 1 {
+    by_group = steps[done + 1].weights
+    sample.traits.size > 0
+      and by_group.size == sample.groups.size
+      and matches(sample, by_group, done % sample.traits.size, cap)
+  }
+}
+
+// No weight differs by more than two parts in a million, and rounding.
+spec fn are_alike(before: Step, after: Step) -> Bool {
+  before.weights.size == after.weights.size and every g, weight in before.weights {
+    (after.weights[g] - weight).abs() <= weight / 500_000 + 2
+  }
+}
 
 pub fn Run.new(take sample: Sample, cap: Cap?, tolerance: Tolerance) -> Run {
   claim result.sample == sample and result.cap == cap and result.tolerance == tolerance
 
   ceiling = ceiling_of(cap)
+  counts = List.filled_by(sample.traits.size, t => sample.respondents(t))
 
   // These are what the weights would be without the cap. Keeping them means that a capped run
   // heads for the same weights whichever order the traits are matched in.
@@ -46,10 +80,17 @@ pub fn Run.new(take sample: Sample, cap: Cap?, tolerance: Tolerance) -> Run {
   var steps: List<Step> = [capped(uncapped, ceiling)]
   var ending = Ending.converged
   while not weights.are_on_target(sample, steps[steps.size - 1].weights, tolerance) {
+    invariant takes_turns(sample, steps, cap)
+    invariant every step in steps[..steps.size - 1] {
+      not meets_targets(sample, step.weights, tolerance)
+    }
+
     done = steps.size - 1
     t = done % sample.traits.size
     if t == 0 and done > 0 {
-      if is_unmoved(round_start, uncapped) {
+      // The cap can hold the weights still for a while, so the uncapped ones must be still too.
+      if is_same(steps[done - sample.traits.size], steps[done])
+          and is_unmoved(round_start, uncapped) {
         ending = :stalled
         break
       }
@@ -63,7 +104,12 @@ pub fn Run.new(take sample: Sample, cap: Cap?, tolerance: Tolerance) -> Run {
     }
 
     match_trait(sample, t, weights.multiple(ceiling), edit uncapped)
-    steps.push(capped(uncapped, ceiling))
+    step = capped(uncapped, ceiling)
+    if not matching.is_matched(sample, step.weights, t, cap, counts[t]) {
+      panic("a step matches its trait as far as the cap allows")
+    }
+
+    steps.push(step)
   }
 
   Run { sample, cap, tolerance, steps, ending }
@@ -77,6 +123,17 @@ fn capped(uncapped: [F64], ceiling: Weight) -> Step {
   Step {
     weights: uncapped.map(weight => (weight * F64(weights.one)).round().to_int_clamped(1, ceiling)),
   }
+}
+
+fn is_same(before: Step, after: Step) -> Bool {
+  require before.weights.size == after.weights.size
+  claim result == are_alike(before, after)
+
+  for g, weight in before.weights {
+    if (Int(after.weights[g]) - weight).abs() > weight / 500_000 + 2 { return false }
+  }
+
+  true
 }
 
 fn is_unmoved(before: [F64], after: [F64]) -> Bool {
@@ -130,9 +187,7 @@ pub fn Run.round_at(self, step: Int) -> Int { step.ceil_div(@sample.traits.size)
 
 // Whatever the page says or exports about convergence comes from here.
 pub fn Run.is_converged_at(self, step: Size) -> Bool {
-  claim if result {
-    step < @steps.size and meets_targets(@sample, @steps[step].weights, @tolerance)
-  }
+  claim result == (step < @steps.size and meets_targets(@sample, @steps[step].weights, @tolerance))
 
   step == @last_step() and @ending == :converged
 }

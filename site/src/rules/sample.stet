@@ -132,5 +132,13 @@ pub fn Sample.size(self) -> Size { @profiles.size }
 
 // The number of respondents in each of a trait's categories.
 pub fn Sample.respondents(self, t: Size) -> List<Size> {
+  claim @has_counts(t, result)
+
   count_respondents(@profiles, t, @traits[t].categories.size)
+}
+
+pub spec fn Sample.has_counts(self, t: Int, counts: [Size]) -> Bool {
+  0 <= t < @traits.size
+    and counts.size == @traits[t].categories.size
+    and every c, count in counts { count == @profiles.count(profile => profile.get(t) == c) }
 }

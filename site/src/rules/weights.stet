@@ -34,7 +34,7 @@ pub fn of_responses(sample: Sample, weights: [Weight]) -> List<Weight> {
 }
 
 // The weight of the responses in category `c` of trait `t`, added up one response at a time.
-spec fn weight_in(sample: Sample, weights: [Weight], t: Int, c: Int) -> Int {
+pub spec fn weight_in(sample: Sample, weights: [Weight], t: Int, c: Int) -> Int {
   require weights.size == sample.groups.size
 
   sample.group_of.sum(group => if sample.groups[group].profile.get(t) == c {
@@ -44,7 +44,7 @@ spec fn weight_in(sample: Sample, weights: [Weight], t: Int, c: Int) -> Int {
   })
 }
 
-spec fn weight_of_all(sample: Sample, weights: [Weight]) -> Int {
+pub spec fn weight_of_all(sample: Sample, weights: [Weight]) -> Int {
   require weights.size == sample.groups.size
 
   sample.group_of.sum(group => weights[group])

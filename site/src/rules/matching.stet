@@ -1,0 +1,44 @@
+// What a step has to achieve. The scaling is done in floats and isn't proved, so each step's
+// weights are checked here, in whole numbers, before they join a run.
+import ./plan { Cap }
+import ./sample { Sample }
+import ./weights { Weight, one, weight_in, weight_of_all }
+
+// The weights average one, and no category of trait `t` is short of its share unless its responses
+// are all at the cap. Rounding may move each response's weight by a millionth.
+pub spec fn matches(sample: Sample, by_group: [Weight], t: Int, cap: Cap?) -> Bool {
+  require by_group.size == sample.groups.size, 0 <= t < sample.traits.size
+
+  size = sample.profiles.size
+  categories = sample.traits[t].categories
+
+  // This is a million, but for the rounding of each target.
+  all_targets = categories.sum(category => category.target)
+  size * (one - 1) <= weight_of_all(sample, by_group) <= size * (one + 1)
+    and every c, category in categories {
+      held = weight_in(sample, by_group, t, c) + size
+      respondents = sample.profiles.count(profile => profile.get(t) == c)
+      held * all_targets >= category.target * size * one
+        or (cap is some(tenths) and held * 10 >= respondents * tenths * one)
+    }
+}
+
+pub fn is_matched(sample: Sample, by_group: [Weight], t: Size, cap: Cap?, counts: [Size]) -> Bool {
+  require by_group.size == sample.groups.size, t < sample.traits.size
+  proved require sample.has_counts(t, counts)
+  claim result == matches(sample, by_group, t, cap)
+
+  size = sample.size()
+  if (weights.total(sample, by_group) - size * one).abs() > size { return false }
+  categories = sample.traits[t].categories
+  all_targets = categories.sum(category => Int(category.target))
+  parts = weights.tally(sample, by_group, t)
+  for c, category in categories {
+    held = parts[c] + size
+    is_short = held * all_targets < category.target * size * one
+    is_full = cap is some(tenths) and held * 10 >= counts[c] * tenths * one
+    if is_short and not is_full { return false }
+  }
+
+  true
+}
