@@ -1,4 +1,6 @@
+import random
 import ./fixtures { sample_of, village }
+import ./plan { Plan }
 
 fn multiples(step: Step) -> List<F64> {
   step.weights.map(weight => weights.multiple(weight).round_to(3))
@@ -106,4 +108,163 @@ test "the average weight stays at one under any cap" (
   for step in run.steps {
     expect (weights.total(run.sample, step.weights) - size * weights.one).abs() <= size
   }
+}
+
+// The least factor at which `total` reaches `wanted`, found by halving on a log scale.
+fn bisect(wanted: F64, total: fn(F64) -> F64) -> F64 {
+  var low = 1e-70, high = 1e70
+  for _ in 0..48 {
+    middle = (low * high).sqrt()
+    if total(middle) >= wanted * (1.0 - 1e-12) { high = middle } else { low = middle }
+  }
+
+  high
+}
+
+// A capped step, one response at a time. It searches for the factors that the code solves for.
+fn capped_step(sample: Sample, t: Size, cap: F64, edit uncapped: List<F64>) {
+  targets = sample.traits[t].categories.map(category => F64(category.target))
+  members = List.filled_by(targets.size, c => {
+    List.filled_by(sample.size(), r => r).filter(r => sample.profiles[r][t] == c)
+  })
+
+  spread = bisect(F64(sample.size()), factor => {
+    List.filled_by(targets.size, c => min(targets[c] * factor, cap * F64(members[c].size))).sum()
+  })
+
+  for c, own in members {
+    wanted = min(targets[c] * spread, cap * F64(own.size))
+    factor = bisect(wanted, it => own.sum(r => min(uncapped[r] * it, cap)))
+    for r in own { uncapped[r] *= factor }
+  }
+}
+
+fn expect_weights(run: Run, step: Size, uncapped: [F64], cap: F64) {
+  for r, weight in weights.of_responses(run.sample, run.steps[step].weights) {
+    expect weights.multiple(weight).is_near(min(uncapped[r], cap), 1e-4)
+  }
+}
+
+// Under a cap that can't be met, uncapped weights spread so far that rounding picks among factors
+// which all fit. So here the search takes each step from where the code stood.
+fn expect_capped_steps(run: Run, cap: F64) {
+  var by_group = List.filled(run.sample.groups.size, 1.0)
+  for step in 1..run.steps.size {
+    var uncapped = run.sample.group_of.map(group => by_group[group])
+    capped_step(run.sample, (step - 1) % 3, cap, edit uncapped)
+    expect_weights(run, step, uncapped, cap)
+    match_trait(run.sample, (step - 1) % 3, cap, edit by_group)
+  }
+}
+
+test "every capped step agrees with a plain search" (
+  people: List<[Level; 3]>,
+  pulls: [[Pull; 3]; 3],
+  tenths: Pull,
+) {
+  expect_capped_steps(Run(generated(people, pulls), tenths + 9, 1000), F64(tenths + 9) / 10.0)
+}
+
+test "a cap that can't be met drives weights to their bounds, and every step still holds" {
+  people: List<[Level; 3]> = [
+    [1, 0, 2],
+    [2, 0, 2],
+    [0, 1, 2],
+    [0, 1, 1],
+    [0, 0, 2],
+    [1, 2, 0],
+    [1, 1, 0],
+    [2, 2, 0],
+  ]
+  run = Run(generated(people, [[1, 2, 2], [1, 2, 2], [1, 1, 3]]), 13, 1000)
+  expect_capped_steps(run, 1.3)
+  expect run.ending == :out_of_rounds and run.last_step() == 180
+}
+
+data Planted { responses: Text, shares: Text, cap: Cap }
+
+// Gives each person a head count, and takes the targets from those. So some weights meet them all,
+// and the cap is the least that has room for those weights. Most such runs reach it.
+fn planted(people: [[Level; 3]], pulls: [[Pull; 3]; 3], top: Pull) -> Planted {
+  var responses = "0,1,2", held = [[0; 3]; 3], counts = List<Int>()
+  for person in people {
+    responses.add("\n{person[0]},{person[1]},{person[2]}")
+    var count = 1
+    for t, level in person { count *= pulls[t][level] + 9 }
+    count = min(count, top * 1000)
+    counts.push(count)
+    for t, level in person { held[t][level] += count }
+  }
+
+  var shares = ""
+  for t, levels in held {
+    for c, count in levels { shares.add("{t},{c},{count}\n") }
+  }
+
+  largest = counts.max() else panic("someone answered")
+  Planted { responses, shares, cap: (largest * counts.size * 10).ceil_div(counts.sum()) }
+}
+
+fn Planted.rake(self, order: List<Text> = []) -> Run {
+  Run(sample_of(@responses, @shares, Plan { order }), @cap, 100)
+}
+
+test "a cap that leaves room converges, to the same weights in any order" (
+  people: List<[Level; 3]>,
+  pulls: [[Pull; 3]; 3],
+  top: Pull,
+) {
+  var everyone: List<[Level; 3]> = List.filled_by(27, n => [n % 3, n / 3 % 3, n / 9])
+  everyone.extend(people)
+  survey = planted(everyone, pulls, top)
+  (forward, backward) = (survey.rake(), survey.rake(order: ["2", "1", "0"]))
+  expect forward.ending == :converged and backward.ending == :converged
+
+  // Each of two runs may stop 0.01 points of the whole weight away, in each of three traits.
+  slack = 6.0 * 0.0001 * F64(everyone.size)
+  others = weights.of_responses(backward.sample, backward.final_weights())
+  for r, weight in weights.of_responses(forward.sample, forward.final_weights()) {
+    expect weights.multiple(weight).is_near(weights.multiple(others[r]), slack)
+  }
+}
+
+// With most combinations missing, about one such run in a hundred needs over 60 rounds.
+test "while the cap leaves room, a whole run agrees with the search and is never stuck" (
+  people: List<[Level; 3]>,
+  pulls: [[Pull; 3]; 3],
+  top: Pull,
+) {
+  var everyone: List<[Level; 3]> = [[0, 0, 0], [1, 1, 1], [2, 2, 2]]
+  everyone.extend(people)
+  survey = planted(everyone, pulls, top)
+  (run, cap) = (survey.rake(), F64(survey.cap) / 10.0)
+  expect run.ending != :stalled
+  var uncapped = List.filled(everyone.size, 1.0)
+  for step in 1..run.steps.size {
+    capped_step(run.sample, (step - 1) % 3, cap, edit uncapped)
+    expect_weights(run, step, uncapped, cap)
+  }
+}
+
+test "a category whose total is just one capped response still takes each step" {
+  people: List<[Level; 3]> = [[0, 0, 0], [1, 1, 2], [0, 1, 1], [2, 2, 0]]
+  expect_capped_steps(Run(generated(people, [[1, 2, 1], [2, 1, 24], [4, 29, 2]]), 14, 1000), 1.4)
+}
+
+// A step that fails its check would blank the page, so this looks for honest data that trips it.
+test "lopsided surveys pass every step's check" (seed: u32) {
+  var rng = random.new(Int(seed)), shares = ""
+  widths = List.filled_by(rng.between(1, 4), _ => [1, 2, 3, 40][rng.below(4)])
+  var responses = List.filled_by(widths.size, t => "T{t}").join(",")
+  for row in 0..40 + rng.below(20) {
+    cells = widths.map(width => "{if row < 40 { row % width } else { rng.below(width) }}")
+    responses.add("\n{cells.join(",")}".repeat(if rng.chance(0.05) { 300 } else { 1 }))
+  }
+
+  for t, width in widths {
+    for c in 0..width { shares.add("T{t},{c},{10.pow(rng.between(3, 10))}\n") }
+  }
+
+  cap: Cap? = if rng.chance(0.3) { none } else { [10, 11, 13, 50, 1000][rng.below(5)] }
+  expect Run(sample_of(responses, shares), cap, 100).steps.size <= 60 * widths.size + 1
 }
