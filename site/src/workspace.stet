@@ -1,6 +1,7 @@
 // The data, the plan for raking it, and everything that follows from those two.
 import json
 import storage
+import ./rules/attempt { rake }
 import ./rules/examples { Source }
 import ./rules/fit { TraitFit }
 import ./rules/outcome { Estimate, Outcome }
@@ -8,7 +9,7 @@ import ./rules/pasted { Unreadable }
 import ./rules/plan { Plan }
 import ./rules/population
 import ./rules/raking { Run }
-import ./rules/sample { Obstacle, Sample, Stopped }
+import ./rules/sample { Obstacle }
 import ./rules/study { Study }
 import ./rules/survey { Survey }
 
@@ -29,11 +30,11 @@ pub live plan = @saved_plan.value
 var outcome_label = ""
 
 pub live study = read(@source) catch _ { panic("only data that can be read is kept") }
-live attempt = rake(@study, @plan)
+live attempted = rake(@study, @plan)
 
 // There's no run while a category stops the process.
-pub live run: Run? = if @attempt is :raked(run) { run } else { none }
-pub live obstacles: List<Obstacle> = if @attempt is :stopped(found) { found } else { [] }
+pub live run: Run? = if @attempted is :raked(run) { run } else { none }
+pub live obstacles: List<Obstacle> = if @attempted is :stopped(found) { found } else { [] }
 pub live fits: List<List<TraitFit>> = @run.map(it => fit.of_run(it)) else []
 
 pub live outcomes = outcome.choices(@study)
@@ -59,8 +60,6 @@ pub fn use_plan(next: Plan) { @saved_plan.set(next) }
 
 pub fn choose_outcome(label: Str) { @outcome_label = label }
 
-type Attempt = raked(Run) | stopped(List<Obstacle>)
-
 fn read(texts: Source) -> Study fails Unreadable {
   Study(Survey.read(texts.responses), population.read(texts.shares))
 }
@@ -69,9 +68,4 @@ fn restore(saved: Str) -> Source? {
   texts = try json.try_decode<Source>(saved)
   _ = read(texts) catch _ { return none }
   texts
-}
-
-fn rake(loaded: Study, chosen: Plan) -> Attempt {
-  ready = Sample(loaded.code(chosen)) catch Stopped(stopped) { return :stopped(stopped.obstacles) }
-  :raked(Run(ready, chosen.cap, chosen.tolerance))
 }
