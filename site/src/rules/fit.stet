@@ -1,8 +1,9 @@
 // How well the weights at one step fit the population, and what they cost in precision.
+import ./plan { Tolerance }
 import ./population { everyone }
 import ./raking { Run }
 import ./sample { Sample }
-import ./weights { Weight }
+import ./weights { Weight, meets_target, meets_targets }
 
 // Shares are in percent, so a gap is in percentage points.
 pub data CategoryFit { name: Text, respondents: Size, share: F64, target: F64, is_within: Bool }
@@ -10,7 +11,11 @@ pub data TraitFit { name: Text, categories: List<CategoryFit> }
 
 pub fn CategoryFit.gap(self) -> F64 { @share - @target }
 
-pub fn TraitFit.is_within(self) -> Bool { @categories.all(category => category.is_within) }
+pub fn TraitFit.is_within(self) -> Bool {
+  claim result == every category in @categories { category.is_within }
+
+  @categories.all(category => category.is_within)
+}
 
 // The category that's furthest from its target.
 pub fn TraitFit.worst(self) -> CategoryFit {
@@ -23,23 +28,65 @@ pub fn percent(millionths: Int) -> F64 { F64(millionths) * 100.0 / F64(everyone)
 
 // Returns the fit of each trait, at each step.
 pub fn of_run(run: Run) -> List<List<TraitFit>> {
+  claim result.size == run.steps.size
+  claim every step, fits in result {
+    fits.size == run.sample.traits.size and every t, fit in fits {
+      is_fit_of(fit, run.sample, run.steps[step].weights, run.tolerance, t)
+    }
+  }
+
+  // The traits are all shown as on target at just the step that's called converged.
+  claim every step, fits in result {
+    run.is_converged_at(step) == every fit in fits { fit.is_within() }
+  }
+
   sample = run.sample
   respondents = List.filled_by(sample.traits.size, t => sample.respondents(t))
-  run.steps.map(step => {
-    whole = weights.total(sample, step.weights)
-    List.filled_by(sample.traits.size, t => {
-      scheme = sample.traits[t]
-      parts = weights.tally(sample, step.weights, t)
-      categories = List.filled_by(parts.size, c => CategoryFit {
-        name: scheme.categories[c].name(),
-        respondents: respondents[t][c],
-        share: 100.0 * F64(parts[c]) / F64(whole),
-        target: percent(scheme.categories[c].target),
-        is_within: weights.is_within(parts[c], whole, scheme.categories[c].target, run.tolerance),
-      })
+  run.steps.map(step => of_step(sample, step.weights, run.tolerance, respondents))
+}
 
-      TraitFit { name: scheme.name, categories }
+// Each category is marked under its own name, as on target just when it is.
+pub spec fn is_fit_of(
+  fit: TraitFit,
+  sample: Sample,
+  by_group: [Weight],
+  tolerance: Int,
+  t: Int,
+) -> Bool {
+  require by_group.size == sample.groups.size, 0 <= t < sample.traits.size
+
+  fit.name == sample.traits[t].name
+    and fit.categories.size == sample.traits[t].categories.size
+    and every c, category in fit.categories {
+      category.name == sample.traits[t].categories[c].name()
+        and category.is_within == meets_target(sample, by_group, tolerance, t, c)
+    }
+}
+
+fn of_step(
+  sample: Sample,
+  by_group: [Weight],
+  tolerance: Tolerance,
+  respondents: [List<Size>],
+) -> List<TraitFit> {
+  require by_group.size == sample.groups.size
+  claim result.size == sample.traits.size
+  claim every t, fit in result { is_fit_of(fit, sample, by_group, tolerance, t) }
+  claim meets_targets(sample, by_group, tolerance) == every fit in result { fit.is_within() }
+
+  whole = weights.total(sample, by_group)
+  List.filled_by(sample.traits.size, t => {
+    scheme = sample.traits[t]
+    parts = weights.tally(sample, by_group, t)
+    categories = List.filled_by(parts.size, c => CategoryFit {
+      name: scheme.categories[c].name(),
+      respondents: respondents[t][c],
+      share: 100.0 * F64(parts[c]) / F64(whole),
+      target: percent(scheme.categories[c].target),
+      is_within: weights.is_within(parts[c], whole, scheme.categories[c].target, tolerance),
     })
+
+    TraitFit { name: scheme.name, categories }
   })
 }
 

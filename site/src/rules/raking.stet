@@ -174,7 +174,11 @@ fn category_totals(sample: Sample, t: Size, members: [List<Part>]) -> List<F64> 
 
 pub fn Run.last_step(self) -> Size { @steps.size - 1 }
 
-pub fn Run.final_weights(self) -> [Weight] { @steps[@last_step()].weights }
+pub fn Run.final_weights(self) -> [Weight] {
+  claim result == @steps[@steps.size - 1].weights
+
+  @steps[@last_step()].weights
+}
 
 // The trait that a step matches, and the round that it's in. Steps and rounds count from 1.
 pub fn Run.trait_at(self, step: Int) -> Size {
@@ -184,6 +188,11 @@ pub fn Run.trait_at(self, step: Int) -> Size {
 }
 
 pub fn Run.round_at(self, step: Int) -> Int { step.ceil_div(@sample.traits.size) }
+
+// Whether the weights that are exported meet every target at once.
+pub spec fn Run.ends_on_target(self) -> Bool {
+  meets_targets(@sample, @steps[@steps.size - 1].weights, @tolerance)
+}
 
 // Whatever the page says or exports about convergence comes from here.
 pub fn Run.is_converged_at(self, step: Size) -> Bool {

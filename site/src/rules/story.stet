@@ -1,8 +1,25 @@
 // Says in words what a step did.
 import ./fit { CategoryFit, TraitFit }
 import ./raking { Run }
+import ./weights { meets_targets }
 
 pub data Caption { title: Text, detail: Text }
+
+pub table Verdict | label: Str {
+  converged       | "Converged"
+  not_yet         | "Not converged yet"
+  failed          | "Did not converge"
+}
+
+pub fn verdict_at(run: Run, step: Size) -> Verdict {
+  require step < run.steps.size
+  claim (result.label == "Converged")
+    == meets_targets(run.sample, run.steps[step].weights, run.tolerance)
+  claim (result.label == "Not converged yet") == (step < run.steps.size - 1)
+
+  if run.is_converged_at(step) { return :converged }
+  if step == run.last_step() { :failed } else { :not_yet }
+}
 
 pub fn share_text(percent: F64) -> Text { "{percent.to_fixed(1)}%" }
 
@@ -30,6 +47,13 @@ pub fn merged_categories(run: Run) -> List<Text> {
 }
 
 pub fn caption(run: Run, fits: [List<TraitFit>], step: Size) -> Caption {
+  require step < run.steps.size
+  claim says_settled(result.title)
+    == meets_targets(run.sample, run.steps[step].weights, run.tolerance)
+  claim if result.title.starts_with("Matched") {
+    step > 0 and fits[step][run.trait_at(step)].is_within()
+  }
+
   if step == run.last_step() { return ending(run, fits[step]) }
   if step == 0 {
     return Caption { title: "Everyone counts once", detail: imbalance(fits[0]) }
@@ -45,6 +69,10 @@ pub fn caption(run: Run, fits: [List<TraitFit>], step: Size) -> Caption {
     },
     detail: "{correction(before[t], after[t])} {side_effect(before, after, t)}".trim(),
   }
+}
+
+spec fn says_settled(title: Str) -> Bool {
+  title == "Already on target" or title.starts_with("Settled")
 }
 
 fn imbalance(fits: [TraitFit]) -> Text {

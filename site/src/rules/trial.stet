@@ -2,23 +2,27 @@
 import ./fit
 import ./plan { Plan }
 import ./raking { Run }
-import ./story
+import ./story { Verdict }
 import ./weights { Weight }
 
 // The weights are kept by response, so that a trial can estimate an outcome that's chosen later.
 pub data Trial {
   plan: Plan,
   description: Text,
-  is_converged: Bool,
+  verdict: Verdict,
   effective_size: F64,
   by_response: List<Weight>,
 }
 
 pub fn Trial.of(chosen: Plan, run: Run) -> Trial {
+  claim result.plan == chosen
+  claim result.verdict.label == if run.ends_on_target() { "Converged" } else { "Did not converge" }
+  claim result.by_response == run.sample.group_of.map(group => run.final_weights()[group])
+
   Trial {
     plan: chosen,
     description: describe(chosen, run),
-    is_converged: run.is_converged_at(run.last_step()),
+    verdict: story.verdict_at(run, run.last_step()),
     effective_size: fit.effective_size(run.sample, run.final_weights()),
     by_response: weights.of_responses(run.sample, run.final_weights()),
   }

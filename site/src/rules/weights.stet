@@ -55,14 +55,25 @@ pub spec fn weight_of_all(sample: Sample, weights: [Weight]) -> Int {
 pub spec fn meets_targets(sample: Sample, weights: [Weight], tolerance: Int) -> Bool {
   require weights.size == sample.groups.size
 
-  all = weight_of_all(sample, weights)
   every t, scheme in sample.traits {
-    every c, category in scheme.categories {
-      (category.target - tolerance) * all
-        <= weight_in(sample, weights, t, c) * 1_000_000
-        <= (category.target + tolerance) * all
-    }
+    every c in 0..scheme.categories.size { meets_target(sample, weights, tolerance, t, c) }
   }
+}
+
+pub spec fn meets_target(
+  sample: Sample,
+  weights: [Weight],
+  tolerance: Int,
+  t: Int,
+  c: Int,
+) -> Bool {
+  require weights.size == sample.groups.size
+  require 0 <= t < sample.traits.size, 0 <= c < sample.traits[t].categories.size
+
+  (all, target) = (weight_of_all(sample, weights), sample.traits[t].categories[c].target)
+  (target - tolerance) * all
+    <= weight_in(sample, weights, t, c) * 1_000_000
+    <= (target + tolerance) * all
 }
 
 pub fn total(sample: Sample, weights: [Weight]) -> Int {

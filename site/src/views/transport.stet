@@ -8,19 +8,20 @@ import ../workspace
 pub view Transport(run: Run) {
   live step = playback.step
   live is_at_end = @step == run.last_step()
+  live verdict = story.verdict_at(run, @step)
   live caption = story.caption(run, workspace.fits, @step)
 
   <section class="transport" aria-label="Steps">
     <div class="caption" role="status">
       <div class="row">
         <h2>{@caption.title}</h2>
-        if run.is_converged_at(@step) {
-          <span class="badge success verdict">"Converged"</span>
-        } else if @is_at_end {
-          <span class="badge danger verdict">"Did not converge"</span>
-        } else {
-          <span class="badge verdict">"Not converged yet"</span>
-        }
+        <span
+          class="badge verdict"
+          class.success={@verdict == :converged}
+          class.danger={@verdict == :failed}
+        >
+          {@verdict.label}
+        </span>
       </div>
       <p>{@caption.detail}</p>
     </div>

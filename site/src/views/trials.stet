@@ -10,6 +10,7 @@ data Line {
   number: Int,
   description: Text,
   is_converged: Bool,
+  verdict: Text,
   estimate: F64?,
   effective_size: F64,
   largest: F64,
@@ -31,7 +32,8 @@ pub view Trials() {
   live lines = List.filled_by(@trials.size, at => Line {
     number: at,
     description: @trials[at].description,
-    is_converged: @trials[at].is_converged,
+    is_converged: @trials[at].verdict == :converged,
+    verdict: @trials[at].verdict.label,
     estimate: workspace.headline.map(_ => @trials[at].estimate(workspace.answers)),
     effective_size: @trials[at].effective_size,
     largest: fit.largest_weight(@trials[at].by_response),
@@ -58,11 +60,13 @@ pub view Trials() {
 view Cell(line: Line, field: Str) {
   match field {
     "description" => "{line.description}"
-    "is_converged" => if line.is_converged {
-      <span class="status success">"Converged"</span>
-    } else {
-      <span class="status danger">"Did not converge"</span>
-    }
+    "is_converged" => <span
+      class="status"
+      class.success={line.is_converged}
+      class.danger={not line.is_converged}
+    >
+      {line.verdict}
+    </span>
     "estimate" => if workspace.headline is some(chosen) and line.estimate is some(estimate) {
       "{chosen.value_text(estimate)}"
     }
