@@ -7,23 +7,42 @@ import ./story
 import ./survey { Survey }
 import ./weights
 
+pub fn weights_csv(responses: Survey, run: Run) -> Text {
+  var out = csv.Writer.for_people(',')
+  for row in weights_table(responses, run) { out.write_row(row) }
+
+  // Excel needs this mark to read the file as UTF-8.
+  "\u{feff}{out.take_text()}"
+}
+
 // The effective sample size and the verdict go on every row, so that the file stays a plain table
 // and neither can be parted from the weights.
-pub fn weights_csv(responses: Survey, run: Run) -> Text {
+fn weights_table(responses: Survey, run: Run) -> List<List<Text>> {
   require responses.rows.size == run.sample.size()
+  claim result.size == responses.rows.size + 1
+  claim result[0].size == responses.columns.size + 3
+    and result[0][..responses.columns.size] == responses.columns
+
+  // Each response is in its own place, with its own cells and its group's last weight.
+  claim every at, row in responses.rows {
+    result[at + 1]
+      == row + [
+        weights.written(run.final_weights()[run.sample.group_of[at]]),
+        fit.effective_size(run.sample, run.final_weights()).to_fixed(2),
+        if run.ends_on_target() { "yes" } else { "no" },
+      ]
+  }
 
   effective_size = fit.effective_size(run.sample, run.final_weights()).to_fixed(2)
   verdict: Text = if run.is_converged_at(run.last_step()) { "yes" } else { "no" }
   added =
     ["weight", "effective_sample_size", "converged"].map(name => unused_heading(responses, name))
-  var out = csv.Writer.for_people(',')
-  out.write_row(responses.columns + added)
+  var rows: List<List<Text>> = [responses.columns + added]
   for at, weight in weights.of_responses(run.sample, run.final_weights()) {
-    out.write_row(responses.rows[at] + [weights.written(weight), effective_size, verdict])
+    rows.push(responses.rows[at] + [weights.written(weight), effective_size, verdict])
   }
 
-  // Excel needs this mark to read the file as UTF-8.
-  "\u{feff}{out.take_text()}"
+  rows
 }
 
 // The responses may have a weight already, as they do if they were exported from here.
@@ -38,11 +57,18 @@ fn unused_heading(responses: Survey, name: Str) -> Text {
 }
 
 pub fn file_name(run: Run) -> Text {
+  claim result == if run.ends_on_target() { "weights.csv" } else { "weights-not-converged.csv" }
+
   if run.is_converged_at(run.last_step()) { "weights.csv" } else { "weights-not-converged.csv" }
 }
 
 // A paragraph for the methods section of a report.
-pub fn method_note(run: Run) -> Text {
+pub fn method_note(run: Run) -> Text { method_sentences(run).join(" ") }
+
+fn method_sentences(run: Run) -> List<Text> {
+  claim result.any(it => it.starts_with("Raking converged")) == run.ends_on_target()
+  claim result.any(it => it.starts_with("Raking did not converge")) == not run.ends_on_target()
+
   size = run.sample.size()
   names = run.sample.traits.map(scheme => scheme.name).join(", ")
   var sentences: List<Text> = [
@@ -66,10 +92,14 @@ pub fn method_note(run: Run) -> Text {
   sentences.push(
     "Kish's effective sample size is {effective_size.to_fixed(2)}, a design effect of {(F64(size) / effective_size).to_fixed(2)}."
   )
-  sentences.join(" ")
+  sentences
 }
 
 fn verdict_sentence(run: Run) -> Text {
+  claim result.starts_with(
+    if run.ends_on_target() { "Raking converged" } else { "Raking did not converge" }
+  )
+
   steps = run.last_step().with_noun("step", "steps")
   tolerance = story.tolerance_text(run.tolerance)
   if run.is_converged_at(run.last_step()) {

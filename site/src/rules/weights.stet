@@ -130,7 +130,14 @@ pub fn are_on_target(sample: Sample, weights: [Weight], tolerance: Tolerance) ->
 }
 
 // Writes a weight with all six of its decimals, so even the smallest isn't written as zero.
-pub fn written(weight: Weight) -> Text { "{weight / one}.{(weight % one).zero_pad(6)}" }
+pub fn written(weight: Weight) -> Text {
+  claim result.cut('.') is (units, some(millionths))
+    and millionths.size == 6
+    and units.to_int() == weight / 1_000_000
+    and millionths.to_int() == weight % 1_000_000
+
+  "{weight / one}.{(weight % one).zero_pad(6)}"
+}
 
 // A weight as a multiple of the average.
 pub fn multiple(weight: Int) -> F64 { F64(weight) / F64(one) }
