@@ -105,8 +105,4 @@ proof fn joined_by_home(category: Category, home: Home, column: Column, plan: Pl
   claim is_home_of(category, home, column, plan)
   claim adds_up(category, column.targets)
   claim follows(category, column, plan)
-
-  prove every member in category.members { plan.home(column.name, member) == home }
-  prove is_home_of(category, home, column, plan)
-  prove column.targets.filter(target => category.members.has(target.category)) == own
 }

@@ -143,7 +143,6 @@ pub fn Study.code(self, plan: Plan) -> Coding {
   prove every t, column in ordered { is_trait_of(coding, t, column, plan) }
   prove coding.traits.map(scheme => scheme.name) == ordered.map(column => column.name)
   proof permutation_map(ordered, @columns, column => column.name)
-  prove every column in @columns { ordered.has(column) }
   prove every column in ordered { @columns.has(column) }
   coding
 }

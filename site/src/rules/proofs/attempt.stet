@@ -36,10 +36,6 @@ proof fn stays_empty(coding: Coding, t: Int, column: Column, plan: Plan, member:
   prove every c, category in coding.traits[t].categories {
     if category.members.has(member) { coding.profiles.count(profile => profile.get(t) == c) == 0 }
   } by {
-    prove every response, code in column.codes {
-      not category.members.has(column.targets[code].category)
-    }
-
     prove every response, profile in coding.profiles { profile.get(t) != c }
   }
 }
@@ -61,10 +57,7 @@ proof fn alike_rows_have_one_profile(study: Study, plan: Plan, coding: Coding, a
   } by {
     spec category = coding.traits[t].categories[coding.profiles[a][t]]
     prove category.members.has(column.targets[column.codes[a]].category)
-    prove category.members.has(column.targets[column.codes[b]].category)
   }
-
-  prove every t in 0..coding.traits.size { coding.profiles[a][t] == coding.profiles[b][t] }
 }
 
 spec fn can_be_raked(coding: Coding, t: Int) -> Bool {
@@ -96,16 +89,7 @@ proof fn covered_trait_can_be_raked(coding: Coding, t: Int, column: Column, plan
   require is_trait_of(coding, t, column, plan), is_covered(column)
   claim can_be_raked(coding, t)
 
-  prove every category in coding.traits[t].categories { category.target > 0 }
-  prove every category in coding.traits[t].categories {
-    any target in column.targets { category.members.has(target.category) }
-  }
-
   prove every category in coding.traits[t].categories {
     any code in column.codes { category.members.has(column.targets[code].category) }
-  }
-
-  prove every c in 0..coding.traits[t].categories.size {
-    any profile in coding.profiles { profile.get(t) == c }
   }
 }
