@@ -46,3 +46,21 @@ test "larger amounts get fewer decimals" {
   spend = Outcome { column: 0, label: "Spend (average)", answer: none }
   expect [1.234, 12.34, 46583.7].map(it => spend.value_text(it)) == ["1.23", "12.3", "46,584"]
 }
+
+fn average_of(cells: [Text]) -> F64 {
+  responses = "Region\tAmount" + cells.map(cell => "\nTown\t{cell}").join("")
+  study = Study(Survey.read(responses), population.read("Region,Town,100"))
+  values = choices(study)[0].values(study.survey).filter_map(value => value)
+  values.sum() / F64(values.size)
+}
+
+test "an average reads its numbers the way that their column writes them" {
+  (cells, average) = each<(List<Text>, F64)>(
+    (["1.200,50", "799,50"], 1000.0),
+    (["1,125", "0,875", "2,5"], 1.5),
+    (["1.200", "799,5"], 999.75),
+    (["1 200", "800", "400"], 800.0),
+    (["1,25,000", "95,000", "20,000"], 80_000.0),
+  )
+  expect average_of(cells) == average
+}

@@ -65,3 +65,17 @@ test "each row becomes one target of its own trait, however the traits are inter
     }
   }
 }
+
+test "percentages with a decimal comma aren't taken for head counts" {
+  expect shares("A;x;25%\nA;y;37,125%\nA;z;37,875%") == [250_000, 371_250, 378_750]
+}
+
+test "shares that could mean two things are refused" {
+  text = each(
+    "A;x;25\nA;y;37,125\nA;z;37,875",
+    "A;x;5.200\nA;y;3.100\nA;z;90",
+    "A;x;45.000\nA;y;12.000\nA;z;950",
+    "A,x,3000%\nA,y,70%",
+  )
+  expect read(text) fails Unreadable { .. }
+}
