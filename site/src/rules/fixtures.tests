@@ -27,3 +27,30 @@ pub fn sample_of(responses: Str, shares: Str, plan: Plan = Plan {}) -> Sample {
 }
 
 pub fn village() -> Sample { sample_of(village_responses, village_shares) }
+
+// How spreadsheets around the world write a number, and how many digits their higher groups have.
+pub table Style | grouping: Str | decimal: Str | higher: Int {
+  plain         | ""            | "."          | 3
+  plain_comma   | ""            | ","          | 3
+  english       | ","           | "."          | 3
+  german        | "."           | ","          | 3
+  french        | "\u{202f}"    | ","          | 3
+  nordic        | "\u{a0}"      | ","          | 3
+  spaced        | " "           | "."          | 3
+  indian        | ","           | "."          | 2
+}
+
+// Leaves off any zeros at the end of the decimals, as a spreadsheet does.
+pub fn Style.write(self, thousandths: Int) -> Text {
+  var digits = "{thousandths.abs() / 1000}", groups = List<Text>()
+  while not digits.is_empty() {
+    start = max(digits.size - if groups.is_empty() { 3 } else { @higher }, 0)
+    groups.insert(0, digits[start..])
+    digits.truncate(start)
+  }
+
+  var decimals = (thousandths.abs() % 1000).zero_pad(3)
+  while decimals.ends_with("0") { decimals.truncate(decimals.size - 1) }
+  sign = if thousandths < 0 { "-" } else { "" }
+  "{sign}{groups.join(@grouping)}{if decimals.is_empty() { "" } else { @decimal }}{decimals}"
+}

@@ -1,4 +1,4 @@
-import ./fixtures { village, village_responses, village_shares }
+import ./fixtures { Style, village, village_responses, village_shares }
 import ./population
 
 fn labels(responses: Str) -> List<Text> {
@@ -47,10 +47,14 @@ test "larger amounts get fewer decimals" {
   expect [1.234, 12.34, 46583.7].map(it => spend.value_text(it)) == ["1.23", "12.3", "46,584"]
 }
 
-fn average_of(cells: [Text]) -> F64 {
+fn values_of(cells: [Text]) -> List<F64?> {
   responses = "Region\tAmount" + cells.map(cell => "\nTown\t{cell}").join("")
   study = Study(Survey.read(responses), population.read("Region,Town,100"))
-  values = choices(study)[0].values(study.survey).filter_map(value => value)
+  choices(study)[0].values(study.survey)
+}
+
+fn average_of(cells: [Text]) -> F64 {
+  values = values_of(cells).filter_map(value => value)
   values.sum() / F64(values.size)
 }
 
@@ -63,4 +67,14 @@ test "an average reads its numbers the way that their column writes them" {
     (["1,25,000", "95,000", "20,000"], 80_000.0),
   )
   expect average_of(cells) == average
+}
+
+// The half at the end shows which mark is the decimal one.
+test "in any style, each answer is the number that was written" (
+  style: Style,
+  amounts: List<(i32, Bool)>,
+) {
+  thousandths = amounts.map(((n, is_whole)) => Int(n) * if is_whole { 1000 } else { 1 }) + [500]
+  expect values_of(thousandths.map(n => style.write(n)))
+    == thousandths.map(n => some(F64(n) / 1000.0))
 }

@@ -1,3 +1,5 @@
+import ./fixtures { Style }
+
 fn shares(text: Str) -> List<Int> {
   read(text).flat_map(margin => margin.targets.map(target => Int(target.share)))
 }
@@ -78,4 +80,39 @@ test "shares that could mean two things are refused" {
     "A,x,3000%\nA,y,70%",
   )
   expect read(text) fails Unreadable { .. }
+}
+
+// Expects the targets to be in proportion to `amounts`, and returns false if they're refused.
+fn is_read_as(cells: [Text], amounts: [Int]) -> Bool {
+  rows = List.filled_by(cells.size, c => "A\tc{c}\t{cells[c]}")
+  margins = read(rows.join("\n")) catch _ { return false }
+  for c, target in margins[0].targets {
+    expect F64(target.share).is_near(1e6 * F64(amounts[c]) / F64(amounts.sum()), 1.0)
+  }
+
+  true
+}
+
+type Eighths = Int where 0 <= it <= 400
+
+// Eighths of a point have anything from no decimals to three.
+test "in any style, percentages are never misread, and with a % sign never refused" (
+  style: Style,
+  first: Eighths,
+  second: Eighths,
+) {
+  thousandths = [first * 125, second * 125, (800 - first - second) * 125]
+  expect is_read_as(thousandths.map(n => "{style.write(n)}%"), thousandths)
+  cells = thousandths.map(n => style.write(n))
+  expect is_read_as(cells, thousandths) or thousandths.all(n => n % 1000 == 0 or n % 10 != 0)
+}
+
+// They may be refused if they have dots, or would add up as shares too.
+test "in any style, head counts are never misread" (style: Style, hundreds: List<u8>, few: u8) {
+  counts = hundreds.map(n => Int(n) * 100) + [1000, Int(few)]
+  as_decimals = counts.sum(n => if n < 1000 { n * 1000 } else { n })
+  could_be_shares = (as_decimals - 100_000).abs() <= 2000 or (as_decimals - 1000).abs() <= 20
+  expect is_read_as(counts.map(n => style.write(n * 1000)), counts)
+    or style == :german
+    or (style.grouping == "," and could_be_shares)
 }
