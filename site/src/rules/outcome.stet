@@ -1,6 +1,6 @@
 // The headline estimate: the share who gave some answer to a question, or the average answer.
 import unicode
-import ./pasted
+import ./numbers { Mark }
 import ./raking { Run }
 import ./sample { Sample }
 import ./study { Study }
@@ -46,11 +46,11 @@ fn is_missing(cell: Str) -> Bool { cell.is_empty() or cell == "NA" or cell == ".
 
 fn choices_in(survey: Survey, column: Size) -> List<Outcome> {
   heading = survey.columns[column]
-  var spellings = Map<Text, Text>(), answered = 0, numbers = 0
+  var spellings = Map<Text, Text>(), answered = 0, numeric = 0
   for row in survey.rows {
     if is_missing(row[column]) { continue }
     answered += 1
-    if pasted.read_number(row[column]) is not none { numbers += 1 }
+    if numbers.read(row[column]) is not none { numeric += 1 }
     if spellings.size <= max_answers {
       _ = spellings.get_or_insert(unicode.name_key(row[column]), row[column])
     }
@@ -58,7 +58,7 @@ fn choices_in(survey: Survey, column: Size) -> List<Outcome> {
 
   is_flag = spellings.all((key, _) => key == "0" or key == "1")
   var outcomes = List<Outcome>()
-  if numbers * 2 > answered and not is_flag {
+  if numeric * 2 > answered and not is_flag {
     outcomes.push(Outcome { column, label: "{heading} (average)", answer: none })
   }
 
@@ -74,12 +74,14 @@ fn choices_in(survey: Survey, column: Size) -> List<Outcome> {
 
 // Each response's value, which for a share is 100 or 0. It's none for someone who didn't answer.
 pub fn Outcome.values(self, survey: Survey) -> List<F64?> {
-  survey.rows.map(row => @value_of(row[@column]))
+  cells = survey.rows.map(row => row[@column])
+  mark = numbers.mark_of(cells) else :point
+  cells.map(cell => @value_of(cell, mark))
 }
 
-fn Outcome.value_of(self, cell: Str) -> F64? {
+fn Outcome.value_of(self, cell: Str, mark: Mark) -> F64? {
   if is_missing(cell) { return none }
-  wanted = @answer else return pasted.read_number(cell)
+  wanted = @answer else return numbers.read(cell, mark: mark)
   if unicode.name_key(cell) == wanted { 100.0 } else { 0.0 }
 }
 

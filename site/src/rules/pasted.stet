@@ -1,4 +1,4 @@
-// Reads rows and numbers as people paste them, from a spreadsheet or a CSV file.
+// Reads rows as people paste them, from a spreadsheet or a CSV file.
 import csv
 import unicode
 
@@ -22,22 +22,4 @@ pub fn read_rows(text: Str) -> List<Row> fails Unreadable {
     cells = reader.row.map(cell => Text(unicode.trim(cell)))
     if cells.any(cell => not cell.is_empty()) { rows.push(Row { line: reader.line, cells }) }
   }
-}
-
-// No survey has a larger number, and the squares of these can be added up safely.
-const largest_number = 1e15
-
-// Reads 12.5, 12,5, 12.5% or 12,500. A comma is a decimal mark unless it groups thousands.
-pub fn read_number(cell: Str) -> F64? {
-  digits = (cell.strip_suffix("%") else cell).trim()
-  number = try digits.replace(",", if groups_thousands(digits) { "" } else { "." }).to_float()
-  if number.abs() > largest_number { return none }
-  number
-}
-
-fn groups_thousands(digits: Str) -> Bool {
-  (whole_part, _) = (digits.strip_prefix("-") else digits).cut('.')
-  groups = whole_part.split(',').list()
-  first = groups.first() else return false
-  1 <= first.size <= 3 and not first.starts_with("0") and groups[1..].all(group => group.size == 3)
 }

@@ -15,10 +15,3 @@ test "a quote that's never closed is reported with its line" {
 
 expect cells_of("a,b\n\"Hills, north\",2") == [["a", "b"], ["Hills, north", "2"]]
 expect cells_of("a\tb\tc\n\t\"x\"\t") == [["a", "b", "c"], ["", "x", ""]]
-
-expect read_number("12.5") == 12.5
-expect read_number("12,5 %") == 12.5
-expect read_number("0,125") == 0.125
-expect read_number("12,500") == 12500.0
-expect read_number("-1,234,567.5") == -1234567.5
-expect ["", "many", "1,2,3", "NaN", "1e300"].all(cell => read_number(cell) is none)

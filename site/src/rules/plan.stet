@@ -1,6 +1,6 @@
 // The evaluator's choices about how to rake. The same plan and data always give the same weights.
 import json { Json }
-import ./pasted
+import ./numbers
 
 // The most that a response may count, in tenths of the average weight. No cap can be below the
 // average itself.
@@ -8,7 +8,7 @@ pub type Cap = Int where 10 <= it <= 1000
 
 // Reads a multiple of the average, such as 4.5, with at most one decimal.
 pub fn read_cap(typed: Str) -> Cap? {
-  tenths = (try pasted.read_number(typed)) * 10.0
+  tenths = (try numbers.read(typed)) * 10.0
   if not tenths.is_near(tenths.round(), 1e-6) { return none }
   Cap.of(try tenths.round().to_int())
 }

@@ -1,5 +1,6 @@
 // The population's known shares, pasted as rows of trait, category and share.
 import unicode
+import ./numbers
 import ./pasted { Row, Unreadable }
 
 // Shares are whole millionths, so that a share can be compared with its target exactly.
@@ -19,7 +20,8 @@ pub spec fn are_distinct(names: [Text]) -> Bool {
   }
 }
 
-data Entry { category: Text, amount: F64 }
+// The two amounts differ only for a number such as 37,125 or 37.125.
+data Entry { category: Text, written: Text, as_share: F64, as_count: F64 }
 data Listing { name: Text, entries: List<Entry> = [] }
 
 // Returns a margin for each trait, in the order that they first appear. Headings are optional.
@@ -82,7 +84,7 @@ fn has_headings(rows: [Row]) -> Bool {
   [name, _, share] = first.cells else return false
   not share.is_empty()
     and not share[0].is_digit()
-    and pasted.read_number(share) is none
+    and numbers.read(share) is none
     and not rows[1..].any(row => unicode.name_key(row.cells[0]) == unicode.name_key(name))
 }
 
@@ -91,17 +93,18 @@ fn read_entry(row: Row) -> (Text, Entry) fails Unreadable {
     fail Unreadable { message: "Line {row.line} needs a trait, a category and a share." }
   }
 
-  amount = pasted.read_number(row.cells[2])
-    else fail Unreadable { message: "Line {row.line} has “{row.cells[2]}” in place of a number." }
+  written = row.cells[2]
+  amount = numbers.read(written)
+    else fail Unreadable { message: "Line {row.line} has “{written}” in place of a number." }
   if amount < 0.0 {
     fail Unreadable { message: "Line {row.line} has a share below zero." }
   }
 
-  (row.cells[0], Entry { category: row.cells[1], amount })
+  other = numbers.read(written, mark: :comma) else panic("it was read as a number")
+  (as_share, as_count) = (min(amount, other), max(amount, other))
+  (row.cells[0], Entry { category: row.cells[1], written, as_share, as_count })
 }
 
-// Published shares are rounded, so they may miss their total a little. A larger miss is a typo or a
-// forgotten category, and scaling it away would hide that.
 fn to_margin(listing: Listing) -> Margin fails Unreadable {
   proved require are_distinct(listing.entries.map(entry => entry.category))
   claim if succeeds {
@@ -109,22 +112,51 @@ fn to_margin(listing: Listing) -> Margin fails Unreadable {
       and result.targets.map(it => it.category) == listing.entries.map(it => it.category)
   }
 
-  total = listing.entries.sum(entry => entry.amount)
-  is_shares = total.is_near(100.0, 2.0001) or total.is_near(1.0, 0.020001)
-  is_counts = total >= 1000.0 and listing.entries.all(entry => entry.amount == entry.amount.round())
-  if not is_shares and not is_counts {
-    sum = total.round_to(4).without_exponent()
-    fail Unreadable {
-      message: "The shares for {listing.name} add up to {sum}, and not to 100 or 1.",
-    }
-  }
-
+  measure = measure_of(listing)
+  total = listing.total(measure)
   targets = listing.entries.map(entry => Target {
     category: entry.category,
-    share: share_of(entry.amount, total),
+    share: share_of(entry.amount(measure), total),
   })
 
   Margin { name: listing.name, targets }
+}
+
+type Measure = shares | head_counts
+
+fn Entry.amount(self, measure: Measure) -> F64 {
+  if measure == :shares { @as_share } else { @as_count }
+}
+
+fn Listing.total(self, measure: Measure) -> F64 { @entries.sum(entry => entry.amount(measure)) }
+
+// Published shares are rounded, so they may miss their total a little. A larger miss is a typo or a
+// forgotten category, and scaling it away would hide that.
+fn measure_of(listing: Listing) -> Measure fails Unreadable {
+  (shares, people) = (listing.total(:shares), listing.total(:head_counts))
+  are_shares = shares.is_near(100.0, 2.0001) or shares.is_near(1.0, 0.020001)
+  are_counts = people >= 1000.0
+    and listing.entries.all(it => it.as_count == it.as_count.round() and not it.written.has('%'))
+  if are_shares
+      and are_counts
+      and not listing.entries.all(
+        it => (it.as_share / shares).is_near(it.as_count / people, 1e-9)
+      ) {
+    fail Unreadable {
+      message: "The numbers for {listing.name} could be percentages or head counts. Give percentages a % sign, or write head counts in digits alone.",
+    }
+  }
+
+  if are_shares { return :shares }
+
+  // 60.125 and 27.375 are likelier to be percentages that don't add up than to be head counts.
+  has_dots = listing.entries.any(it => it.written.has('.') and it.as_share != it.as_count)
+  if are_counts and not has_dots { return :head_counts }
+  sum = shares.round_to(4).without_exponent()
+  hint = if are_counts { " If they're head counts, write them without dots." } else { "" }
+  fail Unreadable {
+    message: "The shares for {listing.name} add up to {sum}, and not to 100 or 1.{hint}",
+  }
 }
 
 // A tiny share is kept above zero, since zero says that nobody is in the category.

@@ -1,0 +1,55 @@
+// Reads numbers as people write them, with a decimal point or a decimal comma.
+
+pub table Mark | decimal: Str | grouping: Str {
+  point        | "."          | ","
+  comma        | ","          | "."
+}
+
+// No survey has a larger number, and the squares of these can be added up safely.
+const largest = 1e15
+
+// Reads 12.5, 12,5, 12.5%, 12 500 or 1.200,50. Only a number such as 1,125 or 1.125 fits both
+// marks and means two things, so that's all that `mark` decides.
+pub fn read(cell: Str, mark: Mark = :point) -> F64? {
+  read_with(cell, mark) else read_with(cell, if mark == :point { :comma } else { :point })
+}
+
+// The decimal mark that most of these numbers have, among those that leave no doubt.
+pub fn mark_of(cells: [Text]) -> Mark? {
+  with_point = cells.count(cell => read_with(cell, :point) is not none)
+  with_comma = cells.count(cell => read_with(cell, :comma) is not none)
+  if with_point == with_comma { return none }
+  if with_point > with_comma { :point } else { :comma }
+}
+
+fn read_with(cell: Str, mark: Mark) -> F64? {
+  if not cell.bytes.any(byte => byte.is_digit()) { return none }
+
+  // Spreadsheets group digits with spaces that don't break.
+  written = (cell.strip_suffix("%") else cell).replace("\u{a0}", " ").replace("\u{202f}", " ")
+  (whole, fraction) = written.trim().cut_text(mark.decimal)
+  digits = try ungrouped(whole, mark)
+  number = try (if fraction is some(rest) { "{digits}.{rest}" } else { digits }).to_float()
+  if number.abs() > largest { return none }
+  number
+}
+
+// Takes out what groups the thousands, if it's in the right places.
+fn ungrouped(whole: Str, mark: Mark) -> Text? {
+  between: Str = if whole.contains(mark.grouping) { mark.grouping } else { " " }
+  if not whole.contains(between) { return whole }
+  groups = (whole.strip_prefix("-") else whole.strip_prefix("+") else whole).split_text(between)
+  if not are_thousands(groups.list()) { return none }
+  whole.replace(between, "")
+}
+
+// In South Asia the middle groups have two digits, as in 1,25,000.
+fn are_thousands(groups: [Str]) -> Bool {
+  [first, .., last] = groups else return false
+  middle = groups[1..groups.size - 1]
+  groups.all(group => group.bytes.all(byte => byte.is_digit()))
+    and 1 <= first.size <= 3
+    and not first.starts_with("0")
+    and (middle.all(group => group.size == 3) or middle.all(group => group.size == 2))
+    and last.size == 3
+}
