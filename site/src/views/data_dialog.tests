@@ -101,3 +101,12 @@ test "saved data that can't be read gives way to the example" {
   tab.reload()
   expect tab.is_visible("An example water survey · 480 responses")
 }
+
+test "an average says which answers it had to leave out, and which it had to guess at" {
+  tab = open_tab("/")
+  paste_data(tab, "Region;Goats\nTown;1\nTown;2\nTown;3\nTown;10+\nTown;", "Region,Town,100")
+  expect tab.texts(css(".estimate, .answered, .caveat"))
+    == ["2.00", "Among the 3 who answered", "Leaves out 1 answer that isn't a number: “10+”"]
+  paste_data(tab, "Region;Income\nTown;1.200\nTown;800", "Region,Town,100")
+  expect tab.texts(css(".caveat")) == ["Reads “1.200” as 1.2"]
+}
