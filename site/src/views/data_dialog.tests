@@ -110,3 +110,31 @@ test "an average says which answers it had to leave out, and which it had to gue
   paste_data(tab, "Region;Income\nTown;1.200\nTown;800", "Region,Town,100")
   expect tab.texts(css(".caveat")) == ["Reads “1.200” as 1.2"]
 }
+
+type Reply = number | blank | not_asked | words | amount_of_money
+
+test "everyone who answered is in the average, or is said to be left out" (replies: [Reply; 4]) {
+  set_time_limit(3m)
+  cells = replies.map(reply => match reply {
+    :number => "7"
+    :blank => ""
+    :not_asked => "NA"
+    :words => "a few"
+    :amount_of_money => "$1,200"
+  })
+
+  tab = open_tab("/")
+  paste_data(
+    tab,
+    "Region;Spend" + "\nTown;7".repeat(5) + cells.map(it => "\nTown;{it}").join(""),
+    "Region,Town,100",
+  )
+  counted = tab.texts(css(".answered")).first().map(it => first_number(it)) else 9
+  left_out = tab.texts(css(".caveat")).sum(it => first_number(it))
+  expect counted == 5 + replies.count(reply => reply == :number)
+  expect counted + left_out == 9 - replies.count(reply => reply is :blank | :not_asked)
+}
+
+fn first_number(sentence: Str) -> Int {
+  sentence.words().list().filter_map(word => word.to_int())[0]
+}
