@@ -85,6 +85,28 @@ fn Outcome.value_of(self, cell: Str, mark: Mark) -> F64? {
   if unicode.name_key(cell) == wanted { 100.0 } else { 0.0 }
 }
 
+// Says which answers an average leaves out, and how it reads any that could mean two things.
+pub fn Outcome.caveats(self, survey: Survey) -> List<Text> {
+  if @is_share() { return [] }
+  answers = survey.rows.map(row => row[@column]).filter(cell => not is_missing(cell))
+  unread = answers.filter(cell => numbers.read(cell) is none)
+  var caveats = List<Text>()
+  if unread.first() is some(example) {
+    caveats.push(if unread.size == 1 {
+      "Leaves out 1 answer that isn't a number: “{example}”"
+    } else {
+      "Leaves out {unread.size.with_commas()} answers that aren't numbers, such as “{example}”"
+    })
+  }
+
+  doubtful = answers.first_where(cell => numbers.read(cell) != numbers.read(cell, mark: :comma))
+  if doubtful is some(cell) and numbers.mark_of(answers) is none and numbers.read(cell) is some(value) {
+    caveats.push("Reads “{cell}” as {value.without_exponent()}")
+  }
+
+  caveats
+}
+
 // A group's answers, added up once so that each step's estimate is quick.
 pub data Sums { answered: F64 = 0.0, values: F64 = 0.0, squares: F64 = 0.0 }
 

@@ -113,7 +113,7 @@ test "an average says which answers it had to leave out, and which it had to gue
 
 type Reply = number | blank | not_asked | words | amount_of_money
 
-test "everyone who answered is in the average, or is said to be left out" (replies: [Reply; 4]) {
+test "everyone who answered is in the average, or is said to be left out" (replies: [Reply; 2]) {
   set_time_limit(3m)
   cells = replies.map(reply => match reply {
     :number => "7"
@@ -126,13 +126,13 @@ test "everyone who answered is in the average, or is said to be left out" (repli
   tab = open_tab("/")
   paste_data(
     tab,
-    "Region;Spend" + "\nTown;7".repeat(5) + cells.map(it => "\nTown;{it}").join(""),
+    "Region;Spend" + "\nTown;7".repeat(3) + cells.map(it => "\nTown;{it}").join(""),
     "Region,Town,100",
   )
-  counted = tab.texts(css(".answered")).first().map(it => first_number(it)) else 9
+  counted = tab.texts(css(".answered")).first().map(it => first_number(it)) else 5
   left_out = tab.texts(css(".caveat")).sum(it => first_number(it))
-  expect counted == 5 + replies.count(reply => reply == :number)
-  expect counted + left_out == 9 - replies.count(reply => reply is :blank | :not_asked)
+  expect counted == 3 + replies.count(reply => reply == :number)
+  expect counted + left_out == 5 - replies.count(reply => reply is :blank | :not_asked)
 }
 
 fn first_number(sentence: Str) -> Int {

@@ -37,3 +37,5 @@ dd { margin: 0; }
   background: var(--primary-text);
   transition: width var(--glide);
 }
+
+.caveat { overflow-wrap: anywhere; }

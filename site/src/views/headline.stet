@@ -35,6 +35,7 @@ view Figure(chosen: Outcome, estimates: [Estimate]) {
   live now = estimates[playback.step]
   live shift = @now.value - estimates[0].value
   live unit = if chosen.is_share() { " points" } else { "" }
+  live caveats = chosen.caveats(workspace.study.survey)
 
   <div>
     <p class="figure">
@@ -59,6 +60,7 @@ view Figure(chosen: Outcome, estimates: [Estimate]) {
     if answered < workspace.answers.size {
       <p class="hint answered">"Among the {answered.with_commas()} who answered"</p>
     }
+    for caveat in @caveats { <p class="hint caveat">{caveat}</p> }
   </div>
 }
 
