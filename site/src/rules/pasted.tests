@@ -13,5 +13,14 @@ test "a quote that's never closed is reported with its line" {
   expect read_rows("a,b\n\"1,2") fails Unreadable { .. }
 }
 
+test "ditto marks and stray quotes can't swallow the rows between them" {
+  text = each(
+    "Region\tRemark\nTown\tdry\nTown\t\"\nHills\t\"\nHills\tfar",
+    "Region,Remark\nTown,dry\nTown,\"\nHills,\"\nHills,far",
+    "Region\tRemark\nTown\t\"too far\nHills\tnone\nHills\tdry\nTown\tthe pipe is 5\"",
+  )
+  expect read_rows(text) fails Unreadable { .. }
+}
+
 expect cells_of("a,b\n\"Hills, north\",2") == [["a", "b"], ["Hills, north", "2"]]
 expect cells_of("a\tb\tc\n\t\"x\"\t") == [["a", "b", "c"], ["", "x", ""]]
