@@ -16,6 +16,35 @@ expect complaint("Region,Age") == "Paste a row of headings, and then a row for e
 expect complaint("Age,age\n1,2") == "Two columns are called “age”."
 expect complaint("Region,Age\nTown,Old\n\nHills") == "Line 4 has 1 cell, but the headings have 2."
 
+table Remark | text: Str {
+  plain      | "dry"
+  blank      | ""
+  ditto      | `"`
+  opening    | `"too far`
+  inches     | `a pipe of 5"`
+  quoted     | `"fine"`
+}
+
+test "cells that were copied with their quotes as typed never lose a response" (
+  rows: List<[Remark; 3]>,
+  width: Width,
+) {
+  for count in 1..=min(rows.size, 6) {
+    lines = rows[..count].map(row => row[..width].map(remark => Text(remark.text)).join("\t"))
+    survey = Survey.read((["a\tb\tc"[..width * 2 - 1]] + lines).join("\n")) catch _ { continue }
+    expect survey.rows.size == lines.count(line => not line.is_blank())
+  }
+}
+
+type Width = Int where 2 <= it <= 3
+
+test "a properly quoted remark of several lines is one response" {
+  separator = each(",", "\t", ";")
+  remark = each("dry\nfar", "dry, hot\nfar, steep, \"\"unsafe\"\"; dark", "\ndry")
+  survey = Survey.read(["Region", "Remark\nTown", "\"{remark}\"\nHills", "none"].join(separator))
+  expect survey.rows.map(row => row[0]) == ["Town", "Hills"]
+}
+
 test "the limit on responses is exact" {
   expect complaint("Region\n" + "Town\n".repeat(50_000)) == "none"
   expect complaint("Region\n" + "Town\n".repeat(50_001))
