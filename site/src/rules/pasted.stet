@@ -19,7 +19,28 @@ pub fn read_rows(text: Str) -> List<Row> fails Unreadable {
     }
 
     if not has_row { return rows }
+    if has_swallowed_rows(reader.row, separator) {
+      fail Unreadable {
+        message: "Line {reader.line} opens a quote that runs over the rows below it. Take out the quote mark, or the line break that it covers.",
+      }
+    }
+
+    // Two ditto marks read as a quoted tab or line break, and their row isn't blank.
+    has_dittos = reader.row.any(cell => cell.has(separator) or cell.has('\n'))
     cells = reader.row.map(cell => Text(unicode.trim(cell)))
-    if cells.any(cell => not cell.is_empty()) { rows.push(Row { line: reader.line, cells }) }
+    if has_dittos or cells.any(cell => not cell.is_empty()) {
+      rows.push(Row { line: reader.line, cells })
+    }
   }
+}
+
+// Two stray quotes make one cell of all that's between them, which then has a line break and a
+// whole row's separators. Real remarks have commas, so there it takes a quote that stood alone too.
+fn has_swallowed_rows(cells: [Text], separator: csv.Separator) -> Bool {
+  quoted_separators = cells.sum(cell => cell.bytes.count(byte => byte == separator))
+  if quoted_separators < max(cells.size - 1, 1) { return false }
+  cells.any(cell => {
+    cell.cut('\n') is (first_line, some(_))
+      and (separator == '\t' or first_line.cut(separator).0.is_blank())
+  })
 }

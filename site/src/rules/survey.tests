@@ -45,6 +45,8 @@ test "a properly quoted remark of several lines is one response" {
   expect survey.rows.map(row => row[0]) == ["Town", "Hills"]
 }
 
+expect complaint("a\tb\n\t\"\n\"\t\nx\ty") == "Line 2 has 3 cells, but the headings have 2."
+
 test "the limit on responses is exact" {
   expect complaint("Region\n" + "Town\n".repeat(50_000)) == "none"
   expect complaint("Region\n" + "Town\n".repeat(50_001))
