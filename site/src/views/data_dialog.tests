@@ -113,8 +113,9 @@ test "an average says which answers it had to leave out, and which it had to gue
 
 type Reply = number | blank | not_asked | words | amount_of_money
 
-test "everyone who answered is in the average, or is said to be left out" (replies: [Reply; 2]) {
-  set_time_limit(3m)
+test "everyone who answered is in the average, or is said to be left out" {
+  set_time_limit(2m)
+  replies = [each(Reply.all), each(Reply.all)]
   cells = replies.map(reply => match reply {
     :number => "7"
     :blank => ""
