@@ -5,6 +5,12 @@ test "cells can be split by commas, tabs or semicolons" {
   expect cells_of("a{separator} b \r\n1{separator}2\r\n") == [["a", "b"], ["1", "2"]]
 }
 
+test "commas in cells that come from a spreadsheet don't split them" {
+  expect cells_of("Region\tHas water, soap, basin\nTown\twater, soap\nHills\twater, basin")
+    == [["Region", "Has water, soap, basin"], ["Town", "water, soap"], ["Hills", "water, basin"]]
+  expect cells_of("Region\nTown\nHills, north") == [["Region"], ["Town"], ["Hills, north"]]
+}
+
 test "blank rows are skipped, and the others keep their line numbers" {
   expect read_rows("a,b\n\n,\n1,2").map(row => row.line) == [1, 4]
 }
