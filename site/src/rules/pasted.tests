@@ -11,6 +11,35 @@ test "commas in cells that come from a spreadsheet don't split them" {
   expect cells_of("Region\nTown\nHills, north") == [["Region"], ["Town"], ["Hills, north"]]
 }
 
+table Phrase | text: Str {
+  word       | "water"
+  pair       | "water, soap"
+  three      | "water, soap, basin"
+  clauses    | "dry; far; steep"
+  ticked     | "a|b|c"
+  decimal    | "4,5"
+}
+
+type Width = Int where 1 <= it <= 3
+
+// A lone heading has to be plain, since with a comma in it the text is just like a CSV file.
+test "whatever punctuation they have, cells that are copied from a spreadsheet come back" (
+  headings: [Phrase; 3],
+  first: [Phrase; 3],
+  others: List<[Phrase; 3]>,
+  width: Width,
+) {
+  var rows: List<[Phrase; 3]> = [if width == 1 { [Phrase.word; 3] } else { headings }, first]
+  rows.extend(others)
+  cells = rows.map(row => row[..width].map(phrase => Text(phrase.text)))
+  expect cells_of(cells.map(row => row.join("\t")).join("\n")) == cells
+}
+
+test "a CSV file can have stray tabs, or a heading of two lines" {
+  text = each("\"1.\tRegion\",Age\nTown,Old", "\"Home\nregion\",Age\nTown,Old")
+  expect cells_of(text)[1] == ["Town", "Old"]
+}
+
 test "blank rows are skipped, and the others keep their line numbers" {
   expect read_rows("a,b\n\n,\n1,2").map(row => row.line) == [1, 4]
 }
