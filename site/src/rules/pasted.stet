@@ -9,7 +9,7 @@ pub data Row { line: Int, cells: List<Text> }
 
 // Returns the rows that aren't blank, with their cells trimmed.
 pub fn read_rows(text: Str) -> List<Row> fails Unreadable {
-  separator = csv.guess_separator(text)
+  separator = separator_of(text)
   leniency = csv.Leniency { quotes: :allow_bare, trim_around_quotes: separator != '\t' }
   repaired = csv.repair(text, separator, leniency)
   var reader = csv.reader(repaired, separator), rows = List<Row>()
@@ -32,6 +32,16 @@ pub fn read_rows(text: Str) -> List<Row> fails Unreadable {
       rows.push(Row { line: reader.line, cells })
     }
   }
+}
+
+// A spreadsheet puts tabs between its cells and leaves their commas unquoted, which can fool the
+// guess. If the first line has nothing to split it, there's just one column.
+fn separator_of(text: Str) -> csv.Separator {
+  lines = text.lines().filter(line => not unicode.trim(line).is_empty())
+  [first, second, ..] = lines else return csv.guess_separator(text)
+  is_one_column = not first.bytes.any(byte => byte is ',' | ';' | '|' | '"')
+  if is_one_column or (first.trim().has('\t') and second.has('\t')) { return '\t' }
+  csv.guess_separator(text)
 }
 
 // Two stray quotes make one cell of all that's between them, which then has a line break and a
