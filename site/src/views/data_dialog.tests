@@ -95,6 +95,21 @@ test "data that the browser has no room for is still raked, with a warning" {
   expect tab.has_text(css(".alert"), "reloading the page will lose it")
 }
 
+// A browser keeps about 5 MB, so large data doesn't fit although its plan does.
+test "a plan for data that couldn't be kept isn't applied to the data from before" {
+  tab = open_village()
+  tab.click("Cap at ×5")
+  tab.set_storage_full(true)
+  paste_data(tab, "Region\nTown\nHills", "Region,Town,40\nRegion,Hills,60")
+  tab.set_storage_full(false)
+  tab.click("Region: Town")
+  tab.click("Region: Hills")
+  tab.click("Merge in Region")
+  tab.reload()
+  expect tab.is_visible("Your data · 10 responses")
+  expect tab.texts(css(".trials td.wrap")) == ["Capped at ×5"]
+}
+
 test "saved data that can't be read gives way to the example" {
   tab = open_tab("/")
   tab.store(:session, "source", `{"name":"x","responses":"","shares":""}`)
