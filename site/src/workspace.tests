@@ -1,0 +1,51 @@
+import random
+import test_tabs { BrowserTab, css, open_tab }
+import ./pages { paste_data }
+
+with test_tabs
+
+// Which data is on show, and under which plan.
+fn showing(tab: BrowserTab) -> List<Text> {
+  tab.texts(css(".masthead .hint, [aria-label=Cap] [aria-pressed=true]"))
+}
+
+// Every survey has its own size, and every cap is used once, so no pair can come about by chance.
+test "a reload brings back the last data that could be kept, with its own last plan" {
+  set_time_limit(2m)
+  var rng = random.new(each(0..4))
+  tab = open_tab("/")
+  var kept = showing(tab), is_kept = true
+  for turn in 1..=20 {
+    match rng.below(3) {
+      0 => {
+        is_kept = rng.chance(0.5)
+        tab.set_storage_full(not is_kept)
+        paste_data(tab, "Region" + "\nTown".repeat(turn), "Region,Town,100")
+        tab.set_storage_full(false)
+        expect showing(tab)[1] == "No cap"
+      }
+      1 => {
+        tab.type("Another cap", "{turn}")
+        tab.click("Set the cap")
+        expect showing(tab)[1] == "×{turn}"
+      }
+      else => {
+        tab.reload()
+        expect showing(tab) == kept
+        is_kept = true
+      }
+    }
+
+    if is_kept { kept = showing(tab) }
+  }
+}
+
+test "the example doesn't inherit the plan of saved data that can't be read" {
+  tab = pages.open_village()
+  tab.click("Cap at ×5")
+  tab.store(:session, "source", "\{}", is_heard: false)
+  tab.reload()
+  expect showing(tab) == ["An example water survey · 480 responses", "No cap"]
+  tab.click("Cap at ×4")
+  expect showing(tab)[1] == "×4"
+}
