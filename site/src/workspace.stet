@@ -24,9 +24,13 @@ live saved_source = storage.slot(
 
 live saved_plan = storage.slot("plan", Plan {}, area: :session, shows_notice: false)
 
+// A saved plan belongs to the saved data, so the plan for any other data stays out of storage.
+live is_source_saved = not @saved_source.has_failed and not @saved_source.is_unreadable
+var unsaved_plan = Plan {}
+
 pub live source = @saved_source.value
 pub live is_unsaved = @saved_source.has_failed or @saved_plan.has_failed
-pub live plan = @saved_plan.value
+pub live plan = if @is_source_saved { @saved_plan.value } else { @unsaved_plan }
 var outcome_label = ""
 
 pub live study = read(@source) catch _ { panic("only data that can be read is kept") }
@@ -53,10 +57,12 @@ pub live estimates: List<Estimate> = if @run is some(run) and @headline is not n
 
 pub fn load(texts: Source) {
   @saved_source.set(texts)
-  @saved_plan.set(Plan {})
+  use_plan(Plan {})
 }
 
-pub fn use_plan(next: Plan) { @saved_plan.set(next) }
+pub fn use_plan(next: Plan) {
+  if @is_source_saved { @saved_plan.set(next) } else { @unsaved_plan = next }
+}
 
 pub fn choose_outcome(label: Str) { @outcome_label = label }
 
