@@ -25,6 +25,14 @@ test "a cap that's too low is blamed, with the least that could work" {
   expect told(run).ends_with("“Hills” alone needs a cap of at least 2.5.")
 }
 
+// One response in 1,000 has to hold 0.55% of the weight to come within half a point of 1.05%.
+test "the cap that's asked for allows for the tolerance" {
+  responses = "Region\nIsles" + "\nTown".repeat(999)
+  sample = sample_of(responses, "Region,Town,98.95\nRegion,Isles,1.05")
+  expect Run(sample, 60, 5000).ending == :converged
+  expect told(Run(sample, 30, 5000)).ends_with("“Isles” alone needs a cap of at least 5.5.")
+}
+
 test "conflicting targets aren't blamed on a cap that isn't there" {
   run = Run(sample_of("Region,Age\nTown,Old\nHills,Young", fixtures.village_shares), none, 1000)
   expect told(run).ends_with("The targets may conflict in this sample. Try merging categories.")
