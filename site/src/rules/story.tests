@@ -1,4 +1,5 @@
 import ./fixtures { sample_of, village }
+import ./plan
 
 fn told(run: Run, step: Size? = none) -> Text {
   said = caption(run, fit.of_run(run), step else run.last_step())
@@ -31,6 +32,24 @@ test "the cap that's asked for allows for the tolerance" {
   sample = sample_of(responses, "Region,Town,98.95\nRegion,Isles,1.05")
   expect Run(sample, 60, 5000).ending == :converged
   expect told(Run(sample, 30, 5000)).ends_with("“Isles” alone needs a cap of at least 5.5.")
+}
+
+type Few = Int where 1 <= it <= 10
+type Permille = Int where 1 <= it <= 200
+
+// With one trait, only the cap can keep a run from converging.
+test "just under the cap that's asked for a run doesn't converge, and just over it does" (
+  few: Few,
+  target: Permille,
+  tolerance: plan.Tolerance,
+) {
+  responses = "Region" + "\nIsles".repeat(few) + "\nTown".repeat(200 - few)
+  sample = sample_of(responses, "Region,Isles,{target}\nRegion,Town,{1000 - target}")
+  (_, asked) = told(Run(sample, 10, tolerance)).cut_text("a cap of at least ")
+  written = asked else return
+  tenths = written.replace(".", "").to_int() else panic("a cap is a number")
+  expect Run(sample, tenths - 1, tolerance).ending != :converged
+  expect Run(sample, tenths + 1, tolerance).ending == :converged
 }
 
 test "conflicting targets aren't blamed on a cap that isn't there" {
