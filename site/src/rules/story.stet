@@ -136,9 +136,14 @@ fn ending(run: Run, fits: [TraitFit]) -> Caption {
 fn advice(run: Run, fits: [TraitFit]) -> Text {
   cap = run.cap else return "The targets may conflict in this sample. Try merging categories."
   categories = fits.flat_map(it => it.categories)
-  neediest =
-    categories.max_by(it => it.target / F64(it.respondents)) else panic("a run has a trait")
-  needed = neediest.target / 100.0 * F64(run.sample.size()) / F64(neediest.respondents)
+  neediest = categories.max_by(it => least_cap(run, it)) else panic("a run has a trait")
+  needed = least_cap(run, neediest)
   if needed * 10.0 <= F64(cap) { return "Try a higher cap, or merging categories." }
   "“{neediest.name}” alone needs a cap of at least {((needed * 10.0 - 1e-9).ceil() / 10.0).to_fixed(1)}."
+}
+
+// The weight that each of a category's responses needs, to bring it within tolerance of its target.
+fn least_cap(run: Run, category: CategoryFit) -> F64 {
+  least_share = (category.target - fit.percent(run.tolerance)) / 100.0
+  least_share * F64(run.sample.size()) / F64(category.respondents)
 }
