@@ -1,5 +1,5 @@
-import test_tabs { css }
-import ../pages { open_village }
+import test_tabs { css, open_tab }
+import ../pages { open_village, paste_data }
 
 with test_tabs
 
@@ -27,4 +27,13 @@ test "weights that didn't converge come with a warning" {
 
 test "there's nothing to export while raking is stopped" {
   expect open_village("Region,Town,50\nRegion,Hills,40\nRegion,Isles,10").is_disabled("Export")
+}
+
+test "if the data has a column called weight, the dialog says where the new weights are" {
+  tab = open_tab("/")
+  paste_data(tab, "Region,Weight\nTown,3\nHills,1", "Region,Town,40\nRegion,Hills,60")
+  tab.click("Export")
+  expect tab.texts(css(".export .renamed")) == [
+    "Your data already has a column called “weight”. It's left as it was, and the new one is “weight_2”.",
+  ]
 }
