@@ -1,3 +1,4 @@
+import csv
 import test_tabs { css, open_tab }
 import ../pages { open_village, paste_data }
 
@@ -36,4 +37,19 @@ test "if the data has a column called weight, the dialog says where the new weig
   expect tab.texts(css(".export .renamed")) == [
     "Your data already has a column called “weight”. It's left as it was, and the new one is “weight_2”.",
   ]
+}
+
+test "each added column has its usual name, or the dialog gives the one that it has" {
+  set_time_limit(2m)
+  usual: List<Text> = ["weight", "effective_sample_size", "converged"]
+  own = usual.filter(_ => each(false, true)) + ["weight_2", "Region"]
+  tab = open_tab("/")
+  paste_data(tab, "{own.join(",")}\n{own.map(_ => "1").join(",")}", "Region,1,100")
+  tab.click("Export")
+  tab.click("Download CSV")
+  added = csv.rows(tab.downloads()[0].body.utf8_lossy(), ',')[0][own.size..]
+  expect added.size == 3
+  for at, heading in added {
+    expect tab.has_text(css(".export"), "the new one is “{heading}”") == (heading != usual[at])
+  }
 }
