@@ -7,6 +7,8 @@ import ./story
 import ./survey { Survey }
 import ./weights
 
+const usual_headings: List<Text> = ["weight", "effective_sample_size", "converged"]
+
 pub fn weights_csv(responses: Survey, run: Run) -> Text {
   var out = csv.Writer.for_people(',')
   for row in weights_table(responses, run) { out.write_row(row) }
@@ -35,8 +37,7 @@ fn weights_table(responses: Survey, run: Run) -> List<List<Text>> {
 
   effective_size = fit.effective_size(run.sample, run.final_weights()).to_fixed(2)
   verdict: Text = if run.is_converged_at(run.last_step()) { "yes" } else { "no" }
-  added =
-    ["weight", "effective_sample_size", "converged"].map(name => unused_heading(responses, name))
+  added = usual_headings.map(name => unused_heading(responses, name))
   var rows: List<List<Text>> = [responses.columns + added]
   for at, weight in weights.of_responses(run.sample, run.final_weights()) {
     rows.push(responses.rows[at] + [weights.written(weight), effective_size, verdict])
@@ -54,6 +55,11 @@ fn unused_heading(responses: Survey, name: Str) -> Text {
   }
 
   heading
+}
+
+// The usual heading and the new one, for each added column that can't have its usual one.
+pub fn renamed_columns(responses: Survey) -> List<(Text, Text)> {
+  usual_headings.map(name => (name, unused_heading(responses, name))).filter(it => it.0 != it.1)
 }
 
 pub fn file_name(run: Run) -> Text {

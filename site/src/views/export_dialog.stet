@@ -45,6 +45,11 @@ pub view ExportDialog(run: Run, on.close) {
       <p>
         "The file has your rows in their own order, each with its weight from the last step, the effective sample size, and whether raking converged."
       </p>
+      for (usual, heading) in report.renamed_columns(workspace.study.survey) key usual {
+        <p class="alert warning renamed">
+          "Your data already has a column called “{usual}”. It's left as it was, and the new one is “{heading}”."
+        </p>
+      }
       <h3>"A note for your report"</h3>
       <blockquote>{@note}</blockquote>
       <div class="row">
