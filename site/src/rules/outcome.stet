@@ -92,15 +92,19 @@ pub fn Outcome.caveats(self, survey: Survey) -> List<Text> {
   unread = answers.filter(cell => numbers.read(cell) is none)
   var caveats = List<Text>()
   if unread.first() is some(example) {
-    caveats.push(if unread.size == 1 {
-      "Leaves out 1 answer that isn't a number: “{example}”"
-    } else {
-      "Leaves out {unread.size.with_commas()} answers that aren't numbers, such as “{example}”"
-    })
+    caveats.push(
+      if unread.size == 1 {
+        "Leaves out 1 answer that isn't a number: “{example}”"
+      } else {
+        "Leaves out {unread.size.with_commas()} answers that aren't numbers, such as “{example}”"
+      }
+    )
   }
 
   doubtful = answers.first_where(cell => numbers.read(cell) != numbers.read(cell, mark: :comma))
-  if doubtful is some(cell) and numbers.mark_of(answers) is none and numbers.read(cell) is some(value) {
+  if doubtful is some(cell)
+      and numbers.mark_of(answers) is none
+      and numbers.read(cell) is some(value) {
     caveats.push("Reads “{cell}” as {value.without_exponent()}")
   }
 

@@ -78,3 +78,8 @@ test "in any style, each answer is the number that was written" (
   expect values_of(thousandths.map(n => style.write(n)))
     == thousandths.map(n => some(F64(n) / 1000.0))
 }
+
+test "two questions whose answers read the same can each be chosen" {
+  expect labels("Region,Source,Source: Other\nTown,Other: well,well")
+    == ["Source: Other: well", "Source: Other: well (column 3)"]
+}

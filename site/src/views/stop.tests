@@ -39,6 +39,17 @@ test "merging two empty categories isn't enough, and can be undone" {
   expect tab.texts(css(".stop h3")) == ["Region: Isles", "Region: Reef"]
 }
 
+test "a pasted category can be told from a merged one that has the same name" {
+  tab = open_tab("/")
+  shares = "Work,Farm,30\nWork,Trade,30\nWork,Farm + Trade,30\nWork,Fish,10"
+  paste_data(tab, "Work\nFarm\nFarm + Trade", shares)
+  tab.type("Merge Work: Trade with", "Farm")
+  tab.click("Merge Work: Trade")
+  tab.type("Merge Work: Fish with", "Farm + Trade")
+  tab.click("Merge Work: Fish")
+  expect tab.texts(css(".shares")) == ["50.0 / 60.0%", "50.0 / 40.0%"]
+}
+
 // Everyone is old, and `strays` of them have each spelled their region in a way of their own.
 fn with_strays(strays: Int) -> Text {
   var responses = "Region,Age\nTown,Old"
