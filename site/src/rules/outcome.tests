@@ -83,3 +83,18 @@ test "two questions whose answers read the same can each be chosen" {
   expect labels("Region,Source,Source: Other\nTown,Other: well,well")
     == ["Source: Other: well", "Source: Other: well (column 3)"]
 }
+
+table Wording | text: Str {
+  averaged    | "a (average)"
+  answer      | "a"
+  doubled     | "a: a"
+  numbered    | "a (column 3)"
+  number      | "5"
+}
+
+// The menu and the page's state know an outcome only by its label.
+test "no two outcomes have the same label" (rows: List<[Wording; 3]>) {
+  lines = rows.map(row => "\nTown,{row.map(cell => Text(cell.text)).join(",")}")
+  listed = labels("Region,Q,Q: a,Q: a: a\nTown,,,{lines.join("")}")
+  expect Set.of(listed).size == listed.size
+}

@@ -50,6 +50,24 @@ test "a pasted category can be told from a merged one that has the same name" {
   expect tab.texts(css(".shares")) == ["50.0 / 60.0%", "50.0 / 40.0%"]
 }
 
+// "A + B" and "B + C" are pasted, and A or C is then merged into B. Each has its own target.
+test "each entry in the menu reads differently, and merges with its own category" {
+  set_time_limit(2m)
+  (merged, picked) = (each("A", "C"), each(0..4))
+  tab = open_tab("/")
+  shares = "T,A,1000\nT,B,2000\nT,C,4000\nT,A + B,8000\nT,B + C,16000\nT,Empty,69000"
+  paste_data(tab, "T\n{if merged == "A" { "C" } else { "A" }}\nB\nA + B\nB + C", shares)
+  tab.type("Merge T: {merged} with", "B")
+  tab.click("Merge T: {merged}")
+  entries = tab.texts(css(".stop option"))[1..]
+  expect Set.of(entries).size == 4
+  tab.type("Merge T: Empty with", entries[picked])
+  tab.click("Merge T: Empty")
+  var targets: List<Int> = if merged == "A" { [3, 4, 8, 16] } else { [1, 6, 8, 16] }
+  targets[picked] += 69
+  expect tab.texts(css(".shares")) == targets.map(target => "25.0 / {target}.0%")
+}
+
 // Everyone is old, and `strays` of them have each spelled their region in a way of their own.
 fn with_strays(strays: Int) -> Text {
   var responses = "Region,Age\nTown,Old"
