@@ -35,6 +35,12 @@ pub fn choices(study: Study) -> List<Outcome> {
     }
   }
 
+  // An outcome is chosen by its label, and a heading with one answer can read like another's.
+  var taken = Set<Text>()
+  for edit outcome in outcomes {
+    while not taken.add(outcome.label) { outcome.label.add(" (column {outcome.column + 1})") }
+  }
+
   outcomes
 }
 

@@ -1,5 +1,6 @@
 // How the categories that stop raking are listed. However many there are, each one is named.
 import ./sample { Obstacle }
+import ./study { Category }
 
 // A column that was matched to the wrong trait can have thousands, and each offer has a long menu.
 const max_offered = 50
@@ -8,6 +9,11 @@ const max_offered = 50
 pub data Listing { offered: List<Obstacle>, empty: List<Text>, without_share: List<Text> }
 
 pub fn label(obstacle: Obstacle) -> Text { "{obstacle.trait_name}: {obstacle.category.name()}" }
+
+// A pasted category may be called "A + B", just as a merge of A and B is.
+pub fn menu_entry(category: Category) -> Text {
+  if category.members.size > 1 { "{category.name()} (merged)" } else { category.name() }
+}
 
 // Targets that nobody is in come first, so that stray spellings can't crowd them out.
 pub fn list(obstacles: [Obstacle]) -> Listing {

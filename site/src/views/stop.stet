@@ -47,7 +47,8 @@ view More(names: [Text], reason: Str) {
 }
 
 view Remedy(obstacle: Obstacle, scheme: Trait) {
-  var partner_name = ""
+  // No two categories share a member, so the first one picks out its category.
+  var partner_member = ""
 
   live label = stoppage.label(obstacle)
 
@@ -55,7 +56,7 @@ view Remedy(obstacle: Obstacle, scheme: Trait) {
   live others = scheme.categories.filter(
     other => other != obstacle.category and other.target + obstacle.category.target > 0
   )
-  live partner = @others.first_where(category => category.name() == @partner_name)
+  live partner = @others.first_where(category => category.members[0] == @partner_member)
 
   fn merge() {
     chosen = @partner else return
@@ -74,10 +75,10 @@ view Remedy(obstacle: Obstacle, scheme: Trait) {
       </p>
     </div>
     <form on.submit={merge()}>
-      <select aria-label="Merge {@label} with" value={edit @partner_name}>
+      <select aria-label="Merge {@label} with" value={edit @partner_member}>
         <option value="">"Merge with…"</option>
         for other in @others key other.members {
-          <option value={other.name()}>{other.name()}</option>
+          <option value={other.members[0]}>{stoppage.menu_entry(other)}</option>
         }
       </select>
       <button class="primary" aria-label="Merge {@label}" disabled={@partner is none}>
