@@ -1,4 +1,4 @@
-import test_tabs { css, open_tab }
+import test_tabs { BrowserTab, css, open_tab }
 import ../pages { open_village, paste_data }
 
 with test_tabs
@@ -100,4 +100,17 @@ test "every target with no respondents is named, even past the 50 that get a men
     "1 more with respondents, but no share of the population:",
     "Region: Stray 0",
   ]
+}
+
+// The responses name villages, and the shares name the counties that they're in.
+fn open_mismatched(villages: Int, counties: Int) -> BrowserTab {
+  responses = "Place" + List.filled_by(villages, n => "\nVillage {n}").join("")
+  tab = open_tab("/")
+  paste_data(tab, responses, List.filled_by(counties, n => "Place,County {n},1000").join("\n"))
+  tab
+}
+
+test "a column that's matched to the wrong trait doesn't draw every pair of categories" {
+  set_time_limit(2m)
+  expect open_mismatched(300, 47).count(css(".stop option, [role=option]")) <= 200
 }
