@@ -114,3 +114,11 @@ test "a column that's matched to the wrong trait doesn't draw every pair of cate
   set_time_limit(2m)
   expect open_mismatched(300, 47).count(css(".stop option, [role=option]")) <= 200
 }
+
+test "however many categories there are, the stop is a page of bounded size" {
+  set_time_limit(2m)
+  (villages, counties) = each((400, 1), (1, 400), (400, 20))
+  tab = open_mismatched(villages, counties)
+  tab.click("Merge Place: County 0 with")
+  expect tab.count(css("body *")) <= 1000
+}
