@@ -32,7 +32,7 @@ li {
 }
 
 form { display: flex; flex-direction: row; gap: 0.5rem; }
-select { width: 12rem; }
+input { width: 12rem; }
 
 .more { display: grid; gap: 0.25rem; }
 .more .names { max-height: 10rem; overflow-y: auto; overflow-wrap: anywhere; }

@@ -1,11 +1,12 @@
 // Names the categories that keep raking from starting, and offers to merge each into another.
 import icons { Icon }
+import widgets/combobox
 import ../planning
 import ../rules/fit
 import ../rules/sample { Obstacle }
 import ../rules/stoppage
 import ../rules/story
-import ../rules/study { Trait }
+import ../rules/study { Category, Trait }
 import ../workspace
 
 pub view Stop(on.edit) {
@@ -47,16 +48,18 @@ view More(names: [Text], reason: Str) {
 }
 
 view Remedy(obstacle: Obstacle, scheme: Trait) {
-  // No two categories share a member, so the first one picks out its category.
-  var partner_member = ""
+  var typed = ""
+  var picked: Category? = none
 
   live label = stoppage.label(obstacle)
+  live others = stoppage.partners(obstacle, scheme, if @partner is none { @typed } else { "" })
 
-  // Merging two categories that both lack a target would mend neither.
-  live others = scheme.categories.filter(
-    other => other != obstacle.category and other.target + obstacle.category.target > 0
-  )
-  live partner = @others.first_where(category => category.members[0] == @partner_member)
+  // What was picked may since have been merged into something else.
+  live partner = if @picked is some(category) and scheme.categories.has(category) {
+    @picked
+  } else {
+    none
+  }
 
   fn merge() {
     chosen = @partner else return
@@ -75,12 +78,17 @@ view Remedy(obstacle: Obstacle, scheme: Trait) {
       </p>
     </div>
     <form on.submit={merge()}>
-      <select aria-label="Merge {@label} with" value={edit @partner_member}>
-        <option value="">"Merge with…"</option>
-        for other in @others key other.members {
-          <option value={other.members[0]}>{stoppage.menu_entry(other)}</option>
-        }
-      </select>
+      <combobox.Combobox
+        aria-label="Merge {@label} with"
+        placeholder="Merge with…"
+        mode={:auto_highlight}
+        text={@typed}
+        options={@others}
+        on.input={(@typed, @picked) = (value, none)}
+        on.pick={(@typed, @picked) = (stoppage.menu_entry(value), value)}
+      >
+        view row(other) { {stoppage.menu_entry(other)} }
+      </combobox.Combobox>
       <button class="primary" aria-label="Merge {@label}" disabled={@partner is none}>
         "Merge"
       </button>

@@ -1,7 +1,12 @@
-import test_tabs { BrowserTab, css, open_tab }
+import test_tabs { BrowserTab, css, open_tab, role }
 import ../pages { open_village, paste_data }
 
 with test_tabs
+
+fn pick_partner(tab: BrowserTab, label: Str, entry: Str) {
+  tab.type("Merge {label} with", entry)
+  tab.click(role(:option, entry))
+}
 
 test "a target with no respondents stops the process by name, until it's merged" {
   tab = open_tab("/")
@@ -12,7 +17,7 @@ test "a target with no respondents stops the process by name, until it's merged"
     == ["Region: Islands", "has no respondents, and a target of 3.0%."]
   expect tab.count(css(".tile, .estimate, .verdict")) == 0
   expect tab.is_disabled("Merge Region: Islands")
-  tab.type("Merge Region: Islands with", "Remote villages")
+  pick_partner(tab, "Region: Islands", "Remote villages")
   tab.click("Merge Region: Islands")
   tab.reload()
   expect tab.texts(css(".targets .name"))[3] == "Remote villages + Islands"
@@ -24,14 +29,14 @@ test "a misspelled target is named from both sides, and one merge mends it" {
   tab = open_village("Region,Town,50\nRegion,Hils,50")
   expect tab.texts(css(".stop h3")) == ["Region: Hils", "Region: Hills"]
   expect tab.texts(css(".reason"))[1] == "has 2 respondents, but no share of the population."
-  tab.type("Merge Region: Hills with", "Hils")
+  pick_partner(tab, "Region: Hills", "Hils")
   tab.click("Merge Region: Hills")
   expect tab.texts(css(".shares")) == ["80.0 / 50.0%", "20.0 / 50.0%"]
 }
 
 test "merging two empty categories isn't enough, and can be undone" {
   tab = open_village("Region,Town,40\nRegion,Hills,40\nRegion,Isles,15\nRegion,Reef,5")
-  tab.type("Merge Region: Reef with", "Isles")
+  pick_partner(tab, "Region: Reef", "Isles")
   tab.click("Merge Region: Reef")
   expect tab.texts(css(".stop h3, .reason"))
     == ["Region: Isles + Reef", "has no respondents, and a target of 20.0%."]
@@ -43,9 +48,9 @@ test "a pasted category can be told from a merged one that has the same name" {
   tab = open_tab("/")
   shares = "Work,Farm,30\nWork,Trade,30\nWork,Farm + Trade,30\nWork,Fish,10"
   paste_data(tab, "Work\nFarm\nFarm + Trade", shares)
-  tab.type("Merge Work: Trade with", "Farm")
+  pick_partner(tab, "Work: Trade", "Farm")
   tab.click("Merge Work: Trade")
-  tab.type("Merge Work: Fish with", "Farm + Trade")
+  pick_partner(tab, "Work: Fish", "Farm + Trade")
   tab.click("Merge Work: Fish")
   expect tab.texts(css(".shares")) == ["50.0 / 60.0%", "50.0 / 40.0%"]
 }
@@ -57,11 +62,12 @@ test "each entry in the menu reads differently, and merges with its own category
   tab = open_tab("/")
   shares = "T,A,1000\nT,B,2000\nT,C,4000\nT,A + B,8000\nT,B + C,16000\nT,Empty,69000"
   paste_data(tab, "T\n{if merged == "A" { "C" } else { "A" }}\nB\nA + B\nB + C", shares)
-  tab.type("Merge T: {merged} with", "B")
+  pick_partner(tab, "T: {merged}", "B")
   tab.click("Merge T: {merged}")
-  entries = tab.texts(css(".stop option"))[1..]
+  tab.click("Merge T: Empty with")
+  entries = tab.texts(role(:option))
   expect Set.of(entries).size == 4
-  tab.type("Merge T: Empty with", entries[picked])
+  pick_partner(tab, "T: Empty", entries[picked])
   tab.click("Merge T: Empty")
   var targets: List<Int> = if merged == "A" { [3, 4, 8, 16] } else { [1, 6, 8, 16] }
   targets[picked] += 69
@@ -83,7 +89,7 @@ test "a target with no respondents is named first, however many stray spellings 
     "6 more with respondents, but no share of the population:",
     List.filled_by(6, n => "Region: Stray {n + 49}").join("; "),
   ]
-  tab.type("Merge Age: Young with", "Old")
+  pick_partner(tab, "Age: Young", "Old")
   tab.click("Merge Age: Young")
   expect tab.texts(css(".stop h3")) == List.filled_by(50, n => "Region: Stray {n}")
 }
@@ -121,4 +127,14 @@ test "however many categories there are, the stop is a page of bounded size" {
   tab = open_mismatched(villages, counties)
   tab.click("Merge Place: County 0 with")
   expect tab.count(css("body *")) <= 1000
+}
+
+test "a category that's far down a long list is found by typing" {
+  set_time_limit(2m)
+  tab = open_mismatched(300, 1)
+  pick_partner(tab, "Place: County 0", "Village 299")
+  tab.click("Merge Place: County 0")
+  expect tab.texts(css(".stop h3"))[0] == "Place: Village 0"
+  tab.click("Merge Place: Village 0 with")
+  expect tab.texts(role(:option)) == ["County 0 + Village 299 (merged)"]
 }
