@@ -1,4 +1,5 @@
 import test_tabs { BrowserTab, css, open_tab }
+import ../pages { paste_data }
 
 with test_tabs
 
@@ -64,4 +65,23 @@ test "the mosaic can be split by any two traits, or by one" {
   expect tab.count(css(".tile")) == 6
   tab.type("Rows", "Sex")
   expect tab.count(css(".tile")) == 2
+}
+
+// There's one response for each pair of a district and an age, and so one tile.
+fn open_grid(districts: Int, ages: Int) -> BrowserTab {
+  rows = List.filled_by(districts * ages, n => "\n{n / ages},{n % ages}")
+  shares =
+    List.filled_by(districts, n => "District,{n},1000") + List.filled_by(ages, n => "Age,{n},1000")
+  tab = open_tab("/")
+  paste_data(tab, "District,Age{rows.join("")}", shares.join("\n"))
+  tab
+}
+
+// A test's clock doesn't count the browser's own work, so this asks what the style sheet is told.
+test "tiles glide, unless there are too many for the browser to move" {
+  set_time_limit(2m)
+  (districts, ages, still) = each((10, 6, 0), (50, 10, 0), (51, 10, 1))
+  tab = open_grid(districts, ages)
+  expect tab.count(css(".tile")) == districts * ages
+  expect tab.count(css(".picture.still")) == still
 }
