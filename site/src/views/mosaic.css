@@ -20,6 +20,7 @@ header {
 
 .picture { display: grid; flex: 1; grid-template: 2rem minmax(22rem, 1fr) / 0 minmax(0, 1fr); }
 .picture.has-rows { margin-right: 0.625rem; grid-template-columns: 3.75rem minmax(0, 1fr); }
+.picture.still { --glide: 0s; }
 
 .column-names, .row-names, .field { position: relative; }
 .column-names { grid-area: 1 / 2; }

@@ -10,6 +10,9 @@ import ../workspace
 // With more responses than this, the dots would be specks.
 const max_dots = 2000
 
+// A browser takes seconds to lay out each frame of thousands of tiles on the move.
+const max_gliding = 500
+
 pub view Mosaic(run: Run) {
   var across_name = ""
   var down_name = ""
@@ -47,7 +50,7 @@ view TraitChoice(label: Str, traits: [Trait], chosen: Size, on.choose: Text) {
 }
 
 view Picture(run: Run, laid_out: Tiling, rows: Trait, has_rows: Bool) {
-  <div class="picture" class.has-rows={has_rows}>
+  <div class="picture" class.has-rows={has_rows} class.still={laid_out.tiles.size > max_gliding}>
     <div class="column-names" aria-hidden="true">
       for c, column in laid_out.columns key c {
         <span
