@@ -1,4 +1,4 @@
-import test_tabs { BrowserTab, css, open_tab }
+import test_tabs { BrowserTab, css, open_tab, role, wait }
 import ../pages { paste_data }
 
 with test_tabs
@@ -84,4 +84,21 @@ test "tiles glide, unless there are too many for the browser to move" {
   tab = open_grid(districts, ages)
   expect tab.count(css(".tile")) == districts * ages
   expect tab.count(css(".picture.still")) == still
+}
+
+test "the keyboard reaches every tile's tooltip, and the mosaic is one stop for Tab" {
+  set_time_limit(2m)
+  tab = open_grid(2, 3)
+  tab.press_in("Rows", "tab")
+  for at in 0..6 {
+    expect tab.is_focused(css(`.tile[aria-label^="` + "{at / 3}, {at % 3}:\"]"))
+    wait(1s)
+    expect tab.has_text(role(:tooltip), "{at / 3}, {at % 3}: 1 response")
+    tab.press("down")
+  }
+
+  tab.press("left")
+  expect tab.is_focused(css(`.tile[aria-label^="1, 1:"]`))
+  tab.press("tab")
+  expect tab.count(css(".tile:focus")) == 0
 }
