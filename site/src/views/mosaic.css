@@ -72,6 +72,7 @@ header {
 }
 
 .tile.more { --tone: var(--more); }
+.tile:focus-visible { outline-offset: -3px; }
 .tile:hover { box-shadow: inset 0 0 0 2px var(--foreground); }
 
 .weight {

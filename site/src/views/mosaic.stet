@@ -50,6 +50,15 @@ view TraitChoice(label: Str, traits: [Trait], chosen: Size, on.choose: Text) {
 }
 
 view Picture(run: Run, laid_out: Tiling, rows: Trait, has_rows: Bool) {
+  var last_focused = 0
+
+  // Tab stops at just one tile, and the arrows go on from there.
+  live current = min(@last_focused, laid_out.tiles.size - 1)
+
+  fn move_focus(by: Int) {
+    Window.focus("tile-{(@current + by).clamp(0, laid_out.tiles.size - 1)}")
+  }
+
   <div class="picture" class.has-rows={has_rows} class.still={laid_out.tiles.size > max_gliding}>
     <div class="column-names" aria-hidden="true">
       for c, column in laid_out.columns key c {
@@ -69,13 +78,24 @@ view Picture(run: Run, laid_out: Tiling, rows: Trait, has_rows: Bool) {
         </span>
       }
     </div>
-    <div class="field">
-      for tile in laid_out.tiles key (tile.column, tile.row) {
+    <div
+      class="field"
+      role="group"
+      aria-label="Tiles"
+      on.keydown.left.prevent={move_focus(-1)}
+      on.keydown.up.prevent={move_focus(-1)}
+      on.keydown.right.prevent={move_focus(1)}
+      on.keydown.down.prevent={move_focus(1)}
+    >
+      for at, tile in laid_out.tiles key (tile.column, tile.row) {
         column = laid_out.columns[tile.column].name
         <Patch
           run={run}
           tile={tile}
           name={if has_rows { "{column}, {rows.categories[tile.row].name()}" } else { column }}
+          id="tile-{at}"
+          tabindex={if at == @current { 0 } else { -1 }}
+          on.focus={@last_focused = at}
         />
       }
       for c, column in laid_out.columns[..laid_out.columns.size - 1] key c {
@@ -85,7 +105,7 @@ view Picture(run: Run, laid_out: Tiling, rows: Trait, has_rows: Bool) {
   </div>
 }
 
-view Patch(run: Run, tile: Tile, name: Str) {
+view Patch(run: Run, tile: Tile, name: Str, ...div) {
   live people = tile.responses.size.with_noun("response", "responses")
   live weight = story.times_text(tile.mean_weight)
   live summary =
@@ -105,6 +125,7 @@ view Patch(run: Run, tile: Tile, name: Str) {
     style.top="{tile.down.start.round_to(2)}%"
     style.height="{tile.down.length.round_to(2)}%"
     style.--strength="{(100.0 * @strength).round()}%"
+    ...
   >
     if run.sample.size() <= max_dots { <Dots run={run} responses={tile.responses}/> }
     if playback.step > 0 and tile.across.length > 9.0 and tile.down.length > 7.0 {
