@@ -15,11 +15,11 @@ pub fn read(cell: Str, mark: Mark = :point) -> F64? {
 }
 
 // The decimal mark that most of these numbers have, among those that leave no doubt.
-pub fn mark_of(cells: [Text]) -> Mark? {
+// A tie goes to the point.
+pub fn mark_of(cells: [Text]) -> Mark {
   with_point = cells.count(cell => read_with(cell, :point) is not none)
   with_comma = cells.count(cell => read_with(cell, :comma) is not none)
-  if with_point == with_comma { return none }
-  if with_point > with_comma { :point } else { :comma }
+  if with_comma > with_point { :comma } else { :point }
 }
 
 fn read_with(cell: Str, mark: Mark) -> F64? {

@@ -12,4 +12,4 @@ expect ["2.5", "1.5e3", ".5"].map(cell => read(cell, mark: :comma)) == [2.5, 150
 expect ["1 2 3", "1, 200", "1.2.2027", "1,234.5,6", "1.200 500"].all(cell => read(cell) is none)
 
 expect mark_of(["1,125", "2,5", "3"]) == :comma and mark_of(["1,125", "2.5", "dry"]) == :point
-expect mark_of(["1,125", "3", "dry"]) is none
+expect mark_of(["1,125", "3", "dry"]) == :point

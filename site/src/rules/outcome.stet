@@ -81,7 +81,7 @@ fn choices_in(survey: Survey, column: Size) -> List<Outcome> {
 // Each response's value, which for a share is 100 or 0. It's none for someone who didn't answer.
 pub fn Outcome.values(self, survey: Survey) -> List<F64?> {
   cells = survey.rows.map(row => row[@column])
-  mark = numbers.mark_of(cells) else :point
+  mark = numbers.mark_of(cells)
   cells.map(cell => @value_of(cell, mark))
 }
 
@@ -108,9 +108,7 @@ pub fn Outcome.caveats(self, survey: Survey) -> List<Text> {
   }
 
   doubtful = answers.first_where(cell => numbers.read(cell) != numbers.read(cell, mark: :comma))
-  if doubtful is some(cell)
-      and numbers.mark_of(answers) is none
-      and numbers.read(cell) is some(value) {
+  if doubtful is some(cell) and numbers.read(cell, mark: numbers.mark_of(answers)) is some(value) {
     caveats.push("Reads “{cell}” as {value.without_exponent()}")
   }
 

@@ -98,3 +98,9 @@ test "no two outcomes have the same label" (rows: List<[Wording; 3]>) {
   listed = labels("Region,Q,Q: a,Q: a: a\nTown,,,{lines.join("")}")
   expect Set.of(listed).size == listed.size
 }
+
+test "one slip that changes how a column is read doesn't go unmentioned" {
+  survey = Survey.read("Income\n1,200\n2,500\n3,000\n12,50")
+  income = Outcome { column: 0, label: "Income (average)", answer: none }
+  expect income.caveats(survey) == ["Reads “1,200” as 1.2"]
+}
