@@ -41,7 +41,7 @@ pub type Run {
   // It starts from equal weights, and each step matches the next trait as far as the cap allows.
   claim every weight in @steps[0].weights { weight == weights.one }
   claim takes_turns(@sample, @steps, @cap)
-  // It gives up only after a whole round that moved no weight, or after the last round.
+  // It gives up only after a whole round that left the weights as they were, or after the last one.
   claim @steps.size - 1 <= max_rounds * @sample.traits.size
   claim if @ending == :out_of_rounds { @steps.size - 1 == max_rounds * @sample.traits.size }
   claim if @ending == :stalled {
