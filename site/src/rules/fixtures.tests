@@ -54,3 +54,13 @@ pub fn Style.write(self, thousandths: Int) -> Text {
   sign = if thousandths < 0 { "-" } else { "" }
   "{sign}{groups.join(@grouping)}{if decimals.is_empty() { "" } else { @decimal }}{decimals}"
 }
+
+// Two traits that may nearly coincide. The counts are the responses in North Hill, North Coast,
+// South Hill and South Coast, and Hill's share is in tenths of a percent.
+pub fn twins(counts: [Int], hill: Int) -> Sample {
+  pairs = ["North,Hill", "North,Coast", "South,Hill", "South,Coast"]
+  sample_of(
+    "Region,Language" + List.filled_by(4, at => "\n{pairs[at]}".repeat(counts[at])).join(""),
+    "Region,North,50\nRegion,South,50\nLanguage,Hill,{hill}\nLanguage,Coast,{1000 - hill}",
+  )
+}

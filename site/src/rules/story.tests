@@ -1,4 +1,4 @@
-import ./fixtures { sample_of, village }
+import ./fixtures { sample_of, twins, village }
 import ./plan
 
 fn told(run: Run, step: Size? = none) -> Text {
@@ -54,6 +54,29 @@ test "just under the cap that's asked for a run doesn't converge, and just over 
 
 test "conflicting targets aren't blamed on a cap that isn't there" {
   run = Run(sample_of("Region,Age\nTown,Old\nHills,Young", fixtures.village_shares), none, 1000)
+  expect told(run).ends_with("The targets may conflict in this sample. Try merging categories.")
+}
+
+test "two traits that nearly coincide settle, though they take 84 rounds" {
+  run = Run(twins([498, 2, 2, 498], 490), none, 1000)
+  expect told(run).starts_with("Settled after 167 steps.")
+  expect run.final_weights().map(weight => weights.multiple(weight).to_fixed(3))
+    == ["0.985", "4.711", "0.210", "1.003"]
+  expect fit.effective_size(run.sample, run.final_weights()).to_fixed(2) == "971.91"
+}
+
+test "a run that's still improving after 300 rounds says so, and blames no conflict" {
+  run = Run(twins([999, 1, 1, 999], 498), none, 100)
+  expect run.last_step() == 600 and verdict_at(run, 600) == :failed
+  expect told(run).starts_with("Still improving after 300 rounds.")
+  expect told(run).ends_with("Try a looser tolerance, or merging categories.")
+  expect not told(run).contains("conflict")
+}
+
+test "a run that has stopped improving gives up after 60 rounds" {
+  run = Run(twins([100, 0, 10, 90], 450), none, 1000)
+  expect run.last_step() == 120
+  expect told(run).starts_with("Still unsettled after 60 rounds.")
   expect told(run).ends_with("The targets may conflict in this sample. Try merging categories.")
 }
 
