@@ -50,6 +50,16 @@ pub type Run {
       and (@steps.size - 1) % round == 0
       and are_alike(@steps[@steps.size - 1 - round], @steps[@steps.size - 1])
   }
+  // It isn't given up as hopeless while it's still closing in on its targets.
+  claim if @ending == :out_of_rounds { not is_closing_in(@sample, @steps, @steps.size - 1) }
+
+// The worst miss at a step is at least 1% smaller than it was ten rounds earlier.
+spec fn is_closing_in(sample: Sample, steps: [Step], at: Int) -> Bool {
+  earlier = at - 10 * sample.traits.size
+  0 <= earlier <= at < steps.size
+    and steps[earlier].weights.size == steps[at].weights.size == sample.groups.size
+    and weights.misses_by_less(sample, steps[earlier].weights, steps[at].weights)
+}
 
 spec fn takes_turns(sample: Sample, steps: [Step], cap: Cap?) -> Bool {
   every done in 0..steps.size - 1 {

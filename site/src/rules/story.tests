@@ -80,5 +80,52 @@ test "a run that has stopped improving gives up after 60 rounds" {
   expect told(run).ends_with("The targets may conflict in this sample. Try merging categories.")
 }
 
+type Crossed = Int where 0 <= it <= 3
+type Hill = Int where 470 <= it <= 530
+
+// Rakes the four groups of `twins` in plain floats, and returns how the last caption begins.
+fn plain_ending(counts: [Int], hill: Int, tolerance: Int) -> Text {
+  (firsts, targets) = ([[0, 1], [0, 2]], [0.5, F64(hill) / 1000.0])
+  var by_group = [1.0; 4], misses = List<F64>()
+  for step in 0..=600 {
+    kept = List.filled_by(4, g => F64(counts[g]) * max((by_group[g] * 1e6).round(), 1.0))
+    miss = [0, 1].map(t => (firsts[t].sum(g => kept[g]) / kept.sum() - targets[t]).abs()).max()
+    misses.push(miss else panic("there are two traits"))
+    if misses[step] <= F64(tolerance) / 1e6 + 1e-15 {
+      return if step == 0 { "Already on target" } else { "Settled after {step} step" }
+    }
+
+    if step >= 120 and step % 20 == 0 and misses[step] > 0.99 * misses[step - 20] {
+      return "Still unsettled after {step / 2} rounds"
+    }
+
+    t = step % 2
+    held = firsts[t].sum(g => F64(counts[g]) * by_group[g]) / F64(counts.sum())
+    for g in 0..4 {
+      by_group[g] *= if firsts[t].has(g) {
+        targets[t] / held
+      } else {
+        (1.0 - targets[t]) / (1.0 - held)
+      }
+    }
+  }
+
+  "Still improving after 300 rounds"
+}
+
+test "however nearly two traits coincide, a run ends when and how a plain model's does" (
+  north_coast: Crossed,
+  south_hill: Crossed,
+  hill: Hill,
+  tolerance: plan.Tolerance,
+  is_large: Bool,
+) {
+  alike = if is_large { 600 } else { 150 }
+  counts = [alike, north_coast, south_hill + 1, alike]
+  said = told(Run(twins(counts, hill), none, tolerance))
+  expect said.starts_with(plain_ending(counts, hill, tolerance))
+  expect said.contains("conflict") == said.starts_with("Still unsettled")
+}
+
 expect [0.004, 0.126, -0.999, 12.34].map(gap => points_text(gap)) == ["0.00", "0.13", "1.0", "12.3"]
 expect [100, 5000, 10_000].map(it => tolerance_text(it)) == ["0.01 points", "0.5 points", "1 point"]

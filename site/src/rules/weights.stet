@@ -76,6 +76,40 @@ pub spec fn meets_target(
     <= (target + tolerance) * all
 }
 
+// The worst miss over all targets is at least 1% smaller under `after` than under `before`.
+pub spec fn misses_by_less(sample: Sample, before: [Weight], after: [Weight]) -> Bool {
+  require before.size == after.size == sample.groups.size
+
+  any was: Int {
+    any now: Int {
+      is_worst_miss(sample, before, was)
+        and is_worst_miss(sample, after, now)
+        and 100 * now * weight_of_all(sample, before) <= 99 * was * weight_of_all(sample, after)
+    }
+  }
+}
+
+spec fn is_worst_miss(sample: Sample, weights: [Weight], worst: Int) -> Bool {
+  require weights.size == sample.groups.size
+
+  every t, scheme in sample.traits {
+    every c in 0..scheme.categories.size { miss(sample, weights, t, c) <= worst }
+  }
+    and (worst == 0
+      or worst > 0 and any t, scheme in sample.traits {
+        any c in 0..scheme.categories.size { miss(sample, weights, t, c) == worst }
+      })
+}
+
+// How far a category is from its target, in millionths, times the weight of all.
+spec fn miss(sample: Sample, weights: [Weight], t: Int, c: Int) -> Int {
+  require weights.size == sample.groups.size
+  require 0 <= t < sample.traits.size, 0 <= c < sample.traits[t].categories.size
+
+  target = sample.traits[t].categories[c].target
+  (weight_in(sample, weights, t, c) * 1_000_000 - target * weight_of_all(sample, weights)).abs()
+}
+
 pub fn total(sample: Sample, weights: [Weight]) -> Int {
   require weights.size == sample.groups.size
   claim result == weight_of_all(sample, weights)
