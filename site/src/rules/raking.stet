@@ -6,13 +6,18 @@ import ./sample { Sample }
 import ./scaling { Part }
 import ./weights { Weight, meets_targets }
 
-pub const max_rounds = 60
+// A run is reviewed after its first rounds and then at intervals, and goes on only if it's
+// improving.
+const first_rounds = 60
+const review_rounds = 10
+const max_rounds = 300
 
 // The weight of each group after a step.
 pub data Step { weights: List<Weight> }
 
-// A run has `stalled` if a whole round left the weights where they were.
-pub type Ending = converged | stalled | out_of_rounds
+// A run has `stalled` if a whole round left the weights where they were. It's `out_of_rounds` if it
+// failed a review, and `still_improving` if it passed even the last.
+pub type Ending = converged | stalled | out_of_rounds | still_improving
 
 // Every step is kept, so that the page can rewind. Step 0 has the equal weights that it starts
 // from.
@@ -41,17 +46,35 @@ pub type Run {
   // It starts from equal weights, and each step matches the next trait as far as the cap allows.
   claim every weight in @steps[0].weights { weight == weights.one }
   claim takes_turns(@sample, @steps, @cap)
-  // It gives up only after a whole round that left the weights as they were, or after the last one.
-  claim @steps.size - 1 <= max_rounds * @sample.traits.size
-  claim if @ending == :out_of_rounds { @steps.size - 1 == max_rounds * @sample.traits.size }
+  // It's stuck only after a whole round that left the weights as they were.
   claim if @ending == :stalled {
     round = @sample.traits.size
     @steps.size > round > 0
       and (@steps.size - 1) % round == 0
       and are_alike(@steps[@steps.size - 1 - round], @steps[@steps.size - 1])
   }
-  // It isn't given up as hopeless while it's still closing in on its targets.
-  claim if @ending == :out_of_rounds { not is_closing_in(@sample, @steps, @steps.size - 1) }
+  // It's given up as hopeless only at a review, and never while it's closing in on its targets.
+  claim if @ending == :out_of_rounds {
+    is_review(@sample, @steps.size - 1) and not is_closing_in(@sample, @steps, @steps.size - 1)
+  }
+  // It goes on from a review only if it's closing in, and never past round 300.
+  claim passes_reviews(@sample, @steps)
+  claim @steps.size - 1 <= 300 * @sample.traits.size
+  claim if @ending == :still_improving {
+    @steps.size - 1 == 300 * @sample.traits.size and is_closing_in(@sample, @steps, @steps.size - 1)
+  }
+
+// The step ends round 60, or a tenth round after it.
+spec fn is_review(sample: Sample, at: Int) -> Bool {
+  round = sample.traits.size
+  round > 0 and at % round == 0 and at / round >= 60 and at / round % 10 == 0
+}
+
+spec fn passes_reviews(sample: Sample, steps: [Step]) -> Bool {
+  every at in 0..steps.size - 1 {
+    if is_review(sample, at) { is_closing_in(sample, steps, at) }
+  }
+}
 
 // The worst miss at a step is at least 1% smaller than it was ten rounds earlier.
 spec fn is_closing_in(sample: Sample, steps: [Step], at: Int) -> Bool {
@@ -91,6 +114,7 @@ pub fn Run.new(take sample: Sample, cap: Cap?, tolerance: Tolerance) -> Run {
   var ending = Ending.converged
   while not weights.are_on_target(sample, steps[steps.size - 1].weights, tolerance) {
     invariant takes_turns(sample, steps, cap)
+    invariant passes_reviews(sample, steps)
     invariant every step in steps[..steps.size - 1] {
       not meets_targets(sample, step.weights, tolerance)
     }
@@ -105,9 +129,18 @@ pub fn Run.new(take sample: Sample, cap: Cap?, tolerance: Tolerance) -> Run {
         break
       }
 
-      if done >= max_rounds * sample.traits.size {
-        ending = :out_of_rounds
-        break
+      rounds = done / sample.traits.size
+      if rounds >= first_rounds and rounds % review_rounds == 0 {
+        earlier = steps[done - review_rounds * sample.traits.size]
+        if not weights.have_improved(sample, earlier.weights, steps[done].weights) {
+          ending = :out_of_rounds
+          break
+        }
+
+        if rounds == max_rounds {
+          ending = :still_improving
+          break
+        }
       }
 
       round_start = copy uncapped

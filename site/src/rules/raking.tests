@@ -266,5 +266,5 @@ test "lopsided surveys pass every step's check" (seed: u32) {
   }
 
   cap: Cap? = if rng.chance(0.3) { none } else { [10, 11, 13, 50, 1000][rng.below(5)] }
-  expect Run(sample_of(responses, shares), cap, 100).steps.size <= 60 * widths.size + 1
+  expect Run(sample_of(responses, shares), cap, 100).steps.size <= 300 * widths.size + 1
 }

@@ -123,17 +123,19 @@ fn ending(run: Run, fits: [TraitFit]) -> Caption {
     }
   }
 
+  rounds = run.round_at(run.last_step())
   Caption {
-    title: if run.ending == :stalled {
-      "Stuck after {steps}"
-    } else {
-      "Still unsettled after {raking.max_rounds} rounds"
+    title: match run.ending {
+      :stalled => "Stuck after {steps}"
+      :still_improving => "Still improving after {rounds} rounds"
+      else => "Still unsettled after {rounds} rounds"
     },
     detail: "{worst_miss(fits)} {advice(run, fits)}",
   }
 }
 
 fn advice(run: Run, fits: [TraitFit]) -> Text {
+  if run.ending == :still_improving { return "Try a looser tolerance, or merging categories." }
   cap = run.cap else return "The targets may conflict in this sample. Try merging categories."
   categories = fits.flat_map(it => it.categories)
   neediest = categories.max_by(it => least_cap(run, it)) else panic("a run has a trait")

@@ -163,6 +163,30 @@ pub fn are_on_target(sample: Sample, weights: [Weight], tolerance: Tolerance) ->
   true
 }
 
+pub fn have_improved(sample: Sample, before: [Weight], after: [Weight]) -> Bool {
+  require before.size == after.size == sample.groups.size
+  claim result == misses_by_less(sample, before, after)
+
+  (was, now) = (worst_miss(sample, before), worst_miss(sample, after))
+  100 * i128(now) * total(sample, before) <= 99 * i128(was) * total(sample, after)
+}
+
+fn worst_miss(sample: Sample, weights: [Weight]) -> Int {
+  require weights.size == sample.groups.size
+  claim is_worst_miss(sample, weights, result)
+
+  whole = total(sample, weights)
+  var worst = 0
+  for t, scheme in sample.traits {
+    parts = tally(sample, weights, t)
+    for c, category in scheme.categories {
+      worst = max(worst, (parts[c] * everyone - category.target * whole).abs())
+    }
+  }
+
+  worst
+}
+
 // Writes a weight with all six of its decimals, so even the smallest isn't written as zero.
 pub fn written(weight: Weight) -> Text {
   claim result.cut('.') is (units, some(millionths))
