@@ -73,6 +73,12 @@ test "a run that's still improving after 300 rounds says so, and blames no confl
   expect not told(run).contains("conflict")
 }
 
+test "a miss that one decimal would hide is given with two" {
+  said = told(Run(twins([999, 1, 1, 999], 498), none, 100))
+  expect said.contains("“North” is 49.96% of the weight, but 50.00% of the population.")
+    or said.contains("“South” is 50.04% of the weight, but 50.00% of the population.")
+}
+
 test "a run that has stopped improving gives up after 60 rounds" {
   run = Run(twins([100, 0, 10, 90], 450), none, 1000)
   expect run.last_step() == 120
