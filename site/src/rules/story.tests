@@ -133,5 +133,21 @@ test "however nearly two traits coincide, a run ends when and how a plain model'
   expect said.contains("conflict") == said.starts_with("Still unsettled")
 }
 
+type Nudge = Int where 1 <= it <= 20
+
+// A cap of 1 keeps both regions at half of the weight, a little way from their targets.
+test "a caption's share and target never read alike, and get a second decimal only if they need it" (
+  nudge: Nudge,
+  is_last: Bool,
+) {
+  (town, hills) = (500_000 + nudge * 110, 500_000 - nudge * 110)
+  sample = sample_of("Region\nTown\nHills", "Region,Town,{town}\nRegion,Hills,{hills}")
+  said = told(Run(sample, 10, 100), step: if is_last { none } else { 0 })
+  figures = said.words().list().filter(word => word.has('%')).map(word => word.replace("(", ""))
+  (share, target) = (figures[0].cut('%').0, figures[1].cut('%').0)
+  expect share == if nudge < 5 { "50.00" } else { "50.0" }
+  expect target != share and target.size == share.size
+}
+
 expect [0.004, 0.126, -0.999, 12.34].map(gap => points_text(gap)) == ["0.00", "0.13", "1.0", "12.3"]
 expect [100, 5000, 10_000].map(it => tolerance_text(it)) == ["0.01 points", "0.5 points", "1 point"]
