@@ -83,13 +83,22 @@ fn imbalance(fits: [TraitFit]) -> Text {
 }
 
 fn against_target(trait_name: Str, category: CategoryFit) -> Text {
-  "{trait_name} “{category.name}” ({share_text(category.share)}, target {share_text(category.target)})"
+  (share, target) = share_and_target(category)
+  "{trait_name} “{category.name}” ({share}, target {target})"
+}
+
+// Both get a second decimal if they'd otherwise read alike.
+fn share_and_target(category: CategoryFit) -> (Text, Text) {
+  (share, target) = (share_text(category.share), share_text(category.target))
+  if share != target { return (share, target) }
+  ("{category.share.to_fixed(2)}%", "{category.target.to_fixed(2)}%")
 }
 
 fn worst_miss(fits: [TraitFit]) -> Text {
   worst_trait = fits.max_by(it => it.gap()) else panic("a run has a trait")
   category = worst_trait.worst()
-  "{worst_trait.name} is furthest off: “{category.name}” is {share_text(category.share)} of the weight, but {share_text(category.target)} of the population."
+  (share, target) = share_and_target(category)
+  "{worst_trait.name} is furthest off: “{category.name}” is {share} of the weight, but {target} of the population."
 }
 
 fn correction(before: TraitFit, after: TraitFit) -> Text {
