@@ -22,6 +22,18 @@ pub const village_responses = """
 
 pub const village_shares = "Region,Town,50\nRegion,Hills,50\nAge,Young,60\nAge,Old,40"
 
+// Five people, two of whom weren't asked about water.
+pub const household_responses = """
+  Region,Safe water,Has national ID,Household ID
+  Town,yes,yes,1
+  Town,N/A,no,2
+  Hills,no,yes,3
+  Hills,yes,no,4
+  Hills,n/a,yes,5
+  """
+
+pub const even_shares = "Region,Town,50\nRegion,Hills,50"
+
 pub fn sample_of(responses: Str, shares: Str, plan: Plan = Plan {}) -> Sample {
   Sample(Study(Survey.read(responses), population.read(shares)).code(plan))
 }

@@ -1,0 +1,20 @@
+import test_tabs { BrowserTab, css, open_tab }
+import ../pages { paste_data }
+import ../rules/fixtures
+
+with test_tabs
+
+fn open_households() -> BrowserTab {
+  tab = open_tab("/")
+  paste_data(tab, fixtures.household_responses, fixtures.even_shares)
+  tab.click("Skip to the end")
+  tab
+}
+
+// The town's weights are 5/4 and the hills' 5/6, so it's (5/4 + 5/6) / (5/4 + 5/6 + 5/6).
+test "N/A is left out of an estimate, and isn't offered as an answer" {
+  tab = open_households()
+  expect tab.texts(css(".estimate, .answered")) == ["71.4%", "Among the 3 who answered"]
+  expect tab.texts(css(".headline option")).filter(it => it.starts_with("Safe water"))
+    == ["Safe water: yes", "Safe water: no"]
+}
