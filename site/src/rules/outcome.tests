@@ -104,3 +104,40 @@ test "one slip that changes how a column is read doesn't go unmentioned" {
   income = Outcome { column: 0, label: "Income (average)", answer: none }
   expect income.caveats(survey) == ["Reads “1,200” as 1.2"]
 }
+
+table Reply | text: Str | is_answer: Bool {
+  yes       | "yes"     | true
+  number    | "4"       | true
+  coded     | "-99"     | true
+  nan       | "Nan"     | true
+  capitals  | "NA"      | false
+  small     | "na"      | false
+  mixed     | "Na"      | false
+  slashed   | "N/A"     | false
+  low_slash | "n/a"     | false
+  odd_slash | "N/a"     | false
+}
+
+// Each thing that's offered, with its values and its caveats.
+fn offered(cells: [Text]) -> List<(Text, List<F64?>, List<Text>)> {
+  survey = Survey.read("Region,Well" + cells.map(cell => "\nTown,{cell}").join(""))
+  choices(Study(survey, population.read("Region,Town,100")))
+    .map(it => (it.label, it.values(survey), it.caveats(survey)))
+}
+
+test "however it's written, no answer is just like a blank, and any other answer counts" (
+  first: Reply,
+  others: List<Reply>,
+) {
+  replies = [first] + others
+  found = offered(replies.map(reply => Text(reply.text)))
+  expect found == offered(replies.map(reply => Text(if reply.is_answer { reply.text } else { "" })))
+  for reply in replies {
+    expect found.any(it => it.0 == "Well: {reply.text}") == reply.is_answer
+  }
+}
+
+test "in a trait, N/A is a category like any other" {
+  sample = fixtures.sample_of("Region\nN/A\nna\nn/a", "Region,NA,50\nRegion,N/A,50")
+  expect sample.respondents(0) == [1, 2]
+}
