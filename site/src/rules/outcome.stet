@@ -48,7 +48,7 @@ fn is_identifier(heading: Str) -> Bool {
   heading.lower_ascii().replace("_", " ").words().list().last() == "id"
 }
 
-fn is_missing(cell: Str) -> Bool { cell.is_empty() or cell == "NA" or cell == "." }
+fn is_missing(cell: Str) -> Bool { cell.lower_ascii() is "" | "." | "na" | "n/a" }
 
 fn choices_in(survey: Survey, column: Size) -> List<Outcome> {
   heading = survey.columns[column]
