@@ -18,3 +18,12 @@ test "N/A is left out of an estimate, and isn't offered as an answer" {
   expect tab.texts(css(".headline option")).filter(it => it.starts_with("Safe water"))
     == ["Safe water: yes", "Safe water: no"]
 }
+
+// It's (5/4 + 5/6 + 5/6) / 5.
+test "a question about an ID can be estimated, and a column of IDs can't" {
+  tab = open_households()
+  expect tab.texts(css(".headline option")).filter(it => it.contains("ID"))
+    == ["Has national ID: yes", "Has national ID: no"]
+  tab.type("What to estimate", "Has national ID: yes")
+  expect tab.texts(css(".estimate, .answered")) == ["58.3%"]
+}
