@@ -141,3 +141,13 @@ test "in a trait, N/A is a category like any other" {
   sample = fixtures.sample_of("Region\nN/A\nna\nn/a", "Region,NA,50\nRegion,N/A,50")
   expect sample.respondents(0) == [1, 2]
 }
+
+// Answers that differ only in case are one answer, and no answer is none.
+test "a heading that ends in id hides a column only if it has over three different answers" {
+  (heading, is_id) =
+    each(("ID", true), ("Has id", true), ("voter_Id", true), ("Paid", false), ("ID type", false))
+  different = each(1..=5)
+  answers = List.filled_by(different, n => "\nTown,a{n}\nTown,A{n}\nTown,N/A\nTown,").join("")
+  expect labels("Region,{heading}{answers}")
+    == List.filled_by(if is_id and different > 3 { 0 } else { different }, n => "{heading}: a{n}")
+}
