@@ -10,6 +10,9 @@ import ./weights { Weight }
 // A column with more different answers than this is free text.
 const max_answers = 12
 
+// Under a heading that ends in "id", any more than this are identifiers.
+const max_id_answers = 3
+
 // Without an `answer`, it's the column's average.
 pub data Outcome { column: Size, label: Text, answer: Text? }
 
@@ -29,10 +32,8 @@ pub fn Outcome.value_text(self, value: F64) -> Text {
 pub fn choices(study: Study) -> List<Outcome> {
   raked = study.trait_names().filter_map(name => study.survey.find_column(name))
   var outcomes = List<Outcome>()
-  for column, heading in study.survey.columns {
-    if not raked.has(column) and not is_identifier(heading) {
-      outcomes.append(choices_in(study.survey, column))
-    }
+  for column in 0..study.survey.columns.size {
+    if not raked.has(column) { outcomes.append(choices_in(study.survey, column)) }
   }
 
   // An outcome is chosen by its label, and a heading with one answer can read like another's.
@@ -44,7 +45,7 @@ pub fn choices(study: Study) -> List<Outcome> {
   outcomes
 }
 
-fn is_identifier(heading: Str) -> Bool {
+fn ends_in_id(heading: Str) -> Bool {
   heading.lower_ascii().replace("_", " ").words().list().last() == "id"
 }
 
@@ -52,6 +53,7 @@ fn is_missing(cell: Str) -> Bool { cell.lower_ascii() is "" | "." | "na" | "n/a"
 
 fn choices_in(survey: Survey, column: Size) -> List<Outcome> {
   heading = survey.columns[column]
+  is_about_id = ends_in_id(heading)
   var spellings = Map<Text, Text>(), answered = 0, numeric = 0
   for row in survey.rows {
     if is_missing(row[column]) { continue }
@@ -60,6 +62,8 @@ fn choices_in(survey: Survey, column: Size) -> List<Outcome> {
     if spellings.size <= max_answers {
       _ = spellings.get_or_insert(unicode.name_key(row[column]), row[column])
     }
+
+    if is_about_id and spellings.size > max_id_answers { return [] }
   }
 
   is_flag = spellings.all((key, _) => key == "0" or key == "1")

@@ -15,7 +15,7 @@ fn village_estimate(label: Str, by_group: [Weight]) -> Estimate {
 expect labels("Region,Well\nTown,No\nTown,Yes\nTown,yes\nTown,NA") == ["Well: Yes", "Well: No"]
 expect labels("Region,Well\nTown,0\nTown,1") == ["Well: 1", "Well: 0"]
 expect labels("Region,Goats\nTown,2\nTown,3") == ["Goats (average)", "Goats: 2", "Goats: 3"]
-expect labels("Household ID,Region,Notes\n7,Town,\n8,Town,") == []
+expect labels("Household ID,Region,Notes\n7,Town,\n8,Town,\n9,Town,\n10,Town,") == []
 
 test "free text can't be estimated, but numbers with a few stray words can" {
   var responses = "Region,Remark,Goats\nTown,none,unsure"
