@@ -9,6 +9,13 @@ pub fn paste_data(tab: BrowserTab, responses: Str, shares: Str) {
   tab.click("Use this data")
 }
 
+pub fn edit_data(tab: BrowserTab, responses: Str, shares: Str) {
+  tab.click("Edit")
+  tab.type("Responses", responses)
+  tab.type("Population shares", shares)
+  tab.click("Use this data")
+}
+
 // Opens the page on the ten villagers, whose weights can be worked out by hand.
 pub fn open_village(shares: Str = fixtures.village_shares) -> BrowserTab {
   tab = open_tab("/")
