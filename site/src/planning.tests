@@ -1,4 +1,5 @@
-import test_tabs { BrowserTab, css, open_tab }
+import json
+import test_tabs { BrowserTab, css, open_blank_tab, open_tab }
 import ./pages { edit_data, paste_data }
 import ./rules/fixtures { even_shares }
 
@@ -54,4 +55,72 @@ test "a merge that an edit leaves with one member goes, and is named" {
     == ["The merge of Mid and Old in Age has gone, since Mid is now in neither table."]
   expect plans(tab) == ["Capped at ×3"]
   expect_effective_size(tab, "6.85")
+}
+
+// A survey with these traits, of `jobs` categories for "job" and three for any other.
+fn survey_of(traits: [Text], jobs: Int) -> Source {
+  var responses = "job,age,area,sex", listed = ""
+  for n in 0..40 {
+    responses.add("\nc{n % jobs},c{n / 5 % 3},c{n / 2 % 3},c{n / 7 % 3}")
+  }
+
+  for name in traits {
+    for c in 0..if name == "job" { jobs } else { 3 } {
+      listed.add("{name},c{c},{1000 + c * 300}\n")
+    }
+  }
+
+  Source { name: "Your data", responses, shares: listed }
+}
+
+fn open_with(source: Source, chosen: Plan, browser: Str) -> BrowserTab {
+  tab = open_blank_tab(browser: browser)
+  tab.store(:session, "source", json.encode(source))
+  tab.store(:session, "plan", json.encode(chosen))
+  tab.visit("/")
+  tab
+}
+
+// The plan as the page lists it, and the file of weights.
+fn plan_and_file(tab: BrowserTab) -> List<Text> {
+  tab.click("Export")
+  tab.click("Download CSV")
+  plans(tab) + [tab.downloads()[0].body.utf8_lossy()]
+}
+
+test "whatever an edit changes, the weights are those of the kept plan made by hand" {
+  set_time_limit(3m)
+  var before = Plan { order: ["area", "age", "job"], cap: 15, tolerance: 100 }
+  before.merge("job", ["c1", "c2", "c3"])
+  before.merge("age", ["c0", "c2"])
+  tab = open_with(survey_of(["job", "age", "area"], 4), before, "edited")
+
+  (jobs, loses_age, gains_sex, is_shouted) =
+    (each(2..=4), each(false, true), each(false, true), each(false, true))
+  traits = ["sex", "job", "age", "area"]
+    .map(name => Text(name))
+    .filter(name => (name != "sex" or gains_sex) and (name != "age" or not loses_age))
+  plain = survey_of(traits, jobs)
+  after = Source { ..plain, shares: spelled(plain.shares, is_shouted) + "\n" }
+  edit_data(tab, after.responses, after.shares)
+
+  order = ["area", "age", "job", "sex"].filter(name => traits.has(name))
+  var by_hand = Plan { ..before, order: order.map(it => spelled(it, is_shouted)), merges: [] }
+  if jobs > 2 {
+    members = List.filled_by(jobs - 1, c => spelled("c{c + 1}", is_shouted))
+    by_hand.merge(spelled("job", is_shouted), members)
+  }
+
+  if not loses_age {
+    by_hand.merge(spelled("age", is_shouted), ["c0", "c2"].map(it => spelled(it, is_shouted)))
+  }
+
+  named = tab.texts(css(".notices li"))
+  expect plan_and_file(tab) == plan_and_file(open_with(after, by_hand, "by hand"))
+  expect named.count(it => it.contains("c1, c2 and c3 in job")) == if jobs < 4 { 1 } else { 0 }
+  expect named.count(it => it.contains("c0 and c2 in age")) == if loses_age { 1 } else { 0 }
+}
+
+fn spelled(name: Str, is_shouted: Bool) -> Text {
+  if is_shouted { name.upper_ascii() } else { name }
 }
