@@ -1,10 +1,10 @@
 import icons { Icon }
 import widgets/toasts
 import widgets/tooltips
-import ./rules/examples { Source }
+import ./planning
 import ./rules/raking { Run }
 import ./views/adjust { Adjust }
-import ./views/data_dialog { DataDialog }
+import ./views/data_dialog { DataDialog, Purpose }
 import ./views/export_dialog { ExportDialog }
 import ./views/headline { Headline }
 import ./views/heaviest { Heaviest }
@@ -17,23 +17,26 @@ import ./views/trials { Trials }
 import ./workspace
 
 view Page() {
-  // What the data dialog starts with, while it's open.
-  var draft: Source? = none
+  // What the data dialog is for, while it's open.
+  var purpose: Purpose? = none
   var is_exporting = false
 
   <main>
-    <Masthead on.edit={@draft = value} on.export={@is_exporting = true}/>
+    <Masthead on.open={@purpose = value} on.export={@is_exporting = true}/>
     if workspace.is_unsaved {
       <p class="alert warning">
         "This browser couldn't keep a copy of your data, so reloading the page will lose it."
       </p>
     }
+    <Notices sentences={planning.merge_changes}/>
     if workspace.run is some(run) {
       <Raking run={run}/>
     } else {
-      <Stop on.edit={@draft = workspace.source}/>
+      <Stop on.edit={@purpose = :editing}/>
     }
-    if @draft is some(draft) { <DataDialog start={draft} on.close={@draft = none}/> }
+    if @purpose is some(purpose) {
+      <DataDialog purpose={purpose} on.close={@purpose = none}/>
+    }
     if @is_exporting and workspace.run is some(run) {
       <ExportDialog run={run} on.close={@is_exporting = false}/>
     }
@@ -42,7 +45,7 @@ view Page() {
   </main>
 }
 
-view Masthead(on.edit: Source, on.export) {
+view Masthead(on.open: Purpose, on.export) {
   live size = workspace.study.survey.rows.size
 
   <header class="masthead">
@@ -57,8 +60,8 @@ view Masthead(on.edit: Source, on.export) {
         "{workspace.source.name} · {@size.with_noun("response", "responses")}"
       </span>
       <div class="row">
-        <button on.click={on.edit(workspace.source)}><Icon name={icons.pencil}/> "Edit"</button>
-        <button on.click={on.edit(Source { name: "", responses: "", shares: "" })}>
+        <button on.click={on.open(:editing)}><Icon name={icons.pencil}/> "Edit"</button>
+        <button on.click={on.open(:pasting)}>
           <Icon name={icons.clipboard_paste}/> "Paste your data"
         </button>
         <button disabled={workspace.run is none} on.click={on.export()}>
@@ -67,6 +70,16 @@ view Masthead(on.edit: Source, on.export) {
       </div>
     </div>
   </header>
+}
+
+view Notices(sentences: [Text]) {
+  if not sentences.is_empty() {
+    <div class="alert warning notices" role="status">
+      <ul>
+        for at, sentence in sentences key at { <li>{sentence}</li> }
+      </ul>
+    </div>
+  }
 }
 
 view Raking(run: Run) {

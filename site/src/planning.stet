@@ -1,12 +1,16 @@
 // The changes that can be made to the plan. Each one rewinds to equal weights, since the run that
 // follows from it is a new one.
 import ./playback
+import ./rules/editing
 import ./rules/examples { Source }
 import ./rules/plan { Cap, Plan, Tolerance }
 import ./rules/trial { Trial }
 import ./workspace
 
 var earlier = List<Trial>()
+
+// What the edit that gave this data did to the merges.
+pub var merge_changes = List<Text>()
 
 // Each plan that has been raked with this data, in the order that they were first tried.
 pub live trials: List<Trial> = match workspace.run {
@@ -16,9 +20,22 @@ pub live trials: List<Trial> = match workspace.run {
 }
 
 // The caller has checked that the texts can be read.
-pub fn start_over(texts: Source) {
-  @earlier = []
-  workspace.load(texts)
+pub fn start_over(texts: Source) { load(texts, Plan {}, []) }
+
+// Keeps what it can of the plan. The caller has checked that the texts can be read.
+pub fn mend(texts: Source) {
+  if texts.responses == workspace.source.responses and texts.shares == workspace.source.shares {
+    return
+  }
+
+  edited = workspace.read(texts) catch _ { panic("the texts can be read") }
+  before = copy workspace.plan
+  load(texts, editing.kept_plan(before, edited), editing.merge_changes(before, edited))
+}
+
+fn load(texts: Source, chosen: Plan, changes: List<Text>) {
+  (@earlier, @merge_changes) = ([], changes)
+  workspace.load(texts, chosen)
   playback.go_to(0)
 }
 
@@ -45,9 +62,11 @@ pub fn set_cap(cap: Cap?) { switch_to(Plan { ..workspace.plan, cap }) }
 
 pub fn set_tolerance(tolerance: Tolerance) { switch_to(Plan { ..workspace.plan, tolerance }) }
 
-// Going back to the order that was pasted gives the same plan as never having left it.
+// Going back to the order that was pasted gives the same plan as never having left it. That plan
+// names its order only if it was chosen, and an edit then pasted the traits in the same one.
 pub fn set_order(names: List<Text>) {
-  is_as_pasted = names == workspace.study.trait_names()
+  is_as_pasted =
+    names == workspace.study.trait_names() and not @trials.any(it => it.plan.order == names)
   switch_to(Plan { ..workspace.plan, order: if is_as_pasted { [] } else { names } })
 }
 

@@ -57,6 +57,37 @@ test "a merge that an edit leaves with one member goes, and is named" {
   expect_effective_size(tab, "6.85")
 }
 
+test "the dialog says what will become of the plan, and that's what happens" {
+  tab = open_merged_and_capped()
+  button = each("Edit", "Paste your data")
+  tab.click(button)
+  keeps = tab.has_text(css(".data footer"), "keeps your cap")
+  expect keeps == (button == "Edit") and keeps != tab.has_text(css(".data footer"), "clears")
+  tab.click("An example water survey")
+  tab.click("Use this data")
+  expect plans(tab) == [if keeps { "Capped at ×3" } else { "Plain raking" }]
+}
+
+test "the plan outlasts an edit that stops raking, and the edit that mends that" {
+  tab = open_merged_and_capped()
+  edit_data(tab, "{six}\nTwon,Young", shares)
+  tab.click("Edit the data")
+  tab.type("Responses", seven)
+  tab.click("Use this data")
+  expect plans(tab) == ["Capped at ×3 · Merged Age: Mid + Old"]
+}
+
+test "an edit that can't be saved keeps the plan, and a reload goes back to both from before" {
+  tab = open_merged_and_capped()
+  tab.set_storage_full(true)
+  edit_data(tab, seven.replace("Mid", "Old"), "{even_shares}\nAge,Young,40\nAge,Old,60")
+  tab.set_storage_full(false)
+  expect plans(tab) == ["Capped at ×3"]
+  tab.reload()
+  expect tab.is_visible("Your data · 6 responses")
+  expect plans(tab) == ["Capped at ×3 · Merged Age: Mid + Old"]
+}
+
 // A survey with these traits, of `jobs` categories for "job" and three for any other.
 fn survey_of(traits: [Text], jobs: Int) -> Source {
   var responses = "job,age,area,sex", listed = ""
@@ -119,6 +150,24 @@ test "whatever an edit changes, the weights are those of the kept plan made by h
   expect plan_and_file(tab) == plan_and_file(open_with(after, by_hand, "by hand"))
   expect named.count(it => it.contains("c1, c2 and c3 in job")) == if jobs < 4 { 1 } else { 0 }
   expect named.count(it => it.contains("c0 and c2 in age")) == if loses_age { 1 } else { 0 }
+}
+
+test "a chosen order is kept while the shares happen to be in it, and is listed once" {
+  set_time_limit(2m)
+  tab = open_with(survey_of(["job", "age"], 3), Plan { order: ["age", "job"] }, "edited")
+  swapped = survey_of(["age", "job"], 3)
+  edit_data(tab, swapped.responses, swapped.shares)
+  for direction in ["down", "up"] {
+    tab.press_in("Move age", "enter")
+    tab.press(direction)
+    tab.press("enter")
+  }
+
+  expect plans(tab) == ["age → job", "job → age"]
+  edit_data(tab, swapped.responses, survey_of(["sex", "job", "age"], 3).shares)
+  expect plans(tab) == ["age → job → sex"]
+  edit_data(tab, swapped.responses, survey_of(["job"], 3).shares)
+  expect plans(tab) == ["Plain raking"]
 }
 
 fn spelled(name: Str, is_shouted: Bool) -> Text {

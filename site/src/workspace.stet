@@ -55,9 +55,9 @@ pub live estimates: List<Estimate> = if @run is some(run) and @headline is not n
   []
 }
 
-pub fn load(texts: Source) {
+pub fn load(texts: Source, chosen: Plan) {
   @saved_source.set(texts)
-  use_plan(Plan {})
+  use_plan(chosen)
 }
 
 pub fn use_plan(next: Plan) {
@@ -66,7 +66,7 @@ pub fn use_plan(next: Plan) {
 
 pub fn choose_outcome(label: Str) { @outcome_label = label }
 
-fn read(texts: Source) -> Study fails Unreadable {
+pub fn read(texts: Source) -> Study fails Unreadable {
   Study(Survey.read(texts.responses), population.read(texts.shares))
 }
 

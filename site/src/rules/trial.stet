@@ -49,6 +49,6 @@ fn describe(chosen: Plan, run: Run) -> Text {
     parts.push("Within {story.tolerance_text(chosen.tolerance)}")
   }
 
-  if not chosen.order.is_empty() { parts.push(chosen.order.join(" → ")) }
+  if chosen.order.size > 1 { parts.push(chosen.order.join(" → ")) }
   if parts.is_empty() { "Plain raking" } else { parts.join(" · ") }
 }

@@ -5,7 +5,6 @@ import uploads
 import widgets/dialog
 import ../planning
 import ../rules/examples { Source }
-import ../rules/plan { Plan }
 import ../rules/population
 import ../rules/study { Study }
 import ../rules/survey { Survey }
@@ -14,9 +13,15 @@ import ../workspace
 const sample_responses = "Region,Age,Safe water\nTown,60+,yes\nHills,Under 60,no\n…"
 const sample_shares = "Region,Town,45\nRegion,Hills,55\nAge,Under 60,80\nAge,60+,20"
 
-pub view DataDialog(start: Source, on.close) {
-  var responses = start.responses
-  var shares = start.shares
+// What the dialog was opened for decides what becomes of the plan, whatever is then put in it.
+pub table Purpose | promise: Str {
+  editing         | "Editing keeps your cap, tolerance, order and merges, as far as they fit the data."
+  pasting         | "New data starts afresh, and clears your cap, tolerance, order and merges."
+}
+
+pub view DataDialog(purpose: Purpose, on.close) {
+  var responses: Text = if purpose == :editing { workspace.source.responses } else { "" }
+  var shares: Text = if purpose == :editing { workspace.source.shares } else { "" }
   var responses_problem: Text? = none
   var shares_problem: Text? = none
 
@@ -28,8 +33,10 @@ pub view DataDialog(start: Source, on.close) {
   fn submit() {
     (@responses_problem, @shares_problem) = find_problems(@responses, @shares)
     if @responses_problem is not none or @shares_problem is not none { return }
-    if @responses != workspace.source.responses or @shares != workspace.source.shares {
-      planning.start_over(examples.named(@responses, @shares))
+    texts = examples.named(@responses, @shares)
+    match purpose {
+      :editing => planning.mend(texts)
+      :pasting => planning.start_over(texts)
     }
 
     on.close()
@@ -68,9 +75,7 @@ pub view DataDialog(start: Source, on.close) {
         }
       </div>
       <footer>
-        if workspace.plan != (Plan {}) {
-          <span class="hint">"New data clears your cap and merges."</span>
-        }
+        <span class="hint">{purpose.promise}</span>
         <button type="button" on.click={on.close()}>"Cancel"</button>
         <button class="primary">"Use this data"</button>
       </footer>
