@@ -1,0 +1,56 @@
+// What the page says about anything that it changed or dropped as it read the tables.
+import test_tabs { BrowserTab, css, open_tab }
+import ./pages { paste_data }
+import ./rules/fixtures { household_responses }
+
+with test_tabs
+
+const short_shares = "Regoin,Isles,<1\nRegion,Town,49\nRegion,Hills,49"
+
+fn open_on(responses: Str, shares: Str) -> BrowserTab {
+  tab = open_tab("/")
+  paste_data(tab, responses, shares)
+  tab
+}
+
+fn said(tab: BrowserTab) -> List<Text> { tab.texts(css(".notices li")) }
+
+test "shares that total 98% are scaled, and the page and the note both say so" {
+  tab = open_on(household_responses, short_shares)
+  scaled = "The shares for Region totalled 98% and were scaled to 100%."
+  expect said(tab).has(scaled)
+  tab.click("Export")
+  expect tab.has_text(css(".export blockquote"), scaled)
+  tab.click("Download CSV")
+  file = tab.downloads()[0].body
+  expect file.contains("Town,yes,yes,1,1.250000,") and file.contains("Hills,no,yes,3,0.833333,")
+}
+
+test "a first row of shares that's taken for headings is quoted" {
+  expect said(open_on(household_responses, short_shares))
+    .has("The first row of shares was taken for headings: “Regoin,Isles,<1”.")
+}
+
+test "a cell that runs over several lines is counted, with the line where it begins" {
+  responses = """
+    Region,Remark
+    Town,"too far
+    Town,fine
+    Hills,ok
+    Hills,pipe is 5"
+    Town,good
+    Hills,bad
+    """
+  tab = open_on(responses, fixtures.even_shares)
+  expect tab.is_visible("Your data · 3 responses")
+  expect said(tab) == [
+    "In the responses, 1 cell runs over several lines, from line 2. If that's from stray quotes, the rows between them weren't counted.",
+  ]
+}
+
+test "when the tables were read as they stand, the page and the note say nothing" {
+  tab = open_on(household_responses, "Trait,Category,Share\nRegion,Town,0.7\nRegion,Hills,0.3")
+  expect tab.count(css(".notices")) == 0
+  tab.click("Export")
+  expect not tab.has_text(css(".export blockquote"), "scaled")
+}
