@@ -54,3 +54,29 @@ test "when the tables were read as they stand, the page and the note say nothing
   tab.click("Export")
   expect not tab.has_text(css(".export blockquote"), "scaled")
 }
+
+test "each liberty that was taken is told, running or stopped, for as long as its data is in use" {
+  set_time_limit(2m)
+  (is_scaled, has_headings, is_joined, is_stopped) =
+    (each(false, true), each(false, true), each(false, true), each(false, true))
+  remark = if is_joined { "\"far\nTown,near\"" } else { "far" }
+  last = if is_stopped { "Isles" } else { "Hills" }
+  headings = if has_headings { "Variable,Level,Percent\n" } else { "" }
+  tab = open_on(
+    "Region,Remark\nHills,dry\nTown,{remark}\n{last},dry",
+    "{headings}Region,Town,0.5\nRegion,Hills,{if is_scaled { 0.515 } else { 0.5 }}",
+  )
+
+  expect tab.is_visible(css(".stop")) == is_stopped
+  told = said(tab)
+  due = [(is_scaled, "Region totalled 101.5%"), (has_headings, "Level"), (is_joined, "line 3")]
+  expect told.size == due.count(it => it.0)
+  for (is_due, words) in due { expect told.any(it => it.contains(words)) == is_due }
+
+  if not is_stopped { tab.click("Cap at ×3") }
+  expect said(tab) == told
+  tab.reload()
+  expect said(tab) == told
+  pages.edit_data(tab, "Region\nTown\nHills", fixtures.even_shares)
+  expect tab.count(css(".notices")) == 0
+}
