@@ -24,7 +24,8 @@ main {
 
 h1 { font-size: 1.9rem; }
 
-.notices ul { margin: 0; padding: 0; list-style: none; overflow-wrap: anywhere; }
+.notices ul { display: grid; gap: 0.375rem; margin: 0; padding: 0; list-style: none; }
+.notices li { margin: 0; overflow-wrap: anywhere; }
 
 .stage { display: grid; grid-template-columns: 22.5rem minmax(0, 1fr) 19.5rem; gap: 0.875rem; }
 .aftermath { display: grid; grid-template-columns: minmax(0, 6fr) minmax(0, 5fr); gap: 0.875rem; }

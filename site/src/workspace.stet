@@ -4,6 +4,7 @@ import storage
 import ./rules/attempt { rake }
 import ./rules/examples { Source }
 import ./rules/fit { TraitFit }
+import ./rules/notices
 import ./rules/outcome { Estimate, Outcome }
 import ./rules/pasted { Unreadable }
 import ./rules/plan { Plan }
@@ -34,6 +35,11 @@ pub live plan = if @is_source_saved { @saved_plan.value } else { @unsaved_plan }
 var outcome_label = ""
 
 pub live study = read(@source) catch _ { panic("only data that can be read is kept") }
+
+pub live reading_notices = notices.of_reading(@study, @source.shares) catch _ {
+  panic("it was read")
+}
+
 live attempted = rake(@study, @plan)
 
 // There's no run while a category stops the process.

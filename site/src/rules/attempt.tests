@@ -40,7 +40,7 @@ fn expect_true_file(work: Fieldwork, study: Study, run: Run) {
   expect (file.effective_size.to_float() else 0.0).is_near(kish(by_row), 0.005001)
 
   // The note, the headline and the table of plans are about the same weights as the file.
-  note = report.method_note(run)
+  note = report.method_note(run, study.scaled)
   expect note.contains("for {work.turns().map(t => fieldwork.traits[t]).join(", ")}.")
   expect note.contains("Raking converged") == file.is_converged
   expect note.contains("effective sample size is {file.effective_size},")

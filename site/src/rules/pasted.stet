@@ -5,7 +5,8 @@ import unicode
 // Pasted text that can't be used, with a sentence that tells its author what to mend.
 pub data Unreadable { message: Text }
 
-pub data Row { line: Int, cells: List<Text> }
+// A row begins on `line`, and `spilled` of its cells run over several lines.
+pub data Row { line: Int, cells: List<Text>, spilled: Size }
 
 // Returns the rows that aren't blank, with their cells trimmed.
 pub fn read_rows(text: Str) -> List<Row> fails Unreadable {
@@ -29,7 +30,8 @@ pub fn read_rows(text: Str) -> List<Row> fails Unreadable {
     has_dittos = reader.row.any(cell => cell.has(separator) or cell.has('\n'))
     cells = reader.row.map(cell => Text(unicode.trim(cell)))
     if has_dittos or cells.any(cell => not cell.is_empty()) {
-      rows.push(Row { line: reader.line, cells })
+      spilled = reader.row.count(cell => cell.has('\n') or cell.has('\r'))
+      rows.push(Row { line: reader.line, cells, spilled })
     }
   }
 }

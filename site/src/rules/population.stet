@@ -10,7 +10,14 @@ pub type Share = Int where 0 <= it <= everyone
 
 pub data Target { category: Text, share: Share }
 
-pub type Margin { pub readonly name: Text, pub readonly targets: List<Target> }
+// A trait whose percentages or proportions totalled `percent`, and not 100.
+pub data Scaled { trait_name: Text, percent: F64, could_be_counts: Bool }
+
+pub type Margin {
+  pub readonly name: Text,
+  pub readonly targets: List<Target>,
+  pub readonly scaled: Scaled?,
+}
   // No answer can match two targets.
   claim are_distinct(@targets.map(target => target.category))
 
@@ -33,6 +40,12 @@ pub fn read(text: Str) -> List<Margin> fails Unreadable {
 
   lines = pasted.read_rows(text)
   to_margins(if has_headings(lines) { lines[1..] } else { lines })
+}
+
+// The cells of the row that `read` takes for headings, if there is one.
+pub fn headings(text: Str) -> List<Text>? fails Unreadable {
+  lines = pasted.read_rows(text)
+  if has_headings(lines) { lines[0].cells } else { none }
 }
 
 spec fn is_listed(row: Row, margins: [Margin]) -> Bool {
@@ -119,13 +132,26 @@ fn to_margin(listing: Listing) -> Margin fails Unreadable {
     share: share_of(entry.amount(measure), total),
   })
 
-  Margin { name: listing.name, targets }
+  Margin { name: listing.name, targets, scaled: scaling_of(listing, measure) }
 }
 
-type Measure = shares | head_counts
+fn scaling_of(listing: Listing, measure: Measure) -> Scaled? {
+  if measure == :head_counts { return none }
+  total = listing.total(measure)
+  are_percentages =
+    total > 2.0 or listing.entries.any(it => it.as_share > 0.0 and it.written.has('%'))
+
+  // Rounding takes out what's only an error in adding floats.
+  percent = (if are_percentages { total } else { total * 100.0 }).round_to(9)
+  if percent == 100.0 { return none }
+  Scaled { trait_name: listing.name, percent, could_be_counts: measure == :either }
+}
+
+// Numbers such as 60,000 and 39,000 could be `either`, and give the same targets both ways.
+type Measure = shares | head_counts | either
 
 fn Entry.amount(self, measure: Measure) -> F64 {
-  if measure == :shares { @as_share } else { @as_count }
+  if measure == :head_counts { @as_count } else { @as_share }
 }
 
 fn Listing.total(self, measure: Measure) -> F64 { @entries.sum(entry => entry.amount(measure)) }
@@ -147,11 +173,13 @@ fn measure_of(listing: Listing) -> Measure fails Unreadable {
     }
   }
 
-  if are_shares { return :shares }
-
   // 60.125 and 27.375 are likelier to be percentages that don't add up than to be head counts.
   has_dots = listing.entries.any(it => it.written.has('.') and it.as_share != it.as_count)
-  if are_counts and not has_dots { return :head_counts }
+  if are_counts and not has_dots {
+    return if are_shares { :either } else { :head_counts }
+  }
+
+  if are_shares { return :shares }
   sum = shares.round_to(4).without_exponent()
   hint = if are_counts { " If they're head counts, write them without dots." } else { "" }
   fail Unreadable {

@@ -1,7 +1,9 @@
 // What's exported: the responses with their final weights, and a note of how those were made.
 import csv
 import ./fit
+import ./notices
 import ./plan
+import ./population { Scaled }
 import ./raking { Run }
 import ./story
 import ./survey { Survey }
@@ -69,36 +71,45 @@ pub fn file_name(run: Run) -> Text {
 }
 
 // A paragraph for the methods section of a report.
-pub fn method_note(run: Run) -> Text { method_sentences(run).join(" ") }
+pub fn method_note(run: Run, scaled: [Scaled]) -> Text { method_sentences(run, scaled).join(" ") }
 
-fn method_sentences(run: Run) -> List<Text> {
+fn method_sentences(run: Run, scaled: [Scaled]) -> List<Text> {
   claim result.any(it => it.starts_with("Raking converged")) == run.ends_on_target()
   claim result.any(it => it.starts_with("Raking did not converge")) == not run.ends_on_target()
+
+  setup_sentences(run, scaled) + [verdict_sentence(run)] + cost_sentences(run)
+}
+
+fn setup_sentences(run: Run, scaled: [Scaled]) -> List<Text> {
+  claim every sentence in result { not sentence.starts_with("Raking") }
 
   size = run.sample.size()
   names = run.sample.traits.map(scheme => scheme.name).join(", ")
   var sentences: List<Text> = [
     "We raked {size.with_noun("response", "responses")} to population shares for {names}.",
   ]
+  sentences.append(scaled.map(it => notices.about_scaling(it)))
   merged = story.merged_categories(run)
   if not merged.is_empty() { sentences.push("We merged {merged.join("; ")}.") }
   if run.cap is some(cap) {
     sentences.push("Weights were capped at {plan.cap_text(cap)} the average.")
   }
 
-  sentences.push(verdict_sentence(run))
+  sentences
+}
 
+fn cost_sentences(run: Run) -> List<Text> {
+  claim every sentence in result { not sentence.starts_with("Raking") }
+
+  size = run.sample.size()
   final = run.final_weights()
   lightest = final.min() else panic("a sample has a group")
   heaviest = final.max() else panic("a sample has a group")
   effective_size = fit.effective_size(run.sample, final)
-  sentences.push(
-    "Weights average 1, and run from {weights.written(lightest)} to {weights.written(heaviest)}."
-  )
-  sentences.push(
-    "Kish's effective sample size is {effective_size.to_fixed(2)}, a design effect of {(F64(size) / effective_size).to_fixed(2)}."
-  )
-  sentences
+  [
+    "Weights average 1, and run from {weights.written(lightest)} to {weights.written(heaviest)}.",
+    "Kish's effective sample size is {effective_size.to_fixed(2)}, a design effect of {(F64(size) / effective_size).to_fixed(2)}.",
+  ]
 }
 
 fn verdict_sentence(run: Run) -> Text {

@@ -3,7 +3,7 @@ import unicode
 import ./merging { is_merged, is_placed }
 import ./pasted { Unreadable }
 import ./plan { Plan }
-import ./population { Margin, Share, Target, are_distinct }
+import ./population { Margin, Scaled, Share, Target, are_distinct }
 import ./survey { Survey }
 
 // A category has several members once it has been merged. One that turns up only in the responses
@@ -22,7 +22,11 @@ pub data Coding { traits: List<Trait>, profiles: List<Profile> }
 // A trait as it was pasted, and the position of each response's answer among its targets.
 pub data Column { name: Text, targets: List<Target>, codes: List<Size> }
 
-pub type Study { pub readonly survey: Survey, pub readonly columns: List<Column> }
+pub type Study {
+  pub readonly survey: Survey,
+  pub readonly columns: List<Column>,
+  pub readonly scaled: List<Scaled>,
+}
   claim every column in @columns { is_coded(@survey, column) }
 
 // Each response is coded as the one target that's spelled like its answer, ignoring case.
@@ -60,7 +64,7 @@ pub fn Study.new(take survey: Survey, margins: [Margin]) -> Study fails Unreadab
   }
 
   columns = margins.map(margin => code_column(survey, margin))
-  Study { survey, columns }
+  Study { survey, columns, scaled: margins.filter_map(margin => margin.scaled) }
 }
 
 fn code_column(survey: Survey, margin: Margin) -> Column fails Unreadable {

@@ -5,7 +5,14 @@ import ./pasted { Row, Unreadable }
 // The page rakes as soon as it's asked to, and would keep someone waiting with more than this.
 pub const max_responses = 50_000
 
-pub type Survey { pub readonly columns: List<Text>, pub readonly rows: List<List<Text>> }
+// How many cells run over several lines, and where the first of them begins.
+pub data Spill { cells: Int, first_line: Int }
+
+pub type Survey {
+  pub readonly columns: List<Text>,
+  pub readonly rows: List<List<Text>>,
+  pub readonly spill: Spill?,
+}
   claim 1 <= @rows.size <= max_responses
   claim every row in @rows { row.size == @columns.size }
 
@@ -37,7 +44,12 @@ pub fn Survey.read(text: Str) -> Survey fails Unreadable {
     rows.push(row.cells)
   }
 
-  Survey { columns, rows }
+  Survey { columns, rows, spill: spill_in(lines) }
+}
+
+fn spill_in(lines: [Row]) -> Spill? {
+  first = try lines.find_where(row => row.spilled > 0)
+  Spill { cells: lines.sum(row => Int(row.spilled)), first_line: lines[first].line }
 }
 
 fn read_headings(row: Row) -> List<Text> fails Unreadable {

@@ -5,6 +5,7 @@ form { max-width: none; }
 /* The fields share their rows, so the two boxes line up however the hints wrap. */
 .field { display: grid; grid-row: span 4; grid-template-rows: subgrid; min-width: 0; }
 header { display: flex; align-items: center; justify-content: space-between; }
+footer .hint { align-self: center; }
 
 textarea {
   width: 100%;

@@ -11,7 +11,7 @@ import ../workspace
 
 pub view ExportDialog(run: Run, on.close) {
   live effective_size = fit.effective_size(run.sample, run.final_weights())
-  live note = report.method_note(run)
+  live note = report.method_note(run, workspace.study.scaled)
 
   fn download() {
     Files.download(File([report.weights_csv(workspace.study.survey, run)], report.file_name(run)))
