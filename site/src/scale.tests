@@ -1,4 +1,4 @@
-// The largest survey that the page takes, from pasting it to exporting its weights.
+// The largest survey and the longest run that the page takes, from pasting to exporting.
 import random
 import test_tabs { css, open_tab }
 import ./pages { paste_data }
@@ -35,4 +35,21 @@ test "50,000 responses are raked, capped and exported" {
   tab.click("Export")
   tab.click("Download CSV")
   expect tab.downloads()[0].body.count(byte => byte == '\n') == 50_001
+}
+
+test "the longest run is shown and exported as not converged" {
+  set_time_limit(3m)
+  tab = open_tab("/")
+  paste_data(
+    tab,
+    "Region,Language\nNorth,Coast\nSouth,Hill" + "\nNorth,Hill\nSouth,Coast".repeat(999),
+    "Region,North,50\nRegion,South,50\nLanguage,Hill,49.8\nLanguage,Coast,50.2",
+  )
+  tab.click("Within 0.01 points")
+  tab.click("Skip to the end")
+  expect tab.texts(css(".caption h2, .verdict, .position"))
+    == ["Still improving after 300 rounds", "Did not converge", "Step 600 of 600, round 300"]
+  tab.click("Export")
+  tab.click("Download CSV")
+  expect tab.downloads()[0].name == "weights-not-converged.csv"
 }
