@@ -20,10 +20,6 @@ pub fn kept_plan(before: Plan, edited: Study) -> Plan {
     }
 
     for t, column in edited.columns {
-      invariant every done in before.merges[..m] {
-        every other in edited.columns { stays_merged(kept, done, other) }
-      }
-
       invariant every other in edited.columns[..t] { stays_merged(kept, merge, other) }
 
       if not is_same_name(column.name, merge.trait_name) { continue }

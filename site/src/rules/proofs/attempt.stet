@@ -35,8 +35,6 @@ proof fn stays_empty(coding: Coding, t: Int, column: Column, plan: Plan, member:
 
   prove every c, category in coding.traits[t].categories {
     if category.members.has(member) { coding.profiles.count(profile => profile.get(t) == c) == 0 }
-  } by {
-    prove every response, profile in coding.profiles { profile.get(t) != c }
   }
 }
 
