@@ -109,7 +109,11 @@ fn correction(before: TraitFit, after: TraitFit) -> Text {
   (raised, most) = changes.max_by(change => change.1) else panic("a trait has a category")
   (lowered, least) = changes.min_by(change => change.1) else panic("a trait has a category")
   if times_text(most) == times_text(least) { return "Its weights hardly had to move." }
-  "“{raised}” went up {times_text(most)} and “{lowered}” down {times_text(least)}."
+  "The weights of “{raised}” were {multiplied(most)}, and those of “{lowered}” were {multiplied(least)}."
+}
+
+fn multiplied(factor: F64) -> Text {
+  if factor < 0.005 { "multiplied by less than 0.01" } else { "multiplied by {factor.to_fixed(2)}" }
 }
 
 // The trait that was matched last matters most. If that's unharmed, another may not be.

@@ -12,10 +12,16 @@ test "each step says what it scaled and what that disturbed" {
     "Everyone counts once. The sample has too few in Region “Hills” (20.0%, target 50.0%), and too many in Region “Town” (80.0%, target 50.0%)."
   )
   expect told(run, step: 1)
-    == "Matched Region. “Hills” went up ×2.50 and “Town” down ×0.63. Age is still 22.5 points off."
+    == "Matched Region. The weights of “Hills” were multiplied by 2.50, and those of “Town” were multiplied by 0.63. Age is still 22.5 points off."
   expect told(run, step: 2)
-    == "Matched Age. “Young” went up ×1.60 and “Old” down ×0.64. That knocked Region off again, by 6.0 points."
+    == "Matched Age. The weights of “Young” were multiplied by 1.60, and those of “Old” were multiplied by 0.64. That knocked Region off again, by 6.0 points."
   expect told(run) == "Settled after 6 steps. Every target is within 0.1 points, all at once."
+}
+
+test "weights are never said to have been multiplied by zero" {
+  shares = "Region,Town,0.1\nRegion,Hills,99.9\nAge,Young,60\nAge,Old,40"
+  run = Run(sample_of(fixtures.village_responses, shares), none, 1000)
+  expect told(run, step: 1).contains("those of “Town” were multiplied by less than 0.01.")
 }
 
 test "a cap that's too low is blamed, with the least that could work" {
