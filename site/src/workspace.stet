@@ -48,9 +48,8 @@ pub live obstacles: List<Obstacle> = if @attempted is :stopped(found) { found } 
 pub live fits: List<List<TraitFit>> = @run.map(it => fit.of_run(it)) else []
 
 pub live outcomes = outcome.choices(@study)
-
-pub live headline: Outcome? =
-  @outcomes.first_where(it => it.label == @outcome_label) else @outcomes.first()
+live opening = outcome.opening(@outcomes, @study.survey)
+pub live headline: Outcome? = @outcomes.first_where(it => it.label == @outcome_label) else @opening
 
 pub live answers: List<F64?> = @headline.map(it => it.values(@study.survey)) else []
 

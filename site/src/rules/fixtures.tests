@@ -32,6 +32,15 @@ pub const household_responses = """
   Hills,n/a,yes,5
   """
 
+// Four numbered households. A 99 is a code in Minutes, and a real answer in Litres.
+pub const fetching_responses = """
+  Household,Region,Minutes,Litres
+  1,Town,10,99
+  2,Town,99,30
+  3,Town,20,21
+  4,Hills,60,10
+  """
+
 pub const even_shares = "Region,Town,50\nRegion,Hills,50"
 
 pub fn sample_of(responses: Str, shares: Str, plan: Plan = Plan {}) -> Sample {

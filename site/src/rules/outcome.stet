@@ -45,6 +45,24 @@ pub fn choices(study: Study) -> List<Outcome> {
   outcomes
 }
 
+// The outcome to open on. A column that only numbers the rows is the last resort.
+pub fn opening(outcomes: [Outcome], survey: Survey) -> Outcome? {
+  outcomes.first_where(outcome => not counts_up(survey, outcome.column)) else outcomes.first()
+}
+
+// A count may go on from 999 to 1,000 or to 1.000.
+fn counts_up(survey: Survey, column: Size) -> Bool {
+  survey.rows.size > 1 and Mark.all.any(mark => {
+    first = numbers.read(survey.rows[0][column], mark: mark) else return false
+    for at, row in survey.rows {
+      number = numbers.read(row[column], mark: mark) else return false
+      if not (number - first).is_near(F64(at), 1e-9) { return false }
+    }
+
+    true
+  })
+}
+
 fn ends_in_id(heading: Str) -> Bool {
   heading.lower_ascii().replace("_", " ").words().list().last() == "id"
 }

@@ -151,3 +151,23 @@ test "a heading that ends in id hides a column only if it has over three differe
   expect labels("Region,{heading}{answers}")
     == List.filled_by(if is_id and different > 3 { 0 } else { different }, n => "{heading}: a{n}")
 }
+
+fn opens_on(cells: Str, well: Str) -> Text? {
+  rows = cells.words().list().map(cell => "\n{cell}\tTown\t{well}")
+  survey = Survey.read("Row\tRegion\tWell{rows.join("")}")
+  opening(choices(Study(survey, population.read("Region,Town,100"))), survey)?.label
+}
+
+test opens_on {
+  "1 2 3", "yes"           => "Well: yes"
+  "007 008 009", "yes"     => "Well: yes"
+  "999 1,000 1,001", "yes" => "Well: yes"
+  "999 1.000 1.001", "yes" => "Well: yes"
+  "1 2 3", ""              => "Row (average)"  // Nothing else can be estimated.
+  "1 2 4", "yes"           => "Row (average)"
+  "3 2 1", "yes"           => "Row (average)"
+  "2 4 6", "yes"           => "Row (average)"
+  "2 NA 4", "yes"          => "Row (average)"
+  "5", "yes"               => "Row (average)"
+  "NA NA", ""              => none
+}

@@ -27,3 +27,14 @@ test "a question about an ID can be estimated, and a column of IDs can't" {
   tab.type("What to estimate", "Has national ID: yes")
   expect tab.texts(css(".estimate, .answered")) == ["58.3%"]
 }
+
+// The town's weights are 2/3 and the hills' 2, so it's (129 × 2/3 + 60 × 2) / 4.
+test "the page doesn't open on a column that numbers the rows, but still offers it" {
+  tab = open_tab("/")
+  paste_data(tab, fixtures.fetching_responses, fixtures.even_shares)
+  tab.click("Skip to the end")
+  expect tab.value("What to estimate") == "Minutes (average)"
+  expect tab.texts(css(".estimate")) == ["51.5"]
+  tab.type("What to estimate", "Household (average)")
+  expect tab.texts(css(".estimate")) == ["3.00"]
+}
