@@ -5,9 +5,11 @@ import ./raking { Run }
 import ./sample { Sample }
 import ./weights { Weight, meets_target, meets_targets }
 
-// Shares are in percent, so a gap is in percentage points.
+// Shares are in percent of those who answered, so a gap is in percentage points.
 pub data CategoryFit { name: Text, respondents: Size, share: F64, target: F64, is_within: Bool }
-pub data TraitFit { name: Text, categories: List<CategoryFit> }
+
+// `unanswered` responses gave no answer, and the others' weights add up to `answering`.
+pub data TraitFit { name: Text, categories: List<CategoryFit>, unanswered: Int, answering: F64 }
 
 pub fn CategoryFit.gap(self) -> F64 { @share - @target }
 
@@ -78,15 +80,22 @@ fn of_step(
   List.filled_by(sample.traits.size, t => {
     scheme = sample.traits[t]
     parts = weights.tally(sample, by_group, t)
-    categories = List.filled_by(parts.size, c => CategoryFit {
+    answering = whole - parts[scheme.no_answer()]
+    categories = List.filled_by(scheme.categories.size, c => CategoryFit {
       name: scheme.categories[c].name(),
       respondents: respondents[t][c],
-      share: 100.0 * F64(parts[c]) / F64(whole),
+      share: 100.0 * F64(parts[c]) / F64(answering),
       target: percent(scheme.categories[c].target),
-      is_within: weights.is_within(parts[c], whole, scheme.categories[c].target, tolerance),
+      is_within: weights.is_within(parts[c], answering, scheme.categories[c].target, tolerance),
     })
 
-    TraitFit { name: scheme.name, categories }
+    TraitFit {
+      name: scheme.name,
+      categories,
+      unanswered: sample.size() - respondents[t].sum(),
+      // This leaves out the weights' rounding, which would push up the cap that's asked for.
+      answering: F64(sample.size()) - weights.multiple(parts[scheme.no_answer()]),
+    }
   })
 }
 

@@ -46,6 +46,8 @@ pub type Run {
   // It starts from equal weights, and each step matches the next trait as far as the cap allows.
   claim every weight in @steps[0].weights { weight == weights.one }
   claim takes_turns(@sample, @steps, @cap)
+  // No step changes the weight of a response that has no answer to its trait.
+  claim spares_unanswered(@sample, @steps)
   // It's stuck only after a whole round that left the weights as they were.
   claim if @ending == :stalled {
     round = @sample.traits.size
@@ -93,6 +95,24 @@ spec fn takes_turns(sample: Sample, steps: [Step], cap: Cap?) -> Bool {
   }
 }
 
+spec fn spares_unanswered(sample: Sample, steps: [Step]) -> Bool {
+  every done in 0..steps.size - 1 {
+    sample.traits.size > 0
+      and spares(sample, done % sample.traits.size, steps[done], steps[done + 1])
+  }
+}
+
+spec fn spares(sample: Sample, t: Int, before: Step, after: Step) -> Bool {
+  require 0 <= t < sample.traits.size
+
+  before.weights.size == after.weights.size == sample.groups.size
+    and every g, group in sample.groups {
+      if group.profile.get(t) == sample.traits[t].categories.size {
+        after.weights[g] == before.weights[g]
+      }
+    }
+}
+
 // No weight differs by more than two parts in a million, and rounding.
 spec fn are_alike(before: Step, after: Step) -> Bool {
   before.weights.size == after.weights.size and every g, weight in before.weights {
@@ -107,13 +127,14 @@ pub fn Run.new(take sample: Sample, cap: Cap?, tolerance: Tolerance) -> Run {
   counts = List.filled_by(sample.traits.size, t => sample.respondents(t))
 
   // These are what the weights would be without the cap. Keeping them means that a capped run
-  // heads for the same weights whichever order the traits are matched in.
+  // heads for the same weights whichever order the traits are matched in, if everyone answered.
   var uncapped = List.filled(sample.groups.size, 1.0)
   var round_start = copy uncapped
   var steps: List<Step> = [capped(uncapped, ceiling)]
   var ending = Ending.converged
   while not weights.are_on_target(sample, steps[steps.size - 1].weights, tolerance) {
     invariant takes_turns(sample, steps, cap)
+    invariant spares_unanswered(sample, steps)
     invariant passes_reviews(sample, steps)
     invariant every step in steps[..steps.size - 1] {
       not meets_targets(sample, step.weights, tolerance)
@@ -187,10 +208,13 @@ fn is_unmoved(before: [F64], after: [F64]) -> Bool {
   true
 }
 
-// Multiplies all the weights in each of a trait's categories by one factor.
+// Multiplies all the weights in each of a trait's categories by one factor, and leaves alone those
+// who gave no answer.
 fn match_trait(sample: Sample, t: Size, ceiling: F64, edit uncapped: [F64]) {
   var members = List.filled(sample.traits[t].categories.size, List<Part>())
+  no_answer = sample.traits[t].no_answer()
   for at, group in sample.groups {
+    if group.profile[t] == no_answer { continue }
     size = F64(group.size)
     members[group.profile[t]].push(Part { amount: size * uncapped[at], limit: size * ceiling })
   }
@@ -198,6 +222,8 @@ fn match_trait(sample: Sample, t: Size, ceiling: F64, edit uncapped: [F64]) {
   totals = category_totals(sample, t, members)
   factors = List.filled_by(members.size, c => scaling.factor_for(members[c], totals[c]))
   for at, group in sample.groups {
+    if group.profile[t] == no_answer { continue }
+
     // Targets that conflict can push a weight towards zero or infinity for ever.
     uncapped[at] = (uncapped[at] * factors[group.profile[t]]).clamp(1e-30, 1e30)
   }
@@ -211,8 +237,14 @@ fn category_totals(sample: Sample, t: Size, members: [List<Part>]) -> List<F64> 
     limit: members[c].sum(member => member.limit),
   })
 
-  factor = scaling.factor_for(categories, F64(sample.size()))
+  factor = scaling.factor_for(categories, weight_to_share(sample, members))
   categories.map(category => category.scaled(factor))
+}
+
+// Those who answered keep their total weight. If that's everyone, it's known without rounding.
+fn weight_to_share(sample: Sample, members: [List<Part>]) -> F64 {
+  if members.sum(own => own.size) == sample.groups.size { return F64(sample.size()) }
+  members.sum(own => own.sum(member => member.scaled(1.0)))
 }
 
 pub fn Run.last_step(self) -> Size { @steps.size - 1 }

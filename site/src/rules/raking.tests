@@ -1,6 +1,7 @@
 import random
 import ./fixtures { sample_of, village }
 import ./plan { Plan }
+import ./study { Coding }
 
 fn multiples(step: Step) -> List<F64> {
   step.weights.map(weight => weights.multiple(weight).round_to(3))
@@ -76,19 +77,31 @@ fn generated(people: [[Level; 3]], pulls: [[Pull; 3]; 3]) -> Sample {
   sample_of(responses, shares)
 }
 
+// The weight of those who answered one of a generated survey's traits.
+fn answering(sample: Sample, t: Size, by_response: [F64]) -> F64 {
+  List
+    .filled_by(sample.size(), r => if sample.profiles[r][t] < 3 { by_response[r] } else { 0.0 })
+    .sum()
+}
+
 // The textbook's version, which scales one response at a time and knows nothing of groups or caps.
 fn textbook_step(sample: Sample, t: Size, edit by_response: List<F64>) {
+  whole = answering(sample, t, by_response)
+  all_targets = sample.traits[t].categories.sum(category => F64(category.target))
   for c, category in sample.traits[t].categories {
     members = List.filled_by(sample.size(), r => r).filter(r => sample.profiles[r][t] == c)
     held = members.sum(r => by_response[r])
     for r in members {
-      by_response[r] *= F64(category.target) / 1e6 * F64(sample.size()) / held
+      by_response[r] *= F64(category.target) / all_targets * whole / held
     }
   }
 }
 
 test "every step agrees with the textbook" (people: List<[Level; 3]>, pulls: [[Pull; 3]; 3]) {
-  run = Run(generated(people, pulls), none, 1000)
+  expect_textbook(Run(generated(people, pulls), none, 1000))
+}
+
+fn expect_textbook(run: Run) {
   var expected = List.filled(run.sample.size(), 1.0)
   for step in 1..run.steps.size {
     textbook_step(run.sample, (step - 1) % 3, edit expected)
@@ -128,7 +141,7 @@ fn capped_step(sample: Sample, t: Size, cap: F64, edit uncapped: List<F64>) {
     List.filled_by(sample.size(), r => r).filter(r => sample.profiles[r][t] == c)
   })
 
-  spread = bisect(F64(sample.size()), factor => {
+  spread = bisect(answering(sample, t, uncapped.map(it => min(it, cap))), factor => {
     List.filled_by(targets.size, c => min(targets[c] * factor, cap * F64(members[c].size))).sum()
   })
 
@@ -267,4 +280,68 @@ test "lopsided surveys pass every step's check" (seed: u32) {
 
   cap: Cap? = if rng.chance(0.3) { none } else { [10, 11, 13, 50, 1000][rng.below(5)] }
   expect Run(sample_of(responses, shares), cap, 100).steps.size <= 300 * widths.size + 1
+}
+
+// The same as `generated`, but each person may have skipped any of the traits.
+fn with_gaps(people: [[Level?; 3]], pulls: [[Pull; 3]; 3]) -> Sample {
+  base = generated([], pulls)
+  profiles = people.map(person => person.map(level => Size(level.map(it => Int(it)) else 3)))
+  Sample(Coding { traits: base.traits, profiles: base.profiles + profiles })
+}
+
+test "a step spares those who didn't answer, and the others keep their total, under any cap" (
+  people: List<[Level?; 3]>,
+  pulls: [[Pull; 3]; 3],
+  tenths: Pull?,
+) {
+  run = Run(with_gaps(people, pulls), tenths.map(it => Cap(it + 9)), 1000)
+  for step in 1..run.steps.size {
+    before = weights.of_responses(run.sample, run.steps[step - 1].weights)
+    after = weights.of_responses(run.sample, run.steps[step].weights)
+    for r, person in people {
+      if person[(step - 1) % 3] is none { expect after[r + 3] == before[r + 3] }
+    }
+
+    expect (after.sum(it => Int(it)) - before.sum(it => Int(it))).abs() <= after.size
+  }
+}
+
+test "with gaps too, every step agrees with the textbook, or if it's capped with the search" (
+  people: List<[Level?; 3]>,
+  pulls: [[Pull; 3]; 3],
+  tenths: Pull?,
+) {
+  run = Run(with_gaps(people, pulls), tenths.map(it => Cap(it + 9)), 1000)
+  if run.cap is some(cap) {
+    expect_capped_steps(run, F64(cap) / 10.0)
+  } else {
+    expect_textbook(run)
+  }
+}
+
+fn plain_worst_miss(sample: Sample, by_group: [Weight]) -> F64 {
+  var worst = 0.0
+  for t, scheme in sample.traits {
+    var held = [0.0; 4]
+    for r, profile in sample.profiles { held[profile[t]] += F64(by_group[sample.group_of[r]]) }
+    for c, category in scheme.categories {
+      worst = max(worst, (held[c] / held[..3].sum() - F64(category.target) / 1e6).abs())
+    }
+  }
+
+  worst
+}
+
+test "a review compares the worst misses among those who answered" (
+  people: List<[Level?; 3]>,
+  pulls: [[Pull; 3]; 3],
+) {
+  run = Run(with_gaps(people, pulls), none, 1000)
+  for step in 1..min(run.steps.size, 12) {
+    (before, after) = (run.steps[step - 1].weights, run.steps[step].weights)
+    gain = 0.99 * plain_worst_miss(run.sample, before) - plain_worst_miss(run.sample, after)
+    if gain.abs() > 1e-12 {
+      expect weights.have_improved(run.sample, before, after) == (gain > 0.0)
+    }
+  }
 }

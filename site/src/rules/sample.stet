@@ -105,7 +105,10 @@ fn count_respondents(profiles: [Profile], t: Size, categories: Size) -> List<Siz
   claim every c, count in result { count == profiles.count(profile => profile.get(t) == c) }
 
   var counts: List<Size> = List.filled(categories, 0)
-  for profile in profiles { counts[profile[t]] += 1 }
+  for profile in profiles {
+    if profile[t] != categories { counts[profile[t]] += 1 }
+  }
+
   counts
 }
 

@@ -150,15 +150,14 @@ fn ending(run: Run, fits: [TraitFit]) -> Caption {
 fn advice(run: Run, fits: [TraitFit]) -> Text {
   if run.ending == :still_improving { return "Try a looser tolerance, or merging categories." }
   cap = run.cap else return "The targets may conflict in this sample. Try merging categories."
-  categories = fits.flat_map(it => it.categories)
-  neediest = categories.max_by(it => least_cap(run, it)) else panic("a run has a trait")
-  needed = least_cap(run, neediest)
+  needs = fits.flat_map(own => own.categories.map(it => (it.name, least_cap(run, own, it))))
+  (neediest, needed) = needs.max_by(it => it.1) else panic("a run has a trait")
   if needed * 10.0 <= F64(cap) { return "Try a higher cap, or merging categories." }
-  "“{neediest.name}” alone needs a cap of at least {((needed * 10.0 - 1e-9).ceil() / 10.0).to_fixed(1)}."
+  "“{neediest}” alone needs a cap of at least {((needed * 10.0 - 1e-9).ceil() / 10.0).to_fixed(1)}."
 }
 
 // The weight that each of a category's responses needs, to bring it within tolerance of its target.
-fn least_cap(run: Run, category: CategoryFit) -> F64 {
+fn least_cap(run: Run, own: TraitFit, category: CategoryFit) -> F64 {
   least_share = (category.target - fit.percent(run.tolerance)) / 100.0
-  least_share * F64(run.sample.size()) / F64(category.respondents)
+  least_share * own.answering / F64(category.respondents)
 }

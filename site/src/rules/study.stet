@@ -13,7 +13,10 @@ pub data Trait { name: Text, categories: List<Category> }
 
 pub fn Category.name(self) -> Text { @members.join(" + ") }
 
-// A response's category in each trait, by position.
+// Those who gave no answer are in no category, and take the position after the last.
+pub fn Trait.no_answer(self) -> Size { @categories.size }
+
+// A response's category in each trait, by position, or else the trait's `no_answer`.
 pub type Profile = List<Size>
 
 // The traits in the order that they're raked, and a profile for each response.

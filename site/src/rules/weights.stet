@@ -50,8 +50,15 @@ pub spec fn weight_of_all(sample: Sample, weights: [Weight]) -> Int {
   sample.group_of.sum(group => weights[group])
 }
 
+// The weight of those who answered trait `t`, which its targets are shares of.
+pub spec fn weight_answering(sample: Sample, weights: [Weight], t: Int) -> Int {
+  require weights.size == sample.groups.size, 0 <= t < sample.traits.size
+
+  weight_of_all(sample, weights) - weight_in(sample, weights, t, sample.traits[t].categories.size)
+}
+
 // What it means to have converged: every category of every trait is within tolerance of its
-// target, under the same weights.
+// target, among those who answered that trait, under the same weights.
 pub spec fn meets_targets(sample: Sample, weights: [Weight], tolerance: Int) -> Bool {
   require weights.size == sample.groups.size
 
@@ -70,44 +77,52 @@ pub spec fn meets_target(
   require weights.size == sample.groups.size
   require 0 <= t < sample.traits.size, 0 <= c < sample.traits[t].categories.size
 
-  (all, target) = (weight_of_all(sample, weights), sample.traits[t].categories[c].target)
+  (all, target) = (weight_answering(sample, weights, t), sample.traits[t].categories[c].target)
   (target - tolerance) * all
     <= weight_in(sample, weights, t, c) * 1_000_000
     <= (target + tolerance) * all
 }
 
-// The worst miss over all targets is at least 1% smaller under `after` than under `before`.
+// The worst miss over all targets is at least 1% smaller under `after` than under `before`. That's
+// so just when each trait's worst miss is now that much smaller than some trait's was.
 pub spec fn misses_by_less(sample: Sample, before: [Weight], after: [Weight]) -> Bool {
   require before.size == after.size == sample.groups.size
 
+  every t in 0..sample.traits.size {
+    any u in 0..sample.traits.size { is_smaller_miss(sample, before, u, after, t) }
+  }
+}
+
+spec fn is_smaller_miss(sample: Sample, before: [Weight], u: Int, after: [Weight], t: Int) -> Bool {
+  require before.size == after.size == sample.groups.size
+  require 0 <= u < sample.traits.size, 0 <= t < sample.traits.size
+
   any was: Int {
     any now: Int {
-      is_worst_miss(sample, before, was)
-        and is_worst_miss(sample, after, now)
-        and 100 * now * weight_of_all(sample, before) <= 99 * was * weight_of_all(sample, after)
+      is_worst_miss(sample, before, u, was)
+        and is_worst_miss(sample, after, t, now)
+        and 100 * now * weight_answering(sample, before, u)
+          <= 99 * was * weight_answering(sample, after, t)
     }
   }
 }
 
-spec fn is_worst_miss(sample: Sample, weights: [Weight], worst: Int) -> Bool {
-  require weights.size == sample.groups.size
+spec fn is_worst_miss(sample: Sample, weights: [Weight], t: Int, worst: Int) -> Bool {
+  require weights.size == sample.groups.size, 0 <= t < sample.traits.size
 
-  every t, scheme in sample.traits {
-    every c in 0..scheme.categories.size { miss(sample, weights, t, c) <= worst }
-  }
-    and (worst == 0
-      or worst > 0 and any t, scheme in sample.traits {
-        any c in 0..scheme.categories.size { miss(sample, weights, t, c) == worst }
-      })
+  width = sample.traits[t].categories.size
+  every c in 0..width { miss(sample, weights, t, c) <= worst }
+    and (worst == 0 or worst > 0 and any c in 0..width { miss(sample, weights, t, c) == worst })
 }
 
-// How far a category is from its target, in millionths, times the weight of all.
+// How far a category is from its target, in millionths, times the weight of those who answered.
 spec fn miss(sample: Sample, weights: [Weight], t: Int, c: Int) -> Int {
   require weights.size == sample.groups.size
   require 0 <= t < sample.traits.size, 0 <= c < sample.traits[t].categories.size
 
   target = sample.traits[t].categories[c].target
-  (weight_in(sample, weights, t, c) * 1_000_000 - target * weight_of_all(sample, weights)).abs()
+  answering = weight_answering(sample, weights, t)
+  (weight_in(sample, weights, t, c) * 1_000_000 - target * answering).abs()
 }
 
 pub fn total(sample: Sample, weights: [Weight]) -> Int {
@@ -125,13 +140,13 @@ pub fn total(sample: Sample, weights: [Weight]) -> Int {
   sum
 }
 
-// The weight in each of a trait's categories.
+// The weight in each of a trait's categories, and last the weight of those who gave no answer.
 pub fn tally(sample: Sample, weights: [Weight], t: Size) -> List<Int> {
   require weights.size == sample.groups.size, t < sample.traits.size
-  claim result.size == sample.traits[t].categories.size
+  claim result.size == sample.traits[t].categories.size + 1
   claim every c, sum in result { sum == weight_in(sample, weights, t, c) }
 
-  var sums = List.filled(sample.traits[t].categories.size, 0)
+  var sums = List.filled(sample.traits[t].categories.size + 1, 0)
   for at, group in sample.groups {
     invariant every c, sum in sums {
       sum == part_so_far(sample.group_of, sample.groups, weights, t, c, at)
@@ -155,8 +170,9 @@ pub fn are_on_target(sample: Sample, weights: [Weight], tolerance: Tolerance) ->
   whole = total(sample, weights)
   for t, scheme in sample.traits {
     parts = tally(sample, weights, t)
+    answering = whole - parts[scheme.no_answer()]
     for c, category in scheme.categories {
-      if not is_within(parts[c], whole, category.target, tolerance) { return false }
+      if not is_within(parts[c], answering, category.target, tolerance) { return false }
     }
   }
 
@@ -167,24 +183,31 @@ pub fn have_improved(sample: Sample, before: [Weight], after: [Weight]) -> Bool 
   require before.size == after.size == sample.groups.size
   claim result == misses_by_less(sample, before, after)
 
-  (was, now) = (worst_miss(sample, before), worst_miss(sample, after))
-  100 * i128(now) * total(sample, before) <= 99 * i128(was) * total(sample, after)
+  earlier = List.filled_by(sample.traits.size, t => worst_miss(sample, before, t))
+  later = List.filled_by(sample.traits.size, t => worst_miss(sample, after, t))
+  later.all(now => earlier.any(was => now.improves_on(was)))
 }
 
-fn worst_miss(sample: Sample, weights: [Weight]) -> Int {
-  require weights.size == sample.groups.size
-  claim is_worst_miss(sample, weights, result)
+// A target is missed by `amount / answering` millionths.
+data Miss { amount: Int, answering: Int }
 
-  whole = total(sample, weights)
-  var worst = 0
-  for t, scheme in sample.traits {
-    parts = tally(sample, weights, t)
-    for c, category in scheme.categories {
-      worst = max(worst, (parts[c] * everyone - category.target * whole).abs())
-    }
+fn Miss.improves_on(self, was: Miss) -> Bool {
+  100 * i128(@amount) * was.answering <= 99 * i128(was.amount) * @answering
+}
+
+fn worst_miss(sample: Sample, weights: [Weight], t: Size) -> Miss {
+  require weights.size == sample.groups.size, t < sample.traits.size
+  claim is_worst_miss(sample, weights, t, result.amount)
+  claim result.answering == weight_answering(sample, weights, t)
+
+  parts = tally(sample, weights, t)
+  answering = total(sample, weights) - parts[sample.traits[t].no_answer()]
+  var amount = 0
+  for c, category in sample.traits[t].categories {
+    amount = max(amount, (parts[c] * everyone - category.target * answering).abs())
   }
 
-  worst
+  Miss { amount, answering }
 }
 
 // Writes a weight with all six of its decimals, so even the smallest isn't written as zero.

@@ -3,8 +3,8 @@ import ./fixtures { village }
 // The village's groups are 6 old and 2 young people in town, and 1 old and 1 young in the hills.
 test "weights are added up by category" {
   expect total(village(), [1, 10, 100, 1000]) == 1126
-  expect tally(village(), [1, 10, 100, 1000], 0) == [26, 1100]
-  expect tally(village(), [1, 10, 100, 1000], 1) == [1020, 106]
+  expect tally(village(), [1, 10, 100, 1000], 0) == [26, 1100, 0]
+  expect tally(village(), [1, 10, 100, 1000], 1) == [1020, 106, 0]
   expect of_responses(village(), [1, 10, 100, 1000]) == [1, 1, 1, 1, 1, 1, 10, 10, 100, 1000]
 }
 
