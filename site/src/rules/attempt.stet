@@ -2,6 +2,7 @@
 import ./plan { Plan }
 import ./raking { Run }
 import ./sample { Obstacle, Sample, Stopped }
+import ./silence { is_no_answer }
 import ./study { Coding, Column, Study, is_trait_of }
 
 part proofs/attempt
@@ -19,7 +20,7 @@ pub fn rake(study: Study, plan: Plan) -> Attempt {
   }
 
   // Rows with the same answers, or answers that were merged, are in one group and so share a
-  // weight.
+  // weight. A trait's kinds of no answer count as one.
   claim if result is :raked(run) and plan.is_tidy() {
     every a in 0..study.survey.rows.size {
       every b in 0..a {
@@ -37,8 +38,8 @@ pub fn rake(study: Study, plan: Plan) -> Attempt {
     }
   }
 
-  // Raking goes ahead if every category has a share and someone in it.
-  claim if every column in study.columns { is_covered(column) } { result is :raked(_) }
+  // Raking goes ahead if every category has a share and someone in it, whoever gave no answer.
+  claim if every column in study.columns { is_covered(column, plan) } { result is :raked(_) }
 
   coding = study.code(plan)
   prove every column in study.columns {
@@ -59,7 +60,7 @@ pub fn rake(study: Study, plan: Plan) -> Attempt {
     alike_rows_have_one_profile(study, plan, coding, a, b)
   }
 
-  prove if every column in study.columns { is_covered(column) } {
+  prove if every column in study.columns { is_covered(column, plan) } {
     every t in 0..coding.traits.size { can_be_raked(coding, t) }
   } by {
     covered_traits_can_be_raked(study, plan, coding)
@@ -73,11 +74,10 @@ spec fn are_alike(study: Study, plan: Plan, a: Int, b: Int) -> Bool {
   require 0 <= a < study.survey.rows.size, 0 <= b < study.survey.rows.size
 
   every column in study.columns {
-    plan.joins(
-      column.name,
-      column.targets[column.codes[a]].category,
-      column.targets[column.codes[b]].category,
-    )
+    first = column.targets[column.codes[a]].category
+    second = column.targets[column.codes[b]].category
+    plan.joins(column.name, first, second)
+      or (is_no_answer(column, plan, first) and is_no_answer(column, plan, second))
   }
 }
 
@@ -95,6 +95,8 @@ spec fn names_as_empty(obstacles: [Obstacle], trait_name: Text, category: Text) 
   }
 }
 
-spec fn is_covered(column: Column) -> Bool {
-  every c, target in column.targets { target.share > 0 and column.codes.has(c) }
+spec fn is_covered(column: Column, plan: Plan) -> Bool {
+  every c, target in column.targets {
+    is_no_answer(column, plan, target.category) or (target.share > 0 and column.codes.has(c))
+  }
 }

@@ -41,6 +41,18 @@ pub const fetching_responses = """
   4,Hills,60,10
   """
 
+// Six people, two of whom gave no region.
+pub const unplaced_responses =
+  "Region,Safe water\nTown,yes\nTown,yes\nTown,no\nHills,no\n,yes\nn/a,no"
+
+// Twelve people, three of whom gave no age. Two left it blank, and the other has `code`.
+pub fn ageless_responses(code: Str) -> Text {
+  "Region,Age"
+    + "\nTown,Young".repeat(3)
+    + "\nTown,Old".repeat(3)
+    + "\nTown,\nTown,{code}\nHills,Young\nHills,Old\nHills,Old\nHills,"
+}
+
 pub const even_shares = "Region,Town,50\nRegion,Hills,50"
 
 pub fn sample_of(responses: Str, shares: Str, plan: Plan = Plan {}) -> Sample {

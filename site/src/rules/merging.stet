@@ -1,6 +1,7 @@
 // Turns a trait's pasted targets into the categories that a plan leaves it with.
 import ./plan { Home, Plan }
 import ./population { Target, everyone }
+import ./silence { is_no_answer }
 import ./study { Category, Column, Trait }
 
 // One trait under a plan, and each response's category in it.
@@ -9,17 +10,18 @@ pub data Merged { scheme: Trait, codes: List<Size> }
 // What merging has to do to a trait's categories, whatever the plan.
 pub spec fn is_merged(scheme: Trait, column: Column, plan: Plan) -> Bool {
   scheme.name == column.name
-    and has_each_once(scheme.categories, column.targets)
+    and has_each_once(scheme, column, plan)
     and every category in scheme.categories {
       adds_up(category, column.targets) and follows(category, column, plan)
     }
 }
 
-// Each target is a member of exactly one category.
-pub spec fn has_each_once(categories: [Category], targets: [Target]) -> Bool {
-  every target in targets {
-    any home in 0..categories.size {
-      every c, category in categories { category.members.has(target.category) == (c == home) }
+// Each target is a member of exactly one category, unless it's no answer, and then it's in none.
+pub spec fn has_each_once(scheme: Trait, column: Column, plan: Plan) -> Bool {
+  every target in column.targets {
+    any code in 0..=scheme.categories.size {
+      is_placed(code, scheme, target.category)
+        and (code == scheme.categories.size) == is_no_answer(column, plan, target.category)
     }
   }
 }
@@ -46,9 +48,10 @@ pub spec fn follows(category: Category, column: Column, plan: Plan) -> Bool {
   }
 }
 
-// A response is in the category that has its answer as a member, and in no other.
+// A response is in the category that has its answer as a member, and in no other. If none has, it
+// comes after them all.
 pub spec fn is_placed(code: Int, scheme: Trait, answer: Text) -> Bool {
-  0 <= code < scheme.categories.size
+  0 <= code <= scheme.categories.size
     and every c, category in scheme.categories { category.members.has(answer) == (c == code) }
 }
 
@@ -61,7 +64,8 @@ pub fn merge(column: Column, plan: Plan) -> Merged {
     is_placed(result.codes[response], result.scheme, column.targets[code].category)
   }
 
-  homes = column.targets.group_by(target => plan.home(column.name, target.category))
+  answers = column.targets.filter(target => not is_no_answer(column, plan, target.category))
+  homes = answers.group_by(target => plan.home(column.name, target.category))
   categories = List.filled_by(homes.size, c => join(homes.value_at(c)))
   prove every c, category in categories {
     is_home_of(category, homes.key_at(c), column, plan)
@@ -73,7 +77,7 @@ pub fn merge(column: Column, plan: Plan) -> Merged {
 
   scheme = Trait { name: column.name, categories }
   places = column.targets.map(target => {
-    Size(homes.position(plan.home(column.name, target.category)) else panic("it was grouped"))
+    Size(homes.position(plan.home(column.name, target.category)) else scheme.no_answer())
   })
 
   prove every at, target in column.targets { is_placed(places[at], scheme, target.category) }

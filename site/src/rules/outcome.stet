@@ -3,6 +3,7 @@ import unicode
 import ./numbers { Mark }
 import ./raking { Run }
 import ./sample { Sample }
+import ./silence { is_missing }
 import ./study { Study }
 import ./survey { Survey }
 import ./weights { Weight }
@@ -66,8 +67,6 @@ fn counts_up(survey: Survey, column: Size) -> Bool {
 fn ends_in_id(heading: Str) -> Bool {
   heading.lower_ascii().replace("_", " ").words().list().last() == "id"
 }
-
-fn is_missing(cell: Str) -> Bool { cell.lower_ascii() is "" | "." | "na" | "n/a" }
 
 fn choices_in(survey: Survey, column: Size) -> List<Outcome> {
   heading = survey.columns[column]

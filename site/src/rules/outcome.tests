@@ -137,7 +137,7 @@ test "however it's written, no answer is just like a blank, and any other answer
   }
 }
 
-test "in a trait, N/A is a category like any other" {
+test "in a trait that gives it a share, N/A is a category like any other" {
   sample = fixtures.sample_of("Region\nN/A\nna\nn/a", "Region,NA,50\nRegion,N/A,50")
   expect sample.respondents(0) == [1, 2]
 }

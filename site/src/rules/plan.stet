@@ -43,6 +43,10 @@ pub spec fn Plan.joins(self, trait_name: Text, a: Text, b: Text) -> Bool {
   }
 }
 
+pub fn Plan.has_merged(self, trait_name: Text, category: Text) -> Bool {
+  @merges.any(it => it.trait_name == trait_name and it.members.has(category))
+}
+
 // No category is in two merges.
 pub spec fn Plan.is_tidy(self) -> Bool {
   every a in @merges {

@@ -22,7 +22,7 @@ pub fn rank(sample: Sample, by_group: [Weight]) -> List<Ranked> {
 
 fn group_name(sample: Sample, group: Size) -> Text {
   profile = sample.groups[group].profile
-  List.filled_by(profile.size, t => sample.traits[t].categories[profile[t]].name()).join(" · ")
+  List.filled_by(profile.size, t => sample.traits[t].name_at(profile[t])).join(" · ")
 }
 
 // The percent of all the weight that's held by the heaviest `count` responses.

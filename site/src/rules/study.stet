@@ -16,14 +16,27 @@ pub fn Category.name(self) -> Text { @members.join(" + ") }
 // Those who gave no answer are in no category, and take the position after the last.
 pub fn Trait.no_answer(self) -> Size { @categories.size }
 
+// The name of a position in a profile. A pasted category may itself be called "No answer".
+pub fn Trait.name_at(self, code: Size) -> Text {
+  if code != @no_answer() { return @categories[code].name() }
+  is_taken = @categories.any(it => it.members is [name] and name.equals_no_case_ascii("No answer"))
+  if is_taken { "No answer (no target)" } else { "No answer" }
+}
+
 // A response's category in each trait, by position, or else the trait's `no_answer`.
 pub type Profile = List<Size>
 
 // The traits in the order that they're raked, and a profile for each response.
 pub data Coding { traits: List<Trait>, profiles: List<Profile> }
 
-// A trait as it was pasted, and the position of each response's answer among its targets.
-pub data Column { name: Text, targets: List<Target>, codes: List<Size> }
+// A trait as it was pasted, and the position of each response's answer among its targets. The
+// first `listed` of those have a row in the shares, and the rest turn up only in the responses.
+pub data Column { name: Text, targets: List<Target>, listed: Size, codes: List<Size> }
+  where listed <= targets.size
+
+pub fn Column.has_row(self, answer: Text) -> Bool {
+  @targets[..@listed].any(target => target.category == answer)
+}
 
 pub type Study {
   pub readonly survey: Survey,
@@ -44,14 +57,16 @@ pub spec fn is_coded(survey: Survey, column: Column) -> Bool {
     }
 }
 
+pub const blank = "(blank)"
+
 pub fn answer_in(cell: Str) -> Str {
-  if cell.is_empty() { "(blank)" } else { cell }
+  if cell.is_empty() { blank } else { cell }
 }
 
 // The column has all of the margin's targets, and adds only answers that someone gave.
 pub spec fn keeps_targets(column: Column, margin: Margin) -> Bool {
   column.name == margin.name
-    and margin.targets.size <= column.targets.size
+    and column.listed == margin.targets.size <= column.targets.size
     and column.targets[..margin.targets.size] == margin.targets
     and every c in margin.targets.size..column.targets.size {
       column.targets[c].share == 0 and column.codes.has(c)
@@ -94,7 +109,7 @@ fn code_column(survey: Survey, margin: Margin) -> Column fails Unreadable {
     codes.push(code)
   }
 
-  Column { name: margin.name, targets, codes }
+  Column { name: margin.name, targets, listed: margin.targets.size, codes }
 }
 
 spec fn is_index(positions: Map<Text, Size>, targets: [Target]) -> Bool {

@@ -1,4 +1,4 @@
-const responses = "Age,Region\nOld,Town\nyoung,HILLS\nOld,Isles\n,Town"
+const responses = "Age,Region\nOld,Town\nyoung,HILLS\nOld,Isles\nMid,Town"
 const shares = "Region,Town,50\nRegion,Hills,30\nRegion,Isles,20\nAge,Young,70\nAge,Old,30"
 
 fn coded(plan: Plan) -> Coding {
@@ -11,7 +11,7 @@ fn listed(scheme: Trait) -> List<Text> {
 
 test "answers match their targets in any case, and one without a target gets a category" {
   coding = coded(Plan {})
-  expect listed(coding.traits[1]) == ["Young 700000", "Old 300000", "(blank) 0"]
+  expect listed(coding.traits[1]) == ["Young 700000", "Old 300000", "Mid 0"]
   expect coding.profiles == [[0, 1], [1, 0], [2, 1], [0, 2]]
 }
 

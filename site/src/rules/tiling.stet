@@ -6,7 +6,7 @@ import ./weights { Weight }
 
 pub data Span { start: F64, length: F64 }
 
-// `target_end` is where the column would end if the trait were on target.
+// `target_end` is where the column would end if the trait were on target, among those who answered.
 pub data Column { name: Text, span: Span, target_end: F64 }
 
 pub data Tile {
@@ -51,14 +51,22 @@ pub fn lay_out(sample: Sample, by_group: [Weight], across: Size, down: Size) -> 
   Tiling { columns, tiles }
 }
 
+// Any who gave no answer come last.
 fn lay_out_columns(sample: Sample, across: Size, parts: [Int]) -> List<Column> {
+  scheme = sample.traits[across]
   whole = F64(parts.sum())
+  unanswered = F64(parts[scheme.no_answer()]) / whole
   var columns = List<Column>(), start = 0.0, target_end = 0.0
-  for c, category in sample.traits[across].categories {
+  for c, category in scheme.categories {
     length = 100.0 * F64(parts[c]) / whole
-    target_end += fit.percent(category.target)
+    target_end += fit.percent(category.target) * (1.0 - unanswered)
     columns.push(Column { name: category.name(), span: Span { start, length }, target_end })
     start += length
+  }
+
+  if unanswered > 0.0 {
+    span = Span { start, length: 100.0 * unanswered }
+    columns.push(Column { name: scheme.name_at(scheme.no_answer()), span, target_end: 100.0 })
   }
 
   columns

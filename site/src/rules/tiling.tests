@@ -23,3 +23,12 @@ test "each response gets one dot, with those of its own group and mark" {
     == [(0, :solid), (0, :hollow), (0, :faint), (1, :solid)]
   expect clusters[0].path == "M50.0 10.0h.01M35.4 70.0h.01"
 }
+
+// Nine of the twelve gave an age, so the young should end at 60% of 75%.
+test "those with no answer come last, and the targets divide the others" {
+  sample = fixtures.sample_of(fixtures.ageless_responses("NA"), fixtures.village_shares)
+  columns = lay_out(sample, [1; 6], 1, 0).columns
+  expect columns.map(it => (it.name, it.span.start.round(), it.target_end))
+    == [("Young", 0.0, 45.0), ("Old", 33.0, 75.0), ("No answer", 75.0, 100.0)]
+  expect lay_out(sample, [1; 6], 0, 1).tiles.map(tile => tile.responses.size) == [3, 3, 2, 1, 2, 1]
+}

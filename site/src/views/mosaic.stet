@@ -74,7 +74,7 @@ view Picture(run: Run, laid_out: Tiling, rows: Trait, has_rows: Bool) {
     <div class="row-names" aria-hidden="true">
       for tile in laid_out.tiles if has_rows and tile.column == 0 key tile.row {
         <span style.top="{tile.down.start}%" style.height="{tile.down.length}%">
-          {rows.categories[tile.row].name()}
+          {rows.name_at(tile.row)}
         </span>
       }
     </div>
@@ -92,7 +92,7 @@ view Picture(run: Run, laid_out: Tiling, rows: Trait, has_rows: Bool) {
         <Patch
           run={run}
           tile={tile}
-          name={if has_rows { "{column}, {rows.categories[tile.row].name()}" } else { column }}
+          name={if has_rows { "{column}, {rows.name_at(tile.row)}" } else { column }}
           id="tile-{at}"
           tabindex={if at == @current { 0 } else { -1 }}
           on.focus={@last_focused = at}

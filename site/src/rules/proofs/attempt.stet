@@ -67,7 +67,7 @@ spec fn can_be_raked(coding: Coding, t: Int) -> Bool {
 }
 
 proof fn covered_traits_can_be_raked(study: Study, plan: Plan, coding: Coding) {
-  require every column in study.columns { is_covered(column) }
+  require every column in study.columns { is_covered(column, plan) }
   require every t in 0..coding.traits.size {
     any column in study.columns { is_trait_of(coding, t, column, plan) }
   }
@@ -84,7 +84,7 @@ proof fn covered_traits_can_be_raked(study: Study, plan: Plan, coding: Coding) {
 }
 
 proof fn covered_trait_can_be_raked(coding: Coding, t: Int, column: Column, plan: Plan) {
-  require is_trait_of(coding, t, column, plan), is_covered(column)
+  require is_trait_of(coding, t, column, plan), is_covered(column, plan)
   claim can_be_raked(coding, t)
 
   prove every category in coding.traits[t].categories {
