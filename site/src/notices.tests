@@ -1,17 +1,11 @@
 // What the page says about anything that it changed or dropped as it read the tables.
-import test_tabs { BrowserTab, css, open_tab }
-import ./pages { paste_data }
+import test_tabs { BrowserTab, css }
+import ./pages { open_on }
 import ./rules/fixtures { household_responses }
 
 with test_tabs
 
 const short_shares = "Regoin,Isles,<1\nRegion,Town,49\nRegion,Hills,49"
-
-fn open_on(responses: Str, shares: Str) -> BrowserTab {
-  tab = open_tab("/")
-  paste_data(tab, responses, shares)
-  tab
-}
 
 fn said(tab: BrowserTab) -> List<Text> { tab.texts(css(".notices li")) }
 

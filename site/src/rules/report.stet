@@ -77,7 +77,10 @@ fn method_sentences(run: Run, scaled: [Scaled]) -> List<Text> {
   claim result.any(it => it.starts_with("Raking converged")) == run.ends_on_target()
   claim result.any(it => it.starts_with("Raking did not converge")) == not run.ends_on_target()
 
-  setup_sentences(run, scaled) + [verdict_sentence(run)] + cost_sentences(run)
+  setup_sentences(run, scaled)
+    + unanswered_sentences(run)
+    + [verdict_sentence(run)]
+    + cost_sentences(run)
 }
 
 fn setup_sentences(run: Run, scaled: [Scaled]) -> List<Text> {
@@ -93,6 +96,21 @@ fn setup_sentences(run: Run, scaled: [Scaled]) -> List<Text> {
   if not merged.is_empty() { sentences.push("We merged {merged.join("; ")}.") }
   if run.cap is some(cap) {
     sentences.push("Weights were capped at {plan.cap_text(cap)} the average.")
+  }
+
+  sentences
+}
+
+fn unanswered_sentences(run: Run) -> List<Text> {
+  claim every sentence in result { not sentence.starts_with("Raking") }
+
+  var sentences = List<Text>()
+  for t, scheme in run.sample.traits {
+    count = run.sample.unanswered(t)
+    if count == 0 { continue }
+    sentences.push(
+      "Of the respondents, {count.with_commas()} gave no answer to {scheme.name}, so its targets apply to those who answered."
+    )
   }
 
   sentences

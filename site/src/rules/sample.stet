@@ -140,6 +140,11 @@ pub fn Sample.respondents(self, t: Size) -> List<Size> {
   count_respondents(@profiles, t, @traits[t].categories.size)
 }
 
+// How many gave no answer to a trait.
+pub fn Sample.unanswered(self, t: Size) -> Size {
+  @profiles.count(profile => profile[t] == @traits[t].no_answer())
+}
+
 pub spec fn Sample.has_counts(self, t: Int, counts: [Size]) -> Bool {
   0 <= t < @traits.size
     and counts.size == @traits[t].categories.size

@@ -9,6 +9,7 @@ pub data Span { start: F64, length: F64 }
 // `target_end` is where the column would end if the trait were on target, among those who answered.
 pub data Column { name: Text, span: Span, target_end: F64 }
 
+// A tile `is_unanswered` if its responses gave no answer to one of the two traits.
 pub data Tile {
   column: Size,
   row: Size,
@@ -16,6 +17,7 @@ pub data Tile {
   down: Span,
   responses: List<Size>,
   mean_weight: F64,
+  is_unanswered: Bool,
 }
 
 pub fn Tile.share(self) -> F64 { @across.length * @down.length / 100.0 }
@@ -43,6 +45,8 @@ pub fn lay_out(sample: Sample, by_group: [Weight], across: Size, down: Size) -> 
       down: Span { start: filled[column], length: height },
       responses,
       mean_weight: weights.multiple(weight) / F64(responses.size),
+      is_unanswered: column == sample.traits[across].no_answer()
+        or row == sample.traits[down].no_answer(),
     })
 
     filled[column] += height

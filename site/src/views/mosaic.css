@@ -75,6 +75,12 @@ header {
 .tile:focus-visible { outline-offset: -3px; }
 .tile:hover { box-shadow: inset 0 0 0 2px var(--foreground); }
 
+.tile.no-answer, .swatch.no-answer {
+  --stripe: color-mix(in oklab, var(--dot) 22%, transparent);
+
+  background-image: repeating-linear-gradient(135deg, var(--stripe) 0 1px, transparent 1px 6px);
+}
+
 .weight {
   position: absolute;
   top: 4px;
@@ -120,6 +126,7 @@ path.dot-faint { stroke-opacity: 0.2; }
   border-left: 2px dashed var(--foreground);
   opacity: 0.7;
   pointer-events: none;
+  transition: left var(--glide);
 }
 
 .legend {
@@ -151,6 +158,7 @@ path.dot-faint { stroke-opacity: 0.2; }
   background: linear-gradient(to right, var(--less), var(--even), var(--more));
 }
 
+.swatch { width: 1.4rem; height: 0.9rem; border-radius: 2px; background-color: var(--even); }
 .dashes { height: 0.9rem; border-left: 2px dashed var(--foreground); }
 
 @media (max-width: 700px) {

@@ -39,7 +39,7 @@ pub view Mosaic(run: Run) {
       }
     </header>
     <Picture run={run} laid_out={@tiles} rows={@traits[@down]} has_rows={@across != @down}/>
-    <Legend has_dots={run.sample.size() <= max_dots}/>
+    <Legend has_dots={run.sample.size() <= max_dots} has_unanswered={@tiles.tiles.any(tile => tile.is_unanswered)}/>
   </section>
 }
 
@@ -117,6 +117,7 @@ view Patch(run: Run, tile: Tile, name: Str, ...div) {
   <div
     class="tile"
     class.more={tile.mean_weight > 1.0}
+    class.no-answer={tile.is_unanswered}
     role="img"
     aria-label={@summary}
     data-tip={@summary}
@@ -155,10 +156,11 @@ view Dots(run: Run, responses: [Size]) {
   </svg>
 }
 
-view Legend(has_dots: Bool) {
+view Legend(has_dots: Bool, has_unanswered: Bool) {
   <ul class="legend hint">
     <li>"Counts less" <span class="ramp"></span> "more"</li>
     <li><span class="dashes"></span> "Where columns should end"</li>
+    if has_unanswered { <li><span class="swatch no-answer"></span> "No answer"</li> }
     if has_dots {
       <li>"Each dot is a response, sized by weight"</li>
       if workspace.headline is some(chosen) and chosen.is_share() {

@@ -48,3 +48,5 @@ li {
 .off .fill { background: light-dark(#9a9388, #857e73); }
 .off .miss { background: color-mix(in oklab, var(--off) 55%, transparent); }
 .track .tick { inset-block: -3px; width: 2px; margin-left: -1px; background: var(--foreground); }
+
+.unanswered { font-size: 0.8rem; overflow-wrap: anywhere; }

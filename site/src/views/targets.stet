@@ -31,6 +31,9 @@ pub view Targets(run: Run) {
               <Bar category={category} full_bar={@full_bars[t]}/>
             }
           </ul>
+          if now.unanswered > 0 {
+            <p class="hint unanswered">"{now.unanswered.with_commas()} gave no answer to {now.name}"</p>
+          }
         </div>
       }
     </div>
