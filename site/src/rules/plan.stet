@@ -1,5 +1,6 @@
 // The evaluator's choices about how to rake. The same plan and data always give the same weights.
 import json { Json }
+import unicode
 import ./numbers
 
 // The most that a response may count, in tenths of the average weight. No cap can be below the
@@ -23,14 +24,29 @@ pub type Tolerance = Int where 100 <= it <= 10_000
 // Joins whichever categories of a trait hold any of these members.
 pub data Merge { trait_name: Text, members: List<Text> }
 
+// An answer that's taken as no answer, in one column of the responses.
+pub data Marked { column: Text, answer: Text }
+
+pub fn Marked.label(self) -> Text { "{@column}: {@answer}" }
+
+pub fn Marked.is_in(self, column: Str) -> Bool {
+  unicode.name_key(@column) == unicode.name_key(column)
+}
+
+pub fn Marked.matches(self, column: Str, cell: Str) -> Bool {
+  @is_in(column) and unicode.name_key(@answer) == unicode.name_key(cell)
+}
+
 pub data Plan {
   order: List<Text> = [],
   merges: List<Merge> = [],
   cap: Cap? = none,
   tolerance: Tolerance = 1000,
+  marks: List<Marked> = [],
 }
 
 pub Merge is Json
+pub Marked is Json
 pub Plan is Json
 
 // Traits that the order leaves out come last.
@@ -122,6 +138,15 @@ pub fn Plan.split(edit self, trait_name: Str, members: [Text]) {
   claim identical(self, Plan { ..old self, merges: @merges })
 
   @merges.retain(merge => not merge.touches(trait_name, members))
+}
+
+// Marks are kept sorted, so that the order they were made in doesn't make a different plan.
+pub fn Plan.mark(edit self, marked: Marked) {
+  claim every other: Marked { @marks.has(other) == (other == marked or (old @marks).has(other)) }
+  claim identical(self, Plan { ..old self, marks: @marks })
+
+  if not @marks.has(marked) { @marks.push(marked) }
+  @marks.sort_by(it => (it.column[..], it.answer[..]))
 }
 
 fn Merge.touches(self, trait_name: Str, members: [Text]) -> Bool {

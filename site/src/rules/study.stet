@@ -122,6 +122,15 @@ spec fn is_index(positions: Map<Text, Size>, targets: [Target]) -> Bool {
 // The traits in the order that they were pasted.
 pub fn Study.trait_names(self) -> List<Text> { @columns.map(column => column.name) }
 
+// Whether the shares have a row for this answer, ignoring case. Its share may be zero.
+pub fn Study.has_row(self, trait_name: Str, answer: Str) -> Bool {
+  (name_key, answer_key) = (unicode.name_key(trait_name), unicode.name_key(answer))
+  @columns.any(column => {
+    unicode.name_key(column.name) == name_key
+      and column.targets[..column.listed].any(it => unicode.name_key(it.category) == answer_key)
+  })
+}
+
 // Trait `t` of the coding is this column under the plan, for its targets and for every response.
 pub spec fn is_trait_of(coding: Coding, t: Int, column: Column, plan: Plan) -> Bool {
   0 <= t < coding.traits.size
@@ -134,7 +143,7 @@ pub spec fn is_trait_of(coding: Coding, t: Int, column: Column, plan: Plan) -> B
     }
 }
 
-// Applies a plan's order and merges.
+// Applies a plan's order, merges and marks.
 pub fn Study.code(self, plan: Plan) -> Coding {
   // Each pasted row gives one profile, which has a category for each trait.
   claim result.profiles.size == @survey.rows.size

@@ -66,6 +66,12 @@ fn read_headings(row: Row) -> List<Text> fails Unreadable {
   columns
 }
 
+// How a column first spells an answer, if anyone gave it.
+pub fn Survey.find_answer(self, column: Size, answer: Str) -> Text? {
+  key = unicode.name_key(answer)
+  (try @rows.first_where(row => unicode.name_key(row[column]) == key))[column]
+}
+
 // Finds a column by its heading, ignoring case.
 pub fn Survey.find_column(self, name: Str) -> Size? {
   claim match result {
