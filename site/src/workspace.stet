@@ -32,6 +32,7 @@ var unsaved_plan = Plan {}
 pub live source = @saved_source.value
 pub live is_unsaved = @saved_source.has_failed or @saved_plan.has_failed
 pub live plan = if @is_source_saved { @saved_plan.value } else { @unsaved_plan }
+pub live marks = @plan.marks
 var outcome_label = ""
 
 pub live study = read(@source) catch _ { panic("only data that can be read is kept") }
@@ -47,11 +48,11 @@ pub live run: Run? = if @attempted is :raked(run) { run } else { none }
 pub live obstacles: List<Obstacle> = if @attempted is :stopped(found) { found } else { [] }
 pub live fits: List<List<TraitFit>> = @run.map(it => fit.of_run(it)) else []
 
-pub live outcomes = outcome.choices(@study)
+pub live outcomes = outcome.choices(@study, @marks)
 live opening = outcome.opening(@outcomes, @study.survey)
 pub live headline: Outcome? = @outcomes.first_where(it => it.label == @outcome_label) else @opening
 
-pub live answers: List<F64?> = @headline.map(it => it.values(@study.survey)) else []
+pub live answers: List<F64?> = @headline.map(it => it.values(@study.survey, @marks)) else []
 
 // The estimate at each step, if there's something to estimate.
 pub live estimates: List<Estimate> = if @run is some(run) and @headline is not none {

@@ -46,7 +46,7 @@ fn expect_true_file(work: Fieldwork, study: Study, run: Run) {
   expect note.contains("effective sample size is {file.effective_size},")
   (lightest, heaviest) = (F64(by_row.min() else 0) / 1e6, F64(by_row.max() else 0) / 1e6)
   expect note.contains("from {lightest.to_fixed(6)} to {heaviest.to_fixed(6)}.")
-  answers = outcome.choices(study)[0].values(study.survey)
+  answers = outcome.choices(study, [])[0].values(study.survey, [])
   tried = Trial.of(work.plan(), run)
   expect outcome.over_run(run, answers)[run.last_step()].value.is_near(work.estimate(by_row), 1e-9)
   expect tried.estimate(answers).is_near(work.estimate(by_row), 1e-9)

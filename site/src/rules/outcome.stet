@@ -1,9 +1,10 @@
 // The headline estimate: the share who gave some answer to a question, or the average answer.
 import unicode
 import ./numbers { Mark }
+import ./plan { Marked }
 import ./raking { Run }
 import ./sample { Sample }
-import ./silence { is_missing }
+import ./silence { cells_of, is_missing }
 import ./study { Study }
 import ./survey { Survey }
 import ./weights { Weight }
@@ -30,11 +31,11 @@ pub fn Outcome.value_text(self, value: F64) -> Text {
 }
 
 // Lists what can be estimated from the columns that aren't raked on.
-pub fn choices(study: Study) -> List<Outcome> {
+pub fn choices(study: Study, marks: [Marked]) -> List<Outcome> {
   raked = study.trait_names().filter_map(name => study.survey.find_column(name))
   var outcomes = List<Outcome>()
   for column in 0..study.survey.columns.size {
-    if not raked.has(column) { outcomes.append(choices_in(study.survey, column)) }
+    if not raked.has(column) { outcomes.append(choices_in(study.survey, column, marks)) }
   }
 
   // An outcome is chosen by its label, and a heading with one answer can read like another's.
@@ -68,17 +69,15 @@ fn ends_in_id(heading: Str) -> Bool {
   heading.lower_ascii().replace("_", " ").words().list().last() == "id"
 }
 
-fn choices_in(survey: Survey, column: Size) -> List<Outcome> {
+fn choices_in(survey: Survey, column: Size, marks: [Marked]) -> List<Outcome> {
   heading = survey.columns[column]
   is_about_id = ends_in_id(heading)
   var spellings = Map<Text, Text>(), answered = 0, numeric = 0
-  for row in survey.rows {
-    if is_missing(row[column]) { continue }
+  for cell in cells_of(survey, column, marks) {
+    if is_missing(cell) { continue }
     answered += 1
-    if numbers.read(row[column]) is not none { numeric += 1 }
-    if spellings.size <= max_answers {
-      _ = spellings.get_or_insert(unicode.name_key(row[column]), row[column])
-    }
+    if numbers.read(cell) is not none { numeric += 1 }
+    if spellings.size <= max_answers { _ = spellings.get_or_insert(unicode.name_key(cell), cell) }
 
     if is_about_id and spellings.size > max_id_answers { return [] }
   }
@@ -100,8 +99,8 @@ fn choices_in(survey: Survey, column: Size) -> List<Outcome> {
 }
 
 // Each response's value, which for a share is 100 or 0. It's none for someone who didn't answer.
-pub fn Outcome.values(self, survey: Survey) -> List<F64?> {
-  cells = survey.rows.map(row => row[@column])
+pub fn Outcome.values(self, survey: Survey, marks: [Marked]) -> List<F64?> {
+  cells = cells_of(survey, @column, marks)
   mark = numbers.mark_of(cells)
   cells.map(cell => @value_of(cell, mark))
 }
@@ -113,9 +112,9 @@ fn Outcome.value_of(self, cell: Str, mark: Mark) -> F64? {
 }
 
 // Says which answers an average leaves out, and how it reads any that could mean two things.
-pub fn Outcome.caveats(self, survey: Survey) -> List<Text> {
+pub fn Outcome.caveats(self, survey: Survey, marks: [Marked]) -> List<Text> {
   if @is_share() { return [] }
-  answers = survey.rows.map(row => row[@column]).filter(cell => not is_missing(cell))
+  answers = cells_of(survey, @column, marks).filter(cell => not is_missing(cell))
   unread = answers.filter(cell => numbers.read(cell) is none)
   var caveats = List<Text>()
   if unread.first() is some(example) {

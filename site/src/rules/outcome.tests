@@ -3,13 +3,13 @@ import ./population
 
 fn labels(responses: Str) -> List<Text> {
   study = Study(Survey.read(responses), population.read("Region,Town,100"))
-  choices(study).map(outcome => outcome.label)
+  choices(study, []).map(outcome => outcome.label)
 }
 
 fn village_estimate(label: Str, by_group: [Weight]) -> Estimate {
   study = Study(Survey.read(village_responses), population.read(village_shares))
-  outcome = choices(study).first_where(it => it.label == label) else panic("no such outcome")
-  estimate(sum_by_group(village(), outcome.values(study.survey)), by_group)
+  outcome = choices(study, []).first_where(it => it.label == label) else panic("no such outcome")
+  estimate(sum_by_group(village(), outcome.values(study.survey, [])), by_group)
 }
 
 expect labels("Region,Well\nTown,No\nTown,Yes\nTown,yes\nTown,NA") == ["Well: Yes", "Well: No"]
@@ -50,7 +50,7 @@ test "larger amounts get fewer decimals" {
 fn values_of(cells: [Text]) -> List<F64?> {
   responses = "Region\tAmount" + cells.map(cell => "\nTown\t{cell}").join("")
   study = Study(Survey.read(responses), population.read("Region,Town,100"))
-  choices(study)[0].values(study.survey)
+  choices(study, [])[0].values(study.survey, [])
 }
 
 fn average_of(cells: [Text]) -> F64 {
@@ -102,7 +102,7 @@ test "no two outcomes have the same label" (rows: List<[Wording; 3]>) {
 test "one slip that changes how a column is read doesn't go unmentioned" {
   survey = Survey.read("Income\n1,200\n2,500\n3,000\n12,50")
   income = Outcome { column: 0, label: "Income (average)", answer: none }
-  expect income.caveats(survey) == ["Reads “1,200” as 1.2"]
+  expect income.caveats(survey, []) == ["Reads “1,200” as 1.2"]
 }
 
 table Reply | text: Str | is_answer: Bool {
@@ -119,10 +119,10 @@ table Reply | text: Str | is_answer: Bool {
 }
 
 // Each thing that's offered, with its values and its caveats.
-fn offered(cells: [Text]) -> List<(Text, List<F64?>, List<Text>)> {
-  survey = Survey.read("Region,Well" + cells.map(cell => "\nTown,{cell}").join(""))
-  choices(Study(survey, population.read("Region,Town,100")))
-    .map(it => (it.label, it.values(survey), it.caveats(survey)))
+fn offered(cells: [Text], marks: List<Marked> = []) -> List<(Text, List<F64?>, List<Text>)> {
+  survey = Survey.read("Region\tWell" + cells.map(cell => "\nTown\t{cell}").join(""))
+  choices(Study(survey, population.read("Region,Town,100")), marks)
+    .map(it => (it.label, it.values(survey, marks), it.caveats(survey, marks)))
 }
 
 test "however it's written, no answer is just like a blank, and any other answer counts" (
@@ -136,6 +136,35 @@ test "however it's written, no answer is just like a blank, and any other answer
     expect found.any(it => it.0 == "Well: {reply.text}") == reply.is_answer
   }
 }
+
+table Code | text: Str {
+  zero     | "0"
+  one      | "1"
+  nines    | "99"
+  negative | "-99"
+  grouped  | "1,125"
+  comma    | "9,9"
+  word     | "Refused"
+  shouted  | "REFUSED"
+  longer   | "Refused twice"
+}
+
+test "a marked answer is just like a blank, in its own column alone" (
+  replies: List<Code>,
+  codes: [(Code, Bool); 3],
+) {
+  cells = ([codes[0].0] + replies).map(reply => Text(reply.text))
+  marks = codes.map(((code, is_own)) => Marked {
+    column: if is_own { "WELL" } else { "Well 2" },
+    answer: code.text,
+  })
+
+  own = codes.filter(it => it.1).map(it => it.0.text.lower_ascii())
+  blanked = cells.map(cell => if own.has(cell.lower_ascii()) { Text("") } else { cell })
+  expect offered(cells, marks: marks) == offered(blanked)
+}
+
+expect offered(["-99", "NA"], marks: [Marked { column: "Well", answer: "-99" }]) == []
 
 test "in a trait that gives it a share, N/A is a category like any other" {
   sample = fixtures.sample_of("Region\nN/A\nna\nn/a", "Region,NA,50\nRegion,N/A,50")
@@ -155,7 +184,7 @@ test "a heading that ends in id hides a column only if it has over three differe
 fn opens_on(cells: Str, well: Str) -> Text? {
   rows = cells.words().list().map(cell => "\n{cell}\tTown\t{well}")
   survey = Survey.read("Row\tRegion\tWell{rows.join("")}")
-  opening(choices(Study(survey, population.read("Region,Town,100"))), survey)?.label
+  opening(choices(Study(survey, population.read("Region,Town,100")), []), survey)?.label
 }
 
 test opens_on {

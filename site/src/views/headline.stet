@@ -35,7 +35,7 @@ view Figure(chosen: Outcome, estimates: [Estimate]) {
   live now = estimates[playback.step]
   live shift = @now.value - estimates[0].value
   live unit = if chosen.is_share() { " points" } else { "" }
-  live caveats = chosen.caveats(workspace.study.survey)
+  live caveats = chosen.caveats(workspace.study.survey, workspace.marks)
 
   <div>
     <p class="figure">
