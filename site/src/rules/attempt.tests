@@ -40,7 +40,7 @@ fn expect_true_file(work: Fieldwork, study: Study, run: Run) {
   expect (file.effective_size.to_float() else 0.0).is_near(kish(by_row), 0.005001)
 
   // The note, the headline and the table of plans are about the same weights as the file.
-  note = report.method_note(run, study.scaled)
+  note = report.method_note(run, study.scaled, [])
   expect note.contains("for {work.turns().map(t => fieldwork.traits[t]).join(", ")}.")
   expect note.contains("Raking converged") == file.is_converged
   expect note.contains("effective sample size is {file.effective_size},")
@@ -49,6 +49,6 @@ fn expect_true_file(work: Fieldwork, study: Study, run: Run) {
   answers = outcome.choices(study, [])[0].values(study.survey, [])
   tried = Trial.of(work.plan(), run)
   expect outcome.over_run(run, answers)[run.last_step()].value.is_near(work.estimate(by_row), 1e-9)
-  expect tried.estimate(answers).is_near(work.estimate(by_row), 1e-9)
+  expect tried.average(answers)?.is_near(work.estimate(by_row), 1e-9) == true
   expect tried.effective_size.is_near(kish(by_row), 1e-9)
 }

@@ -2,7 +2,7 @@
 import csv
 import ./fit
 import ./notices
-import ./plan
+import ./plan { Marked }
 import ./population { Scaled }
 import ./raking { Run }
 import ./story
@@ -71,13 +71,16 @@ pub fn file_name(run: Run) -> Text {
 }
 
 // A paragraph for the methods section of a report.
-pub fn method_note(run: Run, scaled: [Scaled]) -> Text { method_sentences(run, scaled).join(" ") }
+pub fn method_note(run: Run, scaled: [Scaled], marks: [Marked]) -> Text {
+  method_sentences(run, scaled, marks).join(" ")
+}
 
-fn method_sentences(run: Run, scaled: [Scaled]) -> List<Text> {
+fn method_sentences(run: Run, scaled: [Scaled], marks: [Marked]) -> List<Text> {
   claim result.any(it => it.starts_with("Raking converged")) == run.ends_on_target()
   claim result.any(it => it.starts_with("Raking did not converge")) == not run.ends_on_target()
 
   setup_sentences(run, scaled)
+    + mark_sentences(marks)
     + unanswered_sentences(run)
     + [verdict_sentence(run)]
     + cost_sentences(run)
@@ -96,6 +99,18 @@ fn setup_sentences(run: Run, scaled: [Scaled]) -> List<Text> {
   if not merged.is_empty() { sentences.push("We merged {merged.join("; ")}.") }
   if run.cap is some(cap) {
     sentences.push("Weights were capped at {plan.cap_text(cap)} the average.")
+  }
+
+  sentences
+}
+
+fn mark_sentences(marks: [Marked]) -> List<Text> {
+  claim every sentence in result { not sentence.starts_with("Raking") }
+
+  var sentences = List<Text>()
+  for column, own in marks.group_by(marked => marked.column) {
+    answers = own.map(marked => "“{marked.answer}”").join(", ")
+    sentences.push("In the column {column}, we treated {answers} as no answer.")
   }
 
   sentences

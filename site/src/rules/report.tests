@@ -32,7 +32,7 @@ test "a column that's already called weight is kept, and no cell can run as a fo
 test "the note gives the plan, the verdict and the cost" {
   var merging = Plan {}
   merging.merge("Age", ["Old", "Young"])
-  expect method_note(Run(sample_of(village_responses, village_shares, merging), 30, 1000), [])
+  expect method_note(Run(sample_of(village_responses, village_shares, merging), 30, 1000), [], [])
     == [
       "We raked 10 responses to population shares for Region, Age.",
       "We merged Age: Young + Old.",
@@ -41,7 +41,18 @@ test "the note gives the plan, the verdict and the cost" {
       "Weights average 1, and run from 0.625000 to 2.500000.",
       "Kish's effective sample size is 6.40, a design effect of 1.56.",
     ].join(" ")
-  expect method_note(Run(village(), 20, 1000), []).contains("Raking did not converge")
+  expect method_note(Run(village(), 20, 1000), [], []).contains("Raking did not converge")
+}
+
+test "the note lists the marks by column" {
+  var chosen = Plan {}
+  for (column, answer) in [("Minutes", "60"), ("Water", "no"), ("Minutes", "0")] {
+    chosen.mark(Marked { column, answer })
+  }
+
+  expect method_note(Run(village(), none, 1000), [], chosen.marks).contains(
+    "In the column Minutes, we treated “0”, “60” as no answer. In the column Water, we treated “no” as no answer."
+  )
 }
 
 type Level = Int where 0 <= it <= 2

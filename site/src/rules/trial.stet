@@ -1,8 +1,10 @@
 // What came of one plan, kept so that it can be compared with the others.
 import ./fit
+import ./outcome { Outcome }
 import ./plan { Plan }
 import ./raking { Run }
 import ./story { Verdict }
+import ./survey { Survey }
 import ./weights { Weight }
 
 // The weights are kept by response, so that a trial can estimate an outcome that's chosen later.
@@ -28,8 +30,19 @@ pub fn Trial.of(chosen: Plan, run: Run) -> Trial {
   }
 }
 
+// The estimate under this trial's own marks. There's none if they take in the answer that's being
+// estimated, or leave nothing to average.
+pub fn Trial.estimate(self, wanted: Outcome, survey: Survey) -> F64? {
+  heading = survey.columns[wanted.column]
+  if wanted.answer is some(answer) and @plan.marks.any(it => it.matches(heading, answer)) {
+    return none
+  }
+
+  @average(wanted.values(survey, @plan.marks))
+}
+
 // The weighted average of the values that are there.
-pub fn Trial.estimate(self, values: [F64?]) -> F64 {
+pub fn Trial.average(self, values: [F64?]) -> F64? {
   var total = 0.0, sum = 0.0
   for response, weight in @by_response {
     value = values[response] else continue
@@ -37,7 +50,7 @@ pub fn Trial.estimate(self, values: [F64?]) -> F64 {
     sum += F64(weight) * value
   }
 
-  sum / total
+  if total > 0.0 { sum / total } else { none }
 }
 
 // Lists the ways in which a plan differs from plain raking.
@@ -45,6 +58,7 @@ fn describe(chosen: Plan, run: Run) -> Text {
   var parts = List<Text>()
   if chosen.cap is some(cap) { parts.push("Capped at {plan.cap_text(cap)}") }
   parts.append(story.merged_categories(run).map(name => "Merged {name}"))
+  parts.append(chosen.marks.map(marked => "Marked {marked.label()}"))
   if chosen.tolerance != (Plan {}).tolerance {
     parts.push("Within {story.tolerance_text(chosen.tolerance)}")
   }

@@ -11,7 +11,7 @@ import ../workspace
 
 pub view ExportDialog(run: Run, on.close) {
   live effective_size = fit.effective_size(run.sample, run.final_weights())
-  live note = report.method_note(run, workspace.study.scaled)
+  live note = report.method_note(run, workspace.study.scaled, workspace.marks)
 
   fn download() {
     Files.download(File([report.weights_csv(workspace.study.survey, run)], report.file_name(run)))

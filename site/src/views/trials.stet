@@ -4,6 +4,7 @@ import extra/data_table
 import ../planning
 import ../rules/fit
 import ../rules/story
+import ../rules/trial { Trial }
 import ../workspace
 
 data Line {
@@ -34,7 +35,7 @@ pub view Trials() {
     description: @trials[at].description,
     is_converged: @trials[at].verdict == :converged,
     verdict: @trials[at].verdict.label,
-    estimate: workspace.headline.map(_ => @trials[at].estimate(workspace.answers)),
+    estimate: estimate_of(@trials[at]),
     effective_size: @trials[at].effective_size,
     largest: fit.largest_weight(@trials[at].by_response),
   })
@@ -57,6 +58,14 @@ pub view Trials() {
   </section>
 }
 
+fn estimate_of(tried: Trial) -> F64? {
+  chosen = try workspace.headline
+
+  // Reading a long column takes a while, and it has been read under the marks that are in use.
+  if tried.plan.marks == workspace.marks { return tried.average(workspace.answers) }
+  tried.estimate(chosen, workspace.study.survey)
+}
+
 view Cell(line: Line, field: Str) {
   match field {
     "description" => "{line.description}"
@@ -67,8 +76,8 @@ view Cell(line: Line, field: Str) {
     >
       {line.verdict}
     </span>
-    "estimate" => if workspace.headline is some(chosen) and line.estimate is some(estimate) {
-      "{chosen.value_text(estimate)}"
+    "estimate" => if workspace.headline is some(chosen) {
+      if line.estimate is some(estimate) { "{chosen.value_text(estimate)}" } else { "—" }
     }
     "effective_size" => "{story.count_text(line.effective_size)}"
     "largest" => "{story.times_text(line.largest)}"
