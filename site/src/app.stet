@@ -28,7 +28,7 @@ view Page() {
         "This browser couldn't keep a copy of your data, so reloading the page will lose it."
       </p>
     }
-    <Notices sentences={planning.merge_changes + workspace.reading_notices}/>
+    <Notices sentences={planning.edit_notices + workspace.reading_notices}/>
     if workspace.run is some(run) {
       <Raking run={run}/>
     } else {

@@ -9,8 +9,8 @@ import ./workspace
 
 var earlier = List<Trial>()
 
-// What the edit that gave this data did to the merges.
-pub var merge_changes = List<Text>()
+// What the edit that gave this data did to the merges and the marks.
+pub var edit_notices = List<Text>()
 
 // Each plan that has been raked with this data, in the order that they were first tried.
 pub live trials: List<Trial> = match workspace.run {
@@ -30,11 +30,12 @@ pub fn mend(texts: Source) {
 
   edited = workspace.read(texts) catch _ { panic("the texts can be read") }
   before = copy workspace.plan
-  load(texts, editing.kept_plan(before, edited), editing.merge_changes(before, edited))
+  changes = editing.merge_changes(before, edited) + editing.mark_changes(before, edited)
+  load(texts, editing.kept_plan(before, edited), changes)
 }
 
 fn load(texts: Source, chosen: Plan, changes: List<Text>) {
-  (@earlier, @merge_changes) = ([], changes)
+  (@earlier, @edit_notices) = ([], changes)
   workspace.load(texts, chosen)
   playback.go_to(0)
 }

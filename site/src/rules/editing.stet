@@ -1,7 +1,7 @@
 // Carries a plan over to data that has been edited. Names are matched ignoring case, and take the
 // edited data's spelling.
 import unicode
-import ./plan { Merge, Plan }
+import ./plan { Marked, Merge, Plan }
 import ./study { Column, Study }
 
 pub fn kept_plan(before: Plan, edited: Study) -> Plan {
@@ -13,7 +13,26 @@ pub fn kept_plan(before: Plan, edited: Study) -> Plan {
     every column in edited.columns { stays_merged(result, merge, column) }
   }
 
-  var kept = Plan { ..before, order: kept_order(before.order, edited.trait_names()), merges: [] }
+  // A mark stays unless its column has gone or its answer has a row in the shares, and none is
+  // added.
+  claim every marked in before.marks {
+    if still_fits(marked, edited) {
+      result.marks.any(it => it.matches(marked.column, marked.answer))
+    }
+  }
+
+  claim every marked in result.marks {
+    any earlier in before.marks {
+      still_fits(earlier, edited) and marked.matches(earlier.column, earlier.answer)
+    }
+  }
+
+  order = kept_order(before.order, edited.trait_names())
+  var kept = Plan { ..before, order, merges: [], marks: [] }
+  for marked in before.marks {
+    if kept_mark(marked, edited) is some(respelled) { kept.mark(respelled) }
+  }
+
   for m, merge in before.merges {
     invariant every done in before.merges[..m] {
       every column in edited.columns { stays_merged(kept, done, column) }
@@ -47,6 +66,21 @@ spec fn is_among(name: Text, names: [Text]) -> Bool {
   any other in names { unicode.name_key(other) == unicode.name_key(name) }
 }
 
+spec fn still_fits(marked: Marked, edited: Study) -> Bool {
+  is_among(marked.column, edited.survey.columns)
+    and not edited.has_row(marked.column, marked.answer)
+}
+
+// A mark outlasts the last cell that it matched, since a later edit may bring that answer back.
+fn kept_mark(marked: Marked, edited: Study) -> Marked? {
+  column = try edited.survey.find_column(marked.column)
+  if edited.has_row(marked.column, marked.answer) { return none }
+  Marked {
+    column: edited.survey.columns[column],
+    answer: edited.survey.find_answer(column, marked.answer) else marked.answer,
+  }
+}
+
 // New traits come last. If no trait was ever put in order, they all stay as they were pasted.
 fn kept_order(chosen: [Text], names: [Text]) -> List<Text> {
   kept = chosen.filter_map(earlier => names.first_where(name => is_same_name(name, earlier)))
@@ -66,6 +100,19 @@ fn remaining(merge: Merge, column: Column) -> List<Text> {
 // A sentence for each merge that lost a member or its trait.
 pub fn merge_changes(before: Plan, edited: Study) -> List<Text> {
   before.merges.filter_map(merge => change_to(merge, edited))
+}
+
+// A sentence for each mark that was dropped.
+pub fn mark_changes(before: Plan, edited: Study) -> List<Text> {
+  before.marks.filter(marked => kept_mark(marked, edited) is none).map(marked => {
+    reason = if edited.survey.find_column(marked.column) is none {
+      "{marked.column} is no longer a column"
+    } else {
+      "{marked.answer} now has a row in the shares"
+    }
+
+    "The mark on {marked.answer} in {marked.column} has gone, since {reason}."
+  })
 }
 
 fn change_to(merge: Merge, edited: Study) -> Text? {

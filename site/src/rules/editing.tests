@@ -69,3 +69,30 @@ test "an edit joins just what was joined and is still there, and names each merg
       == (merge.members.count(it => not gone.has(it)) < 2)
   }
 }
+
+test "an edit keeps a mark, in the new spelling, unless its column goes or it gets a share" {
+  (fate, is_trait, has_column) = (each(Fate.all), each(false, true), each(false, true))
+  is_listed = fate is :in_both | :in_shares
+  if (is_listed and not is_trait) or (is_trait and not has_column) { return }
+  is_given = fate is :in_both | :in_responses
+  var shares = "Job,Refused,100"
+  if is_trait { shares.add("\nage,Old,100") }
+  if is_listed { shares.add("\nage,refused,{each(0, 1)}") }
+  heading = if has_column { "AGE" } else { "Years" }
+  edited = study_of("Job,{heading}\nRefused,{if is_given { "REFUSED" } else { "Old" }}", shares)
+
+  before = Plan { marks: [Marked { column: "Age", answer: "Refused" }] }
+  kept = kept_plan(before, edited).marks.map(marked => marked.label())
+  said = mark_changes(before, edited)
+  if has_column and not is_listed {
+    expect kept == [if is_given { "AGE: REFUSED" } else { "AGE: Refused" }] and said == []
+  } else {
+    reason = if is_listed {
+      "Refused now has a row in the shares"
+    } else {
+      "Age is no longer a column"
+    }
+
+    expect kept == [] and said == ["The mark on Refused in Age has gone, since {reason}."]
+  }
+}

@@ -15,8 +15,8 @@ const sample_shares = "Region,Town,45\nRegion,Hills,55\nAge,Under 60,80\nAge,60+
 
 // What the dialog was opened for decides what becomes of the plan, whatever is then put in it.
 pub table Purpose | promise: Str {
-  editing         | "Editing keeps your cap, tolerance, order and merges, as far as they fit the data."
-  pasting         | "New data starts afresh, and clears your cap, tolerance, order and merges."
+  editing         | "Editing keeps your cap, tolerance, order, merges and marks, as far as they fit the data."
+  pasting         | "New data starts afresh, and clears your cap, tolerance, order, merges and marks."
 }
 
 pub view DataDialog(purpose: Purpose, on.close) {
