@@ -3,7 +3,7 @@
 import ./playback
 import ./rules/editing
 import ./rules/examples { Source }
-import ./rules/plan { Cap, Plan, Tolerance }
+import ./rules/plan { Cap, Marked, Plan, Tolerance }
 import ./rules/trial { Trial }
 import ./workspace
 
@@ -57,6 +57,17 @@ pub fn split(trait_name: Str, members: [Text]) {
   var next = copy workspace.plan
   next.split(trait_name, members)
   switch_to(next)
+}
+
+// The caller has checked that the answer can be marked.
+pub fn mark(marked: Marked) {
+  var next = copy workspace.plan
+  next.mark(marked)
+  switch_to(next)
+}
+
+pub fn unmark(marked: Marked) {
+  switch_to(Plan { ..workspace.plan, marks: workspace.marks.filter(other => other != marked) })
 }
 
 pub fn set_cap(cap: Cap?) { switch_to(Plan { ..workspace.plan, cap }) }

@@ -1,8 +1,11 @@
 // Which answers can be marked as no answer.
 import unicode
 import ./plan { Marked, Plan }
-import ./silence { is_missing }
+import ./silence { cells_of, is_missing }
 import ./study { Study }
+import ./survey { Survey }
+
+const max_suggestions = 100
 
 pub data Refused { reason: Text }
 
@@ -33,4 +36,17 @@ pub fn objection(study: Study, plan: Plan, wanted: Marked) -> Text? {
   }
 
   none
+}
+
+// A column's first answers that have `typed` in them, and don't yet count as no answer.
+pub fn suggestions(survey: Survey, column: Size, marks: [Marked], typed: Str) -> List<Text> {
+  wanted = unicode.name_key(typed)
+  var spellings = Map<Text, Text>()
+  for cell in cells_of(survey, column, marks) {
+    key = unicode.name_key(cell)
+    if key.contains(wanted) and not is_missing(cell) { _ = spellings.get_or_insert(key, cell) }
+    if spellings.size == max_suggestions { break }
+  }
+
+  spellings.values().sorted()
 }

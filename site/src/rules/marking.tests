@@ -46,3 +46,10 @@ test "the same marks make the same plan, in any order" (marks: List<Marked>) {
   for marked in marks.reversed() + marks { backward.mark(marked) }
   expect forward == backward
 }
+
+expect suggestions(interviews().survey, 0, [], "") == ["Child", "Old", "Older", "Refused"]
+
+expect suggestions(interviews().survey, 1, [Marked { column: "Well", answer: "old" }], "OL")
+  == ["Older"]
+
+expect suggestions(interviews().survey, 1, [], "n/") == []

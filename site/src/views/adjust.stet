@@ -1,4 +1,4 @@
-// The controls for the plan: the cap, the tolerance, the order of the traits and their merges.
+// The controls for the plan: the cap, the tolerance, the order of the traits, merges and marks.
 import extra/sortable { Sortable }
 import ../planning
 import ../rules/fit { CategoryFit }
@@ -6,6 +6,7 @@ import ../rules/plan { Cap, Tolerance }
 import ../rules/raking { Run }
 import ../rules/story
 import ../workspace
+import ./marks { MarkForm, MarkList }
 
 const usual_caps: List<Cap> = [30, 40, 50, 80]
 const tolerances: List<Tolerance> = [100, 1000, 5000, 10_000]
@@ -68,6 +69,12 @@ pub view Adjust(run: Run) {
         if @names.find(name) is some(t) { <Merger run={run} t={t} key={run.sample.traits[t]}/> }
       }
     </Sortable>
+    <hgroup>
+      <h3>"Codes for no answer"</h3>
+      <p class="hint">"A blank, “.”, NA or N/A is no answer already. Mark your own codes, column by column."</p>
+    </hgroup>
+    <MarkForm/>
+    <MarkList/>
   </section>
 }
 
