@@ -31,7 +31,7 @@ li {
   overflow-wrap: anywhere;
 }
 
-form { display: flex; flex-direction: row; gap: 0.5rem; }
+form { display: flex; flex-flow: row wrap; align-items: center; gap: 0.5rem; }
 input { width: 12rem; }
 
 .more { display: grid; gap: 0.25rem; }

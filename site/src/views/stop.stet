@@ -1,13 +1,17 @@
-// Names the categories that keep raking from starting, and offers to merge each into another.
+// Names the categories that keep raking from starting, and offers to merge each into another, or
+// to treat it as no answer.
 import icons { Icon }
 import widgets/combobox
 import ../planning
 import ../rules/fit
+import ../rules/marking
+import ../rules/plan { Marked }
 import ../rules/sample { Obstacle }
 import ../rules/stoppage
 import ../rules/story
 import ../rules/study { Category, Trait }
 import ../workspace
+import ./marks { MarkList }
 
 pub view Stop(on.edit) {
   live listing = stoppage.list(workspace.obstacles)
@@ -17,7 +21,7 @@ pub view Stop(on.edit) {
     <hgroup role="alert">
       <h2><Icon name={icons.octagon_pause}/> "Raking has stopped"</h2>
       <p class="muted">
-        "Weights can only scale people who answered, and every response has to keep some weight. Merge each category below with one that's like it, or mend the data."
+        "Weights can only scale people who answered, and every response has to keep some weight. Merge each category below with one that's like it, treat it as no answer, or mend the data."
       </p>
     </hgroup>
     <ul>
@@ -29,6 +33,7 @@ pub view Stop(on.edit) {
     </ul>
     <More names={@listing.empty} reason="no respondents"/>
     <More names={@listing.without_share} reason="respondents, but no share of the population"/>
+    <MarkList/>
     <div class="row">
       <button on.click={on.edit()}>"Edit the data"</button>
       if not workspace.plan.merges.is_empty() {
@@ -92,6 +97,29 @@ view Remedy(obstacle: Obstacle, scheme: Trait) {
       <button class="primary" aria-label="Merge {@label}" disabled={@partner is none}>
         "Merge"
       </button>
+      if obstacle.respondents > 0 {
+        <MarkOffer wanted={Marked { column: scheme.name, answer: obstacle.category.members[0] }}/>
+      }
     </form>
   </li>
+}
+
+// Offers to mark an answer that stops the process, or says why it can't be.
+view MarkOffer(wanted: Marked) {
+  fn mark() {
+    column = workspace.study.survey.find_column(wanted.column) else panic("a trait is a column")
+    marked = marking.mark_for(workspace.study, workspace.plan, column, wanted.answer) catch _ {
+      panic("someone gave this answer, and nothing keeps it a category")
+    }
+
+    planning.mark(marked)
+  }
+
+  if marking.objection(workspace.study, workspace.plan, wanted) is some(reason) {
+    <p class="hint objection">{reason}</p>
+  } else {
+    <button type="button" aria-label="Treat as no answer: {wanted.label()}" on.click={mark()}>
+      "Treat as no answer"
+    </button>
+  }
 }

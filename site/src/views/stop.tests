@@ -1,5 +1,6 @@
 import test_tabs { BrowserTab, css, open_tab, role }
-import ../pages { open_village, paste_data }
+import ../pages { edit_data, exported, open_on, open_village, paste_data }
+import ../rules/fixtures { ageless_responses, even_shares, village_shares }
 
 with test_tabs
 
@@ -137,4 +138,65 @@ test "a category that's far down a long list is found by typing" {
   expect tab.texts(css(".stop h3"))[0] == "Place: Village 0"
   tab.click("Merge Place: Village 0 with")
   expect tab.texts(role(:option)) == ["County 0 + Village 299 (merged)"]
+}
+
+fn open_with_refusal_marked() -> BrowserTab {
+  tab = open_on(ageless_responses("Refused"), village_shares)
+  expect tab.texts(css(".stop h3")) == ["Age: Refused"]
+  tab.click("Treat as no answer: Age: Refused")
+  tab
+}
+
+test "a refusal stops the process until it's treated as no answer, and again once it's unmarked" {
+  set_time_limit(2m)
+  tab = open_with_refusal_marked()
+  if each(false, true) { tab.reload() }
+  made = exported(tab)
+  expect made.note.contains("In the column Age, we treated “Refused” as no answer.")
+  expect made.note.contains(" 3 gave no answer to Age,")
+  tab.click("Unmark Age: Refused")
+  expect tab.texts(css(".stop h3")) == ["Age: Refused"]
+  paste_data(tab, ageless_responses("NA"), village_shares)
+  expect made.file == exported(tab).file.replace(",NA,", ",Refused,")
+}
+
+test "a mark goes when its answer gets a share, and can't be made again" {
+  set_time_limit(2m)
+  tab = open_with_refusal_marked()
+  edit_data(
+    tab,
+    ageless_responses("Refused"),
+    "{even_shares}\nAge,Young,55\nAge,Old,35\nAge,Refused,10",
+  )
+  expect tab.texts(css(".notices li"))
+    == ["The mark on Refused in Age has gone, since Refused now has a row in the shares."]
+  expect tab.has_text(css(".ending"), "Settled after 5 steps.")
+  cells = exported(tab).file.lines()[8].split(',').list()
+  expect cells[1] == "Refused"
+    and cells[2].to_float()?.to_fixed(3) == "0.963"
+    and cells[3] == "9.51"
+  tab.type("Column to mark", "Age")
+  tab.type("Answer to mark", "Refused")
+  tab.click("Mark as no answer")
+  expect tab.texts(css(".refusal, .marked"))
+    == ["“Refused” has a row in the shares, so it stays a category of Age."]
+}
+
+test "an answer can be unmarked while the process is stopped, and no answer can't be merged with" {
+  set_time_limit(2m)
+  tab = open_on(ageless_responses("Refused"), "{village_shares}\nAge,Child,1")
+  expect not tab.is_visible("Treat as no answer: Age: Child")
+  tab.click("Treat as no answer: Age: Refused")
+  tab.click("Merge Age: Child with")
+  expect tab.texts(role(:option)) == ["Young", "Old"]
+  tab.press("escape")
+  tab.click("Unmark Age: Refused")
+  expect tab.texts(css(".stop h3")) == ["Age: Child", "Age: Refused"]
+}
+
+test "an answer with a share of zero can't be treated as no answer, and the stop says why" {
+  tab = open_on(ageless_responses("Refused"), "{village_shares}\nAge,Refused,0")
+  expect not tab.is_visible("Treat as no answer: Age: Refused")
+  expect tab.texts(css(".objection"))
+    == ["“Refused” has a row in the shares, so it stays a category of Age."]
 }
