@@ -55,13 +55,14 @@ fn expect_standings(tab: BrowserTab, work: Fieldwork, by_row: [Int]) {
   expect tab.texts(css(".trait h3")) == work.turns().map(t => fieldwork.traits[t])
   expect tab.texts(css(".standing")).map(it => it == "✓ on target")
     == work.turns().map(t => work.is_on_target(t, by_row))
-  classes = work.turns().flat_map(t => work.classes(t))
+  expect tab.texts(css(".unanswered")) == work.unanswered()
+  classes = work.turns().flat_map(t => work.classes(t).map(class => (t, class)))
   shares = tab.texts(css(".shares b"))
   expect shares.size == classes.size
-  for c, class in classes {
+  for c, (t, class) in classes {
     expect is_shown_as(
       shares[c],
-      100.0 * F64(class.rows.sum(r => by_row[r])) / F64(by_row.sum()),
+      100.0 * F64(class.rows.sum(r => by_row[r])) / F64(work.answering(t, by_row)),
       0.05,
     )
   }

@@ -1,4 +1,4 @@
-import ./fieldwork { Fieldwork, kish }
+import ./fieldwork { Fieldwork, kish, nowhere }
 import ./outcome
 import ./population
 import ./report
@@ -8,7 +8,7 @@ import ./trial { Trial }
 
 // This goes from text to text, so it covers the reading, writing and floats that the claims leave
 // out.
-test "for any targets, merges, order, cap and tolerance, the file keeps the rules" (
+test "for any targets, gaps, merges, order, cap and tolerance, the file keeps the rules" (
   work: Fieldwork,
 ) {
   study = Study(Survey.read(work.responses()), population.read(work.shares()))
@@ -28,11 +28,13 @@ fn expect_true_file(work: Fieldwork, study: Study, run: Run) {
   expect (by_row.sum() - by_row.size * 1_000_000).abs() <= by_row.size
   if work.plan().cap is some(tenths) { expect by_row.all(weight => weight <= tenths * 100_000) }
 
-  // Responses have one weight if they're identical, or a merge has made them so.
+  // Responses have one weight if they're identical, or a merge has made them so. All gaps are
+  // alike.
   heads = List.filled_by(3, t => work.heads(t))
   var by_combination = Map<List<Int>, Int>()
   for r, place in work.places() {
-    combination = List.filled_by(3, t => heads[t][place[t]])
+    combination =
+      List.filled_by(3, t => if place[t] == nowhere { nowhere } else { heads[t][place[t]] })
     expect by_combination.get_or_insert(combination, by_row[r]) == by_row[r]
   }
 
@@ -40,7 +42,9 @@ fn expect_true_file(work: Fieldwork, study: Study, run: Run) {
   expect (file.effective_size.to_float() else 0.0).is_near(kish(by_row), 0.005001)
 
   // The note, the headline and the table of plans are about the same weights as the file.
-  note = report.method_note(run, study.scaled, [])
+  note = report.method_note(run, study.scaled, work.plan().marks)
+  expect work.unanswered().all(words => note.contains(" {words},"))
+  expect note.split_text("gave no answer").list().size == work.unanswered().size + 1
   expect note.contains("for {work.turns().map(t => fieldwork.traits[t]).join(", ")}.")
   expect note.contains("Raking converged") == file.is_converged
   expect note.contains("effective sample size is {file.effective_size},")

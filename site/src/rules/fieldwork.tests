@@ -1,7 +1,7 @@
 // Generated surveys and plans, and a plain model of what their exported file has to say. The model
 // works from the generated values and the file alone, and calls none of the rules.
 import csv
-import ./plan { Plan }
+import ./plan { Marked, Plan }
 
 pub type Level = Int where 0 <= it <= 2
 pub type Place = Int where 0 <= it <= 3
@@ -12,7 +12,20 @@ pub type Separator = comma | tab | semicolon
 // A flaw gives one trait a fourth category, which stops raking unless it's merged.
 pub type Flaw = empty(Level) | stray(Level)
 
-pub data Person { levels: [Level; 3], is_shouted: Bool, has_water: Bool }
+// The ways to give no answer. The plan marks the last, in the traits where someone gave it.
+pub table Gap | cell: Str {
+  blank | ""
+  dot | "."
+  na | "na"
+  slashed | "n/a"
+  refused | "Refused"
+}
+
+// A person's `gaps` take the place of their levels, if the fieldwork `has_gaps`.
+pub data Person { levels: [Level; 3], gaps: [Gap?; 3], is_shouted: Bool, has_water: Bool }
+
+// The place of someone who gave no answer.
+pub const nowhere = 4
 
 pub data Fieldwork {
   people: List<Person>,
@@ -23,6 +36,7 @@ pub data Fieldwork {
   cap: Pull?,
   precision: Place,
   separator: Separator,
+  has_gaps: Bool,
 }
 
 // The traits share some names, and the responses have their columns in another order.
@@ -39,7 +53,10 @@ const orders = [[0, 1, 2], [0, 2, 1], [1, 0, 2], [1, 2, 0], [2, 0, 1], [2, 1, 0]
 // Each respondent's category in each trait. The first three see that none of those is empty.
 pub fn Fieldwork.places(self) -> List<List<Int>> {
   var places = List.filled_by(3, c => List.filled(3, c))
-  for person in @people { places.push(person.levels.map(level => Int(level))) }
+  for person in @people {
+    places.push(List.filled_by(3, t => if @gap(person, t) is none { Int(person.levels[t]) } else { nowhere }))
+  }
+
   if @flaw is some(:stray(t)) {
     places.push(List.filled_by(3, it => if it == t { 3 } else { 0 }))
   }
@@ -47,11 +64,16 @@ pub fn Fieldwork.places(self) -> List<List<Int>> {
   places
 }
 
+fn Fieldwork.gap(self, person: Person, t: Int) -> Gap? { if @has_gaps { person.gaps[t] } else { none } }
+
 pub fn Fieldwork.rows(self) -> List<List<Text>> {
   var rows: List<List<Text>> = [["Work", "Water", "Region", "Age"]]
   for r, place in @places() {
     person = @people.get(r - 3)
-    var cells = List.filled_by(3, t => names[t][place[t]])
+    var cells = List.filled_by(3, t => {
+      if person is some(own) and @gap(own, t) is some(gap) { Text(gap.cell) } else { names[t][place[t]] }
+    })
+
     if person?.is_shouted == true { cells = cells.map(cell => cell.upper_ascii()) }
     rows.push([cells[2], if person?.has_water == false { "no" } else { "yes" }, cells[0], cells[1]])
   }
@@ -111,6 +133,10 @@ pub fn Fieldwork.plan(self) -> Plan {
   }
 
   for (t, a, b) in @made_merges() { plan.merge(traits[t], [names[t][a], names[t][b]]) }
+  for t, column in traits {
+    if @people.any(person => @gap(person, t) == :refused) { plan.mark(Marked { column, answer: "Refused" }) }
+  }
+
   plan
 }
 
@@ -169,8 +195,21 @@ pub fn Fieldwork.read_back(self, file: Str) -> Exported {
   }
 }
 
+// How many gave no answer to each trait, if any did.
+pub fn Fieldwork.unanswered(self) -> List<Text> {
+  @turns().filter_map(t => {
+    count = @places().count(place => place[t] == nowhere)
+    if count > 0 { some("{count} gave no answer to {traits[t]}") } else { none }
+  })
+}
+
+// The weight of those who answered a trait.
+pub fn Fieldwork.answering(self, t: Int, by_row: [Int]) -> Int {
+  @classes(t).sum(class => class.rows.sum(r => by_row[r]))
+}
+
 pub fn Fieldwork.is_on_target(self, t: Int, by_row: [Int]) -> Bool {
-  all = by_row.sum()
+  all = @answering(t, by_row)
   @classes(t).all(
     it => (it.rows.sum(r => by_row[r]) * 1_000_000 - it.target * all).abs() <= @tolerance() * all
   )

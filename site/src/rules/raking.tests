@@ -265,12 +265,22 @@ test "a category whose total is just one capped response still takes each step" 
 }
 
 // A step that fails its check would blank the page, so this looks for honest data that trips it.
-test "lopsided surveys pass every step's check" (seed: u32) {
+test "lopsided surveys pass every step's check" (seed: u32) { expect_lopsided_run(seed, 0.0) }
+
+test "so do those where few answered, or where most did" (seed: u32, is_sparse: Bool) {
+  expect_lopsided_run(seed, if is_sparse { 0.9 } else { 0.2 })
+}
+
+fn expect_lopsided_run(seed: u32, gaps: F64) {
   var rng = random.new(Int(seed)), shares = ""
   widths = List.filled_by(rng.between(1, 4), _ => [1, 2, 3, 40][rng.below(4)])
   var responses = List.filled_by(widths.size, t => "T{t}").join(",")
   for row in 0..40 + rng.below(20) {
-    cells = widths.map(width => "{if row < 40 { row % width } else { rng.below(width) }}")
+    cells = widths.map(width => {
+      if row >= width and rng.chance(gaps) { return Text("NA") }
+      "{if row < 40 { row % width } else { rng.below(width) }}"
+    })
+
     responses.add("\n{cells.join(",")}".repeat(if rng.chance(0.05) { 300 } else { 1 }))
   }
 
@@ -294,7 +304,16 @@ test "a step spares those who didn't answer, and the others keep their total, un
   pulls: [[Pull; 3]; 3],
   tenths: Pull?,
 ) {
-  run = Run(with_gaps(people, pulls), tenths.map(it => Cap(it + 9)), 1000)
+  expect_spared(people, Run(with_gaps(people, pulls), tenths.map(it => Cap(it + 9)), 1000))
+}
+
+test "that holds even once most weights are down to a millionth" {
+  var people: List<[Level?; 3]> = [[none, none, 0]]
+  for _ in 0..30 { people.push([1, none, 0]) }
+  expect_spared(people, Run(with_gaps(people, [[18, 24, 2], [3, 3, 3], [3, 27, 12]]), none, 1000))
+}
+
+fn expect_spared(people: [[Level?; 3]], run: Run) {
   for step in 1..run.steps.size {
     before = weights.of_responses(run.sample, run.steps[step - 1].weights)
     after = weights.of_responses(run.sample, run.steps[step].weights)
@@ -302,7 +321,7 @@ test "a step spares those who didn't answer, and the others keep their total, un
       if person[(step - 1) % 3] is none { expect after[r + 3] == before[r + 3] }
     }
 
-    expect (after.sum(it => Int(it)) - before.sum(it => Int(it))).abs() <= after.size
+    expect (after.sum(it => Int(it)) - after.size * weights.one).abs() <= after.size
   }
 }
 
