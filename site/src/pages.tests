@@ -1,5 +1,6 @@
 // Steps that several files' page tests share.
 import test_tabs { BrowserTab, css, open_tab }
+import ./rules/examples
 import ./rules/fixtures
 
 pub fn paste_data(tab: BrowserTab, responses: Str, shares: Str) {
@@ -20,6 +21,28 @@ pub fn open_on(responses: Str, shares: Str) -> BrowserTab {
   tab = open_tab("/")
   paste_data(tab, responses, shares)
   tab
+}
+
+pub const districts: List<Text> = [
+  "Kampala", "Kabale", "Kabarole", "Kaberamaido", "Kalangala", "Kaliro", "Kamuli",
+  "Kamwenge", "Kanungu", "Kapchorwa", "Kasese North", "Kasese South", "Katakwi", "Kayunga",
+]
+
+// Fourteen districts of very different sizes, and three more traits. Some gave no age.
+pub fn open_districts() -> BrowserTab {
+  var responses = "District,Age,Schooling,Sex,Safe water", shares = "", n = 0
+  for d, size in [60, 25, 3, 2, 2, 18, 30, 4, 12, 2, 20, 9, 3, 2] {
+    shares.add("District,{districts[d]},{1000 + size * 100}\n")
+    for _ in 0..size {
+      n += 1
+      age = ["18–24", "25–39", "40–59", "60+", "60+", "40–59", ""][n % 7]
+      schooling = ["None", "Primary", "Secondary"][n % 3]
+      responses.add("\n{districts[d]},{age},{schooling},{["Women", "Men"][n % 2]},{["yes", "no"][n % 5 % 2]}")
+    }
+  }
+
+  (_, others) = examples.water_survey().shares.cut_text("Remote villages,18\n")
+  open_on(responses, shares + (others else panic("the example has remote villages")))
 }
 
 pub data Export { note: Text, file: Text }

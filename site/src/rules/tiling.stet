@@ -6,6 +6,8 @@ import ./weights { Weight }
 
 pub data Span { start: F64, length: F64 }
 
+pub fn Span.middle(self) -> F64 { @start + @length / 2.0 }
+
 // `target_end` is where the column would end if the trait were on target, among those who answered.
 pub data Column { name: Text, span: Span, target_end: F64 }
 
@@ -74,6 +76,22 @@ fn lay_out_columns(sample: Sample, across: Size, parts: [Int]) -> List<Column> {
   }
 
   columns
+}
+
+// Shares the mosaic's width among its columns' names. Each gets at least `least`, if there's room
+// for that, and the names of the wider columns give up the difference.
+pub fn name_spans(lengths: [F64], least: F64) -> List<Span> {
+  assured = min(least, 100.0 / F64(lengths.size))
+  spare = 100.0 - assured * F64(lengths.size)
+  wanted = lengths.sum(length => max(length - assured, 0.0))
+  var spans = List<Span>(), start = 0.0
+  for own in lengths {
+    length = if own > assured { assured + (own - assured) / wanted * spare } else { assured }
+    spans.push(Span { start, length })
+    start += length
+  }
+
+  spans
 }
 
 // Whether a response gave the answer that's being estimated, another one, or none.

@@ -32,3 +32,16 @@ test "those with no answer come last, and the targets divide the others" {
     == [("Young", 0.0, 45.0), ("Old", 33.0, 75.0), ("No answer", 75.0, 100.0)]
   expect lay_out(sample, [1; 6], 0, 1).tiles.map(tile => tile.responses.size) == [3, 3, 2, 1, 2, 1]
 }
+
+expect name_spans([25.0, 75.0], 20.0).map(span => span.length) == [25.0, 75.0]
+expect name_spans([1.0, 1.0, 98.0], 20.0).map(span => span.start) == [0.0, 20.0, 40.0]
+
+test "names fill the width, and each has its least room or an equal part" (
+  first: u8,
+  others: List<u8>,
+) {
+  parts = ([first] + others).map(part => F64(part) + 0.01)
+  spans = name_spans(parts.map(part => 100.0 * part / parts.sum()), 6.0)
+  expect spans.sum(span => span.length).is_near(100.0, 1e-6)
+  expect spans.all(span => span.length >= min(6.0, 100.0 / F64(parts.size)) - 1e-9)
+}

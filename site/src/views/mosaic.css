@@ -18,8 +18,20 @@ header {
 
 .axes select { width: auto; max-width: 9rem; }
 
-.picture { display: grid; flex: 1; grid-template: 2rem minmax(22rem, 1fr) / 0 minmax(0, 1fr); }
-.picture.has-rows { margin-right: 0.625rem; grid-template-columns: 3.75rem minmax(0, 1fr); }
+/* Too many columns to name in the panel's width scroll sideways, over a bar that always shows. */
+.frame { display: flex; flex: 1; margin-bottom: -8px; padding-bottom: 8px; overflow: auto hidden; }
+.frame::-webkit-scrollbar { height: 0.6rem; background: var(--track); }
+.frame::-webkit-scrollbar-thumb { border-radius: 0.3rem; background: var(--muted-foreground); }
+
+.picture {
+  --field: minmax(calc(var(--columns) * 0.85rem), 1fr);
+
+  display: grid;
+  flex: 1;
+  grid-template: auto minmax(22rem, 1fr) / 0 var(--field);
+}
+
+.picture.has-rows { margin-right: 0.625rem; grid-template-columns: 3.75rem var(--field); }
 .picture.still { --glide: 0s; }
 
 .column-names, .row-names, .field { position: relative; }
@@ -27,32 +39,36 @@ header {
 .row-names { grid-area: 2 / 1; }
 .field { grid-area: 2 / 2; }
 
-.column-names span, .row-names span {
+.column-names, .row-names { font-size: 0.78rem; font-weight: 600; line-height: 1.1; }
+
+.slots { display: flex; align-items: end; min-height: 2.2em; }
+.slots div { display: flex; justify-content: center; min-width: 0; transition: width var(--glide); }
+
+.slots span {
+  max-height: 14rem;
+  overflow: hidden;
+  text-align: center;
+  text-overflow: ellipsis;
+  overflow-wrap: anywhere;
+}
+
+.upright .slots span { flex: none; white-space: nowrap; writing-mode: vertical-rl; rotate: 180deg; }
+
+.leaders { display: block; width: 100%; height: 0.7rem; margin-top: 2px; }
+.upright .leaders { height: 2rem; }
+
+.leaders path {
+  fill: none;
+  stroke: var(--muted-foreground);
+  stroke-width: 1px;
+  transition: d var(--glide);
+}
+
+.row-names span {
   position: absolute;
   display: grid;
   overflow: hidden;
-  font-size: 0.78rem;
-  font-weight: 600;
-  line-height: 1.1;
   transition: all var(--glide);
-}
-
-.column-names span {
-  display: block;
-  bottom: 0.3rem;
-  max-height: 2.2em;
-  padding-inline: 2px;
-  text-align: center;
-  text-overflow: ellipsis;
-}
-
-/* A sliver of a name can't be read, and the tile's tooltip has all of it. */
-.column-names .narrow { opacity: 0; }
-
-/* The last name can lean into the panel's padding. */
-.column-names span:last-child:not(.narrow) { min-width: 3.1rem; padding: 0; }
-
-.row-names span {
   inset-inline: 0 0.4rem;
   align-content: safe center;
   text-align: end;
@@ -163,5 +179,7 @@ path.dot-faint { stroke-opacity: 0.2; }
 
 @media (max-width: 700px) {
   .mosaic { --dot-scale: 120px; }
+  .column-names { font-size: 0.68rem; }
+  .slots span { flex: none; white-space: nowrap; writing-mode: vertical-rl; rotate: 180deg; }
   .picture, .picture.has-rows { margin-right: 1.25rem; }
 }

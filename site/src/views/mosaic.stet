@@ -3,7 +3,7 @@ import ../playback
 import ../rules/raking { Run }
 import ../rules/story
 import ../rules/study { Trait }
-import ../rules/tiling { Tile, Tiling }
+import ../rules/tiling { Column, Tile, Tiling }
 import ../rules/weights
 import ../workspace
 
@@ -12,6 +12,9 @@ const max_dots = 2000
 
 // A browser takes seconds to lay out each frame of thousands of tiles on the move.
 const max_gliding = 500
+
+// The names of more columns than this are turned on end, as they always are on a phone.
+const max_level_names = 5
 
 pub view Mosaic(run: Run) {
   var across_name = ""
@@ -38,8 +41,13 @@ pub view Mosaic(run: Run) {
         </div>
       }
     </header>
-    <Picture run={run} laid_out={@tiles} rows={@traits[@down]} has_rows={@across != @down}/>
-    <Legend has_dots={run.sample.size() <= max_dots} has_unanswered={@tiles.tiles.any(tile => tile.is_unanswered)}/>
+    <div class="frame" style.--columns={@tiles.columns.size}>
+      <Picture run={run} laid_out={@tiles} rows={@traits[@down]} has_rows={@across != @down}/>
+    </div>
+    <Legend
+      has_dots={run.sample.size() <= max_dots}
+      has_unanswered={@tiles.tiles.any(tile => tile.is_unanswered)}
+    />
   </section>
 }
 
@@ -60,17 +68,7 @@ view Picture(run: Run, laid_out: Tiling, rows: Trait, has_rows: Bool) {
   }
 
   <div class="picture" class.has-rows={has_rows} class.still={laid_out.tiles.size > max_gliding}>
-    <div class="column-names" aria-hidden="true">
-      for c, column in laid_out.columns key c {
-        <span
-          class.narrow={column.span.length < 5.0}
-          style.left="{column.span.start}%"
-          style.width="{column.span.length}%"
-        >
-          {column.name}
-        </span>
-      }
-    </div>
+    <ColumnNames columns={laid_out.columns}/>
     <div class="row-names" aria-hidden="true">
       for tile in laid_out.tiles if has_rows and tile.column == 0 key tile.row {
         <span style.top="{tile.down.start}%" style.height="{tile.down.length}%">
@@ -102,6 +100,27 @@ view Picture(run: Run, laid_out: Tiling, rows: Trait, has_rows: Bool) {
         <span class="target-edge" style.left="{column.target_end}%"></span>
       }
     </div>
+  </div>
+}
+
+// Every column is named, however narrow it is, with a line from its name down to it.
+view ColumnNames(columns: [Column]) {
+  live is_upright = columns.size > max_level_names
+  live spans =
+    tiling.name_spans(columns.map(it => it.span.length), if @is_upright { 6.0 } else { 14.0 })
+  live lines = List.filled_by(columns.size, c => {
+    "M{@spans[c].middle().to_fixed(2)} 0v1L{columns[c].span.middle().to_fixed(2)} 8v2"
+  })
+
+  <div class="column-names" class.upright={@is_upright} aria-hidden="true">
+    <div class="slots">
+      for c, column in columns key c {
+        <div style.width="{@spans[c].length}%"><span>{column.name}</span></div>
+      }
+    </div>
+    <svg class="leaders" viewBox="0 0 100 10" preserveAspectRatio="none">
+      <path d={@lines.join("")}/>
+    </svg>
   </div>
 }
 

@@ -102,3 +102,24 @@ test "the keyboard reaches every tile's tooltip, and the mosaic is one stop for 
   tab.press("tab")
   expect tab.count(css(".tile:focus")) == 0
 }
+
+test "each of 14 columns has its whole name, clear of the others, on any screen" {
+  set_time_limit(2m)
+  tab = pages.open_districts()
+  expect tab.texts(css(".column-names span")) == pages.districts
+  for width in [360, 1280, 1600] {
+    tab.resize(width, 800)
+    expect not tab.overflows_horizontally(css("html, .frame"))
+    boxes = tab.bounding_boxes(css(".column-names span"))
+    for c, name in pages.districts {
+      expect boxes[c].width >= 11.0 and boxes[c].height >= 4.0 * F64(name.size)
+      if c > 0 { expect not boxes[c].overlaps(boxes[c - 1]) }
+    }
+  }
+}
+
+// The hills have 10% of the width, and their name gets 14%.
+test "a line runs from each name to the middle of its column" {
+  tab = pages.open_on("Region\nHills" + "\nTown".repeat(9), "Region,Town,50\nRegion,Hills,50")
+  expect tab.attribute(css(".leaders path"), "d") == "M43.00 0v1L45.00 8v2M93.00 0v1L95.00 8v2"
+}
