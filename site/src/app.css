@@ -30,9 +30,20 @@ h1 { font-size: 1.9rem; }
 .stage { display: grid; grid-template-columns: 22.5rem minmax(0, 1fr) 19.5rem; gap: 0.875rem; }
 .aftermath { display: grid; grid-template-columns: minmax(0, 6fr) minmax(0, 5fr); gap: 0.875rem; }
 
+/* A long list of targets runs on down the page, and the other two panels stay in view beside it. */
+@media (width > 1240px) {
+  .stage > :global(.mosaic), .stage > :global(.headline) {
+    position: sticky;
+    top: 6.875rem;
+    min-height: min-content;
+    max-height: max(36rem, 100vh - 7.75rem);
+  }
+}
+
 @media (max-width: 1240px) {
   .stage { grid-template-columns: repeat(2, minmax(0, 1fr)); }
   .stage > :global(.mosaic) { grid-column: 1 / -1; order: -1; }
+  .stage > :global(.headline) { min-height: min-content; max-height: 42rem; }
   .aftermath { grid-template-columns: minmax(0, 1fr); }
 }
 

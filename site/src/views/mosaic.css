@@ -19,7 +19,14 @@ header {
 .axes select { width: auto; max-width: 9rem; }
 
 /* Too many columns to name in the panel's width scroll sideways, over a bar that always shows. */
-.frame { display: flex; flex: 1; margin-bottom: -8px; padding-bottom: 8px; overflow: auto hidden; }
+.frame {
+  display: flex;
+  flex: 1 0 auto;
+  margin-bottom: -8px;
+  padding-bottom: 8px;
+  overflow: auto hidden;
+}
+
 .frame::-webkit-scrollbar { height: 0.6rem; background: var(--track); }
 .frame::-webkit-scrollbar-thumb { border-radius: 0.3rem; background: var(--muted-foreground); }
 

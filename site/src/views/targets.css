@@ -1,10 +1,4 @@
-.traits {
-  display: grid;
-  gap: 0.4rem;
-  max-height: 36rem;
-  margin-inline: -0.625rem;
-  overflow-y: auto;
-}
+.traits { display: grid; gap: 0.4rem; margin-inline: -0.625rem; }
 
 .trait {
   padding: 0.375rem 0.625rem;

@@ -32,7 +32,9 @@ pub view Targets(run: Run) {
             }
           </ul>
           if now.unanswered > 0 {
-            <p class="hint unanswered">"{now.unanswered.with_commas()} gave no answer to {now.name}"</p>
+            <p class="hint unanswered">
+              "{now.unanswered.with_commas()} gave no answer to {now.name}"
+            </p>
           }
         </div>
       }
