@@ -37,7 +37,9 @@ pub fn open_districts() -> BrowserTab {
       n += 1
       age = ["18–24", "25–39", "40–59", "60+", "60+", "40–59", ""][n % 7]
       schooling = ["None", "Primary", "Secondary"][n % 3]
-      responses.add("\n{districts[d]},{age},{schooling},{["Women", "Men"][n % 2]},{["yes", "no"][n % 5 % 2]}")
+      responses.add(
+        "\n{districts[d]},{age},{schooling},{["Women", "Men"][n % 2]},{["yes", "no"][n % 5 % 2]}"
+      )
     }
   }
 

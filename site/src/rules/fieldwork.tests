@@ -14,11 +14,11 @@ pub type Flaw = empty(Level) | stray(Level)
 
 // The ways to give no answer. The plan marks the last, in the traits where someone gave it.
 pub table Gap | cell: Str {
-  blank | ""
-  dot | "."
-  na | "na"
-  slashed | "n/a"
-  refused | "Refused"
+  blank       | ""
+  dot         | "."
+  na          | "na"
+  slashed     | "n/a"
+  refused     | "Refused"
 }
 
 // A person's `gaps` take the place of their levels, if the fieldwork `has_gaps`.
@@ -54,7 +54,11 @@ const orders = [[0, 1, 2], [0, 2, 1], [1, 0, 2], [1, 2, 0], [2, 0, 1], [2, 1, 0]
 pub fn Fieldwork.places(self) -> List<List<Int>> {
   var places = List.filled_by(3, c => List.filled(3, c))
   for person in @people {
-    places.push(List.filled_by(3, t => if @gap(person, t) is none { Int(person.levels[t]) } else { nowhere }))
+    places.push(List.filled_by(3, t => if @gap(person, t) is none {
+      Int(person.levels[t])
+    } else {
+      nowhere
+    }))
   }
 
   if @flaw is some(:stray(t)) {
@@ -64,14 +68,20 @@ pub fn Fieldwork.places(self) -> List<List<Int>> {
   places
 }
 
-fn Fieldwork.gap(self, person: Person, t: Int) -> Gap? { if @has_gaps { person.gaps[t] } else { none } }
+fn Fieldwork.gap(self, person: Person, t: Int) -> Gap? {
+  if @has_gaps { person.gaps[t] } else { none }
+}
 
 pub fn Fieldwork.rows(self) -> List<List<Text>> {
   var rows: List<List<Text>> = [["Work", "Water", "Region", "Age"]]
   for r, place in @places() {
     person = @people.get(r - 3)
     var cells = List.filled_by(3, t => {
-      if person is some(own) and @gap(own, t) is some(gap) { Text(gap.cell) } else { names[t][place[t]] }
+      if person is some(own) and @gap(own, t) is some(gap) {
+        Text(gap.cell)
+      } else {
+        names[t][place[t]]
+      }
     })
 
     if person?.is_shouted == true { cells = cells.map(cell => cell.upper_ascii()) }
@@ -134,7 +144,9 @@ pub fn Fieldwork.plan(self) -> Plan {
 
   for (t, a, b) in @made_merges() { plan.merge(traits[t], [names[t][a], names[t][b]]) }
   for t, column in traits {
-    if @people.any(person => @gap(person, t) == :refused) { plan.mark(Marked { column, answer: "Refused" }) }
+    if @people.any(person => @gap(person, t) == :refused) {
+      plan.mark(Marked { column, answer: "Refused" })
+    }
   }
 
   plan

@@ -142,7 +142,10 @@ pub fn Plan.split(edit self, trait_name: Str, members: [Text]) {
 
 // Marks are kept sorted, so that the order they were made in doesn't make a different plan.
 pub fn Plan.mark(edit self, marked: Marked) {
-  claim every other: Marked { @marks.has(other) == (other == marked or (old @marks).has(other)) }
+  claim every other: Marked {
+    @marks.has(other) == (other == marked or (old @marks).has(other))
+  }
+
   claim identical(self, Plan { ..old self, marks: @marks })
 
   if not @marks.has(marked) { @marks.push(marked) }

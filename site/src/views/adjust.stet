@@ -71,7 +71,9 @@ pub view Adjust(run: Run) {
     </Sortable>
     <hgroup>
       <h3>"Codes for no answer"</h3>
-      <p class="hint">"A blank, “.”, NA or N/A is no answer already. Mark your own codes, column by column."</p>
+      <p class="hint">
+        "A blank, “.”, NA or N/A is no answer already. Mark your own codes, column by column."
+      </p>
     </hgroup>
     <MarkForm/>
     <MarkList/>
