@@ -1,9 +1,10 @@
 // Rakes a study by a plan. The claims here carry the rules from the pasted rows to the run.
+import ./merging { is_merged, is_placed }
 import ./plan { Plan }
 import ./raking { Run }
 import ./sample { Obstacle, Sample, Stopped }
 import ./silence { is_no_answer }
-import ./study { Coding, Column, Study, is_trait_of }
+import ./study { Coding, Column, Study, Trait, is_trait_of }
 
 part proofs/attempt
 
@@ -76,13 +77,17 @@ spec fn are_alike(study: Study, plan: Plan, a: Int, b: Int) -> Bool {
   every column in study.columns {
     first = column.targets[column.codes[a]].category
     second = column.targets[column.codes[b]].category
-    plan.joins(column.name, first, second)
-      or (is_no_answer(column, plan, first) and is_no_answer(column, plan, second))
+    count_as_one(column, plan, first, second)
   }
 }
 
+spec fn count_as_one(column: Column, plan: Plan, first: Text, second: Text) -> Bool {
+  plan.joins(column.name, first, second)
+    or (is_no_answer(column, plan, first) and is_no_answer(column, plan, second))
+}
+
 spec fn is_empty(column: Column, plan: Plan, category: Text) -> Bool {
-  every c, target in column.targets {
+  not is_no_answer(column, plan, category) and every c, target in column.targets {
     not (column.codes.has(c) and plan.joins(column.name, category, target.category))
   }
 }

@@ -13,26 +13,10 @@ pub fn kept_plan(before: Plan, edited: Study) -> Plan {
     every column in edited.columns { stays_merged(result, merge, column) }
   }
 
-  // A mark stays unless its column has gone or its answer has a row in the shares, and none is
-  // added.
-  claim every marked in before.marks {
-    if still_fits(marked, edited) {
-      result.marks.any(it => it.matches(marked.column, marked.answer))
-    }
-  }
-
-  claim every marked in result.marks {
-    any earlier in before.marks {
-      still_fits(earlier, edited) and marked.matches(earlier.column, earlier.answer)
-    }
-  }
+  claim are_carried_over(before.marks, result.marks, edited)
 
   order = kept_order(before.order, edited.trait_names())
-  var kept = Plan { ..before, order, merges: [], marks: [] }
-  for marked in before.marks {
-    if kept_mark(marked, edited) is some(respelled) { kept.mark(respelled) }
-  }
-
+  var kept = Plan { ..before, order, merges: [], marks: kept_marks(before.marks, edited) }
   for m, merge in before.merges {
     invariant every done in before.merges[..m] {
       every column in edited.columns { stays_merged(kept, done, column) }
@@ -66,13 +50,46 @@ spec fn is_among(name: Text, names: [Text]) -> Bool {
   any other in names { unicode.name_key(other) == unicode.name_key(name) }
 }
 
+// A mark stays unless its column has gone or its answer has a row in the shares, and none is added.
+spec fn are_carried_over(before: [Marked], after: [Marked], edited: Study) -> Bool {
+  every earlier in before {
+    if still_fits(earlier, edited) {
+      any marked in after { marked.matches(earlier.column, earlier.answer) }
+    }
+  }
+    and every marked in after {
+      any earlier in before {
+        still_fits(earlier, edited) and marked.matches(earlier.column, earlier.answer)
+      }
+    }
+}
+
 spec fn still_fits(marked: Marked, edited: Study) -> Bool {
   is_among(marked.column, edited.survey.columns)
     and not edited.has_row(marked.column, marked.answer)
 }
 
+fn kept_marks(marks: [Marked], edited: Study) -> List<Marked> {
+  claim are_carried_over(marks, result, edited)
+
+  var kept = Plan {}
+  for at, marked in marks {
+    invariant are_carried_over(marks[..at], kept.marks, edited)
+
+    if kept_mark(marked, edited) is some(respelled) {
+      kept.mark(respelled)
+      prove kept.marks.has(respelled)
+    }
+  }
+
+  kept.marks
+}
+
 // A mark outlasts the last cell that it matched, since a later edit may bring that answer back.
 fn kept_mark(marked: Marked, edited: Study) -> Marked? {
+  claim (result is not none) == still_fits(marked, edited)
+  claim if result is some(kept) { kept.matches(marked.column, marked.answer) }
+
   column = try edited.survey.find_column(marked.column)
   if edited.has_row(marked.column, marked.answer) { return none }
   Marked {

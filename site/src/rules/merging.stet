@@ -64,8 +64,10 @@ pub fn merge(column: Column, plan: Plan) -> Merged {
     is_placed(result.codes[response], result.scheme, column.targets[code].category)
   }
 
-  answers = column.targets.filter(target => not is_no_answer(column, plan, target.category))
-  homes = answers.group_by(target => plan.home(column.name, target.category))
+  var homes = column.targets.group_by(target => plan.home(column.name, target.category))
+  homes.retain(
+    (home, _) => not (home is :alone(answer) and silence.is_left_out(column, plan, answer))
+  )
   categories = List.filled_by(homes.size, c => join(homes.value_at(c)))
   prove every c, category in categories {
     is_home_of(category, homes.key_at(c), column, plan)
@@ -81,6 +83,10 @@ pub fn merge(column: Column, plan: Plan) -> Merged {
   })
 
   prove every at, target in column.targets { is_placed(places[at], scheme, target.category) }
+  prove every at, target in column.targets {
+    (places[at] == scheme.no_answer()) == is_no_answer(column, plan, target.category)
+  }
+
   Merged { scheme, codes: column.codes.map(code => places[code]) }
 }
 

@@ -135,6 +135,7 @@ pub fn Run.new(take sample: Sample, cap: Cap?, tolerance: Tolerance) -> Run {
   while not weights.are_on_target(sample, steps[steps.size - 1].weights, tolerance) {
     invariant takes_turns(sample, steps, cap)
     invariant spares_unanswered(sample, steps)
+    invariant steps[steps.size - 1] == capped(uncapped, ceiling)
     invariant passes_reviews(sample, steps)
     invariant every step in steps[..steps.size - 1] {
       not meets_targets(sample, step.weights, tolerance)
@@ -173,6 +174,7 @@ pub fn Run.new(take sample: Sample, cap: Cap?, tolerance: Tolerance) -> Run {
       panic("a step matches its trait as far as the cap allows")
     }
 
+    prove spares(sample, t, steps[done], step)
     steps.push(step)
   }
 
@@ -211,6 +213,13 @@ fn is_unmoved(before: [F64], after: [F64]) -> Bool {
 // Multiplies all the weights in each of a trait's categories by one factor, and leaves alone those
 // who gave no answer.
 fn match_trait(sample: Sample, t: Size, ceiling: F64, edit uncapped: [F64]) {
+  require uncapped.size == sample.groups.size, t < sample.traits.size
+  claim every g, group in sample.groups {
+    if group.profile.get(t) == sample.traits[t].categories.size {
+      identical(uncapped[g], (old uncapped)[g])
+    }
+  }
+
   var members = List.filled(sample.traits[t].categories.size, List<Part>())
   no_answer = sample.traits[t].no_answer()
   for at, group in sample.groups {

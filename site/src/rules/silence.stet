@@ -6,8 +6,35 @@ import ./survey { Survey }
 
 pub fn is_missing(cell: Str) -> Bool { cell.lower_ascii() is "" | "." | "na" | "n/a" }
 
+// A mark belongs to one column, and matches the whole cell, ignoring case.
+spec fn is_marked(marks: [Marked], column: Text, cell: Text) -> Bool {
+  any marked in marks {
+    unicode.name_key(marked.column) == unicode.name_key(column)
+      and unicode.name_key(marked.answer) == unicode.name_key(cell)
+  }
+}
+
 // Whether one of a trait's answers is no answer. A trait knows a blank cell as "(blank)".
-pub fn is_no_answer(column: Column, plan: Plan, answer: Text) -> Bool {
+pub spec fn is_no_answer(column: Column, plan: Plan, answer: Text) -> Bool {
+  opaque
+
+  is_listed = any c in 0..column.listed { column.targets[c].category == answer }
+  is_merged = any merge in plan.merges {
+    merge.trait_name == column.name and merge.members.has(answer)
+  }
+
+  is_code = unicode.name_key(answer) == "(blank)"
+    or unicode.name_key(answer).lower_ascii() is "" | "." | "na" | "n/a"
+    or is_marked(plan.marks, column.name, answer)
+  is_code and not is_listed and not is_merged
+}
+
+pub fn is_left_out(column: Column, plan: Plan, answer: Text) -> Bool {
+  claim result == is_no_answer(column, plan, answer)
+
+  // No mark or spelling can make a pasted target vanish.
+  claim every c in 0..column.listed { not (result and column.targets[c].category == answer) }
+
   key = unicode.name_key(answer)
   (key == study.blank or is_missing(key) or plan.marks.any(it => it.matches(column.name, answer)))
     and not column.has_row(answer)
@@ -19,16 +46,19 @@ pub fn cells_of(survey: Survey, column: Size, marks: [Marked]) -> List<Text> {
   require column < survey.columns.size
   claim result.size == survey.rows.size
   claim every response, row in survey.rows {
-    is_marked = any marked in marks {
-      unicode.name_key(marked.column) == unicode.name_key(survey.columns[column])
-        and unicode.name_key(marked.answer) == unicode.name_key(row[column])
+    if is_marked(marks, survey.columns[column], row[column]) {
+      result[response] == ""
+    } else {
+      result[response] == row[column]
     }
-
-    if is_marked { result[response] == "" } else { result[response] == row[column] }
   }
 
   keys = marks.filter(it => it.is_in(survey.columns[column])).map(it => unicode.name_key(it.answer))
   survey.rows.map(row => {
-    if not keys.is_empty() and keys.has(unicode.name_key(row[column])) { Text("") } else { row[column] }
+    if not keys.is_empty() and keys.has(unicode.name_key(row[column])) {
+      Text("")
+    } else {
+      row[column]
+    }
   })
 }

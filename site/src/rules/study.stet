@@ -124,6 +124,12 @@ pub fn Study.trait_names(self) -> List<Text> { @columns.map(column => column.nam
 
 // Whether the shares have a row for this answer, ignoring case. Its share may be zero.
 pub fn Study.has_row(self, trait_name: Str, answer: Str) -> Bool {
+  claim result == any column in @columns {
+    unicode.name_key(column.name) == unicode.name_key(trait_name) and any c in 0..column.listed {
+      unicode.name_key(column.targets[c].category) == unicode.name_key(answer)
+    }
+  }
+
   (name_key, answer_key) = (unicode.name_key(trait_name), unicode.name_key(answer))
   @columns.any(column => {
     unicode.name_key(column.name) == name_key

@@ -53,9 +53,42 @@ proof fn alike_rows_have_one_profile(study: Study, plan: Plan, coding: Coding, a
       if is_trait_of(coding, t, column, plan) { coding.profiles[a][t] == coding.profiles[b][t] }
     }
   } by {
-    spec category = coding.traits[t].categories[coding.profiles[a][t]]
-    prove category.members.has(column.targets[column.codes[a]].category)
+    alike_answers_have_one_code(
+      coding.traits[t],
+      column,
+      plan,
+      column.codes[a],
+      column.codes[b],
+      coding.profiles[a][t],
+      coding.profiles[b][t],
+    )
   }
+
+  prove every t in 0..coding.traits.size { coding.profiles[a][t] == coding.profiles[b][t] }
+}
+
+proof fn alike_answers_have_one_code(
+  scheme: Trait,
+  column: Column,
+  plan: Plan,
+  a: Size,
+  b: Size,
+  code_a: Int,
+  code_b: Int,
+) {
+  require a < column.targets.size, b < column.targets.size, is_merged(scheme, column, plan)
+
+  spec first = column.targets[a].category
+  spec second = column.targets[b].category
+
+  require is_placed(code_a, scheme, first), is_placed(code_b, scheme, second)
+  require plan.is_tidy(), count_as_one(column, plan, first, second)
+
+  claim code_a == code_b
+
+  prove (code_a == scheme.categories.size) == is_no_answer(column, plan, first)
+  prove (code_b == scheme.categories.size) == is_no_answer(column, plan, second)
+  prove if code_a < scheme.categories.size { scheme.categories[code_a].members.has(second) }
 }
 
 spec fn can_be_raked(coding: Coding, t: Int) -> Bool {
