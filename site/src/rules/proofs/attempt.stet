@@ -63,8 +63,6 @@ proof fn alike_rows_have_one_profile(study: Study, plan: Plan, coding: Coding, a
       coding.profiles[b][t],
     )
   }
-
-  prove every t in 0..coding.traits.size { coding.profiles[a][t] == coding.profiles[b][t] }
 }
 
 proof fn alike_answers_have_one_code(
@@ -85,10 +83,6 @@ proof fn alike_answers_have_one_code(
   require plan.is_tidy(), count_as_one(column, plan, first, second)
 
   claim code_a == code_b
-
-  prove (code_a == scheme.categories.size) == is_no_answer(column, plan, first)
-  prove (code_b == scheme.categories.size) == is_no_answer(column, plan, second)
-  prove if code_a < scheme.categories.size { scheme.categories[code_a].members.has(second) }
 }
 
 spec fn can_be_raked(coding: Coding, t: Int) -> Bool {
@@ -119,8 +113,4 @@ proof fn covered_traits_can_be_raked(study: Study, plan: Plan, coding: Coding) {
 proof fn covered_trait_can_be_raked(coding: Coding, t: Int, column: Column, plan: Plan) {
   require is_trait_of(coding, t, column, plan), is_covered(column, plan)
   claim can_be_raked(coding, t)
-
-  prove every category in coding.traits[t].categories {
-    any code in column.codes { category.members.has(column.targets[code].category) }
-  }
 }
