@@ -57,6 +57,13 @@ test "those with no age are moved by region alone" {
   expect ranked.size == 6 and ranked.any(it => it.name == "Town · No answer" and it.responses == 2)
 }
 
+test "with gaps, the other order settles on slightly different weights" {
+  age_first = Plan { order: ["Age", "Region"] }
+  run = Run(sample_of(ageless_responses("NA"), village_shares, age_first), none, 1000)
+  expect run.ending == :converged
+  expect weights_at(run, run.last_step(), decimals: 3) == "1.032 0.485 0.725 2.271 1.067 1.596"
+}
+
 test "under a cap, those with no age take up some of their region's weight" {
   run = Run(sample_of(ageless_responses("NA"), village_shares), 20, 1000)
   expect run.is_converged_at(8) and weights_at(run, 8, decimals: 3).ends_with(" 1.749")
