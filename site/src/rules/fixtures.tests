@@ -55,6 +55,10 @@ pub fn ageless_responses(code: Str) -> Text {
 
 pub const even_shares = "Region,Town,50\nRegion,Hills,50"
 
+pub fn town_and_hills(town: Int, hills: Int) -> Text {
+  "Region" + "\nTown".repeat(town) + "\nHills".repeat(hills)
+}
+
 pub fn sample_of(responses: Str, shares: Str, plan: Plan = Plan {}) -> Sample {
   Sample(Study(Survey.read(responses), population.read(shares)).code(plan))
 }

@@ -1,4 +1,5 @@
 // Reads numbers as people write them, with a decimal point or a decimal comma.
+import unicode
 
 pub table Mark | decimal: Str | grouping: Str {
   point        | "."          | ","
@@ -22,11 +23,22 @@ pub fn mark_of(cells: [Text]) -> Mark {
   if with_comma > with_point { :comma } else { :point }
 }
 
+// Reads 12500, 12,500 or 12 500, with no sign or decimals. One too large to hold is read as the
+// largest Size.
+pub fn read_count(typed: Str) -> Size? {
+  digits = try ungrouped(with_plain_spaces(unicode.trim(typed)), :point)
+  digits.bytes.parse_size_clamped(10)
+}
+
+// Spreadsheets group digits with spaces that don't break.
+fn with_plain_spaces(written: Str) -> Text {
+  written.replace("\u{a0}", " ").replace("\u{202f}", " ")
+}
+
 fn read_with(cell: Str, mark: Mark) -> F64? {
   if not cell.bytes.any(byte => byte.is_digit()) { return none }
 
-  // Spreadsheets group digits with spaces that don't break.
-  written = (cell.strip_suffix("%") else cell).replace("\u{a0}", " ").replace("\u{202f}", " ")
+  written = with_plain_spaces(cell.strip_suffix("%") else cell)
   (whole, fraction) = written.trim().cut_text(mark.decimal)
   digits = try ungrouped(whole, mark)
   number = try (if fraction is some(rest) { "{digits}.{rest}" } else { digits }).to_float()
