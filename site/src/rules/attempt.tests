@@ -2,6 +2,7 @@ import ./fieldwork { Fieldwork, kish, nowhere }
 import ./outcome
 import ./population
 import ./report
+import ./rounding { Refusal }
 import ./stoppage
 import ./survey { Survey }
 import ./trial { Trial }
@@ -55,4 +56,38 @@ fn expect_true_file(work: Fieldwork, study: Study, run: Run) {
   expect outcome.over_run(run, answers)[run.last_step()].value.is_near(work.estimate(by_row), 1e-9)
   expect tried.average(answers)?.is_near(work.estimate(by_row), 1e-9) == true
   expect tried.effective_size.is_near(kish(by_row), 1e-9)
+}
+
+// Small totals are where rounding loses a weight or a target, so every size gets its turn.
+test "for any survey and total, the file has the six-decimal file's weights in people" (
+  work: Fieldwork,
+  extra: u8,
+) {
+  study = Study(Survey.read(work.responses()), population.read(work.shares()))
+  :raked(run) = rake(study, work.plan()) else return
+  plain = work.read_back(report.weights_csv(study.survey, run))
+  for scale in [0, 1, 101, 100_003] {
+    people = plain.by_row.size + Int(extra) * scale
+    expected = fieldwork.in_people(plain.by_row, people)
+    if expected.has(0) {
+      expect rounding.read_total("{people}", run) fails Refusal.loses_weight(_)
+      continue
+    }
+
+    total = rounding.read_total(people.with_commas(), run)
+    file = work.read_back(report.weights_csv(study.survey, run, total: total))
+    expect file.by_row == expected.map(weight => weight * 1_000_000)
+    expect file.is_converged
+      == (plain.is_converged and work.turns().all(t => work.is_on_target(t, expected)))
+    expect (file.effective_size.to_float() else 0.0).is_near(kish(expected), 0.005001)
+
+    note = report.method_note(run, study.scaled, work.plan().marks, total: total)
+    (lightest, heaviest) = (expected.min() else 0, expected.max() else 0)
+    expect note.contains("Raking converged") == file.is_converged
+    expect note.contains("total of {people.with_commas()} and")
+    expect note.contains(
+      "add up to {expected.sum().with_commas()}, and run from {lightest.with_commas()} to {heaviest.with_commas()}."
+    )
+    expect note.contains("effective sample size is {file.effective_size},")
+  }
 }

@@ -227,6 +227,12 @@ pub fn Fieldwork.is_on_target(self, t: Int, by_row: [Int]) -> Bool {
   )
 }
 
+// The whole number of people for each six-decimal weight, by long division.
+pub fn in_people(by_row: [Int], total: Int) -> List<Int> {
+  all = by_row.size * 1_000_000
+  by_row.map(weight => weight * total / all + if weight * total % all * 2 >= all { 1 } else { 0 })
+}
+
 pub fn kish(by_row: [Int]) -> F64 {
   F64(by_row.sum()) * F64(by_row.sum()) / by_row.sum(weight => F64(weight) * F64(weight))
 }

@@ -273,7 +273,7 @@ pub fn Run.trait_at(self, step: Int) -> Size {
 
 pub fn Run.round_at(self, step: Int) -> Int { step.ceil_div(@sample.traits.size) }
 
-// Whether the weights that are exported meet every target at once.
+// Whether the last weights meet every target at once.
 pub spec fn Run.ends_on_target(self) -> Bool {
   meets_targets(@sample, @steps[@steps.size - 1].weights, @tolerance)
 }

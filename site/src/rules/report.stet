@@ -5,15 +5,18 @@ import ./notices
 import ./plan { Marked }
 import ./population { Scaled }
 import ./raking { Run }
+import ./rounding { Total, suits }
 import ./story
 import ./survey { Survey }
 import ./weights
 
 const usual_headings: List<Text> = ["weight", "effective_sample_size", "converged"]
 
-pub fn weights_csv(responses: Survey, run: Run) -> Text {
+pub fn weights_csv(responses: Survey, run: Run, total: Total? = none) -> Text {
+  proved require suits(run, total)
+
   var out = csv.Writer.for_people(',')
-  for row in weights_table(responses, run) { out.write_row(row) }
+  for row in weights_table(responses, run, total) { out.write_row(row) }
 
   // Excel needs this mark to read the file as UTF-8.
   "\u{feff}{out.take_text()}"
@@ -21,28 +24,46 @@ pub fn weights_csv(responses: Survey, run: Run) -> Text {
 
 // The effective sample size and the verdict go on every row, so that the file stays a plain table
 // and neither can be parted from the weights.
-fn weights_table(responses: Survey, run: Run) -> List<List<Text>> {
+fn weights_table(responses: Survey, run: Run, total: Total?) -> List<List<Text>> {
+  proved require suits(run, total)
   require responses.rows.size == run.sample.size()
   claim result.size == responses.rows.size + 1
   claim result[0].size == responses.columns.size + 3
     and result[0][..responses.columns.size] == responses.columns
 
   // Each response is in its own place, with its own cells and its group's last weight.
-  claim every at, row in responses.rows {
-    result[at + 1]
-      == row + [
-        weights.written(run.final_weights()[run.sample.group_of[at]]),
-        fit.effective_size(run.sample, run.final_weights()).to_fixed(2),
-        if run.ends_on_target() { "yes" } else { "no" },
-      ]
+  claim if total is none {
+    every at, row in responses.rows {
+      result[at + 1]
+        == row + [
+          weights.written(run.final_weights()[run.sample.group_of[at]]),
+          fit.effective_size(run.sample, run.final_weights()).to_fixed(2),
+          if run.ends_on_target() { "yes" } else { "no" },
+        ]
+    }
   }
 
-  effective_size = fit.effective_size(run.sample, run.final_weights()).to_fixed(2)
-  verdict: Text = if run.is_converged_at(run.last_step()) { "yes" } else { "no" }
+  // With a total, that weight is rounded, and the other two cells are about the rounded weights.
+  claim if total is not none {
+    rounded = rounding.final_weights(run, total)
+    every at, row in responses.rows {
+      result[at + 1]
+        == row + [
+          "{rounded[run.sample.group_of[at]]}",
+          fit.effective_size(run.sample, rounded).to_fixed(2),
+          if rounding.is_converged(run, total) { "yes" } else { "no" },
+        ]
+    }
+  }
+
+  final = rounding.final_weights(run, total)
+  effective_size = fit.effective_size(run.sample, final).to_fixed(2)
+  verdict: Text = if rounding.is_converged(run, total) { "yes" } else { "no" }
   added = usual_headings.map(name => unused_heading(responses, name))
   var rows: List<List<Text>> = [responses.columns + added]
-  for at, weight in weights.of_responses(run.sample, run.final_weights()) {
-    rows.push(responses.rows[at] + [weights.written(weight), effective_size, verdict])
+  for at, weight in weights.of_responses(run.sample, final) {
+    written = if total is none { weights.written(weight) } else { "{weight}" }
+    rows.push(responses.rows[at] + [written, effective_size, verdict])
   }
 
   rows
@@ -64,29 +85,34 @@ pub fn renamed_columns(responses: Survey) -> List<(Text, Text)> {
   usual_headings.map(name => (name, unused_heading(responses, name))).filter(it => it.0 != it.1)
 }
 
-pub fn file_name(run: Run) -> Text {
-  claim result == if run.ends_on_target() { "weights.csv" } else { "weights-not-converged.csv" }
+pub fn file_name(run: Run, total: Total? = none) -> Text {
+  proved require suits(run, total)
+  claim result
+    == if rounding.is_converged(run, total) { "weights.csv" } else { "weights-not-converged.csv" }
 
-  if run.is_converged_at(run.last_step()) { "weights.csv" } else { "weights-not-converged.csv" }
+  if rounding.is_converged(run, total) { "weights.csv" } else { "weights-not-converged.csv" }
 }
 
 // A paragraph for the methods section of a report.
-pub fn method_note(run: Run, scaled: [Scaled], marks: [Marked]) -> Text {
-  method_sentences(run, scaled, marks).join(" ")
+pub fn method_note(run: Run, scaled: [Scaled], marks: [Marked], total: Total? = none) -> Text {
+  proved require suits(run, total)
+
+  method_sentences(run, scaled, marks, total).join(" ")
 }
 
-fn method_sentences(run: Run, scaled: [Scaled], marks: [Marked]) -> List<Text> {
-  claim result.any(it => it.starts_with("Raking converged")) == run.ends_on_target()
+fn method_sentences(run: Run, scaled: [Scaled], marks: [Marked], total: Total?) -> List<Text> {
+  proved require suits(run, total)
+  claim result.any(it => it.starts_with("Raking converged")) == rounding.is_converged(run, total)
   claim result.any(it => it.starts_with("Raking did not converge")) == not run.ends_on_target()
 
-  setup_sentences(run, scaled)
+  setup_sentences(run, scaled, total)
     + mark_sentences(marks)
     + unanswered_sentences(run)
-    + [verdict_sentence(run)]
-    + cost_sentences(run)
+    + [verdict_sentence(run, total)]
+    + cost_sentences(run, total)
 }
 
-fn setup_sentences(run: Run, scaled: [Scaled]) -> List<Text> {
+fn setup_sentences(run: Run, scaled: [Scaled], total: Total?) -> List<Text> {
   claim every sentence in result { not sentence.starts_with("Raking") }
 
   size = run.sample.size()
@@ -98,7 +124,9 @@ fn setup_sentences(run: Run, scaled: [Scaled]) -> List<Text> {
   merged = story.merged_categories(run)
   if not merged.is_empty() { sentences.push("We merged {merged.join("; ")}.") }
   if run.cap is some(cap) {
-    sentences.push("Weights were capped at {plan.cap_text(cap)} the average.")
+    // Rounding can take a weight over the cap.
+    proviso = if total is none { "" } else { ", before rounding" }
+    sentences.push("Weights were capped at {plan.cap_text(cap)} the average{proviso}.")
   }
 
   sentences
@@ -131,29 +159,39 @@ fn unanswered_sentences(run: Run) -> List<Text> {
   sentences
 }
 
-fn cost_sentences(run: Run) -> List<Text> {
+fn cost_sentences(run: Run, total: Total?) -> List<Text> {
+  proved require suits(run, total)
   claim every sentence in result { not sentence.starts_with("Raking") }
 
   size = run.sample.size()
-  final = run.final_weights()
+  final = rounding.final_weights(run, total)
   lightest = final.min() else panic("a sample has a group")
   heaviest = final.max() else panic("a sample has a group")
+  range = if total is some(people) {
+    sum = weights.total(run.sample, final)
+    "Weights were scaled to a population total of {people.with_commas()} and rounded to whole numbers. They add up to {sum.with_commas()}, and run from {lightest.with_commas()} to {heaviest.with_commas()}."
+  } else {
+    "Weights average 1, and run from {weights.written(lightest)} to {weights.written(heaviest)}."
+  }
+
   effective_size = fit.effective_size(run.sample, final)
   [
-    "Weights average 1, and run from {weights.written(lightest)} to {weights.written(heaviest)}.",
+    range,
     "Kish's effective sample size is {effective_size.to_fixed(2)}, a design effect of {(F64(size) / effective_size).to_fixed(2)}.",
   ]
 }
 
-fn verdict_sentence(run: Run) -> Text {
-  claim result.starts_with(
-    if run.ends_on_target() { "Raking converged" } else { "Raking did not converge" }
-  )
+fn verdict_sentence(run: Run, total: Total?) -> Text {
+  proved require suits(run, total)
+  claim result.starts_with("Raking converged") == rounding.is_converged(run, total)
+  claim result.starts_with("Raking did not converge") == not run.ends_on_target()
 
   steps = run.last_step().with_noun("step", "steps")
   tolerance = story.tolerance_text(run.tolerance)
-  if run.is_converged_at(run.last_step()) {
+  if rounding.is_converged(run, total) {
     "Raking converged after {steps}, with every share within {tolerance} of its target."
+  } else if run.is_converged_at(run.last_step()) {
+    "Raking met every target after {steps}, but rounding left at least one share more than {tolerance} from its target, so these weights are marked as not converged."
   } else {
     "Raking did not converge: after {steps}, at least one share was more than {tolerance} from its target."
   }

@@ -1,4 +1,6 @@
-import ./fixtures { sample_of, village, village_responses, village_shares }
+import ./fixtures {
+  even_shares, sample_of, town_and_hills, village, village_responses, village_shares,
+}
 import ./plan { Plan }
 
 fn exported(responses: Str, shares: Str, cap: plan.Cap? = none) -> List<Text> {
@@ -53,6 +55,72 @@ test "the note lists the marks by column" {
   expect method_note(Run(village(), none, 1000), [], chosen.marks).contains(
     "In the column Minutes, we treated “0”, “60” as no answer. In the column Water, we treated “no” as no answer."
   )
+}
+
+// The file's name, its different rows, and the note.
+data Handed { name: Text, rows: List<Text>, note: Text }
+
+fn with_total(responses: Str, shares: Str, typed: Str, cap: plan.Cap? = none) -> Handed {
+  run = Run(sample_of(responses, shares), cap, 1000)
+  total = rounding.read_total(typed, run)
+  lines = weights_csv(Survey.read(responses), run, total: total).lines()
+  Handed {
+    name: file_name(run, total: total),
+    rows: Set.of(lines[1..].map(line => Text(line))).keys(),
+    note: method_note(run, [], [], total: total),
+  }
+}
+
+test "with a total, the file has plain digits, and the note has the total, the sum and the range" {
+  expect with_total(town_and_hills(3, 1), even_shares, "10,000") == Handed {
+    name: "weights.csv",
+    rows: ["Town,1667,3.00,yes", "Hills,5000,3.00,yes"],
+    note: [
+      "We raked 4 responses to population shares for Region.",
+      "Raking converged after 1 step, with every share within 0.1 points of its target.",
+      "Weights were scaled to a population total of 10,000 and rounded to whole numbers.",
+      "They add up to 10,001, and run from 1,667 to 5,000.",
+      "Kish's effective sample size is 3.00, a design effect of 1.33.",
+    ].join(" "),
+  }
+
+  expect with_total(town_and_hills(4, 1), even_shares, "5,012").note.contains("add up to 5,014,")
+  expect with_total(town_and_hills(4, 1), even_shares, "10,000,000,000").rows
+    == ["Town,1250000000,3.20,yes", "Hills,5000000000,3.20,yes"]
+}
+
+test "those who gave no answer are rounded like the rest" {
+  handed = with_total(fixtures.ageless_responses("NA"), village_shares, "60,000")
+  expect handed.rows == [
+    "Town,Young,5191,9.64,yes", "Town,Old,2432,9.64,yes",
+    "Town,,3581,9.64,yes", "Town,NA,3581,9.64,yes",
+    "Hills,Young,11408,9.64,yes", "Hills,Old,5345,9.64,yes", "Hills,,7871,9.64,yes",
+  ]
+  expect handed.note.contains("They add up to 60,000,")
+}
+
+test "the effective sample size and the design effect are those of the rounded weights" {
+  handed = with_total(town_and_hills(3, 1), even_shares, "14", cap: 15)
+  expect handed.name == "weights-not-converged.csv"
+  expect handed.rows == ["Town,3,3.77,no", "Hills,5,3.77,no"]
+  expect handed.note.contains("×1.5 the average, before rounding. Raking did not converge")
+  expect handed.note.ends_with("is 3.77, a design effect of 1.06.")
+  expect with_total(town_and_hills(3, 1), even_shares, "", cap: 15).note
+    .ends_with("is 3.69, a design effect of 1.08.")
+}
+
+// The town gets three fifths of the weight.
+test "weights that rounding takes off target aren't called converged" {
+  handed = with_total(town_and_hills(3, 1), even_shares, "4")
+  expect handed.name == "weights-not-converged.csv"
+  expect handed.rows == ["Town,1,3.57,no", "Hills,2,3.57,no"]
+  expect handed.note.contains("but rounding left at least one share more than 0.1 points from")
+  expect not handed.note.contains("Raking converged")
+}
+
+test "a run that didn't converge stays marked so, even if rounding puts it on target" {
+  expect with_total(town_and_hills(3, 1), even_shares, "6", cap: 19).rows
+    == ["Town,1,3.00,no", "Hills,3,3.00,no"]
 }
 
 type Level = Int where 0 <= it <= 2

@@ -2,7 +2,7 @@
 import unicode
 import ./numbers
 import ./raking { Run }
-import ./weights { Weight }
+import ./weights { Weight, meets_targets }
 
 const largest_total = 10_000_000_000
 
@@ -13,7 +13,7 @@ pub type Refusal = not_whole | too_large | too_few(responses: Int) | loses_weigh
 
 // Returns none if nothing is typed.
 pub fn read_total(typed: Str, run: Run) -> Total? fails Refusal {
-  claim if succeeds and result is some(total) { suits(run, total) }
+  claim if succeeds { suits(run, result) }
 
   if unicode.trim(typed).is_empty() { return none }
   number = numbers.read_count(typed) else fail Refusal.not_whole
@@ -38,8 +38,11 @@ fn accept(number: Int, run: Run) -> Total fails Refusal {
   Total(number)
 }
 
-pub spec fn suits(run: Run, total: Int) -> Bool {
-  1 <= run.sample.size() <= total <= 10_000_000_000 and keeps_everyone(run, total)
+// Having no total suits any run.
+pub spec fn suits(run: Run, total: Int?) -> Bool {
+  if total is some(people) {
+    1 <= run.sample.size() <= people <= 10_000_000_000 and keeps_everyone(run, people)
+  }
 }
 
 // Every response stands for at least half a person, which rounds to a positive weight.
@@ -59,7 +62,7 @@ pub fn Refusal.reason(self) -> Text {
 
 // The weight of each group as it's exported: in people if there's a total, and else in millionths.
 pub fn final_weights(run: Run, total: Total?) -> List<Weight> {
-  proved require if total is some(people) { suits(run, people) }
+  proved require suits(run, total)
   claim result.size == run.sample.groups.size
   claim if total is none { result == run.final_weights() }
   claim if total is some(people) {
@@ -70,6 +73,18 @@ pub fn final_weights(run: Run, total: Total?) -> List<Weight> {
 
   people = total else return run.final_weights()
   run.final_weights().map(weight => in_people(weight, people, run.sample.size()))
+}
+
+// Rounding can take a share out of tolerance, so the weights that are exported are judged again.
+pub fn is_converged(run: Run, total: Total?) -> Bool {
+  proved require suits(run, total)
+  claim result
+    == (run.ends_on_target()
+      and meets_targets(run.sample, final_weights(run, total), run.tolerance))
+  claim if total is none { result == run.ends_on_target() }
+
+  run.is_converged_at(run.last_step())
+    and weights.are_on_target(run.sample, final_weights(run, total), run.tolerance)
 }
 
 // The exact figure is from half a person below `whole` up to, but short of, half a person above it.

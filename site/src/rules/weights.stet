@@ -1,5 +1,6 @@
 // Weights, and whether they meet their targets. A weight is a whole number of millionths, so the
-// weights that are judged here are exactly the ones that are exported.
+// weights that are judged here are exactly the ones that are exported. Shares don't depend on the
+// unit, so weights that have been rounded to people are judged here too.
 import ./plan { Tolerance }
 import ./population { Share, everyone }
 import ./sample { Group, Sample }
