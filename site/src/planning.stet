@@ -20,9 +20,9 @@ pub live trials: List<Trial> = match workspace.run {
 }
 
 // The caller has checked that the texts can be read.
-pub fn start_over(texts: Source) { load(texts, Plan {}, []) }
+pub fn start_over(texts: Source) { load(texts, Plan {}, "", []) }
 
-// Keeps what it can of the plan. The caller has checked that the texts can be read.
+// Keeps the total, and what it can of the plan. The caller has checked that the texts can be read.
 pub fn mend(texts: Source) {
   if texts.responses == workspace.source.responses and texts.shares == workspace.source.shares {
     return
@@ -31,12 +31,12 @@ pub fn mend(texts: Source) {
   edited = workspace.read(texts) catch _ { panic("the texts can be read") }
   before = copy workspace.plan
   changes = editing.merge_changes(before, edited) + editing.mark_changes(before, edited)
-  load(texts, editing.kept_plan(before, edited), changes)
+  load(texts, editing.kept_plan(before, edited), copy workspace.typed_total, changes)
 }
 
-fn load(texts: Source, chosen: Plan, changes: List<Text>) {
+fn load(texts: Source, chosen: Plan, total: Text, changes: List<Text>) {
   (@earlier, @edit_notices) = ([], changes)
-  workspace.load(texts, chosen)
+  workspace.load(texts, chosen, total)
   playback.go_to(0)
 }
 

@@ -24,16 +24,22 @@ live saved_source = storage.slot(
 )
 
 live saved_plan = storage.slot("plan", Plan {}, area: :session, shows_notice: false)
+live saved_total = storage.slot("total", Text(""), area: :session, shows_notice: false)
 
-// A saved plan belongs to the saved data, so the plan for any other data stays out of storage.
+// The saved plan and total belong to the saved data, so those for any other data stay out of
+// storage.
 live is_source_saved = not @saved_source.has_failed and not @saved_source.is_unreadable
 var unsaved_plan = Plan {}
+var unsaved_total = ""
 
 pub live source = @saved_source.value
-pub live is_unsaved = @saved_source.has_failed or @saved_plan.has_failed
+pub live is_unsaved = @saved_source.has_failed or @saved_plan.has_failed or @saved_total.has_failed
 pub live plan = if @is_source_saved { @saved_plan.value } else { @unsaved_plan }
 pub live marks = @plan.marks
 var outcome_label = ""
+
+// The population total is kept as it was typed, since other data or another plan may refuse it.
+pub live typed_total = if @is_source_saved { @saved_total.value } else { @unsaved_total }
 
 pub live study = read(@source) catch _ { panic("only data that can be read is kept") }
 
@@ -61,13 +67,18 @@ pub live estimates: List<Estimate> = if @run is some(run) and @headline is not n
   []
 }
 
-pub fn load(texts: Source, chosen: Plan) {
+pub fn load(texts: Source, chosen: Plan, total: Text) {
   @saved_source.set(texts)
   use_plan(chosen)
+  type_total(total)
 }
 
 pub fn use_plan(next: Plan) {
   if @is_source_saved { @saved_plan.set(next) } else { @unsaved_plan = next }
+}
+
+pub fn type_total(typed: Text) {
+  if @is_source_saved { @saved_total.set(typed) } else { @unsaved_total = typed }
 }
 
 pub fn choose_outcome(label: Str) { @outcome_label = label }

@@ -15,8 +15,8 @@ const sample_shares = "Region,Town,45\nRegion,Hills,55\nAge,Under 60,80\nAge,60+
 
 // What the dialog was opened for decides what becomes of the plan, whatever is then put in it.
 pub table Purpose | promise: Str {
-  editing         | "Editing keeps your cap, tolerance, order, merges and marks, as far as they fit the data."
-  pasting         | "New data starts afresh, and clears your cap, tolerance, order, merges and marks."
+  editing         | "Editing keeps your cap, tolerance, order, merges and marks, as far as they fit the data, and your population total."
+  pasting         | "New data starts afresh, and clears your cap, tolerance, order, merges, marks and population total."
 }
 
 pub view DataDialog(purpose: Purpose, on.close) {

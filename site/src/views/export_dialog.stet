@@ -6,21 +6,37 @@ import widgets/toasts
 import ../rules/fit
 import ../rules/raking { Run }
 import ../rules/report
+import ../rules/rounding { Total }
 import ../rules/story
+import ../rules/weights
 import ../workspace
 
+type Entry = accepted(Total?) | refused(reason: Text)
+
+fn entry_of(typed: Str, run: Run) -> Entry {
+  :accepted(rounding.read_total(typed, run) catch refusal { return :refused(refusal.reason()) })
+}
+
 pub view ExportDialog(run: Run, on.close) {
-  live effective_size = fit.effective_size(run.sample, run.final_weights())
-  live note = report.method_note(run, workspace.study.scaled, workspace.marks)
+  live entry = entry_of(workspace.typed_total, run)
+  live is_refused = @entry is :refused(_)
+  live note: Text? = match @entry {
+    :accepted(total) =>
+      report.method_note(run, workspace.study.scaled, workspace.marks, total: total)
+    :refused(_) => none
+  }
 
   fn download() {
-    Files.download(File([report.weights_csv(workspace.study.survey, run)], report.file_name(run)))
+    :accepted(total) = @entry else return
+    contents = report.weights_csv(workspace.study.survey, run, total: total)
+    Files.download(File([contents], report.file_name(run, total: total)))
   }
 
   action copy_note() {
     skip if running
 
-    if await Clipboard.write(@note) {
+    words = @note else return
+    if await Clipboard.write(words) {
       toasts.show("The note is copied.", kind: :success)
     } else {
       toasts.show(
@@ -33,32 +49,73 @@ pub view ExportDialog(run: Run, on.close) {
   <dialog.Dialog class="export" aria-label="Export the weights" on.close={on.close()}>
     <div class="stack">
       <h2>"Export the weights"</h2>
-      if not run.is_converged_at(run.last_step()) {
-        <p class="alert danger">
-          "These weights did not converge, so they miss at least one target. The file says so too."
-        </p>
+      <label>
+        "Population total"
+        <input
+          aria-label="Population total"
+          aria-describedby="total-hint total-refusal"
+          aria-invalid={@is_refused}
+          inputmode="numeric"
+          autocomplete="off"
+          value={workspace.typed_total}
+          on.input={workspace.type_total(value)}
+        />
+        <small id="total-hint">
+          "Optional. With a total, each weight is a whole number of people or households."
+        </small>
+      </label>
+      match @entry {
+        :refused(reason) => <p id="total-refusal" class="danger" role="alert">{reason}</p>
+        :accepted(total) => <Summary run={run} total={total} note={@note else ""}/>
       }
-      <dl class="stats">
-        <div><dt>"Responses"</dt><dd>{run.sample.size().with_commas()}</dd></div>
-        <div><dt>"Effective sample size"</dt><dd>{story.count_text(@effective_size)}</dd></div>
-      </dl>
-      <p>
-        "The file has your rows in their own order, each with its weight from the last step, the effective sample size, and whether raking converged."
-      </p>
-      for (usual, heading) in report.renamed_columns(workspace.study.survey) key usual {
-        <p class="alert warning renamed">
-          "Your data already has a column called “{usual}”. It's left as it was, and the new one is “{heading}”."
-        </p>
-      }
-      <h3>"A note for your report"</h3>
-      <blockquote>{@note}</blockquote>
       <div class="row">
-        <button on.click={copy_note()}><Icon name={icons.clipboard}/> "Copy the note"</button>
+        <button disabled={@is_refused} on.click={copy_note()}>
+          <Icon name={icons.clipboard}/> "Copy the note"
+        </button>
         <button class="ghost end" on.click={on.close()}>"Close"</button>
-        <button class="primary" autofocus on.click={download()}>
+        <button class="primary" autofocus disabled={@is_refused} on.click={download()}>
           <Icon name={icons.download}/> "Download CSV"
         </button>
       </div>
     </div>
   </dialog.Dialog>
+}
+
+view Summary(run: Run, total: Total?, note: Str) {
+  live final = rounding.final_weights(run, total)
+  live effective_size = fit.effective_size(run.sample, @final)
+
+  if not run.is_converged_at(run.last_step()) {
+    // Rounding may happen to put them on target.
+    miss = if total is none { "they miss" } else { "before rounding they missed" }
+    <p class="alert danger">
+      "These weights did not converge, so {miss} at least one target. The file says so too."
+    </p>
+  } else if not rounding.is_converged(run, total) {
+    <p class="alert danger">
+      "Once they're rounded, these weights miss at least one target, so the file is marked as not converged."
+    </p>
+  }
+  <dl class="stats">
+    <div><dt>"Responses"</dt><dd>{run.sample.size().with_commas()}</dd></div>
+    <div><dt>"Effective sample size"</dt><dd>{story.count_text(@effective_size)}</dd></div>
+  </dl>
+  if total is some(people) {
+    <dl class="stats totals">
+      <div><dt>"Your total"</dt><dd>{people.with_commas()}</dd></div>
+      <div>
+        <dt>"Weights add up to"</dt><dd>{weights.total(run.sample, @final).with_commas()}</dd>
+      </div>
+    </dl>
+  }
+  <p>
+    "The file has your rows in their own order, each with its weight from the last step, the effective sample size, and whether raking converged."
+  </p>
+  for (usual, heading) in report.renamed_columns(workspace.study.survey) key usual {
+    <p class="alert warning renamed">
+      "Your data already has a column called “{usual}”. It's left as it was, and the new one is “{heading}”."
+    </p>
+  }
+  <h3>"A note for your report"</h3>
+  <blockquote>{note}</blockquote>
 }
