@@ -1,5 +1,6 @@
 // Lays out a mosaic. Each column is a category of one trait, split by the categories of another, so
 // a tile's area is its share of all the weight. Places and lengths are in percent of the mosaic.
+import unicode/wrapping
 import ./fit
 import ./sample { Sample }
 import ./weights { Weight }
@@ -10,6 +11,12 @@ pub fn Span.middle(self) -> F64 { @start + @length / 2.0 }
 
 // `target_end` is where the column would end if the trait were on target, among those who answered.
 pub data Column { name: Text, span: Span, target_end: F64 }
+
+// A row's name is in `lines`. It has a `first_tile` if anyone in the first column is in it.
+pub data Row { lines: List<Text>, first_tile: Span? }
+
+// A row's name goes on to a new line between words, past this many letters.
+const line_letters = 14.0
 
 // A tile `is_unanswered` if its responses gave no answer to one of the two traits.
 pub data Tile {
@@ -24,9 +31,9 @@ pub data Tile {
 
 pub fn Tile.share(self) -> F64 { @across.length * @down.length / 100.0 }
 
-pub data Tiling { columns: List<Column>, tiles: List<Tile> }
+pub data Tiling { columns: List<Column>, rows: List<Row>, tiles: List<Tile> }
 
-// If `across` and `down` are the same trait, each column is a single tile.
+// If `across` and `down` are the same trait, each column is a single tile, and there are no rows.
 pub fn lay_out(sample: Sample, by_group: [Weight], across: Size, down: Size) -> Tiling {
   parts = weights.tally(sample, by_group, across)
   columns = lay_out_columns(sample, across, parts)
@@ -54,7 +61,20 @@ pub fn lay_out(sample: Sample, by_group: [Weight], across: Size, down: Size) -> 
     filled[column] += height
   }
 
-  Tiling { columns, tiles }
+  rows = if across == down { [] } else { lay_out_rows(sample, down, tiles) }
+  Tiling { columns, rows, tiles }
+}
+
+fn lay_out_rows(sample: Sample, down: Size, tiles: [Tile]) -> List<Row> {
+  in_first = Map.of(tiles.filter(tile => tile.column == 0), tile => (tile.row, tile.down))
+  Set.of(tiles.map(tile => tile.row)).keys().sorted().map(row => Row {
+    lines: wrapping.at_spaces(
+      sample.traits[down].name_at(row),
+      line_letters,
+      word => F64(word.char_count()),
+    ),
+    first_tile: in_first.get(row),
+  })
 }
 
 // Any who gave no answer come last.
@@ -81,11 +101,24 @@ fn lay_out_columns(sample: Sample, across: Size, parts: [Int]) -> List<Column> {
 // Shares the mosaic's width among its columns' names. Each gets at least `least`, if there's room
 // for that, and the names of the wider columns give up the difference.
 pub fn name_spans(lengths: [F64], least: F64) -> List<Span> {
-  assured = min(least, 100.0 / F64(lengths.size))
-  spare = 100.0 - assured * F64(lengths.size)
-  wanted = lengths.sum(length => max(length - assured, 0.0))
+  share_out(lengths.map(length => (length, min(least, 100.0 / F64(lengths.size)))))
+}
+
+// The same for the height, which has room for `room` lines, and the rows' names.
+pub fn row_spans(rows: [Row], room: Int) -> List<Span> {
+  require room >= rows.sum(row => row.lines.size)
+
+  share_out(
+    rows.map(row => (row.first_tile?.length else 0.0, 100.0 * F64(row.lines.size) / F64(room)))
+  )
+}
+
+// Each name has the length of what it names, and the length that it's assured of.
+fn share_out(names: [(F64, F64)]) -> List<Span> {
+  spare = 100.0 - names.sum(((_, assured)) => assured)
+  wanted = names.sum(((own, assured)) => max(own - assured, 0.0))
   var spans = List<Span>(), start = 0.0
-  for own in lengths {
+  for (own, assured) in names {
     length = if own > assured { assured + (own - assured) / wanted * spare } else { assured }
     spans.push(Span { start, length })
     start += length

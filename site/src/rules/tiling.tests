@@ -45,3 +45,16 @@ test "names fill the width, and each has its least room or an equal part" (
   expect spans.sum(span => span.length).is_near(100.0, 1e-6)
   expect spans.all(span => span.length >= min(6.0, 100.0 / F64(parts.size)) - 1e-9)
 }
+
+test "every row is listed, even one that the first column lacks, and is wrapped between words" {
+  sample = fixtures.sample_of(
+    "Sex,Area\nWomen,Hills\nMen,Remote Kaberamaido villages\nWomen,Kyankwanzi-Kiboga\nMen,",
+    "Sex,Women,50\nSex,Men,50\nArea,Hills,30\nArea,Remote Kaberamaido villages,30\nArea,Kyankwanzi-Kiboga,40",
+  )
+  rows = lay_out(sample, [1; 4], 0, 1).rows
+  expect rows.map(row => row.lines.join("/"))
+    == ["Hills", "Remote/Kaberamaido/villages", "Kyankwanzi-Kiboga", "No answer"]
+  expect rows.map(row => row.first_tile?.start) == [0.0, none, 50.0, none]
+  expect row_spans(rows, 10).map(span => span.length) == [30.0, 30.0, 30.0, 10.0]
+  expect lay_out(sample, [1; 4], 1, 1).rows.is_empty()
+}

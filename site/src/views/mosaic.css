@@ -31,14 +31,14 @@ header {
 .frame::-webkit-scrollbar-thumb { border-radius: 0.3rem; background: var(--muted-foreground); }
 
 .picture {
-  --field: minmax(calc(var(--columns) * 0.85rem), 1fr);
+  --field: minmax(max(11rem, var(--columns) * 0.85rem), 1fr);
 
   display: grid;
   flex: 1;
-  grid-template: auto minmax(22rem, 1fr) / 0 var(--field);
+  grid-template: auto minmax(max(22rem, var(--lines) * 0.95rem), 1fr) / 0 var(--field);
 }
 
-.picture.has-rows { margin-right: 0.625rem; grid-template-columns: 3.75rem var(--field); }
+.picture.has-rows { margin-right: 0.625rem; grid-template-columns: max-content var(--field); }
 .picture.still { --glide: 0s; }
 
 .column-names, .row-names, .field { position: relative; }
@@ -64,24 +64,29 @@ header {
 .leaders { display: block; width: 100%; height: 0.7rem; margin-top: 2px; }
 .upright .leaders { height: 2rem; }
 
-.leaders path {
+.row-leaders { position: absolute; top: 0; right: 0; width: 1.25rem; height: 100%; }
+
+.leaders path, .row-leaders path {
   fill: none;
   stroke: var(--muted-foreground);
   stroke-width: 1px;
   transition: d var(--glide);
 }
 
+/* The names all start in one cell, which is as wide as the longest. */
+.row-names { display: grid; grid-template: minmax(0, 1fr) / auto; padding-right: 1.4rem; }
+
 .row-names span {
-  position: absolute;
+  position: relative;
   display: grid;
-  overflow: hidden;
-  transition: all var(--glide);
-  inset-inline: 0 0.4rem;
-  align-content: safe center;
+  grid-area: 1 / 1;
+  align-content: center;
   text-align: end;
-  grid-template-columns: minmax(0, 1fr);
-  overflow-wrap: anywhere;
+  white-space: pre;
+  transition: top var(--glide), height var(--glide);
 }
+
+.row-names .muted { font-weight: 400; }
 
 .tile {
   --tone: var(--less);
@@ -186,7 +191,7 @@ path.dot-faint { stroke-opacity: 0.2; }
 
 @media (max-width: 700px) {
   .mosaic { --dot-scale: 120px; }
-  .column-names { font-size: 0.68rem; }
+  .column-names, .row-names { font-size: 0.68rem; }
   .slots span { flex: none; white-space: nowrap; writing-mode: vertical-rl; rotate: 180deg; }
   .picture, .picture.has-rows { margin-right: 1.25rem; }
 }

@@ -3,7 +3,7 @@ import ../playback
 import ../rules/raking { Run }
 import ../rules/story
 import ../rules/study { Trait }
-import ../rules/tiling { Column, Tile, Tiling }
+import ../rules/tiling { Column, Row, Tile, Tiling }
 import ../rules/weights
 import ../workspace
 
@@ -15,6 +15,9 @@ const max_gliding = 500
 
 // The names of more columns than this are turned on end, as they always are on a phone.
 const max_level_names = 5
+
+// The mosaic is always tall enough for this many lines of rows' names, and grows if there are more.
+const least_lines = 23
 
 pub view Mosaic(run: Run) {
   var across_name = ""
@@ -47,6 +50,7 @@ pub view Mosaic(run: Run) {
     <Legend
       has_dots={run.sample.size() <= max_dots}
       has_unanswered={@tiles.tiles.any(tile => tile.is_unanswered)}
+      has_absent_rows={@tiles.rows.any(row => row.first_tile is none)}
     />
   </section>
 }
@@ -62,20 +66,20 @@ view Picture(run: Run, laid_out: Tiling, rows: Trait, has_rows: Bool) {
 
   // Tab stops at just one tile, and the arrows go on from there.
   live current = min(@last_focused, laid_out.tiles.size - 1)
+  live lines = max(least_lines, laid_out.rows.sum(row => row.lines.size))
 
   fn move_focus(by: Int) {
     Window.focus("tile-{(@current + by).clamp(0, laid_out.tiles.size - 1)}")
   }
 
-  <div class="picture" class.has-rows={has_rows} class.still={laid_out.tiles.size > max_gliding}>
+  <div
+    class="picture"
+    class.has-rows={has_rows}
+    class.still={laid_out.tiles.size > max_gliding}
+    style.--lines={@lines}
+  >
     <ColumnNames columns={laid_out.columns}/>
-    <div class="row-names" aria-hidden="true">
-      for tile in laid_out.tiles if has_rows and tile.column == 0 key tile.row {
-        <span style.top="{tile.down.start}%" style.height="{tile.down.length}%">
-          {rows.name_at(tile.row)}
-        </span>
-      }
-    </div>
+    if has_rows { <RowNames rows={laid_out.rows} room={@lines}/> }
     <div
       class="field"
       role="group"
@@ -107,7 +111,7 @@ view Picture(run: Run, laid_out: Tiling, rows: Trait, has_rows: Bool) {
 view ColumnNames(columns: [Column]) {
   live is_upright = columns.size > max_level_names
   live spans =
-    tiling.name_spans(columns.map(it => it.span.length), if @is_upright { 6.0 } else { 14.0 })
+    tiling.name_spans(columns.map(it => it.span.length), if @is_upright { 7.0 } else { 14.0 })
   live lines = List.filled_by(columns.size, c => {
     "M{@spans[c].middle().to_fixed(2)} 0v1L{columns[c].span.middle().to_fixed(2)} 8v2"
   })
@@ -119,6 +123,30 @@ view ColumnNames(columns: [Column]) {
       }
     </div>
     <svg class="leaders" viewBox="0 0 100 10" preserveAspectRatio="none">
+      <path d={@lines.join("")}/>
+    </svg>
+  </div>
+}
+
+// Every row is named in full, with a line from its name to its tile in the first column, if any.
+view RowNames(rows: [Row], room: Int) {
+  live spans = tiling.row_spans(rows, room)
+  live lines = List.filled_by(rows.size, r => match rows[r].first_tile {
+    some(tile) => "M0 {@spans[r].middle().to_fixed(3)}h1L8 {tile.middle().to_fixed(3)}h2"
+    none => ""
+  })
+
+  <div class="row-names" aria-hidden="true">
+    for r, row in rows key r {
+      <span
+        class.muted={row.first_tile is none}
+        style.top="{@spans[r].start}%"
+        style.height="{@spans[r].length}%"
+      >
+        {row.lines.join("\n")}
+      </span>
+    }
+    <svg class="row-leaders" viewBox="0 0 10 100" preserveAspectRatio="none">
       <path d={@lines.join("")}/>
     </svg>
   </div>
@@ -175,11 +203,12 @@ view Dots(run: Run, responses: [Size]) {
   </svg>
 }
 
-view Legend(has_dots: Bool, has_unanswered: Bool) {
+view Legend(has_dots: Bool, has_unanswered: Bool, has_absent_rows: Bool) {
   <ul class="legend hint">
     <li>"Counts less" <span class="ramp"></span> "more"</li>
     <li><span class="dashes"></span> "Where columns should end"</li>
     if has_unanswered { <li><span class="swatch no-answer"></span> "No answer"</li> }
+    if has_absent_rows { <li>"A row with no line has nobody in the first column"</li> }
     if has_dots {
       <li>"Each dot is a response, sized by weight"</li>
       if workspace.headline is some(chosen) and chosen.is_share() {

@@ -123,3 +123,56 @@ test "a line runs from each name to the middle of its column" {
   tab = pages.open_on("Region\nHills" + "\nTown".repeat(9), "Region,Town,50\nRegion,Hills,50")
   expect tab.attribute(css(".leaders path"), "d") == "M43.00 0v1L45.00 8v2M93.00 0v1L95.00 8v2"
 }
+
+// Every name is whole, inside the frame, tall enough for its lines, and below the one before.
+fn expect_readable_rows(tab: BrowserTab, lines: [Int]) {
+  for width in [360, 1280, 1600] {
+    tab.resize(width, 800)
+    wait(1s)
+    expect not tab.overflows_horizontally(css("html, .frame, .row-names span"))
+    frame = tab.bounding_box(css(".frame"))
+    var above = frame.y
+    for r, box in tab.bounding_boxes(css(".row-names span")) {
+      expect box.x >= frame.x and box.y >= above - 0.1 and box.height >= 14.0 * F64(lines[r])
+      above = box.y + box.height
+    }
+
+    expect above <= frame.y + frame.height
+  }
+}
+
+// Five districts have nobody aged 18–24.
+test "each of 14 rows has its whole name, clear of the others, on any screen" {
+  set_time_limit(2m)
+  tab = pages.open_districts()
+  expect not tab.has_text(css(".mosaic .legend"), "nobody in the first column")
+  tab.type("Columns", "Age")
+  tab.type("Rows", "District")
+  if each(false, true) { tab.click("Skip to the end") }
+  expect tab.texts(css(".row-names span")) == pages.districts
+  expect tab.texts(css(".row-names .muted"))
+    == ["Kabarole", "Kaberamaido", "Kamwenge", "Kapchorwa", "Kayunga"]
+  expect tab.has_text(css(".mosaic .legend"), "nobody in the first column")
+  expect_readable_rows(tab, [1; 14])
+}
+
+test "the mosaic grows to fit its rows' names" {
+  set_time_limit(2m)
+  names = List.filled_by(20, n => "Kaberamaido subcounty {n}")
+  tab = pages.open_on(
+    "Sex,Area" + names.map(name => "\nWomen,{name}").join("") + "\nWomen,{names[0]}".repeat(80),
+    "Sex,Women,100" + names.map(name => "\nArea,{name},5").join(""),
+  )
+  expect tab.texts(css(".row-names span")) == names
+  expect_readable_rows(tab, [2; 20])
+}
+
+// The middle row has one line of the 23, and the other two share the rest.
+test "a line runs from each row's name to the middle of its tile in the first column" {
+  tab = pages.open_on(
+    "Sex,Age\nWomen,Young\nMen,Mid\nWomen,Old",
+    "Sex,Women,50\nSex,Men,50\nAge,Young,30\nAge,Mid,30\nAge,Old,40",
+  )
+  expect tab.attribute(css(".row-leaders path"), "d")
+    == "M0 23.913h1L8 25.000h2M0 76.087h1L8 75.000h2"
+}
