@@ -109,15 +109,28 @@ header {
   background-image: repeating-linear-gradient(135deg, var(--stripe) 0 1px, transparent 1px 6px);
 }
 
-.weight {
+/* This is as wide as the room that a tile has left over after its weight. With none, the weight
+   isn't shown. Digits are 1ch wide, and the narrow point makes up for the wider sign. */
+.spare {
   position: absolute;
   top: 4px;
-  left: 4px;
-  padding: 0 0.3rem;
-  border-radius: 4px;
-  background: color-mix(in oklab, var(--sheet) 88%, transparent);
+  left: 3px;
+  width: calc(100% - 4px - 0.4rem - var(--letters) * 1ch);
+  container-type: inline-size;
   font-size: 0.75rem;
   font-weight: 600;
+}
+
+@container (width <= 0px) {
+  .weight { display: none; }
+}
+
+.weight {
+  position: absolute;
+  padding: 0 0.2rem;
+  border-radius: 4px;
+  background: color-mix(in oklab, var(--sheet) 88%, transparent);
+  white-space: nowrap;
 }
 
 .dots {

@@ -176,8 +176,11 @@ view Patch(run: Run, tile: Tile, name: Str, ...div) {
     ...
   >
     if run.sample.size() <= max_dots { <Dots run={run} responses={tile.responses}/> }
+    // Such a tile is tall enough on any screen, and the style sheet finds if it's wide enough.
     if playback.step > 0 and tile.across.length > 9.0 and tile.down.length > 7.0 {
-      <span class="weight">{@weight}</span>
+      <div class="spare" style.--letters={@weight.char_count()}>
+        <span class="weight">{@weight}</span>
+      </div>
     }
   </div>
 }

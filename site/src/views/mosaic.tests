@@ -176,3 +176,44 @@ test "a line runs from each row's name to the middle of its tile in the first co
   expect tab.attribute(css(".row-leaders path"), "d")
     == "M0 23.913h1L8 25.000h2M0 76.087h1L8 75.000h2"
 }
+
+// Expects each weight that shows to be inside its tile, and returns how many there are.
+fn count_whole_weights(tab: BrowserTab) -> Int {
+  var shown = 0
+  for at in 0..tab.count(css(".tile")) {
+    label = css("#tile-{at} .weight")
+    if not tab.is_visible(label) { continue }
+    (box, tile) = (tab.bounding_box(label), tab.bounding_box(css("#tile-{at}")))
+    expect box.x + box.width <= tile.x + tile.width and box.y + box.height <= tile.y + tile.height
+    shown += 1
+  }
+
+  shown
+}
+
+test "a tile shows its weight whole or not at all, on any screen" {
+  set_time_limit(2m)
+  tab = pages.open_districts()
+  tab.click("Skip to the end")
+  counts = [360, 1280, 1600].map(width => {
+    tab.resize(width, 800)
+    wait(1s)
+    count_whole_weights(tab)
+  })
+
+  // On a phone, even the widest of these columns is too narrow.
+  expect 0 == counts[0] < counts[1] < counts[2] and counts[2] == tab.count(css(".weight"))
+}
+
+test "a longer weight needs a wider tile" {
+  set_time_limit(2m)
+  tab = pages.open_on(
+    "Region\nHills" + "\nTown".repeat(700) + "\nCoast".repeat(99),
+    "Region,Town,68\nRegion,Hills,16\nRegion,Coast,16",
+  )
+  tab.click("Skip to the end")
+  expect tab.texts(css(".weight")) == ["×0.78", "×128.00", "×1.29"]
+  tab.resize(400, 800)
+  wait(1s)
+  expect count_whole_weights(tab) == 2 and tab.texts(css(".weight")) == ["×0.78", "×1.29"]
+}
