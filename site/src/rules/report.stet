@@ -13,7 +13,7 @@ import ./weights
 const usual_headings: List<Text> = ["weight", "effective_sample_size", "converged"]
 
 pub fn weights_csv(responses: Survey, run: Run, total: Total? = none) -> Text {
-  proved require suits(run, total)
+  require suits(run, total)
 
   var out = csv.Writer.for_people(',')
   for row in weights_table(responses, run, total) { out.write_row(row) }
@@ -25,7 +25,7 @@ pub fn weights_csv(responses: Survey, run: Run, total: Total? = none) -> Text {
 // The effective sample size and the verdict go on every row, so that the file stays a plain table
 // and neither can be parted from the weights.
 fn weights_table(responses: Survey, run: Run, total: Total?) -> List<List<Text>> {
-  proved require suits(run, total)
+  require suits(run, total)
   require responses.rows.size == run.sample.size()
   claim result.size == responses.rows.size + 1
   claim result[0].size == responses.columns.size + 3
@@ -86,22 +86,28 @@ pub fn renamed_columns(responses: Survey) -> List<(Text, Text)> {
 }
 
 pub fn file_name(run: Run, total: Total? = none) -> Text {
-  proved require suits(run, total)
+  require suits(run, total)
+  spec is_on_target =
+    weights.meets_targets(run.sample, rounding.final_weights(run, total), run.tolerance)
   claim result
-    == if rounding.is_converged(run, total) { "weights.csv" } else { "weights-not-converged.csv" }
+    == if run.ends_on_target() and is_on_target {
+      "weights.csv"
+    } else {
+      "weights-not-converged.csv"
+    }
 
   if rounding.is_converged(run, total) { "weights.csv" } else { "weights-not-converged.csv" }
 }
 
 // A paragraph for the methods section of a report.
 pub fn method_note(run: Run, scaled: [Scaled], marks: [Marked], total: Total? = none) -> Text {
-  proved require suits(run, total)
+  require suits(run, total)
 
   method_sentences(run, scaled, marks, total).join(" ")
 }
 
 fn method_sentences(run: Run, scaled: [Scaled], marks: [Marked], total: Total?) -> List<Text> {
-  proved require suits(run, total)
+  require suits(run, total)
   claim result.any(it => it.starts_with("Raking converged")) == rounding.is_converged(run, total)
   claim result.any(it => it.starts_with("Raking did not converge")) == not run.ends_on_target()
 
@@ -160,7 +166,7 @@ fn unanswered_sentences(run: Run) -> List<Text> {
 }
 
 fn cost_sentences(run: Run, total: Total?) -> List<Text> {
-  proved require suits(run, total)
+  require suits(run, total)
   claim every sentence in result { not sentence.starts_with("Raking") }
 
   size = run.sample.size()
@@ -182,7 +188,7 @@ fn cost_sentences(run: Run, total: Total?) -> List<Text> {
 }
 
 fn verdict_sentence(run: Run, total: Total?) -> Text {
-  proved require suits(run, total)
+  require suits(run, total)
   claim result.starts_with("Raking converged") == rounding.is_converged(run, total)
   claim result.starts_with("Raking did not converge") == not run.ends_on_target()
 

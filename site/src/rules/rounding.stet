@@ -13,7 +13,10 @@ pub type Refusal = not_whole | too_large | too_few(responses: Int) | loses_weigh
 
 // Returns none if nothing is typed.
 pub fn read_total(typed: Str, run: Run) -> Total? fails Refusal {
-  claim if succeeds { suits(run, result) }
+  spec is_blank = unicode.trim(typed).is_empty()
+  claim succeeds == (is_blank or numbers.read_count(typed) is some(number) and suits(run, number))
+  claim if succeeds { suits(run, result) and (result is none) == is_blank }
+  claim if succeeds and result is some(total) { numbers.read_count(typed) == total }
 
   if unicode.trim(typed).is_empty() { return none }
   number = numbers.read_count(typed) else fail Refusal.not_whole
@@ -39,15 +42,14 @@ fn accept(number: Int, run: Run) -> Total fails Refusal {
 }
 
 // Having no total suits any run.
-pub spec fn suits(run: Run, total: Int?) -> Bool {
-  if total is some(people) {
-    1 <= run.sample.size() <= people <= 10_000_000_000 and keeps_everyone(run, people)
-  }
+pub fn suits(run: Run, total: Int?) -> Bool {
+  people = total else return true
+  run.sample.size() <= people <= 10_000_000_000 and keeps_everyone(run, people)
 }
 
 // Every response stands for at least half a person, which rounds to a positive weight.
-spec fn keeps_everyone(run: Run, total: Int) -> Bool {
-  every weight in run.final_weights() { 2 * weight * total >= run.sample.size() * 1_000_000 }
+fn keeps_everyone(run: Run, total: Int) -> Bool {
+  run.final_weights().all(weight => 2 * i128(weight) * total >= i128(run.sample.size()) * 1_000_000)
 }
 
 pub fn Refusal.reason(self) -> Text {
@@ -62,7 +64,7 @@ pub fn Refusal.reason(self) -> Text {
 
 // The weight of each group as it's exported: in people if there's a total, and else in millionths.
 pub fn final_weights(run: Run, total: Total?) -> List<Weight> {
-  proved require suits(run, total)
+  require suits(run, total)
   claim result.size == run.sample.groups.size
   claim if total is none { result == run.final_weights() }
   claim if total is some(people) {
@@ -77,7 +79,7 @@ pub fn final_weights(run: Run, total: Total?) -> List<Weight> {
 
 // Rounding can take a share out of tolerance, so the weights that are exported are judged again.
 pub fn is_converged(run: Run, total: Total?) -> Bool {
-  proved require suits(run, total)
+  require suits(run, total)
   claim result
     == (run.ends_on_target()
       and meets_targets(run.sample, final_weights(run, total), run.tolerance))
