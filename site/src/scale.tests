@@ -35,6 +35,18 @@ test "50,000 responses are raked, capped and exported" {
   tab.click("Export")
   tab.click("Download CSV")
   expect tab.downloads()[0].body.count(byte => byte == '\n') == 50_001
+
+  // That cap drives some weights down to a millionth, which no total makes half a person.
+  expect tab.has_text(css(".export blockquote"), "run from 0.000001 to")
+  tab.paste("Population total", "10,000,000,000")
+  expect tab.has_text(css(".export [role=alert]"), "So would any total")
+  tab.click("Close")
+  tab.click("No cap")
+  tab.click("Export")
+  tab.click("Download CSV")
+  lines = tab.downloads()[1].body.utf8_lossy().lines()
+  sum = lines[1..].sum(line => line.split(',').list()[7].to_int() else panic("a weight is whole"))
+  expect lines.size == 50_001 and tab.texts(css(".totals dd"))[1] == sum.with_commas()
 }
 
 test "the longest run is shown and exported as not converged" {

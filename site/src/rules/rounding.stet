@@ -57,8 +57,8 @@ pub fn Refusal.reason(self) -> Text {
     :not_whole => "The total has to be a whole number, in digits. Commas or spaces may group its thousands, as in 12,000."
     :too_large => "The total can be at most {largest_total.with_commas()}."
     :too_few(responses) => "That's fewer than the {responses.with_noun("response", "responses")}, and each is of at least one person."
-    :loses_weight(least) if least > largest_total => "That would round the lightest weight to 0, and so drop a response. So would any total up to {largest_total.with_commas()}. Try merging the category that counts least."
-    :loses_weight(least) => "That would round the lightest weight to 0, and so drop a response. These weights need a total of at least {least.with_commas()}, or try merging the category that counts least."
+    :loses_weight(least) if least > largest_total => "That would round the lightest weight to 0, and so drop a response. So would any total up to {largest_total.with_commas()}. Try merging the category that counts least, or loosening any cap."
+    :loses_weight(least) => "That would round the lightest weight to 0, and so drop a response. These weights need a total of at least {least.with_commas()}. Or try merging the category that counts least, or loosening any cap."
   }
 }
 

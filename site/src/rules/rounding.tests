@@ -52,7 +52,7 @@ test "a total that would round a weight to 0 is refused, with the least that wou
   run = run_of(9, 1, "Region,Town,10\nRegion,Hills,90")
   expect read_total(each("10", "45"), run) fails Refusal.loses_weight(46)
   expect rounded(run, "46") == [1, 41]
-  expect Refusal.loses_weight(46).reason().contains("a total of at least 46,")
+  expect Refusal.loses_weight(46).reason().contains("a total of at least 46.")
 }
 
 test "a refusal doesn't ask for a total that's too large" {
