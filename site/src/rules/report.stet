@@ -189,8 +189,15 @@ fn cost_sentences(run: Run, total: Total?) -> List<Text> {
 
 fn verdict_sentence(run: Run, total: Total?) -> Text {
   require suits(run, total)
-  claim result.starts_with("Raking converged") == rounding.is_converged(run, total)
-  claim result.starts_with("Raking did not converge") == not run.ends_on_target()
+  claim result.starts_with(
+    if not run.ends_on_target() {
+      "Raking did not converge"
+    } else if rounding.is_converged(run, total) {
+      "Raking converged"
+    } else {
+      "Raking met"
+    }
+  )
 
   steps = run.last_step().with_noun("step", "steps")
   tolerance = story.tolerance_text(run.tolerance)
