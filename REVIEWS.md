@@ -67,3 +67,68 @@ Each of these follows README.md or is left open by it, but could hurt a user.
    remote response in 2,000, with a target of 0.14%, keeps about a third of its due weight.
 10. **Columns' names still break mid-word,** as the ticket found for rows. With five districts as
     columns, on a screen 1,280 pixels wide, "Kaberamai / do" runs into "Nakapiripir / it".
+
+## 2027-01-09, a second look, at e5e8019
+
+Two more small bugs. I found no panic or false "converged", and no wrong weight but for the rows
+lost in bug 2. The code hasn't changed since the review above, so its findings still stand.
+
+### What I tried
+
+All of it was on the page, in Chromium, and aimed at what the review above left out.
+
+- About 3,700 random actions, in three long sittings, one on the site from `stet release`. They mixed
+  pastes, edits, reloads, merges, splits, marks, caps and going back to a plan, with categories such
+  as `A + B`, `No answer` and `(blank)`. A separate model checked 1,778 of the files for their verdict
+  and equal weights, and against the headline and the table of plans. None was wrong.
+- Opening 36 files: each kind of line ending, UTF-16, Latin-1, empty, cut short, with wrapped
+  headings, and with one separator inside the cells of another.
+- Tooltips during Play, double clicks, clicking the timeline, reordering by keyboard, searching and
+  paging the groups while the plan changes, 35 tried plans, and traits named `__proto__` or `<b>`.
+- Leaving the page and coming Back, a browser that blocks storage, dark mode, Arabic names, and
+  Export on a phone.
+- Up to 40 traits, and pasting, editing and marking 50,000 rows. The longest wait was 12 seconds.
+- The gap that README.md names in the order of the traits, and blanks beside conflicting targets.
+
+### Bugs
+
+1. **A tile's tooltip keeps an earlier step's figures while the run plays.**
+   - Input: on the example survey, press Play, point at the top left tile during step 1, and stay on
+     it until the run ends.
+   - Right: "Town, 18–24: 9 responses, ×2.05 on average, 3.8% of all the weight", or else no tooltip.
+     README.md says to point at a tile for its figures, and that pointing always gives its weight.
+   - Seen: under "Settled after 11 steps", the tile reads ×2.05 and its tooltip still says "×0.70 on
+     average, 1.3% of all the weight". So a group that counts double is said to count less. Moving
+     within the tile doesn't mend it, though leaving it does. A tile reached by keyboard does the same.
+2. **In a file whose lines end in a lone CR, ditto marks swallow rows and aren't refused.** That's
+   how old Mac programs save CSV, and the page otherwise reads it well. Unlike bug 2 above, this
+   table has two columns.
+   - Input: by "Open a file", the six lines `Region,Water`, `Town,yes`, `Town,"`, `Hills,no`, `Town,"`
+     and `Hills,no`, each ending in CR, with the shares `Region,Town,50` and `Region,Hills,50`.
+   - Right: a refusal, as README.md says, and as the same lines get with LF or CR LF.
+   - Seen: the five rows were raked as three responses, and exported as converged. The page does warn
+     that a cell runs over several lines. The file and the note don't.
+
+### For the owner to decide
+
+1. **With gaps, the order of the traits can matter by more than README.md's "a little".** Take 5
+   `Town,Young`, 70 `Town,Old`, 5 `Town,`, 10 `Hills,Young`, 2 `Hills,Old` and 8 `Hills,`, with the
+   ticket's shares. Town's blanks weigh ×1.11 if Region goes first, and ×0.83 if Age does. If the
+   blanks said no and the rest yes, the headline is 81.9% or 86.0%. With a cap of ×3.2, one order is
+   stuck and the other converges. Neither the page nor the note warns that order matters.
+2. **One blank can turn conflicting targets into "Converged".** Add the row `Hills,,yes` to "Targets
+   that can't agree". It settles by giving that one response a quarter of all the weight, and the 16
+   who farm in Town ×0.002 each. The headline goes from 64.0% to 73.0%, and the warning of a conflict
+   goes. The signs left are the weights themselves, and an effective sample size of 15.
+3. **Names that look the same can stop the process, with no hint of why.** If one table has two
+   spaces in `Farm villages`, or a space that doesn't break, the stop says both that "Farm villages"
+   has no respondents and that it has no share. Merging the two gets past it.
+4. **The advice can name a cap that can't be set.** With 999 in Town, one in Hills, shares of 80 and
+   20 and a cap of ×8, Hills "needs a cap of at least 199.0". Caps end at 100, and merging isn't
+   suggested.
+5. **A sound CSV can be refused for a fault that it doesn't have.** Under the headings
+   `Region,Source (well;tap;river)`, the rows `Town,well;tap` and `Hills,well;river` and
+   `Town,tap;river` get "Line 2 has 2 cells, but the headings have 3". There's no way to say that the
+   separator is a comma.
+6. **"Find a group" matches inside words,** so on the example survey `Men` lists the women too. A
+   search also lasts through a paste, and can leave the new data's table at "No results".
