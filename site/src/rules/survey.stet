@@ -41,6 +41,8 @@ pub fn Survey.read(text: Str) -> Survey fails Unreadable {
       }
     }
 
+    // With one column, there are no separators to tell swallowed rows from a remark's lines.
+    if columns.size == 1 and row.spilled > 0 { fail pasted.runaway_quote(row.line) }
     rows.push(row.cells)
   }
 
