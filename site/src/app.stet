@@ -23,6 +23,11 @@ view Page() {
 
   <main>
     <Masthead on.open={@purpose = value} on.export={@is_exporting = true}/>
+    if workspace.is_lost {
+      <p class="alert warning lost">
+        "The data from before the reload can't be read any more, so this is the example. Paste yours again."
+      </p>
+    }
     if workspace.is_unsaved {
       <p class="alert warning">
         "This browser couldn't keep a copy of your data, so reloading the page will lose it."

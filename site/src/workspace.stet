@@ -33,6 +33,7 @@ var unsaved_plan = Plan {}
 var unsaved_total = ""
 
 pub live source = @saved_source.value
+pub live is_lost = @saved_source.is_unreadable and not @saved_source.has_failed
 pub live is_unsaved = @saved_source.has_failed or @saved_plan.has_failed or @saved_total.has_failed
 pub live plan = if @is_source_saved { @saved_plan.value } else { @unsaved_plan }
 pub live marks = @plan.marks

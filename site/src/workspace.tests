@@ -1,6 +1,9 @@
+import json
 import random
 import test_tabs { BrowserTab, css, open_tab }
 import ./pages { paste_data }
+import ./rules/examples
+import ./rules/fixtures { even_shares }
 
 with test_tabs
 
@@ -48,4 +51,16 @@ test "the example doesn't inherit the plan of saved data that can't be read" {
   expect showing(tab) == ["An example water survey · 480 responses", "No cap"]
   tab.click("Cap at ×4")
   expect showing(tab)[1] == "×4"
+}
+
+// An earlier version of the page accepted these responses, and may have saved them.
+test "saved data that's now refused doesn't go without a word" {
+  tab = open_tab("/")
+  expect tab.count(css(".lost")) == 0
+  texts = examples.named("Region\nTown\n\"\n\"\nHills", even_shares)
+  tab.store(:session, "source", json.encode(texts), is_heard: false)
+  tab.reload()
+  expect tab.has_text(css(".lost"), "can't be read any more, so this is the example")
+  paste_data(tab, "Region\nTown\nHills", even_shares)
+  expect tab.count(css(".lost")) == 0
 }
