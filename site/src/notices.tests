@@ -1,7 +1,7 @@
 // What the page says about anything that it changed or dropped as it read the tables.
 import test_tabs { BrowserTab, css }
 import ./pages { open_on }
-import ./rules/fixtures { household_responses }
+import ./rules/fixtures { household_responses, town_and_hills }
 
 with test_tabs
 
@@ -73,4 +73,34 @@ test "each liberty that was taken is told, running or stopped, for as long as it
   expect said(tab) == told
   pages.edit_data(tab, "Region\nTown\nHills", fixtures.even_shares)
   expect tab.count(css(".notices")) == 0
+}
+
+test "a mistyped percentage is still read as a head count, and the page says so" {
+  tab = open_on(town_and_hills(2, 1), "Region,Town,4500\nRegion,Hills,55")
+  expect said(tab) == ["The numbers for Region were read as head counts that total 4,555."]
+  handed = pages.exported(tab)
+  expect handed.file.contains("Town,1.481888,") and handed.file.contains("Hills,0.036225,")
+  expect not handed.note.contains("head counts")
+}
+
+test "head counts are told of, running or stopped, until an edit makes them percentages" {
+  is_stopped = each(false, true)
+  tab = open_on(
+    town_and_hills(2, if is_stopped { 0 } else { 1 }),
+    "Region;Town;45,125\nRegion;Hills;24,875",
+  )
+  expect tab.is_visible(css(".stop")) == is_stopped
+  told = said(tab)
+  expect told == ["The numbers for Region were read as head counts that total 70,000."]
+  if not is_stopped { tab.click("Cap at ×3") }
+  tab.reload()
+  expect said(tab) == told
+  pages.edit_data(tab, town_and_hills(2, 1), "Region;Town;45\nRegion;Hills;55")
+  expect said(tab) == []
+}
+
+test "numbers that add up as percentages too are only said to be scaled" {
+  expect said(open_on(town_and_hills(2, 1), "Region;Town;60,000\nRegion;Hills;39,000")) == [
+    "The shares for Region, if they're percentages and not head counts, totalled 99% and were scaled to 100%.",
+  ]
 }
