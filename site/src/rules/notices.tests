@@ -9,10 +9,15 @@ fn scaled_from(total: Str) -> List<Text> {
   ["The shares for A totalled {total}% and were scaled to 100%."]
 }
 
+fn counted(total: Str, name: Str = "A") -> List<Text> {
+  ["The numbers for {name} were read as head counts that total {total}."]
+}
+
 expect said("A,x,33.3333\nA,y,33.3333\nA,z,33.3333\nB,x,1") == scaled_from("99.9999")
 expect said("A,x,0.4%\nA,y,0.6%") == scaled_from("1")
 expect said("A,x,0.4\nA,y,0.6\nA,z,0%") == []
-expect said("A,x,600\nA,y,410") == []
+expect said("A,x,600\nA,y,410") == counted("1,010")
+expect said("A;x;60,000\nA;y;40,000") == []
 expect said("A,x,60.125\nA,y,38.375") == scaled_from("98.5")
 expect said("A,x,51\nB,x,0.99\nA,y,51").size == 2
 
@@ -38,6 +43,43 @@ test "shares are said to be scaled just when they don't total 100%, and the tota
 
   shares = List.filled_by(cells.size, c => "A\tc{c}\t{cells[c]}").join("\n")
   expect said(shares) == if total == 100_000 { [] } else { scaled_from(Style.plain.write(total)) }
+}
+
+type Percent = Int where 1 <= it <= 99
+type Zeros = Int where 0 <= it <= 4
+
+// Each percentage may have lost its decimal point, which multiplies it by a power of ten.
+test "mistyped percentages are refused, or the page gives their trait and their total" (
+  first: Percent,
+  slips: [Zeros; 2],
+  style: Style,
+) {
+  typed = [first * 10.pow(slips[0]), (100 - first) * 10.pow(slips[1])]
+  shares = "B\tx\t100\nA\tx\t{style.write(typed[0] * 1000)}\nA\ty\t{style.write(typed[1] * 1000)}"
+  margins = population.read(shares) catch _ { return }
+  if margins[1].targets[0].share == first * 10_000 { return }
+  told = said(shares)
+  expect told == counted(typed.sum().with_commas())
+    or (told.size == 1 and told[0].starts_with("The shares for A") and told[0].contains("scaled"))
+}
+
+test "each trait that's in head counts is named, with its own total" (
+  traits: [(Bool, List<u32>); 2],
+) {
+  var shares = "", due = List<Text>()
+  for t, (is_counted, others) in traits {
+    name = ["A", "B"][t]
+    amounts = if is_counted { [1000] + others.map(it => Int(it)) } else { [25, 75] }
+    for c, amount in amounts { shares.add("{name},c{c},{amount}\n") }
+    if is_counted { due.append(counted(amounts.sum().with_commas(), name: name)) }
+  }
+
+  expect said(shares) == due
+}
+
+test "a total of head counts is exact, even if it's too large for a float or an Int" {
+  rows = List.filled_by(10_000, c => "A,c{c},1000000000000000")
+  expect said("{rows.join("\n")}\nA,x,1") == counted("10,000,000,000,000,000,001")
 }
 
 test "a first row is a target, or begins with Trait, or is quoted" {
