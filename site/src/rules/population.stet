@@ -13,10 +13,14 @@ pub data Target { category: Text, share: Share }
 // A trait whose percentages or proportions totalled `percent`, and not 100.
 pub data Scaled { trait_name: Text, percent: F64, could_be_counts: Bool }
 
+// A trait whose numbers were read as head counts. Enough of them could add up past an Int.
+pub data Counted { trait_name: Text, people: i128 }
+
 pub type Margin {
   pub readonly name: Text,
   pub readonly targets: List<Target>,
   pub readonly scaled: Scaled?,
+  pub readonly counted: Counted?,
 }
   // No answer can match two targets.
   claim are_distinct(@targets.map(target => target.category))
@@ -132,7 +136,17 @@ fn to_margin(listing: Listing) -> Margin fails Unreadable {
     share: share_of(entry.amount(measure), total),
   })
 
-  Margin { name: listing.name, targets, scaled: scaling_of(listing, measure) }
+  Margin {
+    name: listing.name,
+    targets,
+    scaled: scaling_of(listing, measure),
+    counted: if measure == :head_counts { count_of(listing) } else { none },
+  }
+}
+
+fn count_of(listing: Listing) -> Counted {
+  people = listing.entries.sum(it => i128(it.as_count.to_int() else panic("a count fits an Int")))
+  Counted { trait_name: listing.name, people }
 }
 
 fn scaling_of(listing: Listing, measure: Measure) -> Scaled? {

@@ -3,7 +3,7 @@ import unicode
 import ./merging { is_merged, is_placed }
 import ./pasted { Unreadable }
 import ./plan { Plan }
-import ./population { Margin, Scaled, Share, Target, are_distinct }
+import ./population { Counted, Margin, Scaled, Share, Target, are_distinct }
 import ./survey { Survey }
 
 // A category has several members once it has been merged. One that turns up only in the responses
@@ -42,6 +42,7 @@ pub type Study {
   pub readonly survey: Survey,
   pub readonly columns: List<Column>,
   pub readonly scaled: List<Scaled>,
+  pub readonly counted: List<Counted>,
 }
   claim every column in @columns { is_coded(@survey, column) }
 
@@ -82,7 +83,12 @@ pub fn Study.new(take survey: Survey, margins: [Margin]) -> Study fails Unreadab
   }
 
   columns = margins.map(margin => code_column(survey, margin))
-  Study { survey, columns, scaled: margins.filter_map(margin => margin.scaled) }
+  Study {
+    survey,
+    columns,
+    scaled: margins.filter_map(margin => margin.scaled),
+    counted: margins.filter_map(margin => margin.counted),
+  }
 }
 
 fn code_column(survey: Survey, margin: Margin) -> Column fails Unreadable {
