@@ -38,3 +38,22 @@ test "the page doesn't open on a column that numbers the rows, but still offers 
   tab.type("What to estimate", "Household (average)")
   expect tab.texts(css(".estimate")) == ["3.00"]
 }
+
+fn open_readings(town: [Text], hills: Str) -> BrowserTab {
+  rows = town.map(reading => "\nTown,{reading}").join("")
+  tab = pages.open_on("Region,Arsenic{rows}\nHills,{hills}", fixtures.even_shares)
+  tab.click("Skip to the end")
+  tab
+}
+
+// The value, the margin, the shift, and the estimate of each tried plan.
+fn figures(tab: BrowserTab) -> List<Text> {
+  tab.texts(css(".estimate, .margin, .shift, .trials td:nth-child(3)"))
+}
+
+test "a small average gets the decimals that it needs, and a larger one keeps its two" {
+  expect figures(open_readings(["0.001", "0.001", "0.001"], "0.008"))
+    == ["0.00450", "± 0.00396", "0.00175 above the unweighted 0.00275", "0.00450"]
+  expect figures(open_readings(["1", "1", "1"], "8"))
+    == ["4.50", "± 3.96", "1.75 above the unweighted 2.75", "4.50"]
+}
