@@ -17,6 +17,12 @@ pub fn edit_data(tab: BrowserTab, responses: Str, shares: Str) {
   tab.click("Use this data")
 }
 
+pub fn mark(tab: BrowserTab, column: Str, answer: Str) {
+  tab.type("Column to mark", column)
+  tab.type("Answer to mark", answer)
+  tab.click("Mark as no answer")
+}
+
 pub fn open_on(responses: Str, shares: Str) -> BrowserTab {
   tab = open_tab("/")
   paste_data(tab, responses, shares)

@@ -57,3 +57,48 @@ test "a small average gets the decimals that it needs, and a larger one keeps it
   expect figures(open_readings(["1", "1", "1"], "8"))
     == ["4.50", "± 3.96", "1.75 above the unweighted 2.75", "4.50"]
 }
+
+type Places = Int where 0 <= it <= 15
+
+// Three readings, in whole units of their last decimal place. The weights are 0.75, 0.75 and 1.5.
+test "every figure of an average has the decimals that the size of its numbers calls for" (
+  units: [i8; 3],
+  places: Places,
+) {
+  set_time_limit(2m)
+  values = units.map(it => F64(it) / F64(10.pow(places)))
+  cells = values.map(it => it.to_fixed(places + 4))
+  tab = open_readings(cells[..2], cells[2])
+
+  (plain, raked) = (values.sum() / 3.0, (values[0] + values[1] + 2.0 * values[2]) / 4.0)
+  spread = (values + [values[2]]).sum(it => (it - raked) * (it - raked)) / 4.0
+  exact = [raked, 1.96 * (spread * 0.375).sqrt(), (raked - plain).abs(), plain, raked]
+  shown = figures(tab).join(" ").split(' ').list().filter(word => word.has('.')).map(it => Text(it))
+  expect shown.size == exact.size
+
+  // The mean of the sizes is a third of this, and has `digits` whole units.
+  sum = units.sum(it => Int(it).abs())
+  digits = [3, 30, 300].count(least => sum >= least)
+  is_small = 0 < 10 * sum < 3 * 10.pow(places)
+  for at, text in shown {
+    decimals = text.cut('.').1?.size else 0
+    if is_small {
+      expect decimals == min(places + 3 - digits, 12)
+    } else {
+      expect decimals == if exact[at].abs() >= 10.0 { 1 } else { 2 }
+    }
+
+    number = text.to_float() else panic("“{text}” isn't a number")
+    expect number.is_near(exact[at], 0.501 / F64(10.pow(decimals)))
+  }
+}
+
+// With -99 among them, the numbers aren't small.
+test "the decimals go by the answers that count, and no tried plan's small average reads as zero" {
+  tab = open_readings(["0.001", "0.001", "0.001", "-99", "NA", "unsure"], "0.008")
+  expect figures(tab)[3..] == ["-9.89"]
+  pages.mark(tab, "Arsenic", "-99")
+  expect figures(tab)[3..] == ["-9.89490", "0.00567"]
+  tab.click("Go back to Plain raking")
+  expect figures(tab)[3..] == ["-9.89", "0.00567"]
+}

@@ -1,14 +1,8 @@
 import test_tabs { BrowserTab, css, role }
-import ../pages { edit_data, exported, open_on, paste_data }
+import ../pages { edit_data, exported, mark, open_on, paste_data }
 import ../rules/fixtures { even_shares, fetching_responses }
 
 with test_tabs
-
-fn mark(tab: BrowserTab, column: Str, answer: Str) {
-  tab.type("Column to mark", column)
-  tab.type("Answer to mark", answer)
-  tab.click("Mark as no answer")
-}
 
 fn open_marked() -> BrowserTab {
   tab = open_on(fetching_responses, even_shares)
