@@ -5,7 +5,7 @@ import ./rules/attempt { rake }
 import ./rules/examples { Source }
 import ./rules/fit { TraitFit }
 import ./rules/notices
-import ./rules/outcome { Estimate, Outcome }
+import ./rules/outcome { Estimate, Notation, Outcome }
 import ./rules/pasted { Unreadable }
 import ./rules/plan { Plan }
 import ./rules/population
@@ -60,6 +60,7 @@ live opening = outcome.opening(@outcomes, @study.survey)
 pub live headline: Outcome? = @outcomes.first_where(it => it.label == @outcome_label) else @opening
 
 pub live answers: List<F64?> = @headline.map(it => it.values(@study.survey, @marks)) else []
+pub live notation: Notation = @headline.map(it => it.notation(@answers)) else :plain
 
 // The estimate at each step, if there's something to estimate.
 pub live estimates: List<Estimate> = if @run is some(run) and @headline is not none {

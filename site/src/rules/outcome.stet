@@ -20,14 +20,35 @@ pub data Outcome { column: Size, label: Text, answer: Text? }
 
 pub fn Outcome.is_share(self) -> Bool { @answer is not none }
 
-// Writes an estimate, or a difference between two, with as many decimals as its size deserves.
-pub fn Outcome.amount_text(self, amount: F64) -> Text {
-  if amount.abs() >= 1000.0 { return amount.round().to_int_clamped().with_commas() }
-  amount.to_fixed(if @is_share() or amount.abs() >= 10.0 { 1 } else { 2 })
+// How all the figures of one estimate are written.
+pub type Notation = percent | plain | small(decimals: Int)
+
+const max_decimals = 12
+
+// An average is small if the mean size of its `values` is above 0 and under 0.1. It then gets the
+// decimals that give that mean three significant digits.
+pub fn Outcome.notation(self, values: [F64?]) -> Notation {
+  if @is_share() { return :percent }
+  sizes = values.filter_map(value => value?.abs())
+  if sizes.all(size => size == 0.0) { return :plain }
+  mean = sizes.sum() / F64(sizes.size)
+
+  // Rounding takes out what's only an error in adding floats.
+  if mean.round_to(max_decimals) >= 0.1 { return :plain }
+  var decimals = max_decimals
+  while (mean * 10.0.powi(decimals)).round() >= 1000.0 { decimals -= 1 }
+  :small(decimals)
 }
 
-pub fn Outcome.value_text(self, value: F64) -> Text {
-  if @is_share() { "{@amount_text(value)}%" } else { @amount_text(value) }
+// Writes an estimate, or a difference between two, with as many decimals as its size deserves.
+pub fn Notation.amount_text(self, amount: F64) -> Text {
+  if self is :small(decimals) { return amount.to_fixed(decimals) }
+  if amount.abs() >= 1000.0 { return amount.round().to_int_clamped().with_commas() }
+  amount.to_fixed(if self == :percent or amount.abs() >= 10.0 { 1 } else { 2 })
+}
+
+pub fn Notation.value_text(self, value: F64) -> Text {
+  if self == :percent { "{@amount_text(value)}%" } else { @amount_text(value) }
 }
 
 // Lists what can be estimated from the columns that aren't raked on.

@@ -1,6 +1,6 @@
 // What came of one plan, kept so that it can be compared with the others.
 import ./fit
-import ./outcome { Outcome }
+import ./outcome { Notation, Outcome }
 import ./plan { Plan }
 import ./raking { Run }
 import ./story { Verdict }
@@ -30,15 +30,16 @@ pub fn Trial.of(chosen: Plan, run: Run) -> Trial {
   }
 }
 
-// The estimate under this trial's own marks. There's none if they take in the answer that's being
-// estimated, or leave nothing to average.
-pub fn Trial.estimate(self, wanted: Outcome, survey: Survey) -> F64? {
+// The estimate and its notation, under this trial's own marks. There's none if they take in the
+// answer that's being estimated, or leave nothing to average.
+pub fn Trial.estimate(self, wanted: Outcome, survey: Survey) -> (F64, Notation)? {
   heading = survey.columns[wanted.column]
   if wanted.answer is some(answer) and @plan.marks.any(it => it.matches(heading, answer)) {
     return none
   }
 
-  @average(wanted.values(survey, @plan.marks))
+  values = wanted.values(survey, @plan.marks)
+  (try @average(values), wanted.notation(values))
 }
 
 // The weighted average of the values that are there.

@@ -9,7 +9,8 @@ fn tried_with(answers: [Text]) -> Trial {
 }
 
 fn goats(marked: List<Text>, answer: Text?) -> F64? {
-  tried_with(marked).estimate(Outcome { column: 1, label: "Goats", answer }, Survey.read(responses))
+  wanted = Outcome { column: 1, label: "Goats", answer }
+  tried_with(marked).estimate(wanted, Survey.read(responses))?.0
 }
 
 // The town's weights are 0.75 and the hills' 1.5.

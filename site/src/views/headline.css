@@ -1,8 +1,9 @@
 select { width: 100%; }
 .figure { display: flex; flex-wrap: wrap; align-items: baseline; gap: 0 0.6rem; }
 
+/* A long figure shrinks to fit the panel. */
 .estimate {
-  font: 600 2.9rem / 1.1 var(--font-heading);
+  font: 600 min(2.9rem, 26rem / var(--letters)) / 1.1 var(--font-heading);
   font-variant-numeric: lining-nums tabular-nums;
 }
 

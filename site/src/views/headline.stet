@@ -34,18 +34,20 @@ pub view Headline(run: Run) {
 view Figure(chosen: Outcome, estimates: [Estimate]) {
   live now = estimates[playback.step]
   live shift = @now.value - estimates[0].value
+  live notation = workspace.notation
+  live value = @notation.value_text(@now.value)
   live unit = if chosen.is_share() { " points" } else { "" }
   live caveats = chosen.caveats(workspace.study.survey, workspace.marks)
 
   <div>
     <p class="figure">
-      <strong class="estimate">{chosen.value_text(@now.value)}</strong>
+      <strong class="estimate" style.--letters={@value.char_count()}>{@value}</strong>
       <span
         class="muted margin"
         tabindex="0"
         data-tip="A rough 95% margin of error. It allows for unequal weights, but not for clustering."
       >
-        "± {chosen.amount_text(@now.margin)}"
+        "± {@notation.amount_text(@now.margin)}"
       </span>
     </p>
     <p class="hint shift">
@@ -53,7 +55,7 @@ view Figure(chosen: Outcome, estimates: [Estimate]) {
         "Unweighted"
       } else {
         direction = if @shift < 0.0 { "below" } else { "above" }
-        "{chosen.amount_text(@shift.abs())}{@unit} {direction} the unweighted {chosen.value_text(estimates[0].value)}"
+        "{@notation.amount_text(@shift.abs())}{@unit} {direction} the unweighted {@notation.value_text(estimates[0].value)}"
       }
     </p>
     answered = workspace.answers.count(answer => answer is not none)

@@ -102,3 +102,13 @@ test "the decimals go by the answers that count, and no tried plan's small avera
   tab.click("Go back to Plain raking")
   expect figures(tab)[3..] == ["-9.89", "0.00567"]
 }
+
+test "an average with all 12 decimals fits its panel, on any screen" {
+  set_time_limit(2m)
+  tab = open_readings(["-0.0000000001", "-0.0000000001"], "-0.0000000008")
+  expect figures(tab)[0] == "-0.000000000450"
+  for width in [360, 800, 1280] {
+    tab.resize(width, 800)
+    expect not tab.overflows_horizontally(css("html, .headline, .figure"))
+  }
+}

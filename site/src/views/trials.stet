@@ -3,6 +3,7 @@ import fields
 import extra/data_table
 import ../planning
 import ../rules/fit
+import ../rules/outcome { Notation }
 import ../rules/story
 import ../rules/trial { Trial }
 import ../workspace
@@ -13,6 +14,7 @@ data Line {
   is_converged: Bool,
   verdict: Text,
   estimate: F64?,
+  estimate_text: Text,
   effective_size: F64,
   largest: F64,
 }
@@ -30,16 +32,7 @@ const columns = [
 
 pub view Trials() {
   live trials = planning.trials
-  live lines = List.filled_by(@trials.size, at => Line {
-    number: at,
-    description: @trials[at].description,
-    is_converged: @trials[at].verdict == :converged,
-    verdict: @trials[at].verdict.label,
-    estimate: estimate_of(@trials[at]),
-    effective_size: @trials[at].effective_size,
-    largest: fit.largest_weight(@trials[at].by_response),
-  })
-
+  live lines = List.filled_by(@trials.size, at => line_of(@trials[at], at))
   live compared = data_table.table(@lines, line => "{line.number}", columns)
 
   <section class="panel trials" aria-label="What you've tried">
@@ -58,12 +51,31 @@ pub view Trials() {
   </section>
 }
 
-fn estimate_of(tried: Trial) -> F64? {
+fn line_of(tried: Trial, number: Int) -> Line {
+  estimate = estimate_of(tried)
+  Line {
+    number,
+    description: tried.description,
+    is_converged: tried.verdict == :converged,
+    verdict: tried.verdict.label,
+    estimate: estimate?.0,
+    estimate_text: estimate.map(((value, notation)) => notation.value_text(value)) else "—",
+    effective_size: tried.effective_size,
+    largest: fit.largest_weight(tried.by_response),
+  }
+}
+
+fn estimate_of(tried: Trial) -> (F64, Notation)? {
   chosen = try workspace.headline
 
   // Reading a long column takes a while, and it has been read under the marks that are in use.
-  if tried.plan.marks == workspace.marks { return tried.average(workspace.answers) }
-  tried.estimate(chosen, workspace.study.survey)
+  if tried.plan.marks == workspace.marks {
+    return (try tried.average(workspace.answers), workspace.notation)
+  }
+
+  // A small headline sets every plan's decimals. Otherwise a plan's own marks may make it small.
+  (value, own) = try tried.estimate(chosen, workspace.study.survey)
+  (value, if workspace.notation is :small(_) { workspace.notation } else { own })
 }
 
 view Cell(line: Line, field: Str) {
@@ -76,9 +88,7 @@ view Cell(line: Line, field: Str) {
     >
       {line.verdict}
     </span>
-    "estimate" => if workspace.headline is some(chosen) {
-      if line.estimate is some(estimate) { "{chosen.value_text(estimate)}" } else { "—" }
-    }
+    "estimate" => if workspace.headline is not none { "{line.estimate_text}" }
     "effective_size" => "{story.count_text(line.effective_size)}"
     "largest" => "{story.times_text(line.largest)}"
     else => if planning.trials.get(line.number) is some(tried) and tried.plan != workspace.plan {
