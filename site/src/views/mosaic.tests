@@ -217,3 +217,17 @@ test "a longer weight needs a wider tile" {
   wait(1s)
   expect count_whole_weights(tab) == 2 and tab.texts(css(".weight")) == ["×0.78", "×1.29"]
 }
+
+test "a tile's tooltip doesn't keep an earlier step's figures during Play" {
+  set_time_limit(2m)
+  tab = open_tab("/")
+  tab.click("Play")
+  if each(false, true) { tab.press_in("Rows", "tab") } else { tab.hover(css("#tile-0")) }
+  wait(1s)
+  expect tab.texts(role(:tooltip))
+    == ["Town, 18–24: 9 responses, ×0.70 on average, 1.3% of all the weight"]
+  wait(20s)
+  expect tab.is_visible("Settled after 11 steps")
+  expect tab.texts(role(:tooltip))
+    .all(tip => tip == "Town, 18–24: 9 responses, ×2.05 on average, 3.8% of all the weight")
+}
