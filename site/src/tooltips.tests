@@ -1,0 +1,63 @@
+// An open tooltip, while the page changes under it.
+import test_tabs { BrowserTab, css, open_tab, role, wait }
+import ./pages { edit_data, open_village }
+import ./rules/fixtures { village_responses, village_shares }
+
+with test_tabs
+
+type Change = play | scrub(u8) | cap | merge | split_by_age | edit_shares
+type Changes = List<Change> where it.size <= 4
+
+fn make(tab: BrowserTab, change: Change) {
+  match change {
+    :play => if tab.is_visible("Play") { tab.click("Play") }
+    :scrub(step) => tab.type("Step", "{step % 2}")
+    :cap => tab.click("Cap at ×3")
+    :merge => if tab.is_visible("Age: Old") {
+      for label in ["Age: Old", "Age: Young", "Merge in Age"] { tab.click(label) }
+    }
+    :split_by_age => tab.type("Columns", "Age")
+    :edit_shares => edit_data(tab, village_responses, village_shares.replace("50", "1000"))
+  }
+}
+
+fn expect_no_stale_tooltip(tab: BrowserTab) {
+  for tip in tab.texts(role(:tooltip)) {
+    if tip.contains("on average") { expect tip == tab.attribute(css("#tile-0"), "aria-label") }
+  }
+}
+
+// The tile is reached afresh before each change, and after the last one.
+test "whatever changes the mosaic, a tile's tooltip gives the figures on show, or closes" (
+  changes: Changes,
+  is_by_keyboard: Bool,
+) {
+  set_time_limit(3m)
+  tab = open_village()
+  for change in changes + [Change.play] {
+    if is_by_keyboard {
+      tab.press_in("Rows", "tab")
+    } else {
+      tab.hover(css("h1"))
+      tab.hover(css("#tile-0"))
+    }
+
+    wait(400ms)
+    expect tab.count(role(:tooltip)) == 1 or tab.is_visible("Pause")
+    make(tab, change)
+    for _ in 0..3 {
+      wait(if tab.is_visible("Pause") { 700ms } else { 100ms })
+      expect_no_stale_tooltip(tab)
+    }
+  }
+}
+
+test "a tooltip whose words still hold stays open during Play" {
+  set_time_limit(2m)
+  tab = open_tab("/")
+  tab.click("Play")
+  tab.hover(css(".margin"))
+  wait(20s)
+  expect tab.is_visible("Settled after 11 steps")
+  expect tab.has_text(role(:tooltip), "A rough 95% margin of error.")
+}
