@@ -1,6 +1,5 @@
 import icons { Icon }
 import widgets/toasts
-import widgets/tooltips
 import ./planning
 import ./rules/raking { Run }
 import ./views/adjust { Adjust }
@@ -12,6 +11,7 @@ import ./views/mosaic { Mosaic }
 import ./views/stop { Stop }
 import ./views/targets { Targets }
 import ./views/timeline { Timeline }
+import ./views/tips { Tips }
 import ./views/transport { Transport }
 import ./views/trials { Trials }
 import ./workspace
@@ -46,7 +46,7 @@ view Page() {
       <ExportDialog run={run} on.close={@is_exporting = false}/>
     }
     <toasts.ToastList/>
-    <tooltips.Tooltips/>
+    <Tips/>
   </main>
 }
 

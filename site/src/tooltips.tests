@@ -21,9 +21,12 @@ fn make(tab: BrowserTab, change: Change) {
   }
 }
 
+// In a browser with layout, another tile may slide under the pointer and get its own tooltip.
 fn expect_no_stale_tooltip(tab: BrowserTab) {
   for tip in tab.texts(role(:tooltip)) {
-    if tip.contains("on average") { expect tip == tab.attribute(css("#tile-0"), "aria-label") }
+    if tip.contains("on average") {
+      expect tip == tab.attribute(css(".tile[aria-describedby]"), "aria-label")
+    }
   }
 }
 

@@ -6,6 +6,7 @@ import ../rules/study { Trait }
 import ../rules/tiling { Column, Row, Tile, Tiling }
 import ../rules/weights
 import ../workspace
+import ./tips
 
 // With more responses than this, the dots would be specks.
 const max_dots = 2000
@@ -67,6 +68,13 @@ view Picture(run: Run, laid_out: Tiling, rows: Trait, has_rows: Bool) {
   // Tab stops at just one tile, and the arrows go on from there.
   live current = min(@last_focused, laid_out.tiles.size - 1)
   live lines = max(least_lines, laid_out.rows.sum(row => row.lines.size))
+
+  task close_stale_tooltip {
+    restart on laid_out
+
+    await next_draw()
+    tips.close_if_stale()
+  }
 
   fn move_focus(by: Int) {
     Window.focus("tile-{(@current + by).clamp(0, laid_out.tiles.size - 1)}")
