@@ -1,5 +1,5 @@
 // The population total, from its field in Export to the file.
-import test_tabs { BrowserTab, css }
+import test_tabs { BrowserTab, css, open_tab }
 import ./pages { edit_data, exported, open_on, paste_data }
 import ./rules/fixtures { even_shares, town_and_hills }
 
@@ -162,4 +162,44 @@ test "on a phone, the dialog opens with the field in view, and the largest total
   tab.click("Export")
   expect tab.is_focused("Download CSV") and tab.bounding_box("Population total").y > 40.0
   expect not tab.overflows_horizontally(css(".export, .export dd"))
+}
+
+// The dialog's warnings, and its note.
+fn told(tab: BrowserTab) -> (List<Text>, Text) {
+  tab.click("Export")
+  (tab.texts(css(".export .alert")), tab.texts(css(".export blockquote"))[0])
+}
+
+fn expect_named_miss(tab: BrowserTab, miss: Str) {
+  (warnings, note) = told(tab)
+  expect warnings == [
+    "Once they're rounded, these weights miss at least one target, so the file is marked as not converged. At worst, {miss}. Clearing the total gives the unrounded weights.",
+  ]
+  expect note.contains("so these weights are marked as not converged. At worst, {miss}. Weights")
+}
+
+// The women miss by 0.153 points, and so do the men.
+test "if rounding misses a target, the dialog and the note say which misses most, and by how much" {
+  (total, miss) = each(
+    ("12,000", "Sex “Women” misses by 0.16 points"),
+    ("5,000", "Age “60+” misses by 0.48 points"),
+  )
+  tab = open_tab("/")
+  set_total(tab, total)
+  expect_named_miss(tab, miss)
+}
+
+test "if rounding misses no target, none is named" {
+  tab = open_tab("/")
+  set_total(tab, "250,000")
+  (warnings, note) = told(tab)
+  expect warnings == [] and note.contains("Raking converged") and not note.contains("misses")
+}
+
+// The town has 7 of the 16 people.
+test "a miss of whole hundredths isn't rounded up, and the file stays marked as not converged" {
+  tab = open_with(7, 3, "20")
+  expect rows(tab) == ["Town,1,7.53,no", "Hills,3,7.53,no"]
+  expect tab.downloads()[0].name == "weights-not-converged.csv"
+  expect_named_miss(tab, "Region “Town” misses by 6.25 points")
 }
