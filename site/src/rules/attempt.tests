@@ -84,6 +84,12 @@ test "for any survey and total, the file has the six-decimal file's weights in p
     note = report.method_note(run, study.scaled, work.plan().marks, total: total)
     (lightest, heaviest) = (expected.min() else 0, expected.max() else 0)
     expect note.contains("Raking converged") == file.is_converged
+    if plain.is_converged and not file.is_converged {
+      expect note.contains(", {work.worst_miss(expected)}.")
+    } else {
+      expect not note.contains("misses")
+    }
+
     expect note.contains("total of {people.with_commas()} and")
     expect note.contains(
       "add up to {expected.sum().with_commas()}, and run from {lightest.with_commas()} to {heaviest.with_commas()}."

@@ -227,6 +227,22 @@ pub fn Fieldwork.is_on_target(self, t: Int, by_row: [Int]) -> Bool {
   )
 }
 
+// The first of the categories that no other misses by more, and its miss, by counting up to it.
+pub fn Fieldwork.worst_miss(self, by_row: [Int]) -> Text {
+  misses = @turns().flat_map(t => {
+    all = @answering(t, by_row)
+    @classes(t).map(it => {
+      (it.label, i128((it.rows.sum(r => by_row[r]) * 1_000_000 - it.target * all).abs()), all)
+    })
+  })
+
+  (label, amount, all) = misses.first_where(a => misses.all(b => a.1 * b.2 >= b.1 * a.2))
+    else panic("one is the worst")
+  var hundredths = 0
+  while hundredths * 100 * all < amount { hundredths += 1 }
+  "{label.replace(": ", " “")}” misses by {(F64(hundredths) / 100.0).to_fixed(2)} points"
+}
+
 // The whole number of people for each six-decimal weight, by long division.
 pub fn in_people(by_row: [Int], total: Int) -> List<Int> {
   all = by_row.size * 1_000_000
