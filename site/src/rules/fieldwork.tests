@@ -236,8 +236,8 @@ pub fn Fieldwork.worst_miss(self, by_row: [Int]) -> Text {
     })
   })
 
-  (label, amount, all) = misses.first_where(a => misses.all(b => a.1 * b.2 >= b.1 * a.2))
-    else panic("one is the worst")
+  (label, amount, all) =
+    misses.first_where(a => misses.all(b => a.1 * b.2 >= b.1 * a.2)) else panic("one is the worst")
   var hundredths = 0
   while hundredths * 100 * all < amount { hundredths += 1 }
   "{label.replace(": ", " “")}” misses by {(F64(hundredths) / 100.0).to_fixed(2)} points"

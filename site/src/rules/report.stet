@@ -204,8 +204,18 @@ fn verdict_sentence(run: Run, total: Total?) -> Text {
   if rounding.is_converged(run, total) {
     "Raking converged after {steps}, with every share within {tolerance} of its target."
   } else if run.is_converged_at(run.last_step()) {
-    "Raking met every target after {steps}, but rounding left at least one share more than {tolerance} from its target, so these weights are marked as not converged."
+    "Raking met every target after {steps}, but rounding left at least one share more than {tolerance} from its target, so these weights are marked as not converged. {miss_sentence(run, total)}"
   } else {
     "Raking did not converge: after {steps}, at least one share was more than {tolerance} from its target."
   }
+}
+
+// Names the target that the exported weights miss most.
+pub fn miss_sentence(run: Run, total: Total?) -> Text {
+  require suits(run, total)
+
+  worst = weights.furthest_off(run.sample, rounding.final_weights(run, total))
+  scheme = run.sample.traits[worst.t]
+  points = "{worst.hundredths / 100}.{(worst.hundredths % 100).zero_pad(2)}"
+  "At worst, {scheme.name} “{scheme.categories[worst.c].name()}” misses by {points} points."
 }

@@ -118,6 +118,18 @@ test "weights that rounding takes off target aren't called converged" {
   expect not handed.note.contains("Raking converged")
 }
 
+// Every category is off by 6.25 points.
+test "a tie for the worst miss goes to the trait that's matched first, and its first category" {
+  (order, named) =
+    each<(List<Text>, Text)>(([], "Region “Hills”"), (["Age", "Region"], "Age “Old”"))
+  sample = sample_of(
+    "Region,Age" + "\nTown,Old".repeat(7) + "\nHills,Young".repeat(3),
+    "Region,Hills,50\nRegion,Town,50\nAge,Old,50\nAge,Young,50",
+    Plan { order },
+  )
+  expect miss_sentence(Run(sample, none, 1000), 20) == "At worst, {named} misses by 6.25 points."
+}
+
 test "a run that didn't converge stays marked so, even if rounding puts it on target" {
   expect with_total(town_and_hills(3, 1), even_shares, "6", cap: 19).rows
     == ["Town,1,3.00,no", "Hills,3,3.00,no"]

@@ -192,6 +192,10 @@ pub fn have_improved(sample: Sample, before: [Weight], after: [Weight]) -> Bool 
 // A target is missed by `amount / answering` millionths.
 data Miss { amount: Int, answering: Int }
 
+fn Miss.exceeds(self, other: Miss) -> Bool {
+  i128(@amount) * other.answering > i128(other.amount) * @answering
+}
+
 fn Miss.improves_on(self, was: Miss) -> Bool {
   100 * i128(@amount) * was.answering <= 99 * i128(was.amount) * @answering
 }
@@ -201,14 +205,59 @@ fn worst_miss(sample: Sample, weights: [Weight], t: Size) -> Miss {
   claim is_worst_miss(sample, weights, t, result.amount)
   claim result.answering == weight_answering(sample, weights, t)
 
+  (amounts, answering) = misses_in(sample, weights, t)
+  Miss { amount: amounts.max() else 0, answering }
+}
+
+// The `miss` of each of a trait's categories, and the weight of those who answered it.
+fn misses_in(sample: Sample, weights: [Weight], t: Size) -> (List<Int>, Int) {
+  require weights.size == sample.groups.size, t < sample.traits.size
+  claim result.0.size == sample.traits[t].categories.size
+  claim every c, amount in result.0 { amount == miss(sample, weights, t, c) }
+  claim result.1 == weight_answering(sample, weights, t)
+
   parts = tally(sample, weights, t)
   answering = total(sample, weights) - parts[sample.traits[t].no_answer()]
-  var amount = 0
-  for c, category in sample.traits[t].categories {
-    amount = max(amount, (parts[c] * everyone - category.target * answering).abs())
-  }
+  categories = sample.traits[t].categories
+  amounts = List.filled_by(categories.size, c => {
+    (parts[c] * everyone - categories[c].target * answering).abs()
+  })
 
-  Miss { amount, answering }
+  (amounts, answering)
+}
+
+// Category `c` of trait `t`, and its miss in hundredths of a point, rounded up.
+pub data Furthest { t: Size, c: Size, hundredths: Int }
+
+// No category misses by more, and each one before it misses by less.
+pub spec fn is_furthest(sample: Sample, weights: [Weight], t: Int, c: Int) -> Bool {
+  require weights.size == sample.groups.size
+
+  0 <= t < sample.traits.size
+    and 0 <= c < sample.traits[t].categories.size
+    and every u, scheme in sample.traits {
+      every d in 0..scheme.categories.size {
+        own = miss(sample, weights, t, c) * weight_answering(sample, weights, u)
+        other = miss(sample, weights, u, d) * weight_answering(sample, weights, t)
+        if u < t or (u == t and d < c) { other < own } else { other <= own }
+      }
+    }
+}
+
+// Misses are compared as exact fractions, since floats would break ties and round up too far.
+pub fn furthest_off(sample: Sample, weights: [Weight]) -> Furthest {
+  require weights.size == sample.groups.size
+  claim is_furthest(sample, weights, result.t, result.c)
+  claim (result.hundredths - 1) * 100 * weight_answering(sample, weights, result.t)
+    < miss(sample, weights, result.t, result.c)
+    <= result.hundredths * 100 * weight_answering(sample, weights, result.t)
+
+  by_trait = List.filled_by(sample.traits.size, t => worst_miss(sample, weights, t))
+  t = by_trait.find_where(own => by_trait.all(other => not other.exceeds(own)))
+    else panic("a run has a trait")
+  worst = by_trait[t]
+  c = misses_in(sample, weights, t).0.find(worst.amount) else panic("a trait has a category")
+  Furthest { t, c, hundredths: worst.amount.ceil_div(100 * worst.answering) }
 }
 
 // Writes a weight with all six of its decimals, so even the smallest isn't written as zero.

@@ -93,7 +93,7 @@ view Summary(run: Run, total: Total?, note: Str) {
     </p>
   } else if not rounding.is_converged(run, total) {
     <p class="alert danger">
-      "Once they're rounded, these weights miss at least one target, so the file is marked as not converged."
+      "Once they're rounded, these weights miss at least one target, so the file is marked as not converged. {report.miss_sentence(run, total)} Clearing the total gives the unrounded weights."
     </p>
   }
   <dl class="stats">
