@@ -1,3 +1,4 @@
+import ./examples
 import ./attempt
 import ./fit
 import ./fixtures { ageless_responses, even_shares, sample_of, unplaced_responses, village_shares }
@@ -55,6 +56,29 @@ test "those with no age are moved by region alone" {
   expect run.is_converged_at(4) and effective_size(run) == "9.64"
   ranked = ranking.rank(run.sample, run.final_weights())
   expect ranked.size == 6 and ranked.any(it => it.name == "Town · No answer" and it.responses == 2)
+}
+
+// README.md gives these two as limits.
+test "with gaps, the order of the traits can move an estimate by several points" {
+  responses = "Region,Age"
+    + "\nTown,Young".repeat(5)
+    + "\nTown,Old".repeat(70)
+    + "\nTown,".repeat(5)
+    + "\nHills,Young".repeat(10)
+    + "\nHills,Old".repeat(2)
+    + "\nHills,".repeat(8)
+  (order, answering) = each<(List<Text>, Text)>(([], "81.9"), (["Age", "Region"], "86.0"))
+  run = Run(sample_of(responses, village_shares, Plan { order }), none, 1000)
+  age = run.sample.traits.find_where(it => it.name == "Age") else panic("it's raked on")
+  parts = weights.tally(run.sample, run.final_weights(), age)
+  expect (100.0 * F64(parts[0] + parts[1]) / F64(parts.sum())).to_fixed(1) == answering
+}
+
+test "one blank can take up a conflict between targets, with a quarter of all the weight" {
+  conflict = examples.conflicting_targets()
+  run = Run(sample_of("{conflict.responses}Hills,,yes", conflict.shares), none, 1000)
+  expect run.ending == :converged
+  expect (weights.multiple(run.final_weights().max() else 0) / 101.0).is_near(0.25, 0.005)
 }
 
 test "with gaps, the other order settles on slightly different weights" {
