@@ -205,25 +205,14 @@ fn worst_miss(sample: Sample, weights: [Weight], t: Size) -> Miss {
   claim is_worst_miss(sample, weights, t, result.amount)
   claim result.answering == weight_answering(sample, weights, t)
 
-  (amounts, answering) = misses_in(sample, weights, t)
-  Miss { amount: amounts.max() else 0, answering }
-}
-
-// The `miss` of each of a trait's categories, and the weight of those who answered it.
-fn misses_in(sample: Sample, weights: [Weight], t: Size) -> (List<Int>, Int) {
-  require weights.size == sample.groups.size, t < sample.traits.size
-  claim result.0.size == sample.traits[t].categories.size
-  claim every c, amount in result.0 { amount == miss(sample, weights, t, c) }
-  claim result.1 == weight_answering(sample, weights, t)
-
   parts = tally(sample, weights, t)
   answering = total(sample, weights) - parts[sample.traits[t].no_answer()]
-  categories = sample.traits[t].categories
-  amounts = List.filled_by(categories.size, c => {
-    (parts[c] * everyone - categories[c].target * answering).abs()
-  })
+  var amount = 0
+  for c, category in sample.traits[t].categories {
+    amount = max(amount, (parts[c] * everyone - category.target * answering).abs())
+  }
 
-  (amounts, answering)
+  Miss { amount, answering }
 }
 
 // Category `c` of trait `t`, and its miss in hundredths of a point, rounded up.
@@ -255,8 +244,12 @@ pub fn furthest_off(sample: Sample, weights: [Weight]) -> Furthest {
   by_trait = List.filled_by(sample.traits.size, t => worst_miss(sample, weights, t))
   t = by_trait.find_where(own => by_trait.all(other => not other.exceeds(own)))
     else panic("a run has a trait")
-  worst = by_trait[t]
-  c = misses_in(sample, weights, t).0.find(worst.amount) else panic("a trait has a category")
+  (worst, parts, categories) = (by_trait[t], tally(sample, weights, t), sample.traits[t].categories)
+  amounts = List.filled_by(categories.size, c => {
+    (parts[c] * everyone - categories[c].target * worst.answering).abs()
+  })
+
+  c = amounts.find(worst.amount) else panic("a trait has a category")
   Furthest { t, c, hundredths: worst.amount.ceil_div(100 * worst.answering) }
 }
 
