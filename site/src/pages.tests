@@ -1,5 +1,6 @@
 // Steps that several files' page tests share.
-import test_tabs { BrowserTab, css, open_tab }
+import json
+import test_tabs { BrowserTab, css, open_blank_tab, open_tab }
 import ./rules/examples
 import ./rules/fixtures
 
@@ -26,6 +27,19 @@ pub fn mark(tab: BrowserTab, column: Str, answer: Str) {
 pub fn open_on(responses: Str, shares: Str) -> BrowserTab {
   tab = open_tab("/")
   paste_data(tab, responses, shares)
+  tab
+}
+
+// This is much quicker than pasting, since the example is never drawn.
+pub fn open_saved(responses: Str, shares: Str) -> BrowserTab {
+  tab = open_blank_tab()
+  tab.store(:session, "source", json.encode(examples.Source {
+    name: "Your data",
+    responses,
+    shares,
+  }))
+
+  tab.visit("/")
   tab
 }
 

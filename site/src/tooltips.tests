@@ -1,6 +1,6 @@
 // An open tooltip, while the page changes under it.
 import test_tabs { BrowserTab, css, open_tab, role, wait }
-import ./pages { edit_data, open_village }
+import ./pages { edit_data, open_saved }
 import ./rules/fixtures { village_responses, village_shares }
 
 with test_tabs
@@ -36,7 +36,7 @@ test "whatever changes the mosaic, a tile's tooltip gives the figures on show, o
   is_by_keyboard: Bool,
 ) {
   set_time_limit(3m)
-  tab = open_village()
+  tab = open_saved(village_responses, village_shares)
   for change in changes + [Change.play] {
     if is_by_keyboard {
       tab.press_in("Rows", "tab")

@@ -41,7 +41,7 @@ test "the page doesn't open on a column that numbers the rows, but still offers 
 
 fn open_readings(town: [Text], hills: Str) -> BrowserTab {
   rows = town.map(reading => "\nTown,{reading}").join("")
-  tab = pages.open_on("Region,Arsenic{rows}\nHills,{hills}", fixtures.even_shares)
+  tab = pages.open_saved("Region,Arsenic{rows}\nHills,{hills}", fixtures.even_shares)
   tab.click("Skip to the end")
   tab
 }
