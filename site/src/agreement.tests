@@ -1,19 +1,14 @@
 // No claim says what a view draws, so this holds all that the page says about convergence against
 // the weights in the file that it hands over.
-import json
-import test_tabs { BrowserTab, css, open_blank_tab }
-import ./rules/examples { Source }
+import test_tabs { BrowserTab, css }
+import ./pages { open_saved }
 import ./rules/fieldwork { Fieldwork, kish }
 
 with test_tabs
 
 test "on generated surveys, the page says what its file's weights bear out" (work: Fieldwork) {
   set_time_limit(3m)
-  tab = open_blank_tab()
-  source = Source { name: "Your data", responses: work.responses(), shares: work.shares() }
-  tab.store(:session, "source", json.encode(source))
-  tab.store(:session, "plan", json.encode(work.plan()))
-  tab.visit("/")
+  tab = open_saved(work.responses(), work.shares(), plan: work.plan())
   expect tab.texts(css(".stop h3")) == work.obstacles()
   expect tab.is_disabled("Export") == not work.obstacles().is_empty()
   if work.obstacles().is_empty() { expect_agreement(tab, work) }

@@ -1,8 +1,9 @@
 // Steps that several files' page tests share.
 import json
 import test_tabs { BrowserTab, css, open_blank_tab, open_tab }
-import ./rules/examples
+import ./rules/examples { Source }
 import ./rules/fixtures
+import ./rules/plan { Plan }
 
 pub fn paste_data(tab: BrowserTab, responses: Str, shares: Str) {
   tab.click("Paste your data")
@@ -30,15 +31,17 @@ pub fn open_on(responses: Str, shares: Str) -> BrowserTab {
   tab
 }
 
-// This is much quicker than pasting, since the example is never drawn.
-pub fn open_saved(responses: Str, shares: Str) -> BrowserTab {
-  tab = open_blank_tab()
-  tab.store(:session, "source", json.encode(examples.Source {
-    name: "Your data",
-    responses,
-    shares,
-  }))
-
+// This is much quicker than pasting, since the example is never drawn. Tabs share their storage
+// only if they name the same `browser`.
+pub fn open_saved(
+  responses: Str,
+  shares: Str,
+  plan: Plan? = none,
+  browser: Str = "tab",
+) -> BrowserTab {
+  tab = open_blank_tab(browser: browser)
+  tab.store(:session, "source", json.encode(Source { name: "Your data", responses, shares }))
+  if plan is some(chosen) { tab.store(:session, "plan", json.encode(chosen)) }
   tab.visit("/")
   tab
 }

@@ -1,6 +1,5 @@
-import json
-import test_tabs { BrowserTab, css, open_blank_tab, open_tab }
-import ./pages { edit_data, paste_data }
+import test_tabs { BrowserTab, css }
+import ./pages { edit_data, open_on, open_saved, paste_data }
 import ./rules/fixtures { even_shares }
 
 with test_tabs
@@ -10,8 +9,7 @@ const seven = "{six}\nTown,Young"
 const shares = "{even_shares}\nAge,Young,40\nAge,Mid,35\nAge,Old,25"
 
 fn open_merged_and_capped() -> BrowserTab {
-  tab = open_tab("/")
-  paste_data(tab, six, shares)
+  tab = open_on(six, shares)
   tab.click("Age: Mid")
   tab.click("Age: Old")
   tab.click("Merge in Age")
@@ -104,14 +102,6 @@ fn survey_of(traits: [Text], jobs: Int) -> Source {
   Source { name: "Your data", responses, shares: listed }
 }
 
-fn open_with(source: Source, chosen: Plan, browser: Str) -> BrowserTab {
-  tab = open_blank_tab(browser: browser)
-  tab.store(:session, "source", json.encode(source))
-  tab.store(:session, "plan", json.encode(chosen))
-  tab.visit("/")
-  tab
-}
-
 // The plan as the page lists it, and the file of weights.
 fn plan_and_file(tab: BrowserTab) -> List<Text> {
   tab.click("Export")
@@ -124,7 +114,8 @@ test "whatever an edit changes, the weights are those of the kept plan made by h
   var before = Plan { order: ["area", "age", "job"], cap: 15, tolerance: 100 }
   before.merge("job", ["c1", "c2", "c3"])
   before.merge("age", ["c0", "c2"])
-  tab = open_with(survey_of(["job", "age", "area"], 4), before, "edited")
+  first = survey_of(["job", "age", "area"], 4)
+  tab = open_saved(first.responses, first.shares, plan: before)
 
   (jobs, loses_age, gains_sex, is_shouted) =
     (each(2..=4), each(false, true), each(false, true), each(false, true))
@@ -147,14 +138,16 @@ test "whatever an edit changes, the weights are those of the kept plan made by h
   }
 
   named = tab.texts(css(".notices li"))
-  expect plan_and_file(tab) == plan_and_file(open_with(after, by_hand, "by hand"))
+  expect plan_and_file(tab)
+    == plan_and_file(open_saved(after.responses, after.shares, plan: by_hand, browser: "by hand"))
   expect named.count(it => it.contains("c1, c2 and c3 in job")) == if jobs < 4 { 1 } else { 0 }
   expect named.count(it => it.contains("c0 and c2 in age")) == if loses_age { 1 } else { 0 }
 }
 
 test "a chosen order is kept while the shares happen to be in it, and is listed once" {
   set_time_limit(2m)
-  tab = open_with(survey_of(["job", "age"], 3), Plan { order: ["age", "job"] }, "edited")
+  first = survey_of(["job", "age"], 3)
+  tab = open_saved(first.responses, first.shares, plan: Plan { order: ["age", "job"] })
   swapped = survey_of(["age", "job"], 3)
   edit_data(tab, swapped.responses, swapped.shares)
   for direction in ["down", "up"] {

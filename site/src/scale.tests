@@ -1,7 +1,7 @@
 // The largest survey and the longest run that the page takes, from pasting to exporting.
 import random
-import test_tabs { css, open_tab }
-import ./pages { paste_data }
+import test_tabs { css }
+import ./pages { open_on }
 
 with test_tabs
 
@@ -24,8 +24,7 @@ fn large_survey() -> (Text, Text) {
 test "50,000 responses are raked, capped and exported" {
   set_time_limit(3m)
   (responses, shares) = large_survey()
-  tab = open_tab("/")
-  paste_data(tab, responses, shares)
+  tab = open_on(responses, shares)
   tab.click("Skip to the end")
   expect tab.texts(css(".verdict")) == ["Converged"]
   tab.type("Another cap", "1.3")
@@ -51,9 +50,7 @@ test "50,000 responses are raked, capped and exported" {
 
 test "the longest run is shown and exported as not converged" {
   set_time_limit(3m)
-  tab = open_tab("/")
-  paste_data(
-    tab,
+  tab = open_on(
     "Region,Language\nNorth,Coast\nSouth,Hill" + "\nNorth,Hill\nSouth,Coast".repeat(999),
     "Region,North,50\nRegion,South,50\nLanguage,Hill,49.8\nLanguage,Coast,50.2",
   )

@@ -1,10 +1,9 @@
 import ./fieldwork { Fieldwork, kish, nowhere }
+import ./fixtures { study_of }
 import ./outcome
-import ./population
 import ./report
 import ./rounding { Refusal }
 import ./stoppage
-import ./survey { Survey }
 import ./trial { Trial }
 
 // This goes from text to text, so it covers the reading, writing and floats that the claims leave
@@ -12,7 +11,7 @@ import ./trial { Trial }
 test "for any targets, gaps, merges, order, cap and tolerance, the file keeps the rules" (
   work: Fieldwork,
 ) {
-  study = Study(Survey.read(work.responses()), population.read(work.shares()))
+  study = study_of(work.responses(), work.shares())
   match rake(study, work.plan()) {
     :stopped(obstacles) => expect obstacles.map(it => stoppage.label(it)) == work.obstacles()
     :raked(run) => {
@@ -63,7 +62,7 @@ test "for any survey and total, the file has the six-decimal file's weights in p
   work: Fieldwork,
   extra: u8,
 ) {
-  study = Study(Survey.read(work.responses()), population.read(work.shares()))
+  study = study_of(work.responses(), work.shares())
   :raked(run) = rake(study, work.plan()) else return
   plain = work.read_back(report.weights_csv(study.survey, run))
   for scale in [0, 1, 101, 100_003] {

@@ -1,9 +1,4 @@
-import ./population
-import ./survey { Survey }
-
-fn study_of(responses: Str, shares: Str) -> Study {
-  Study(Survey.read(responses), population.read(shares))
-}
+import ./fixtures { study_of }
 
 test "a merge keeps a member that's in just one table, or is blank" {
   var before = Plan {}

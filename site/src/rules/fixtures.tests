@@ -59,8 +59,12 @@ pub fn town_and_hills(town: Int, hills: Int) -> Text {
   "Region" + "\nTown".repeat(town) + "\nHills".repeat(hills)
 }
 
+pub fn study_of(responses: Str, shares: Str) -> Study {
+  Study(Survey.read(responses), population.read(shares))
+}
+
 pub fn sample_of(responses: Str, shares: Str, plan: Plan = Plan {}) -> Sample {
-  Sample(Study(Survey.read(responses), population.read(shares)).code(plan))
+  Sample(study_of(responses, shares).code(plan))
 }
 
 pub fn village() -> Sample { sample_of(village_responses, village_shares) }

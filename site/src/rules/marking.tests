@@ -1,11 +1,9 @@
-import ./population
-import ./survey { Survey }
-import ./fixtures
+import ./fixtures { study_of }
 
 fn interviews() -> Study {
-  Study(
-    Survey.read("Age,Well\nOld,Old\nRefused,-99\nOlder,Ça dépend\nREFUSED,n/a\nChild,Older"),
-    population.read("age,Old,100\nage,Child,0"),
+  study_of(
+    "Age,Well\nOld,Old\nRefused,-99\nOlder,Ça dépend\nREFUSED,n/a\nChild,Older",
+    "age,Old,100\nage,Child,0",
   )
 }
 

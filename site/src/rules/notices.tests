@@ -1,8 +1,7 @@
-import ./fixtures { Style }
-import ./survey { Survey }
+import ./fixtures { Style, study_of }
 
 fn said(shares: Str, responses: Str = "A,B\nx,x") -> List<Text> {
-  of_reading(Study(Survey.read(responses), population.read(shares)), shares)
+  of_reading(study_of(responses, shares), shares)
 }
 
 fn scaled_from(total: Str) -> List<Text> {

@@ -1,13 +1,12 @@
-import ./fixtures { Style, village, village_responses, village_shares }
-import ./population
+import ./fixtures { Style, study_of, village, village_responses, village_shares }
 
 fn labels(responses: Str) -> List<Text> {
-  study = Study(Survey.read(responses), population.read("Region,Town,100"))
+  study = study_of(responses, "Region,Town,100")
   choices(study, []).map(outcome => outcome.label)
 }
 
 fn village_estimate(label: Str, by_group: [Weight]) -> Estimate {
-  study = Study(Survey.read(village_responses), population.read(village_shares))
+  study = study_of(village_responses, village_shares)
   outcome = choices(study, []).first_where(it => it.label == label) else panic("no such outcome")
   estimate(sum_by_group(village(), outcome.values(study.survey, [])), by_group)
 }
@@ -76,7 +75,7 @@ test "a rare answer's share is written like any other percentage" {
 
 fn values_of(cells: [Text]) -> List<F64?> {
   responses = "Region\tAmount" + cells.map(cell => "\nTown\t{cell}").join("")
-  study = Study(Survey.read(responses), population.read("Region,Town,100"))
+  study = study_of(responses, "Region,Town,100")
   choices(study, [])[0].values(study.survey, [])
 }
 
@@ -147,9 +146,9 @@ table Reply | text: Str | is_answer: Bool {
 
 // Each thing that's offered, with its values and its caveats.
 fn offered(cells: [Text], marks: List<Marked> = []) -> List<(Text, List<F64?>, List<Text>)> {
-  survey = Survey.read("Region\tWell" + cells.map(cell => "\nTown\t{cell}").join(""))
-  choices(Study(survey, population.read("Region,Town,100")), marks)
-    .map(it => (it.label, it.values(survey, marks), it.caveats(survey, marks)))
+  study = study_of("Region\tWell" + cells.map(cell => "\nTown\t{cell}").join(""), "Region,Town,100")
+  choices(study, marks)
+    .map(it => (it.label, it.values(study.survey, marks), it.caveats(study.survey, marks)))
 }
 
 test "however it's written, no answer is just like a blank, and any other answer counts" (
@@ -210,8 +209,8 @@ test "a heading that ends in id hides a column only if it has over three differe
 
 fn opens_on(cells: Str, well: Str) -> Text? {
   rows = cells.words().list().map(cell => "\n{cell}\tTown\t{well}")
-  survey = Survey.read("Row\tRegion\tWell{rows.join("")}")
-  opening(choices(Study(survey, population.read("Region,Town,100")), []), survey)?.label
+  study = study_of("Row\tRegion\tWell{rows.join("")}", "Region,Town,100")
+  opening(choices(study, []), study.survey)?.label
 }
 
 test opens_on {

@@ -1,14 +1,13 @@
 import ./examples
 import ./attempt
 import ./fit
-import ./fixtures { ageless_responses, even_shares, sample_of, unplaced_responses, village_shares }
-import ./population
+import ./fixtures {
+  ageless_responses, even_shares, sample_of, study_of, unplaced_responses, village_shares,
+}
 import ./raking { Run }
 import ./ranking
 import ./stoppage
 import ./story
-import ./study { Study }
-import ./survey { Survey }
 import ./weights
 
 // Each group's weight at a step, in the order that the groups first turn up.
@@ -23,7 +22,7 @@ fn effective_size(run: Run) -> Text {
 }
 
 fn stops_on(responses: Str, shares: Str) -> List<Text> {
-  match attempt.rake(Study(Survey.read(responses), population.read(shares)), Plan {}) {
+  match attempt.rake(study_of(responses, shares), Plan {}) {
     :stopped(obstacles) => obstacles.map(it => stoppage.label(it))
     :raked(_) => []
   }

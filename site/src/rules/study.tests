@@ -1,9 +1,9 @@
+import ./fixtures { study_of }
+
 const responses = "Age,Region\nOld,Town\nyoung,HILLS\nOld,Isles\nMid,Town"
 const shares = "Region,Town,50\nRegion,Hills,30\nRegion,Isles,20\nAge,Young,70\nAge,Old,30"
 
-fn coded(plan: Plan) -> Coding {
-  Study(Survey.read(responses), population.read(shares)).code(plan)
-}
+fn coded(plan: Plan) -> Coding { study_of(responses, shares).code(plan) }
 
 fn listed(scheme: Trait) -> List<Text> {
   scheme.categories.map(category => "{category.name()} {category.target}")
@@ -30,7 +30,7 @@ test "a plan puts the traits in its own order" {
 }
 
 test "a trait that the responses lack is named" {
-  expect Study(Survey.read(responses), population.read("Sex,Any,100")) fails Unreadable {
+  expect study_of(responses, "Sex,Any,100") fails Unreadable {
     message: "The responses have no column called “Sex”.",
   }
 }

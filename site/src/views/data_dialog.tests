@@ -1,5 +1,5 @@
 import test_tabs { css, open_tab, role, wait }
-import ../pages { open_village, paste_data }
+import ../pages { open_on, open_village, paste_data }
 import ../rules/fixtures { village_responses, village_shares }
 
 with test_tabs
@@ -70,8 +70,7 @@ test "a file can be opened, unless it isn't text" {
 }
 
 test "one trait, one response and nothing to estimate" {
-  tab = open_tab("/")
-  paste_data(tab, "Region\nTown", "Region,Town,100")
+  tab = open_on("Region\nTown", "Region,Town,100")
   expect tab.is_visible("Already on target") and tab.is_disabled("Replay")
   expect tab.count(css(".tile")) == 1 and tab.is_visible(css(".nothing"))
 }
@@ -118,8 +117,7 @@ test "saved data that can't be read gives way to the example" {
 }
 
 test "an average says which answers it had to leave out, and which it had to guess at" {
-  tab = open_tab("/")
-  paste_data(tab, "Region;Goats\nTown;1\nTown;2\nTown;3\nTown;10+\nTown;", "Region,Town,100")
+  tab = open_on("Region;Goats\nTown;1\nTown;2\nTown;3\nTown;10+\nTown;", "Region,Town,100")
   expect tab.texts(css(".estimate, .answered, .caveat"))
     == ["2.00", "Among the 3 who answered", "Leaves out 1 answer that isn't a number: “10+”"]
   paste_data(tab, "Region;Income\nTown;1.200\nTown;800", "Region,Town,100")
@@ -139,9 +137,7 @@ test "everyone who answered is in the average, or is said to be left out" {
     :amount_of_money => "$1,200"
   })
 
-  tab = open_tab("/")
-  paste_data(
-    tab,
+  tab = open_on(
     "Region;Spend" + "\nTown;7".repeat(3) + cells.map(it => "\nTown;{it}").join(""),
     "Region,Town,100",
   )

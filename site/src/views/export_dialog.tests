@@ -1,6 +1,6 @@
 import csv
-import test_tabs { css, open_tab }
-import ../pages { open_village, paste_data }
+import test_tabs { css }
+import ../pages { open_on, open_village }
 
 with test_tabs
 
@@ -31,8 +31,7 @@ test "there's nothing to export while raking is stopped" {
 }
 
 test "if the data has a column called weight, the dialog says where the new weights are" {
-  tab = open_tab("/")
-  paste_data(tab, "Region,Weight\nTown,3\nHills,1", "Region,Town,40\nRegion,Hills,60")
+  tab = open_on("Region,Weight\nTown,3\nHills,1", "Region,Town,40\nRegion,Hills,60")
   tab.click("Export")
   expect tab.texts(css(".export .renamed")) == [
     "Your data already has a column called “weight”. It's left as it was, and the new one is “weight_2”.",
@@ -43,8 +42,7 @@ test "each added column has its usual name, or the dialog gives the one that it 
   set_time_limit(2m)
   usual: List<Text> = ["weight", "effective_sample_size", "converged"]
   own = usual.filter(_ => each(false, true)) + ["weight_2", "Region"]
-  tab = open_tab("/")
-  paste_data(tab, "{own.join(",")}\n{own.map(_ => "1").join(",")}", "Region,1,100")
+  tab = open_on("{own.join(",")}\n{own.map(_ => "1").join(",")}", "Region,1,100")
   tab.click("Export")
   tab.click("Download CSV")
   added = csv.rows(tab.downloads()[0].body.utf8_lossy(), ',')[0][own.size..]

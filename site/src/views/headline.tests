@@ -1,12 +1,11 @@
-import test_tabs { BrowserTab, css, open_tab }
-import ../pages { paste_data }
+import test_tabs { BrowserTab, css }
+import ../pages { open_on }
 import ../rules/fixtures
 
 with test_tabs
 
 fn open_households() -> BrowserTab {
-  tab = open_tab("/")
-  paste_data(tab, fixtures.household_responses, fixtures.even_shares)
+  tab = open_on(fixtures.household_responses, fixtures.even_shares)
   tab.click("Skip to the end")
   tab
 }
@@ -30,8 +29,7 @@ test "a question about an ID can be estimated, and a column of IDs can't" {
 
 // The town's weights are 2/3 and the hills' 2, so it's (129 × 2/3 + 60 × 2) / 4.
 test "the page doesn't open on a column that numbers the rows, but still offers it" {
-  tab = open_tab("/")
-  paste_data(tab, fixtures.fetching_responses, fixtures.even_shares)
+  tab = open_on(fixtures.fetching_responses, fixtures.even_shares)
   tab.click("Skip to the end")
   expect tab.value("What to estimate") == "Minutes (average)"
   expect tab.texts(css(".estimate")) == ["51.5"]

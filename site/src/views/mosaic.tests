@@ -1,5 +1,5 @@
 import test_tabs { BrowserTab, css, open_tab, role, wait }
-import ../pages { paste_data }
+import ../pages { open_on }
 
 with test_tabs
 
@@ -72,9 +72,7 @@ fn open_grid(districts: Int, ages: Int) -> BrowserTab {
   rows = List.filled_by(districts * ages, n => "\n{n / ages},{n % ages}")
   shares =
     List.filled_by(districts, n => "District,{n},1000") + List.filled_by(ages, n => "Age,{n},1000")
-  tab = open_tab("/")
-  paste_data(tab, "District,Age{rows.join("")}", shares.join("\n"))
-  tab
+  open_on("District,Age{rows.join("")}", shares.join("\n"))
 }
 
 // A test's clock doesn't count the browser's own work, so this asks what the style sheet is told.
@@ -120,7 +118,7 @@ test "each of 14 columns has its whole name, clear of the others, on any screen"
 
 // The hills have 10% of the width, and their name gets 14%.
 test "a line runs from each name to the middle of its column" {
-  tab = pages.open_on("Region\nHills" + "\nTown".repeat(9), "Region,Town,50\nRegion,Hills,50")
+  tab = open_on("Region\nHills" + "\nTown".repeat(9), "Region,Town,50\nRegion,Hills,50")
   expect tab.attribute(css(".leaders path"), "d") == "M43.00 0v1L45.00 8v2M93.00 0v1L95.00 8v2"
 }
 
@@ -159,7 +157,7 @@ test "each of 14 rows has its whole name, clear of the others, on any screen" {
 test "the mosaic grows to fit its rows' names" {
   set_time_limit(2m)
   names = List.filled_by(20, n => "Kaberamaido subcounty {n}")
-  tab = pages.open_on(
+  tab = open_on(
     "Sex,Area" + names.map(name => "\nWomen,{name}").join("") + "\nWomen,{names[0]}".repeat(80),
     "Sex,Women,100" + names.map(name => "\nArea,{name},5").join(""),
   )
@@ -169,7 +167,7 @@ test "the mosaic grows to fit its rows' names" {
 
 // The middle row has one line of the 23, and the other two share the rest.
 test "a line runs from each row's name to the middle of its tile in the first column" {
-  tab = pages.open_on(
+  tab = open_on(
     "Sex,Age\nWomen,Young\nMen,Mid\nWomen,Old",
     "Sex,Women,50\nSex,Men,50\nAge,Young,30\nAge,Mid,30\nAge,Old,40",
   )
@@ -207,7 +205,7 @@ test "a tile shows its weight whole or not at all, on any screen" {
 
 test "a longer weight needs a wider tile" {
   set_time_limit(2m)
-  tab = pages.open_on(
+  tab = open_on(
     "Region\nHills" + "\nTown".repeat(700) + "\nCoast".repeat(99),
     "Region,Town,68\nRegion,Hills,16\nRegion,Coast,16",
   )

@@ -46,9 +46,8 @@ test "merging two empty categories isn't enough, and can be undone" {
 }
 
 test "a pasted category can be told from a merged one that has the same name" {
-  tab = open_tab("/")
   shares = "Work,Farm,30\nWork,Trade,30\nWork,Farm + Trade,30\nWork,Fish,10"
-  paste_data(tab, "Work\nFarm\nFarm + Trade", shares)
+  tab = open_on("Work\nFarm\nFarm + Trade", shares)
   pick_partner(tab, "Work: Trade", "Farm")
   tab.click("Merge Work: Trade")
   pick_partner(tab, "Work: Fish", "Farm + Trade")
@@ -60,9 +59,8 @@ test "a pasted category can be told from a merged one that has the same name" {
 test "each entry in the menu reads differently, and merges with its own category" {
   set_time_limit(2m)
   (merged, picked) = (each("A", "C"), each(0..4))
-  tab = open_tab("/")
   shares = "T,A,1000\nT,B,2000\nT,C,4000\nT,A + B,8000\nT,B + C,16000\nT,Empty,69000"
-  paste_data(tab, "T\n{if merged == "A" { "C" } else { "A" }}\nB\nA + B\nB + C", shares)
+  tab = open_on("T\n{if merged == "A" { "C" } else { "A" }}\nB\nA + B\nB + C", shares)
   pick_partner(tab, "T: {merged}", "B")
   tab.click("Merge T: {merged}")
   tab.click("Merge T: Empty with")
@@ -83,8 +81,7 @@ fn with_strays(strays: Int) -> Text {
 }
 
 test "a target with no respondents is named first, however many stray spellings come before it" {
-  tab = open_tab("/")
-  paste_data(tab, with_strays(55), "Region,Town,100\nAge,Young,60\nAge,Old,40")
+  tab = open_on(with_strays(55), "Region,Town,100\nAge,Young,60\nAge,Old,40")
   expect tab.texts(css(".stop h3")) == ["Age: Young"] + List.filled_by(49, n => "Region: Stray {n}")
   expect tab.texts(css(".more p")) == [
     "6 more with respondents, but no share of the population:",
@@ -98,8 +95,7 @@ test "a target with no respondents is named first, however many stray spellings 
 test "every target with no respondents is named, even past the 50 that get a menu" {
   var shares = "Region,Town,1000\nAge,Old,1000"
   for n in 0..52 { shares.add("\nAge,Band {n},10") }
-  tab = open_tab("/")
-  paste_data(tab, with_strays(1), shares)
+  tab = open_on(with_strays(1), shares)
   expect tab.texts(css(".stop h3")) == List.filled_by(50, n => "Age: Band {n}")
   expect tab.texts(css(".more p")) == [
     "2 more with no respondents:",
@@ -112,9 +108,7 @@ test "every target with no respondents is named, even past the 50 that get a men
 // The responses name villages, and the shares name the counties that they're in.
 fn open_mismatched(villages: Int, counties: Int) -> BrowserTab {
   responses = "Place" + List.filled_by(villages, n => "\nVillage {n}").join("")
-  tab = open_tab("/")
-  paste_data(tab, responses, List.filled_by(counties, n => "Place,County {n},1000").join("\n"))
-  tab
+  open_on(responses, List.filled_by(counties, n => "Place,County {n},1000").join("\n"))
 }
 
 test "a column that's matched to the wrong trait doesn't draw every pair of categories" {
