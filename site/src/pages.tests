@@ -70,15 +70,34 @@ pub fn open_districts() -> BrowserTab {
   open_on(responses, shares + (others else panic("the example has remote villages")))
 }
 
-pub data Export { note: Text, file: Text }
+// A row of the table of plans. Its `estimate` is empty if there's nothing to estimate.
+pub data Tried { plan: Text, result: Text, estimate: Text, size: Text, largest: Text, rewind: Text }
 
-pub fn exported(tab: BrowserTab) -> Export {
+pub fn tried(tab: BrowserTab) -> List<Tried> {
+  columns = List.filled_by(6, at => tab.texts(css(".trials td:nth-child({at + 1})")))
+  List.filled_by(columns[0].size, row => Tried {
+    plan: columns[0][row],
+    result: columns[1][row],
+    estimate: columns[2][row],
+    size: columns[3][row],
+    largest: columns[4][row],
+    rewind: columns[5][row],
+  })
+}
+
+pub fn Tried.cells(self) -> List<Text> { [@plan, @result, @estimate, @size, @largest, @rewind] }
+
+pub fn plans(tab: BrowserTab) -> List<Text> { tried(tab).map(it => it.plan) }
+
+pub data Handed { note: Text, file: Text }
+
+pub fn exported(tab: BrowserTab) -> Handed {
   tab.click("Export")
   note = tab.texts(css(".export blockquote")).join("")
   tab.click("Download CSV")
   tab.click("Close")
   downloads = tab.downloads()
-  Export { note, file: downloads[downloads.size - 1].body.utf8_lossy() }
+  Handed { note, file: downloads[downloads.size - 1].body.utf8_lossy() }
 }
 
 // Opens the page on the ten villagers, whose weights can be worked out by hand.

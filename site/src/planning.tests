@@ -1,5 +1,5 @@
 import test_tabs { BrowserTab, css }
-import ./pages { edit_data, open_on, open_saved, paste_data }
+import ./pages { edit_data, open_on, open_saved, paste_data, plans }
 import ./rules/fixtures { even_shares }
 
 with test_tabs
@@ -16,8 +16,6 @@ fn open_merged_and_capped() -> BrowserTab {
   tab.click("Cap at ×3")
   tab
 }
-
-fn plans(tab: BrowserTab) -> List<Text> { tab.texts(css(".trials td.wrap")) }
 
 fn expect_effective_size(tab: BrowserTab, size: Str) {
   tab.click("Export")

@@ -1,6 +1,6 @@
 // The population total, from its field in Export to the file.
 import test_tabs { BrowserTab, css, open_tab }
-import ./pages { edit_data, exported, open_on, paste_data }
+import ./pages { edit_data, exported, open_on, paste_data, plans }
 import ./rules/fixtures { even_shares, town_and_hills }
 
 with test_tabs
@@ -39,7 +39,7 @@ test "a total changes the export and nothing else, and clearing it brings back t
   expect rows(tab) == ["Town,2000,3.00,yes", "Hills,6000,3.00,yes"]
   expect exported(tab).note.contains("They add up to 12,000,")
   expect tab.screen() == screen
-  expect tab.texts(css(".headline dd b"))[2] == "×2.00" and tab.count(css(".trials td.wrap")) == 1
+  expect tab.texts(css(".headline dd b"))[2] == "×2.00" and plans(tab).size == 1
   set_total(tab, "")
   expect exported(tab) == before
 }

@@ -1,5 +1,5 @@
 import test_tabs { css, open_tab, wait }
-import ../pages { open_village, paste_data }
+import ../pages { open_village, paste_data, plans }
 import ../rules/fixtures { village_responses, village_shares }
 
 with test_tabs
@@ -74,7 +74,7 @@ test "the traits can be matched in another order" {
   tab.press_in("Move Age", "enter")
   tab.press("down")
   tab.press("enter")
-  expect tab.texts(css(".trials td.wrap")) == ["Plain raking", "Age → Region"]
+  expect plans(tab) == ["Plain raking", "Age → Region"]
 }
 
 test "new data starts with a fresh plan" {

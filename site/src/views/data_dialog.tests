@@ -1,5 +1,5 @@
 import test_tabs { css, open_tab, role, wait }
-import ../pages { open_on, open_village, paste_data }
+import ../pages { open_on, open_village, paste_data, plans }
 import ../rules/fixtures { village_responses, village_shares }
 
 with test_tabs
@@ -106,7 +106,7 @@ test "a plan for data that couldn't be kept isn't applied to the data from befor
   tab.click("Merge in Region")
   tab.reload()
   expect tab.is_visible("Your data · 10 responses")
-  expect tab.texts(css(".trials td.wrap")) == ["Capped at ×5"]
+  expect plans(tab) == ["Capped at ×5"]
 }
 
 test "saved data that can't be read gives way to the example" {

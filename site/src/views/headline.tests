@@ -1,5 +1,5 @@
 import test_tabs { BrowserTab, css }
-import ../pages { open_on }
+import ../pages { open_on, paste_data, tried }
 import ../rules/fixtures
 
 with test_tabs
@@ -46,7 +46,7 @@ fn open_readings(town: [Text], hills: Str) -> BrowserTab {
 
 // The value, the margin, the shift, and the estimate of each tried plan.
 fn figures(tab: BrowserTab) -> List<Text> {
-  tab.texts(css(".estimate, .margin, .shift, .trials td:nth-child(3)"))
+  tab.texts(css(".estimate, .margin, .shift")) + tried(tab).map(it => it.estimate)
 }
 
 test "a small average gets the decimals that it needs, and a larger one keeps its two" {

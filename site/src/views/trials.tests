@@ -1,25 +1,21 @@
-import test_tabs { BrowserTab, css, open_tab }
-import ../pages { open_village, paste_data }
+import test_tabs { open_tab }
+import ../pages { open_village, paste_data, tried }
 import ../rules/fixtures { village_responses, village_shares }
 
 with test_tabs
-
-fn cells(tab: BrowserTab) -> List<Text> {
-  tab.texts(css(".trials td")).filter(cell => not cell.is_empty())
-}
 
 test "each plan is listed once with what came of it, and can be gone back to" {
   tab = open_tab("/")
   tab.click("Cap at ×4")
   tab.click("No cap")
   tab.click("Cap at ×4")
-  expect cells(tab) == [
-    "Plain raking", "Converged", "53.9%", "242", "×10.14", "Go back to this",
-    "Capped at ×4", "Converged", "54.6%", "261", "×4.00", "In use",
+  expect tried(tab).map(it => it.cells()) == [
+    ["Plain raking", "Converged", "53.9%", "242", "×10.14", "Go back to this"],
+    ["Capped at ×4", "Converged", "54.6%", "261", "×4.00", "In use"],
   ]
   tab.type("What to estimate", "Safe water: no")
   tab.click("Go back to Plain raking")
-  expect cells(tab)[..6] == ["Plain raking", "Converged", "46.1%", "242", "×10.14", "In use"]
+  expect tried(tab)[0].cells() == ["Plain raking", "Converged", "46.1%", "242", "×10.14", "In use"]
   expect tab.is_visible("Step 0 of 11")
 }
 
@@ -31,11 +27,12 @@ test "a plan is described by all that it changes" {
   tab.click("Age: Old")
   tab.click("Age: Young")
   tab.click("Merge in Age")
-  expect cells(tab)[6..11] == ["Merged Age: Young + Old", "Converged", "32.0", "6", "×2.50"]
+  expect tried(tab)[1].cells()[..5]
+    == ["Merged Age: Young + Old", "Converged", "32.0", "6", "×2.50"]
   tab.click("Within 1 point")
   tab.type("Another cap", "2")
   tab.click("Set the cap")
-  expect cells(tab)[18..20]
+  expect tried(tab)[3].cells()[..2]
     == ["Capped at ×2 · Merged Age: Young + Old · Within 1 point", "Did not converge"]
 }
 
@@ -43,5 +40,6 @@ test "new data forgets the plans that were tried on the old" {
   tab = open_tab("/")
   tab.click("Cap at ×4")
   paste_data(tab, village_responses, village_shares)
-  expect cells(tab) == ["Plain raking", "Converged", "33.8%", "5", "×3.64", "In use"]
+  expect tried(tab).map(it => it.cells())
+    == [["Plain raking", "Converged", "33.8%", "5", "×3.64", "In use"]]
 }
