@@ -88,12 +88,6 @@ test "when a step knocks two traits off, the caption names the one that was matc
   expect tab.has_text(css(".caption"), "That knocked Sex off again, by 0.11 points.")
 }
 
-test "whatever has a tooltip can take the focus" {
-  tab = open_tab("/")
-  expect tab.count(css("[data-tip]")) > 16
-  expect tab.count(css("[data-tip]:not(button):not([tabindex])")) == 0
-}
-
 test "the page fits a phone" {
   set_time_limit(2m)
   tab = open_tab("/")

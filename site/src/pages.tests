@@ -70,6 +70,14 @@ pub fn open_districts() -> BrowserTab {
   open_on(responses, shares + (others else panic("the example has remote villages")))
 }
 
+// There's one response for each pair of a district and an age, and so one tile.
+pub fn open_grid(columns: Int, rows: Int) -> BrowserTab {
+  responses = List.filled_by(columns * rows, n => "\n{n / rows},{n % rows}")
+  shares =
+    List.filled_by(columns, n => "District,{n},1000") + List.filled_by(rows, n => "Age,{n},1000")
+  open_on("District,Age{responses.join("")}", shares.join("\n"))
+}
+
 // A row of the table of plans. Its `estimate` is empty if there's nothing to estimate.
 pub data Tried { plan: Text, result: Text, estimate: Text, size: Text, largest: Text, rewind: Text }
 

@@ -1,9 +1,46 @@
-// An open tooltip, while the page changes under it.
+// Reaching a tooltip, and what becomes of an open one while the page changes under it.
 import test_tabs { BrowserTab, css, open_tab, role, wait }
-import ./pages { edit_data, open_saved }
+import ./pages { edit_data, open_grid, open_saved }
 import ./rules/fixtures { village_responses, village_shares }
 
 with test_tabs
+
+test "whatever has a tooltip can take the focus" {
+  tab = open_tab("/")
+  expect tab.count(css("[data-tip]")) > 16
+  expect tab.count(css("[data-tip]:not(button):not([tabindex])")) == 0
+}
+
+test "the keyboard reaches every tile's tooltip, and the mosaic is one stop for Tab" {
+  set_time_limit(2m)
+  tab = open_grid(2, 3)
+  tab.press_in("Rows", "tab")
+  for at in 0..6 {
+    expect tab.is_focused(css(`.tile[aria-label^="` + "{at / 3}, {at % 3}:\"]"))
+    wait(1s)
+    expect tab.has_text(role(:tooltip), "{at / 3}, {at % 3}: 1 response")
+    tab.press("down")
+  }
+
+  tab.press("left")
+  expect tab.is_focused(css(`.tile[aria-label^="1, 1:"]`))
+  tab.press("tab")
+  expect tab.count(css(".tile:focus")) == 0
+}
+
+test "a tile's tooltip doesn't keep an earlier step's figures during Play" {
+  set_time_limit(2m)
+  tab = open_tab("/")
+  tab.click("Play")
+  if each(false, true) { tab.press_in("Rows", "tab") } else { tab.hover(css("#tile-0")) }
+  wait(1s)
+  expect tab.texts(role(:tooltip))
+    == ["Town, 18–24: 9 responses, ×0.70 on average, 1.3% of all the weight"]
+  wait(20s)
+  expect tab.is_visible("Settled after 11 steps")
+  expect tab.texts(role(:tooltip))
+    .all(tip => tip == "Town, 18–24: 9 responses, ×2.05 on average, 3.8% of all the weight")
+}
 
 type Change = play | scrub(u8) | cap | merge | split_by_age | edit_shares
 type Changes = List<Change> where it.size <= 4

@@ -110,3 +110,38 @@ test "an average with all 12 decimals fits its panel, on any screen" {
     expect not tab.overflows_horizontally(css("html, .headline, .figure"))
   }
 }
+
+test "an average says which answers it had to leave out, and which it had to guess at" {
+  tab = open_on("Region;Goats\nTown;1\nTown;2\nTown;3\nTown;10+\nTown;", "Region,Town,100")
+  expect tab.texts(css(".estimate, .answered, .caveat"))
+    == ["2.00", "Among the 3 who answered", "Leaves out 1 answer that isn't a number: “10+”"]
+  paste_data(tab, "Region;Income\nTown;1.200\nTown;800", "Region,Town,100")
+  expect tab.texts(css(".caveat")) == ["Reads “1.200” as 1.2"]
+}
+
+type Reply = number | blank | not_asked | words | amount_of_money
+
+test "everyone who answered is in the average, or is said to be left out" {
+  set_time_limit(2m)
+  replies = [each(Reply.all), each(Reply.all)]
+  cells = replies.map(reply => match reply {
+    :number => "7"
+    :blank => ""
+    :not_asked => "NA"
+    :words => "a few"
+    :amount_of_money => "$1,200"
+  })
+
+  tab = open_on(
+    "Region;Spend" + "\nTown;7".repeat(3) + cells.map(it => "\nTown;{it}").join(""),
+    "Region,Town,100",
+  )
+  counted = tab.texts(css(".answered")).first().map(it => first_number(it)) else 5
+  left_out = tab.texts(css(".caveat")).sum(it => first_number(it))
+  expect counted == 3 + replies.count(reply => reply == :number)
+  expect counted + left_out == 5 - replies.count(reply => reply is :blank | :not_asked)
+}
+
+fn first_number(sentence: Str) -> Int {
+  sentence.words().list().filter_map(word => word.to_int())[0]
+}

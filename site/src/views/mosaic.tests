@@ -1,5 +1,5 @@
-import test_tabs { BrowserTab, css, open_tab, role, wait }
-import ../pages { open_on }
+import test_tabs { BrowserTab, css, open_tab, wait }
+import ../pages { open_grid, open_on }
 
 with test_tabs
 
@@ -67,14 +67,6 @@ test "the mosaic can be split by any two traits, or by one" {
   expect tab.count(css(".tile")) == 2
 }
 
-// There's one response for each pair of a district and an age, and so one tile.
-fn open_grid(districts: Int, ages: Int) -> BrowserTab {
-  rows = List.filled_by(districts * ages, n => "\n{n / ages},{n % ages}")
-  shares =
-    List.filled_by(districts, n => "District,{n},1000") + List.filled_by(ages, n => "Age,{n},1000")
-  open_on("District,Age{rows.join("")}", shares.join("\n"))
-}
-
 // A test's clock doesn't count the browser's own work, so this asks what the style sheet is told.
 test "tiles glide, unless there are too many for the browser to move" {
   set_time_limit(2m)
@@ -82,23 +74,6 @@ test "tiles glide, unless there are too many for the browser to move" {
   tab = open_grid(districts, ages)
   expect tab.count(css(".tile")) == districts * ages
   expect tab.count(css(".picture.still")) == still
-}
-
-test "the keyboard reaches every tile's tooltip, and the mosaic is one stop for Tab" {
-  set_time_limit(2m)
-  tab = open_grid(2, 3)
-  tab.press_in("Rows", "tab")
-  for at in 0..6 {
-    expect tab.is_focused(css(`.tile[aria-label^="` + "{at / 3}, {at % 3}:\"]"))
-    wait(1s)
-    expect tab.has_text(role(:tooltip), "{at / 3}, {at % 3}: 1 response")
-    tab.press("down")
-  }
-
-  tab.press("left")
-  expect tab.is_focused(css(`.tile[aria-label^="1, 1:"]`))
-  tab.press("tab")
-  expect tab.count(css(".tile:focus")) == 0
 }
 
 test "each of 14 columns has its whole name, clear of the others, on any screen" {
@@ -214,18 +189,4 @@ test "a longer weight needs a wider tile" {
   tab.resize(400, 800)
   wait(1s)
   expect count_whole_weights(tab) == 2 and tab.texts(css(".weight")) == ["×0.78", "×1.29"]
-}
-
-test "a tile's tooltip doesn't keep an earlier step's figures during Play" {
-  set_time_limit(2m)
-  tab = open_tab("/")
-  tab.click("Play")
-  if each(false, true) { tab.press_in("Rows", "tab") } else { tab.hover(css("#tile-0")) }
-  wait(1s)
-  expect tab.texts(role(:tooltip))
-    == ["Town, 18–24: 9 responses, ×0.70 on average, 1.3% of all the weight"]
-  wait(20s)
-  expect tab.is_visible("Settled after 11 steps")
-  expect tab.texts(role(:tooltip))
-    .all(tip => tip == "Town, 18–24: 9 responses, ×2.05 on average, 3.8% of all the weight")
 }
