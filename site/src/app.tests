@@ -1,8 +1,23 @@
 // The example's figures come from a separate program, which rakes one response at a time.
 import test_tabs { css, open_tab, wait }
-import ./pages
+import ./pages { exported, open_on }
+import ./rules/fixtures { even_shares, village_shares }
 
 with test_tabs
+
+test "the example in README.md runs as shown" {
+  tab = open_on("Region,Safe water\nTown,yes\nTown,yes\nTown,no\nHills,no", even_shares)
+  expect tab.texts(css(".estimate")) == ["50.0%"]
+  tab.click("Play")
+  expect tab.texts(css(".caption h2, .estimate")) == ["Settled after 1 step", "33.3%"]
+  expect exported(tab).file.lines() == [
+    "Region,Safe water,weight,effective_sample_size,converged",
+    "Town,yes,0.666667,3.00,yes",
+    "Town,yes,0.666667,3.00,yes",
+    "Town,no,0.666667,3.00,yes",
+    "Hills,no,2.000000,3.00,yes",
+  ]
+}
 
 test "the page opens on the unweighted example" {
   tab = open_tab("/")
@@ -86,6 +101,13 @@ test "when a step knocks two traits off, the caption names the one that was matc
   tab.type("Step", "5")
   expect tab.count(css(".standing strong")) == 2
   expect tab.has_text(css(".caption"), "That knocked Sex off again, by 0.11 points.")
+}
+
+test "a step whose trait was already on target says that it hardly moved" {
+  tab = open_on("Region,Age\nTown,Young\nTown,Old\nHills,Young\nHills,Old", village_shares)
+  tab.click("Match Region")
+  expect tab.texts(css(".caption h2, .caption p"))
+    == ["Matched Region", "Its weights hardly had to move. Age is still 10.0 points off."]
 }
 
 test "the page fits a phone" {

@@ -1,4 +1,5 @@
 // What the page says about anything that it changed or dropped as it read the tables.
+import csv
 import test_tabs { BrowserTab, css }
 import ./pages { open_on }
 import ./rules/fixtures { household_responses, town_and_hills }
@@ -103,4 +104,22 @@ test "numbers that add up as percentages too are only said to be scaled" {
   expect said(open_on(town_and_hills(2, 1), "Region;Town;60,000\nRegion;Hills;39,000")) == [
     "The shares for Region, if they're percentages and not head counts, totalled 99% and were scaled to 100%.",
   ]
+}
+
+// Region comes first in the shares, but every scaled trait is told of before any counted one.
+test "all four notices come in a fixed order, and the note has only the first" {
+  tab = open_on(
+    "Region,Age,Note\nTown,Old,\"dry\nfar\"\nHills,Young,ok",
+    "Variable,Level,Number\nRegion,Town,6000\nRegion,Hills,4000\nAge,Old,59.4\nAge,Young,39.6",
+  )
+  told = said(tab)
+  expect told == [
+    "The shares for Age totalled 99% and were scaled to 100%.",
+    "The numbers for Region were read as head counts that total 10,000.",
+    "The first row of shares was taken for headings: “Variable,Level,Number”.",
+    "In the responses, 1 cell runs over several lines, from line 2. If that's from stray quotes, the rows between them weren't counted.",
+  ]
+  handed = pages.exported(tab)
+  expect told.map(sentence => handed.note.contains(sentence)) == [true, false, false, false]
+  expect csv.rows(handed.file, ',').map(row => Text(row[3])) == ["weight", "1.200000", "0.800000"]
 }

@@ -45,6 +45,13 @@ test "mistakes are explained, and cancelling leaves the page as it was" {
   expect tab.is_visible("Step 1 of 11, round 1")
 }
 
+test "head counts that are written with dots are refused, with a hint" {
+  tab = open_on(fixtures.town_and_hills(1, 1), "Region,Town,45.000\nRegion,Hills,12.000")
+  expect tab.texts(css(".field [role=alert]")) == [
+    "The shares for Region add up to 57, and not to 100 or 1. If they're head counts, write them without dots.",
+  ]
+}
+
 test "pasting starts from empty fields, and editing from the data in use" {
   tab = open_village()
   tab.click("Paste your data")

@@ -119,6 +119,17 @@ test "an average says which answers it had to leave out, and which it had to gue
   expect tab.texts(css(".caveat")) == ["Reads “1.200” as 1.2"]
 }
 
+test "a large average has no decimals, and its chart counts in thousands" {
+  tab = open_on(
+    "Region,Income\nTown,20000\nTown,30000\nTown,40000\nHills,10000\nHills,unsure\nTown,a lot",
+    fixtures.even_shares,
+  )
+  tab.click("Skip to the end")
+  expect figures(tab) == ["22,000", "± 12,095", "3,000 below the unweighted 25,000", "22,000"]
+  expect tab.texts(css(".caveat")) == ["Leaves out 2 answers that aren't numbers, such as “unsure”"]
+  expect tab.texts(css(".headline .tick")) == ["0", "10k", "20k", "30k", "40k"]
+}
+
 type Reply = number | blank | not_asked | words | amount_of_money
 
 test "everyone who answered is in the average, or is said to be left out" {

@@ -1,5 +1,6 @@
 import test_tabs { BrowserTab, css, open_tab, wait }
 import ../pages { open_grid, open_on }
+import ../rules/fixtures { even_shares, town_and_hills }
 
 with test_tabs
 
@@ -54,6 +55,13 @@ test "each response has a dot, which shows its answer and its weight" {
   expect count_dots(tab, ":not(.hole)[style*='--size: 0.0775']") == 30
   tab.type("What to estimate", "Minutes to water (average)")
   expect count_dots(tab, ".dot-solid") == 480
+}
+
+test "up to 2,000 responses get dots, and a line in the legend about them" {
+  (town, has_dots) = each((1500, true), (1501, false))
+  tab = open_on(town_and_hills(town, 500), even_shares)
+  expect count_dots(tab, ".dot-solid") == if has_dots { 2000 } else { 0 }
+  expect tab.is_visible("Each dot is a response, sized by weight") == has_dots
 }
 
 test "the mosaic can be split by any two traits, or by one" {
