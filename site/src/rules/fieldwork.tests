@@ -6,6 +6,7 @@ import ./plan { Marked, Plan }
 pub type Level = Int where 0 <= it <= 2
 pub type Place = Int where 0 <= it <= 3
 pub type Pull = Int where 1 <= it <= 30
+pub type Tenths = Int where 10 <= it <= 68
 pub type Order = Int where 0 <= it <= 5
 pub type Separator = comma | tab | semicolon
 
@@ -33,10 +34,11 @@ pub data Fieldwork {
   flaw: Flaw?,
   merges: List<(Level, Place, Place)>,
   order: Order,
-  cap: Pull?,
+  cap: Tenths?,
   precision: Place,
   separator: Separator,
   has_gaps: Bool,
+  is_in_percent: Bool,
 }
 
 // The traits share some names, and the responses have their columns in another order.
@@ -91,7 +93,13 @@ pub fn Fieldwork.rows(self) -> List<List<Text>> {
   rows
 }
 
+// A category's thousands of people, or its percentage, of which the first takes what's left.
 fn Fieldwork.pull(self, t: Int, c: Int) -> Int {
+  if @is_in_percent and c == 0 { return 100 - [1, 2, 3].sum(other => @drawn_pull(t, other)) }
+  @drawn_pull(t, c)
+}
+
+fn Fieldwork.drawn_pull(self, t: Int, c: Int) -> Int {
   if c < 3 or @flaw is some(:empty(flawed)) and flawed == t { @pulls[t][c] } else { 0 }
 }
 
@@ -116,10 +124,11 @@ fn Fieldwork.text_of(self, rows: [List<Text>]) -> Text {
 pub fn Fieldwork.responses(self) -> Text { @text_of(@rows()) }
 
 pub fn Fieldwork.shares(self) -> Text {
+  unit = if @is_in_percent { 1 } else { 1000 }
   var rows = List<List<Text>>()
   for c in 0..4 {
     for t in 0..3 {
-      if @pull(t, c) > 0 { rows.push([traits[t], names[t][c], "{@pull(t, c) * 1000}"]) }
+      if @pull(t, c) > 0 { rows.push([traits[t], names[t][c], "{@pull(t, c) * unit}"]) }
     }
   }
 
@@ -138,7 +147,7 @@ pub fn Fieldwork.tolerance(self) -> Int { [100, 1000, 5000, 10_000][@precision] 
 pub fn Fieldwork.plan(self) -> Plan {
   var plan = Plan {
     order: @turns().map(t => traits[t]),
-    cap: @cap.map(pull => plan.Cap(pull * 2 + 8)),
+    cap: @cap.map(tenths => plan.Cap(tenths)),
     tolerance: @tolerance(),
   }
 

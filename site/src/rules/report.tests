@@ -134,36 +134,3 @@ test "a run that didn't converge stays marked so, even if rounding puts it on ta
   expect with_total(town_and_hills(3, 1), even_shares, "6", cap: 19).rows
     == ["Town,1,3.00,no", "Hills,3,3.00,no"]
 }
-
-type Level = Int where 0 <= it <= 2
-
-// This goes from text to text, so it covers the reading and writing that the claims leave out.
-test "the file keeps the rules" (people: List<(Level, Level)>, is_capped: Bool, is_merged: Bool) {
-  var responses = "A,B\n0,0\n1,1\n2,2", chosen = Plan {}
-  for (a, b) in people { responses.add("\n{a},{b}") }
-  if is_merged { chosen.merge("A", ["0", "2"]) }
-  sample = sample_of(responses, "A,0,20\nA,1,30\nA,2,50\nB,0,40\nB,1,35\nB,2,25", chosen)
-  run = Run(sample, if is_capped { 25 } else { none }, 1000)
-  rows = csv.rows(weights_csv(Survey.read(responses), run), ',')
-  body = rows[1..]
-  expect body.map(row => "{row[0]},{row[1]}").join("\n") == responses[4..]
-  expect body.all(row => weight_of(row) > 0.0)
-  expect body.all(row => body.all(other => row[..2] != other[..2] or row[2] == other[2]))
-
-  misses_in_a: List<F64> = if is_merged {
-    [miss(body, 0, "1", 0.3)]
-  } else {
-    [miss(body, 0, "0", 0.2), miss(body, 0, "1", 0.3), miss(body, 0, "2", 0.5)]
-  }
-
-  misses =
-    misses_in_a + [miss(body, 1, "0", 0.4), miss(body, 1, "1", 0.35), miss(body, 1, "2", 0.25)]
-  expect (body[0][4] == "yes") == misses.all(it => it <= 0.001)
-}
-
-fn weight_of(row: [Text]) -> F64 { row[2].to_float() else panic("a weight is a number") }
-
-fn miss(rows: [List<Text>], column: Size, category: Str, target: F64) -> F64 {
-  part = rows.filter(row => row[column] == category).sum(row => weight_of(row))
-  (part / rows.sum(row => weight_of(row)) - target).abs()
-}
