@@ -3,7 +3,7 @@ import ./merging { is_merged, is_placed }
 import ./plan { Plan }
 import ./raking { Run }
 import ./sample { Obstacle, Sample, Stopped }
-import ./silence { is_no_answer }
+import ./silence { should_be_no_answer }
 import ./study { Coding, Column, Study, Trait, is_trait_of }
 
 part proofs/attempt
@@ -22,10 +22,10 @@ pub fn rake(study: Study, plan: Plan) -> Attempt {
 
   // Rows with the same answers, or answers that were merged, are in one group and so share a
   // weight. A trait's kinds of no answer count as one.
-  claim if result is :raked(run) and plan.is_tidy() {
+  claim if result is :raked(run) and plan.has_disjoint_merges() {
     every a in 0..study.survey.rows.size {
       every b in 0..a {
-        if are_alike(study, plan, a, b) { run.sample.group_of[a] == run.sample.group_of[b] }
+        if answered_alike(study, plan, a, b) { run.sample.group_of[a] == run.sample.group_of[b] }
       }
     }
   }
@@ -53,7 +53,7 @@ pub fn rake(study: Study, plan: Plan) -> Attempt {
 
   prove every a in 0..study.survey.rows.size {
     every b in 0..a {
-      if plan.is_tidy() and are_alike(study, plan, a, b) {
+      if plan.has_disjoint_merges() and answered_alike(study, plan, a, b) {
         coding.profiles[a] == coding.profiles[b]
       }
     }
@@ -71,7 +71,7 @@ pub fn rake(study: Study, plan: Plan) -> Attempt {
   :raked(Run(ready, plan.cap, plan.tolerance))
 }
 
-spec fn are_alike(study: Study, plan: Plan, a: Int, b: Int) -> Bool {
+spec fn answered_alike(study: Study, plan: Plan, a: Int, b: Int) -> Bool {
   require 0 <= a < study.survey.rows.size, 0 <= b < study.survey.rows.size
 
   every column in study.columns {
@@ -83,11 +83,11 @@ spec fn are_alike(study: Study, plan: Plan, a: Int, b: Int) -> Bool {
 
 spec fn count_as_one(column: Column, plan: Plan, first: Text, second: Text) -> Bool {
   plan.joins(column.name, first, second)
-    or (is_no_answer(column, plan, first) and is_no_answer(column, plan, second))
+    or (should_be_no_answer(column, plan, first) and should_be_no_answer(column, plan, second))
 }
 
 spec fn is_empty(column: Column, plan: Plan, category: Text) -> Bool {
-  not is_no_answer(column, plan, category) and every c, target in column.targets {
+  not should_be_no_answer(column, plan, category) and every c, target in column.targets {
     not (column.codes.has(c) and plan.joins(column.name, category, target.category))
   }
 }
@@ -102,6 +102,6 @@ spec fn names_as_empty(obstacles: [Obstacle], trait_name: Text, category: Text) 
 
 spec fn is_covered(column: Column, plan: Plan) -> Bool {
   every c, target in column.targets {
-    is_no_answer(column, plan, target.category) or (target.share > 0 and column.codes.has(c))
+    should_be_no_answer(column, plan, target.category) or (target.share > 0 and column.codes.has(c))
   }
 }

@@ -6,7 +6,7 @@ import ./study { Column, Study }
 
 pub fn kept_plan(before: Plan, edited: Study) -> Plan {
   claim result.cap == before.cap and result.tolerance == before.tolerance
-  claim result.is_tidy()
+  claim result.has_disjoint_merges()
 
   // Categories that were merged, and are both still there, stay merged.
   claim every merge in before.merges {

@@ -1,7 +1,7 @@
 // Which answers can be marked as no answer.
 import unicode
 import ./plan { Marked, Plan }
-import ./silence { cells_of, is_missing }
+import ./silence { cells_of, is_blank_or_na }
 import ./study { Study }
 import ./survey { Survey }
 
@@ -18,7 +18,7 @@ pub fn mark_for(study: Study, plan: Plan, column: Size, typed: Str) -> Marked fa
     reason: "Nobody answered “{wanted.answer}” in {heading}, so it can't be marked.",
   }
 
-  if is_missing(answer) or plan.marks.any(it => it.matches(heading, answer)) {
+  if is_blank_or_na(answer) or plan.marks.any(it => it.matches(heading, answer)) {
     fail Refused { reason: "“{answer}” already counts as no answer in {heading}." }
   }
 
@@ -44,7 +44,7 @@ pub fn suggestions(survey: Survey, column: Size, marks: [Marked], typed: Str) ->
   var spellings = Map<Text, Text>()
   for cell in cells_of(survey, column, marks) {
     key = unicode.name_key(cell)
-    if key.contains(wanted) and not is_missing(cell) { _ = spellings.get_or_insert(key, cell) }
+    if key.contains(wanted) and not is_blank_or_na(cell) { _ = spellings.get_or_insert(key, cell) }
     if spellings.size == max_suggestions { break }
   }
 

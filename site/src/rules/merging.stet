@@ -1,7 +1,7 @@
 // Turns a trait's pasted targets into the categories that a plan leaves it with.
 import ./plan { Home, Plan }
 import ./population { Target, everyone }
-import ./silence { is_no_answer }
+import ./silence { should_be_no_answer }
 import ./study { Category, Column, Trait }
 
 // One trait under a plan, and each response's category in it.
@@ -21,7 +21,7 @@ pub spec fn has_each_once(scheme: Trait, column: Column, plan: Plan) -> Bool {
   every target in column.targets {
     any code in 0..=scheme.categories.size {
       is_placed(code, scheme, target.category)
-        and (code == scheme.categories.size) == is_no_answer(column, plan, target.category)
+        and (code == scheme.categories.size) == should_be_no_answer(column, plan, target.category)
     }
   }
 }
@@ -34,7 +34,8 @@ pub spec fn adds_up(category: Category, targets: [Target]) -> Bool {
     and category.target == min(own.sum(target => target.share), everyone)
 }
 
-// Nothing is merged unless the plan says so, and all that a tidy plan joins is merged.
+// Nothing is merged unless the plan says so, and all that it joins is merged, if its merges
+// are disjoint.
 pub spec fn follows(category: Category, column: Column, plan: Plan) -> Bool {
   every member in category.members {
     every target in column.targets {
@@ -42,7 +43,7 @@ pub spec fn follows(category: Category, column: Column, plan: Plan) -> Bool {
       if category.members.has(target.category) {
         is_planned
       } else {
-        not (is_planned and plan.is_tidy())
+        not (is_planned and plan.has_disjoint_merges())
       }
     }
   }
@@ -66,7 +67,8 @@ pub fn merge(column: Column, plan: Plan) -> Merged {
 
   var homes = column.targets.group_by(target => plan.home(column.name, target.category))
   homes.retain(
-    (home, _) => not (home is :alone(answer) and silence.is_left_out(column, plan, answer))
+    (home, _) => not (home is :alone(answer)
+      and silence.is_taken_as_no_answer(column, plan, answer))
   )
   categories = List.filled_by(homes.size, c => join(homes.value_at(c)))
   prove every c, category in categories {
@@ -84,7 +86,7 @@ pub fn merge(column: Column, plan: Plan) -> Merged {
 
   prove every at, target in column.targets { is_placed(places[at], scheme, target.category) }
   prove every at, target in column.targets {
-    (places[at] == scheme.no_answer()) == is_no_answer(column, plan, target.category)
+    (places[at] == scheme.no_answer()) == should_be_no_answer(column, plan, target.category)
   }
 
   Merged { scheme, codes: column.codes.map(code => places[code]) }

@@ -7,14 +7,16 @@ expect read("12,500") == 12500.0
 expect read("-1,234,567.5") == -1234567.5
 expect ["", "many", "1,2,3", "NaN", "1e300"].all(cell => read(cell) is none)
 
-expect read("12,500", mark: :comma) == 12.5 and read("12.500", mark: :comma) == 12500.0
-expect ["2.5", "1.5e3", ".5"].map(cell => read(cell, mark: :comma)) == [2.5, 1500.0, 0.5]
+expect read("12,500", sign: :comma) == 12.5 and read("12.500", sign: :comma) == 12500.0
+expect ["2.5", "1.5e3", ".5"].map(cell => read(cell, sign: :comma)) == [2.5, 1500.0, 0.5]
 
 // Several ticked answers, a date and a slip of the hand aren't numbers.
 expect ["1 2 3", "1, 200", "1.2.2027", "1,234.5,6", "1.200 500"].all(cell => read(cell) is none)
 
-expect mark_of(["1,125", "2,5", "3"]) == :comma and mark_of(["1,125", "2.5", "dry"]) == :point
-expect mark_of(["1,125", "3", "dry"]) == :point
+expect decimal_sign_of(["1,125", "2,5", "3"]) == :comma
+  and decimal_sign_of(["1,125", "2.5", "dry"]) == :point
+
+expect decimal_sign_of(["1,125", "3", "dry"]) == :point
 
 test "a count is read in any style but one that groups with dots" (count: u32, style: Style) {
   read_back = read_count(" {style.write(Int(count) * 1000)}\u{a0}")

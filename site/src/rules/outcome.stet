@@ -1,10 +1,10 @@
 // The headline estimate: the share who gave some answer to a question, or the average answer.
 import unicode
-import ./numbers { Mark }
+import ./numbers { DecimalSign }
 import ./plan { Marked }
 import ./raking { Run }
 import ./sample { Sample }
-import ./silence { cells_of, is_missing }
+import ./silence { cells_of, is_blank_or_na }
 import ./study { Study }
 import ./survey { Survey }
 import ./weights { Weight }
@@ -75,10 +75,10 @@ pub fn opening(outcomes: [Outcome], survey: Survey) -> Outcome? {
 
 // A count may go on from 999 to 1,000 or to 1.000.
 fn counts_up(survey: Survey, column: Size) -> Bool {
-  survey.rows.size > 1 and Mark.all.any(mark => {
-    first = numbers.read(survey.rows[0][column], mark: mark) else return false
+  survey.rows.size > 1 and DecimalSign.all.any(sign => {
+    first = numbers.read(survey.rows[0][column], sign: sign) else return false
     for at, row in survey.rows {
-      number = numbers.read(row[column], mark: mark) else return false
+      number = numbers.read(row[column], sign: sign) else return false
       if not (number - first).is_near(F64(at), 1e-9) { return false }
     }
 
@@ -95,7 +95,7 @@ fn choices_in(survey: Survey, column: Size, marks: [Marked]) -> List<Outcome> {
   is_about_id = ends_in_id(heading)
   var spellings = Map<Text, Text>(), answered = 0, numeric = 0
   for cell in cells_of(survey, column, marks) {
-    if is_missing(cell) { continue }
+    if is_blank_or_na(cell) { continue }
     answered += 1
     if numbers.read(cell) is not none { numeric += 1 }
     if spellings.size <= max_answers { _ = spellings.get_or_insert(unicode.name_key(cell), cell) }
@@ -122,20 +122,20 @@ fn choices_in(survey: Survey, column: Size, marks: [Marked]) -> List<Outcome> {
 // Each response's value, which for a share is 100 or 0. It's none for someone who didn't answer.
 pub fn Outcome.values(self, survey: Survey, marks: [Marked]) -> List<F64?> {
   cells = cells_of(survey, @column, marks)
-  mark = numbers.mark_of(cells)
-  cells.map(cell => @value_of(cell, mark))
+  sign = numbers.decimal_sign_of(cells)
+  cells.map(cell => @value_of(cell, sign))
 }
 
-fn Outcome.value_of(self, cell: Str, mark: Mark) -> F64? {
-  if is_missing(cell) { return none }
-  wanted = @answer else return numbers.read(cell, mark: mark)
+fn Outcome.value_of(self, cell: Str, sign: DecimalSign) -> F64? {
+  if is_blank_or_na(cell) { return none }
+  wanted = @answer else return numbers.read(cell, sign: sign)
   if unicode.name_key(cell) == wanted { 100.0 } else { 0.0 }
 }
 
 // Says which answers an average leaves out, and how it reads any that could mean two things.
 pub fn Outcome.caveats(self, survey: Survey, marks: [Marked]) -> List<Text> {
   if @is_share() { return [] }
-  answers = cells_of(survey, @column, marks).filter(cell => not is_missing(cell))
+  answers = cells_of(survey, @column, marks).filter(cell => not is_blank_or_na(cell))
   unread = answers.filter(cell => numbers.read(cell) is none)
   var caveats = List<Text>()
   if unread.first() is some(example) {
@@ -148,8 +148,9 @@ pub fn Outcome.caveats(self, survey: Survey, marks: [Marked]) -> List<Text> {
     )
   }
 
-  doubtful = answers.first_where(cell => numbers.read(cell) != numbers.read(cell, mark: :comma))
-  if doubtful is some(cell) and numbers.read(cell, mark: numbers.mark_of(answers)) is some(value) {
+  doubtful = answers.first_where(cell => numbers.read(cell) != numbers.read(cell, sign: :comma))
+  if doubtful is some(cell)
+      and numbers.read(cell, sign: numbers.decimal_sign_of(answers)) is some(value) {
     caveats.push("Reads “{cell}” as {value.without_exponent()}")
   }
 

@@ -95,7 +95,7 @@ test "an average reads its numbers the way that their column writes them" {
   expect average_of(cells) == average
 }
 
-// The half at the end shows which mark is the decimal one.
+// The half at the end shows which sign is the decimal one.
 test "in any style, each answer is the number that was written" (
   style: Style,
   amounts: List<(i32, Bool)>,

@@ -64,7 +64,7 @@ pub fn Plan.has_merged(self, trait_name: Text, category: Text) -> Bool {
 }
 
 // No category is in two merges.
-pub spec fn Plan.is_tidy(self) -> Bool {
+pub spec fn Plan.has_disjoint_merges(self) -> Bool {
   every a in @merges {
     every b in @merges {
       a == b
@@ -87,14 +87,14 @@ pub fn Plan.home(self, trait_name: Text, category: Text) -> Home {
 pub proof fn shares_home(plan: Plan, trait_name: Text, a: Text, b: Text) {
   about plan.joins(trait_name, a, b)
   claim if plan.home(trait_name, a) == plan.home(trait_name, b) { plan.joins(trait_name, a, b) }
-  claim if plan.is_tidy() and plan.joins(trait_name, a, b) {
+  claim if plan.has_disjoint_merges() and plan.joins(trait_name, a, b) {
     plan.home(trait_name, a) == plan.home(trait_name, b)
   }
 }
 
 // A merge that takes in earlier ones replaces them, so no category is ever in two.
 pub fn Plan.merge(edit self, trait_name: Str, members: [Text]) {
-  claim if (old self).is_tidy() { @is_tidy() }
+  claim if (old self).has_disjoint_merges() { @has_disjoint_merges() }
   claim every a in members {
     every b in members { @joins(trait_name, a, b) }
   }
@@ -120,12 +120,12 @@ pub fn Plan.merge(edit self, trait_name: Str, members: [Text]) {
 
   @split(trait_name, members)
   @merges.push(Merge { trait_name, members: joined })
-  prove if (old self).is_tidy() { @is_tidy() }
+  prove if (old self).has_disjoint_merges() { @has_disjoint_merges() }
   @merges.sort_by(merge => (merge.trait_name[..], merge.members[..]))
 }
 
 pub fn Plan.split(edit self, trait_name: Str, members: [Text]) {
-  claim if (old self).is_tidy() { @is_tidy() }
+  claim if (old self).has_disjoint_merges() { @has_disjoint_merges() }
 
   // A merge goes just if it has one of these members.
   claim every merge: Merge {

@@ -33,7 +33,9 @@ pub spec fn are_distinct(names: [Text]) -> Bool {
 
 // The two amounts differ only for a number such as 37,125 or 37.125.
 data Entry { category: Text, written: Text, as_share: F64, as_count: F64 }
-data Listing { name: Text, entries: List<Entry> = [] }
+
+// One trait's rows, before their numbers are turned into shares.
+data PastedTrait { name: Text, entries: List<Entry> = [] }
 
 // Returns a margin for each trait, in the order that they first appear. Headings are optional.
 pub fn read(text: Str) -> List<Margin> fails Unreadable {
@@ -68,31 +70,31 @@ fn to_margins(rows: [Row]) -> List<Margin> fails Unreadable {
     fail Unreadable { message: "Paste a row for each category, such as “Region, Town, 35”." }
   }
 
-  var listings = Map<Text, Listing>(), seen = Set<(Text, Text)>()
+  var by_trait = Map<Text, PastedTrait>(), seen = Set<(Text, Text)>()
   for at, row in rows {
-    invariant every done in rows[..at] { is_entered(done, listings) }
-    invariant every key, listing in listings {
-      unicode.name_key(listing.name) == key
-        and are_distinct(listing.entries.map(entry => entry.category))
-        and every entry in listing.entries { seen.has((key, unicode.name_key(entry.category))) }
+    invariant every done in rows[..at] { is_entered(done, by_trait) }
+    invariant every key, given in by_trait {
+      unicode.name_key(given.name) == key
+        and are_distinct(given.entries.map(entry => entry.category))
+        and every entry in given.entries { seen.has((key, unicode.name_key(entry.category))) }
     }
 
     (name, entry) = read_entry(row)
-    edit listing = listings.get_or_insert(unicode.name_key(name), Listing { name })
+    edit given = by_trait.get_or_insert(unicode.name_key(name), PastedTrait { name })
     if not seen.add((unicode.name_key(name), unicode.name_key(entry.category))) {
-      fail Unreadable { message: "Line {row.line} lists {listing.name}: {entry.category} again." }
+      fail Unreadable { message: "Line {row.line} lists {given.name}: {entry.category} again." }
     }
 
-    listing.entries.push(entry)
+    given.entries.push(entry)
   }
 
-  listings.values().map(listing => to_margin(listing))
+  by_trait.values().map(given => to_margin(given))
 }
 
-spec fn is_entered(row: Row, listings: Map<Text, Listing>) -> Bool {
+spec fn is_entered(row: Row, by_trait: Map<Text, PastedTrait>) -> Bool {
   row.cells.size == 3
-    and listings.get(unicode.name_key(row.cells[0])) is some(listing)
-    and any entry in listing.entries { entry.category == row.cells[1] }
+    and by_trait.get(unicode.name_key(row.cells[0])) is some(given)
+    and any entry in given.entries { entry.category == row.cells[1] }
 }
 
 // A first row that names one of the traits below it is a target, even if its share is mistyped.
@@ -117,48 +119,48 @@ fn read_entry(row: Row) -> (Text, Entry) fails Unreadable {
     fail Unreadable { message: "Line {row.line} has a share below zero." }
   }
 
-  other = numbers.read(written, mark: :comma) else panic("it was read as a number")
+  other = numbers.read(written, sign: :comma) else panic("it was read as a number")
   (as_share, as_count) = (min(amount, other), max(amount, other))
   (row.cells[0], Entry { category: row.cells[1], written, as_share, as_count })
 }
 
-fn to_margin(listing: Listing) -> Margin fails Unreadable {
-  proved require are_distinct(listing.entries.map(entry => entry.category))
+fn to_margin(given: PastedTrait) -> Margin fails Unreadable {
+  proved require are_distinct(given.entries.map(entry => entry.category))
   claim if succeeds {
-    result.name == listing.name
-      and result.targets.map(it => it.category) == listing.entries.map(it => it.category)
+    result.name == given.name
+      and result.targets.map(it => it.category) == given.entries.map(it => it.category)
   }
 
-  measure = measure_of(listing)
-  total = listing.total(measure)
-  targets = listing.entries.map(entry => Target {
+  measure = measure_of(given)
+  total = given.total(measure)
+  targets = given.entries.map(entry => Target {
     category: entry.category,
     share: share_of(entry.amount(measure), total),
   })
 
   Margin {
-    name: listing.name,
+    name: given.name,
     targets,
-    scaled: scaling_of(listing, measure),
-    counted: if measure == :head_counts { count_of(listing) } else { none },
+    scaled: scaling_of(given, measure),
+    counted: if measure == :head_counts { count_of(given) } else { none },
   }
 }
 
-fn count_of(listing: Listing) -> Counted {
-  people = listing.entries.sum(it => i128(it.as_count.to_int() else panic("a count fits an Int")))
-  Counted { trait_name: listing.name, people }
+fn count_of(given: PastedTrait) -> Counted {
+  people = given.entries.sum(it => i128(it.as_count.to_int() else panic("a count fits an Int")))
+  Counted { trait_name: given.name, people }
 }
 
-fn scaling_of(listing: Listing, measure: Measure) -> Scaled? {
+fn scaling_of(given: PastedTrait, measure: Measure) -> Scaled? {
   if measure == :head_counts { return none }
-  total = listing.total(measure)
+  total = given.total(measure)
   are_percentages =
-    total > 2.0 or listing.entries.any(it => it.as_share > 0.0 and it.written.has('%'))
+    total > 2.0 or given.entries.any(it => it.as_share > 0.0 and it.written.has('%'))
 
   // Rounding takes out what's only an error in adding floats.
   percent = (if are_percentages { total } else { total * 100.0 }).round_to(9)
   if percent == 100.0 { return none }
-  Scaled { trait_name: listing.name, percent, could_be_counts: measure == :either }
+  Scaled { trait_name: given.name, percent, could_be_counts: measure == :either }
 }
 
 // Numbers such as 60,000 and 39,000 could be `either`, and give the same targets both ways.
@@ -168,27 +170,25 @@ fn Entry.amount(self, measure: Measure) -> F64 {
   if measure == :head_counts { @as_count } else { @as_share }
 }
 
-fn Listing.total(self, measure: Measure) -> F64 { @entries.sum(entry => entry.amount(measure)) }
+fn PastedTrait.total(self, measure: Measure) -> F64 { @entries.sum(entry => entry.amount(measure)) }
 
 // Published shares are rounded, so they may miss their total a little. A larger miss is a typo or a
 // forgotten category, and scaling it away would hide that.
-fn measure_of(listing: Listing) -> Measure fails Unreadable {
-  (shares, people) = (listing.total(:shares), listing.total(:head_counts))
+fn measure_of(given: PastedTrait) -> Measure fails Unreadable {
+  (shares, people) = (given.total(:shares), given.total(:head_counts))
   are_shares = shares.is_near(100.0, 2.0001) or shares.is_near(1.0, 0.020001)
   are_counts = people >= 1000.0
-    and listing.entries.all(it => it.as_count == it.as_count.round() and not it.written.has('%'))
+    and given.entries.all(it => it.as_count == it.as_count.round() and not it.written.has('%'))
   if are_shares
       and are_counts
-      and not listing.entries.all(
-        it => (it.as_share / shares).is_near(it.as_count / people, 1e-9)
-      ) {
+      and not given.entries.all(it => (it.as_share / shares).is_near(it.as_count / people, 1e-9)) {
     fail Unreadable {
-      message: "The numbers for {listing.name} could be percentages or head counts. Give percentages a % sign, or write head counts in digits alone.",
+      message: "The numbers for {given.name} could be percentages or head counts. Give percentages a % sign, or write head counts in digits alone.",
     }
   }
 
   // 60.125 and 27.375 are likelier to be percentages that don't add up than to be head counts.
-  has_dots = listing.entries.any(it => it.written.has('.') and it.as_share != it.as_count)
+  has_dots = given.entries.any(it => it.written.has('.') and it.as_share != it.as_count)
   if are_counts and not has_dots {
     return if are_shares { :either } else { :head_counts }
   }
@@ -197,7 +197,7 @@ fn measure_of(listing: Listing) -> Measure fails Unreadable {
   sum = shares.round_to(4).without_exponent()
   hint = if are_counts { " If they're head counts, write them without dots." } else { "" }
   fail Unreadable {
-    message: "The shares for {listing.name} add up to {sum}, and not to 100 or 1.{hint}",
+    message: "The shares for {given.name} add up to {sum}, and not to 100 or 1.{hint}",
   }
 }
 

@@ -53,7 +53,7 @@ pub type Run {
     round = @sample.traits.size
     @steps.size > round > 0
       and (@steps.size - 1) % round == 0
-      and are_alike(@steps[@steps.size - 1 - round], @steps[@steps.size - 1])
+      and have_near_weights(@steps[@steps.size - 1 - round], @steps[@steps.size - 1])
   }
   // It's given up as hopeless only at a review, and never while it's closing in on its targets.
   claim if @ending == :out_of_rounds {
@@ -114,7 +114,7 @@ spec fn spares(sample: Sample, t: Int, before: Step, after: Step) -> Bool {
 }
 
 // No weight differs by more than two parts in a million, and rounding.
-spec fn are_alike(before: Step, after: Step) -> Bool {
+spec fn have_near_weights(before: Step, after: Step) -> Bool {
   before.weights.size == after.weights.size and every g, weight in before.weights {
     (after.weights[g] - weight).abs() <= weight / 500_000 + 2
   }
@@ -193,7 +193,7 @@ fn capped(uncapped: [F64], ceiling: Weight) -> Step {
 
 fn is_same(before: Step, after: Step) -> Bool {
   require before.weights.size == after.weights.size
-  claim result == are_alike(before, after)
+  claim result == have_near_weights(before, after)
 
   for g, weight in before.weights {
     if (Int(after.weights[g]) - weight).abs() > weight / 500_000 + 2 { return false }

@@ -4,7 +4,8 @@ import ./plan { Marked, Plan }
 import ./study { Column }
 import ./survey { Survey }
 
-pub fn is_missing(cell: Str) -> Bool { cell.lower_ascii() is "" | "." | "na" | "n/a" }
+// These need no mark. An estimate always leaves them out, but a trait may make a category of one.
+pub fn is_blank_or_na(cell: Str) -> Bool { cell.lower_ascii() is "" | "." | "na" | "n/a" }
 
 // A mark belongs to one column, and matches the whole cell, ignoring case.
 spec fn is_marked(marks: [Marked], column: Text, cell: Text) -> Bool {
@@ -14,8 +15,8 @@ spec fn is_marked(marks: [Marked], column: Text, cell: Text) -> Bool {
   }
 }
 
-// Whether one of a trait's answers is no answer. A trait knows a blank cell as "(blank)".
-pub spec fn is_no_answer(column: Column, plan: Plan, answer: Text) -> Bool {
+// The rule for a trait's answers, which claims go by. A trait knows a blank cell as "(blank)".
+pub spec fn should_be_no_answer(column: Column, plan: Plan, answer: Text) -> Bool {
   opaque
 
   is_listed = any c in 0..column.listed { column.targets[c].category == answer }
@@ -29,14 +30,17 @@ pub spec fn is_no_answer(column: Column, plan: Plan, answer: Text) -> Bool {
   is_code and not is_listed and not is_merged
 }
 
-pub fn is_left_out(column: Column, plan: Plan, answer: Text) -> Bool {
-  claim result == is_no_answer(column, plan, answer)
+// The code that follows that rule.
+pub fn is_taken_as_no_answer(column: Column, plan: Plan, answer: Text) -> Bool {
+  claim result == should_be_no_answer(column, plan, answer)
 
   // No mark or spelling can make a pasted target vanish.
   claim every c in 0..column.listed { not (result and column.targets[c].category == answer) }
 
   key = unicode.name_key(answer)
-  (key == study.blank or is_missing(key) or plan.marks.any(it => it.matches(column.name, answer)))
+  (key == study.blank
+      or is_blank_or_na(key)
+      or plan.marks.any(it => it.matches(column.name, answer)))
     and not column.has_row(answer)
     and not plan.has_merged(column.name, answer)
 }

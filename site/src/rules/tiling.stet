@@ -127,29 +127,29 @@ fn share_out(names: [(F64, F64)]) -> List<Span> {
   spans
 }
 
-// Whether a response gave the answer that's being estimated, another one, or none.
-pub type Mark = solid | hollow | faint
+// A dot shows whether its response gave the answer that's being estimated, another one, or none.
+pub type Look = solid | hollow | faint
 
-// The dots of a tile that have the same weight and mark, as an SVG path in percent of the tile.
-pub data Cluster { group: Size, mark: Mark, path: Text }
+// The dots of a tile that have the same weight and look, as an SVG path in percent of the tile.
+pub data Cluster { group: Size, look: Look, path: Text }
 
 // Steps of the golden ratio keep the dots evenly spread however the tile is stretched, so they
 // never have to change places. With no `answers`, they're all solid.
 pub fn scatter(sample: Sample, responses: [Size], answers: [F64?]) -> List<Cluster> {
-  var clusters = Map<(Size, Mark), Cluster>()
+  var clusters = Map<(Size, Look), Cluster>()
   for at, response in responses {
     group = sample.group_of[response]
-    mark = if answers.is_empty() { Mark.solid } else { mark_for(answers[response]) }
+    look = if answers.is_empty() { Look.solid } else { look_of(answers[response]) }
     x = 100.0 * (0.5 + F64(at) * 0.6180339887).floor_mod(1.0)
     y = 100.0 * (F64(at) + 0.5) / F64(responses.size)
-    edit cluster = clusters.get_or_insert((group, mark), Cluster { group, mark, path: "" })
+    edit cluster = clusters.get_or_insert((group, look), Cluster { group, look, path: "" })
     cluster.path.add("M{x.to_fixed(1)} {y.to_fixed(1)}h.01")
   }
 
   clusters.values()
 }
 
-fn mark_for(answer: F64?) -> Mark {
+fn look_of(answer: F64?) -> Look {
   value = answer else return :faint
   if value > 0.0 { :solid } else { :hollow }
 }

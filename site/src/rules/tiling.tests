@@ -16,10 +16,10 @@ test "one trait gives whole columns, each with its average weight" {
   expect tiles.map(tile => (tile.down.length, tile.mean_weight)) == [(100.0, 0.55), (100.0, 2.8)]
 }
 
-test "each response gets one dot, with those of its own group and mark" {
+test "each response gets one dot, with those of its own group and look" {
   answers: List<F64?> = [100.0, 0.0, none, 100.0, 0.0, 0.0, 100.0, 0.0, 0.0, 0.0]
   clusters = scatter(village(), [0, 1, 2, 3, 6], answers)
-  expect clusters.map(it => (it.group, it.mark))
+  expect clusters.map(it => (it.group, it.look))
     == [(0, :solid), (0, :hollow), (0, :faint), (1, :solid)]
   expect clusters[0].path == "M50.0 10.0h.01M35.4 70.0h.01"
 }

@@ -202,12 +202,12 @@ view Dots(run: Run, responses: [Size]) {
   live by_group = run.steps[playback.step].weights
 
   <svg class="dots" viewBox="0 0 100 100" preserveAspectRatio="none" aria-hidden="true">
-    for cluster in @clusters key (cluster.group, cluster.mark) {
+    for cluster in @clusters key (cluster.group, cluster.look) {
       // A dot's area is its response's share of the weight.
       size =
         (weights.multiple(@by_group[cluster.group]) / F64(run.sample.size())).sqrt().round_to(4)
-      <path class="dot-{cluster.mark.name}" d={cluster.path} style.--size={size}/>
-      if cluster.mark == :hollow {
+      <path class="dot-{cluster.look.name}" d={cluster.path} style.--size={size}/>
+      if cluster.look == :hollow {
         <path class="hole" d={cluster.path} style.--size={size}/>
       }
     }

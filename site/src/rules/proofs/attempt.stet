@@ -40,7 +40,7 @@ proof fn stays_empty(coding: Coding, t: Int, column: Column, plan: Plan, member:
 
 proof fn alike_rows_have_one_profile(study: Study, plan: Plan, coding: Coding, a: Int, b: Int) {
   require 0 <= b < a < study.survey.rows.size == coding.profiles.size
-  require plan.is_tidy(), are_alike(study, plan, a, b)
+  require plan.has_disjoint_merges(), answered_alike(study, plan, a, b)
   require every profile in coding.profiles { profile.size == coding.traits.size }
   require every t in 0..coding.traits.size {
     any column in study.columns { is_trait_of(coding, t, column, plan) }
@@ -80,7 +80,7 @@ proof fn alike_answers_have_one_code(
   spec second = column.targets[b].category
 
   require is_placed(code_a, scheme, first), is_placed(code_b, scheme, second)
-  require plan.is_tidy(), count_as_one(column, plan, first, second)
+  require plan.has_disjoint_merges(), count_as_one(column, plan, first, second)
 
   claim code_a == code_b
 }
