@@ -1,12 +1,12 @@
 // What's exported: the responses with their final weights, and a note of how those were made.
 import csv
 import ./fit
+import ./formats
 import ./notices
 import ./plan { Marked }
 import ./population { Scaled }
 import ./raking { Run }
 import ./rounding { Total, suits }
-import ./story
 import ./survey { Survey }
 import ./weights
 
@@ -127,7 +127,7 @@ fn setup_sentences(run: Run, scaled: [Scaled], total: Total?) -> List<Text> {
     "We raked {size.with_noun("response", "responses")} to population shares for {names}.",
   ]
   sentences.append(scaled.map(it => notices.about_scaling(it)))
-  merged = story.merged_categories(run)
+  merged = run.sample.merged_categories()
   if not merged.is_empty() { sentences.push("We merged {merged.join("; ")}.") }
   if run.cap is some(cap) {
     // Rounding can take a weight over the cap.
@@ -200,7 +200,7 @@ fn verdict_sentence(run: Run, total: Total?) -> Text {
   )
 
   steps = run.last_step().with_noun("step", "steps")
-  tolerance = story.tolerance_text(run.tolerance)
+  tolerance = formats.tolerance_text(run.tolerance)
   if rounding.is_converged(run, total) {
     "Raking converged after {steps}, with every share within {tolerance} of its target."
   } else if run.is_converged_at(run.last_step()) {

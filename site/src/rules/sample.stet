@@ -145,6 +145,13 @@ pub fn Sample.unanswered(self, t: Size) -> Size {
   @profiles.count(profile => profile[t] == @traits[t].no_answer())
 }
 
+// Names each category that was made by merging, as in "Age: 18–24 + 25–39".
+pub fn Sample.merged_categories(self) -> List<Text> {
+  @traits.flat_map(scheme => {
+    scheme.categories.filter(it => it.members.size > 1).map(it => "{scheme.name}: {it.name()}")
+  })
+}
+
 pub spec fn Sample.has_counts(self, t: Int, counts: [Size]) -> Bool {
   0 <= t < @traits.size
     and counts.size == @traits[t].categories.size

@@ -4,6 +4,7 @@ import ./fit
 import ./fixtures {
   ageless_responses, even_shares, sample_of, study_of, unplaced_responses, village_shares,
 }
+import ./formats
 import ./raking { Run }
 import ./ranking
 import ./stoppage
@@ -38,7 +39,7 @@ test "what the cap holds back goes to the others who answered" {
   run = Run(sample_of(unplaced_responses, even_shares), 15, 1000)
   (fits, last) = (fit.of_run(run), run.last_step())
   expect run.ending != :converged and weights_at(run, last) == "0.833333 1.5 1"
-  expect story.share_text(fits[last][0].categories[1].share) == "37.5%"
+  expect formats.share_text(fits[last][0].categories[1].share) == "37.5%"
   expect story.caption(run, fits, last).detail
     .ends_with("“Hills” alone needs a cap of at least 2.0.")
 }

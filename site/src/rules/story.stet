@@ -1,5 +1,6 @@
-// Says in words what a step did.
+// Says in words what a step did, and whether the run has converged by then.
 import ./fit { CategoryFit, TraitFit }
+import ./formats { points_text, share_text, times_text, tolerance_text }
 import ./raking { Run }
 import ./weights { meets_targets }
 
@@ -19,31 +20,6 @@ pub fn verdict_at(run: Run, step: Size) -> Verdict {
 
   if run.is_converged_at(step) { return :converged }
   if step == run.last_step() { :failed } else { :not_yet }
-}
-
-pub fn share_text(percent: F64) -> Text { "{percent.to_fixed(1)}%" }
-
-// Small gaps get more decimals, so that one that's over the tolerance doesn't look like zero.
-pub fn points_text(gap: F64) -> Text {
-  gap.abs().to_fixed(if gap.abs() < 0.995 { 2 } else { 1 })
-}
-
-pub fn count_text(count: F64) -> Text { count.round().to_int_clamped().with_commas() }
-
-pub fn times_text(factor: F64) -> Text {
-  if factor < 0.005 { "under ×0.01" } else { "×{factor.to_fixed(2)}" }
-}
-
-pub fn tolerance_text(tolerance: Int) -> Text {
-  points = fit.percent(tolerance).without_exponent()
-  if points == "1" { "1 point" } else { "{points} points" }
-}
-
-// Names each category that was made by merging, as in "Age: 18–24 + 25–39".
-pub fn merged_categories(run: Run) -> List<Text> {
-  run.sample.traits.flat_map(scheme => {
-    scheme.categories.filter(it => it.members.size > 1).map(it => "{scheme.name}: {it.name()}")
-  })
 }
 
 pub fn caption(run: Run, fits: [List<TraitFit>], step: Size) -> Caption {
@@ -94,7 +70,7 @@ fn share_and_target(category: CategoryFit) -> (Text, Text) {
   ("{category.share.to_fixed(2)}%", "{category.target.to_fixed(2)}%")
 }
 
-fn worst_miss(fits: [TraitFit]) -> Text {
+fn about_worst_miss(fits: [TraitFit]) -> Text {
   worst_trait = fits.max_by(it => it.gap()) else panic("a run has a trait")
   category = worst_trait.worst()
   (share, target) = share_and_target(category)
@@ -143,7 +119,7 @@ fn ending(run: Run, fits: [TraitFit]) -> Caption {
       :still_improving => "Still improving after {rounds} rounds"
       else => "Still unsettled after {rounds} rounds"
     },
-    detail: "{worst_miss(fits)} {advice(run, fits)}",
+    detail: "{about_worst_miss(fits)} {advice(run, fits)}",
   }
 }
 

@@ -154,6 +154,3 @@ test "a caption's share and target never read alike, and get a second decimal on
   expect share == if nudge < 5 { "50.00" } else { "50.0" }
   expect target != share and target.size == share.size
 }
-
-expect [0.004, 0.126, -0.999, 12.34].map(gap => points_text(gap)) == ["0.00", "0.13", "1.0", "12.3"]
-expect [100, 5000, 10_000].map(it => tolerance_text(it)) == ["0.01 points", "0.5 points", "1 point"]

@@ -1,5 +1,6 @@
 // What came of one plan, kept so that it can be compared with the others.
 import ./fit
+import ./formats
 import ./outcome { Notation, Outcome }
 import ./plan { Plan }
 import ./raking { Run }
@@ -58,10 +59,10 @@ pub fn Trial.average(self, values: [F64?]) -> F64? {
 fn describe(chosen: Plan, run: Run) -> Text {
   var parts = List<Text>()
   if chosen.cap is some(cap) { parts.push("Capped at {plan.cap_text(cap)}") }
-  parts.append(story.merged_categories(run).map(name => "Merged {name}"))
+  parts.append(run.sample.merged_categories().map(name => "Merged {name}"))
   parts.append(chosen.marks.map(marked => "Marked {marked.label()}"))
   if chosen.tolerance != (Plan {}).tolerance {
-    parts.push("Within {story.tolerance_text(chosen.tolerance)}")
+    parts.push("Within {formats.tolerance_text(chosen.tolerance)}")
   }
 
   if chosen.order.size > 1 { parts.push(chosen.order.join(" → ")) }

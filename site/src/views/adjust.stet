@@ -2,6 +2,7 @@
 import extra/sortable { Sortable }
 import ../planning
 import ../rules/fit { CategoryFit }
+import ../rules/formats
 import ../rules/plan { Cap, Tolerance }
 import ../rules/raking { Run }
 import ../rules/story
@@ -38,7 +39,7 @@ pub view Adjust(run: Run) {
       <div class="segmented" role="group" aria-label="Tolerance">
         for tolerance in tolerances {
           <button
-            aria-label="Within {story.tolerance_text(tolerance)}"
+            aria-label="Within {formats.tolerance_text(tolerance)}"
             aria-pressed={run.tolerance == tolerance}
             on.click={planning.set_tolerance(tolerance)}
           >

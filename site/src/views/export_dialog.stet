@@ -4,10 +4,10 @@ import icons { Icon }
 import widgets/dialog
 import widgets/toasts
 import ../rules/fit
+import ../rules/formats
 import ../rules/raking { Run }
 import ../rules/report
 import ../rules/rounding { Total }
-import ../rules/story
 import ../rules/weights
 import ../workspace
 
@@ -98,7 +98,7 @@ view Summary(run: Run, total: Total?, note: Str) {
   }
   <dl class="stats">
     <div><dt>"Responses"</dt><dd>{run.sample.size().with_commas()}</dd></div>
-    <div><dt>"Effective sample size"</dt><dd>{story.count_text(@effective_size)}</dd></div>
+    <div><dt>"Effective sample size"</dt><dd>{formats.count_text(@effective_size)}</dd></div>
   </dl>
   if total is some(people) {
     <dl class="stats totals">

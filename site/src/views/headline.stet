@@ -2,9 +2,9 @@
 import ../playback
 import ../rules/axis { Axis }
 import ../rules/fit
+import ../rules/formats
 import ../rules/outcome { Estimate, Outcome }
 import ../rules/raking { Run }
-import ../rules/story
 import ../workspace
 
 pub view Headline(run: Run) {
@@ -124,14 +124,14 @@ view Cost(run: Run) {
   <dl>
     <div class="effective">
       <dt>"Effective sample size"</dt>
-      <dd><b>{story.count_text(@effective)}</b> " of {@size.with_commas()}"</dd>
+      <dd><b>{formats.count_text(@effective)}</b> " of {@size.with_commas()}"</dd>
       <dd class="meter" aria-hidden="true">
         <span style.width="{100.0 * @effective / F64(@size)}%"></span>
       </dd>
     </div>
     <div><dt>"Design effect"</dt><dd><b>{(F64(@size) / @effective).to_fixed(2)}</b></dd></div>
     <div>
-      <dt>"Largest weight"</dt><dd><b>{story.times_text(fit.largest_weight(@by_group))}</b></dd>
+      <dt>"Largest weight"</dt><dd><b>{formats.times_text(fit.largest_weight(@by_group))}</b></dd>
     </div>
   </dl>
 }

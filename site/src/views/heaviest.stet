@@ -1,9 +1,9 @@
 // The final weights: how unequal they are, and which groups have the largest.
 import extra/data_table
+import ../rules/formats
 import ../rules/plan { Cap }
 import ../rules/raking { Run }
 import ../rules/ranking { Ranked }
-import ../rules/story
 
 pub view Heaviest(run: Run) {
   live ranked = ranking.rank(run.sample, run.final_weights())
@@ -16,7 +16,7 @@ pub view Heaviest(run: Run) {
       <p class="summary">
         "After the last step, the heaviest {@tenth.with_commas()} of {@size.with_noun("response", "responses")} "
         if @tenth == 1 { "holds " } else { "hold " }
-        <b>{story.share_text(ranking.share_of_heaviest(@ranked, @tenth))}</b>
+        <b>{formats.share_text(ranking.share_of_heaviest(@ranked, @tenth))}</b>
         " of the weight."
       </p>
     </hgroup>
@@ -49,7 +49,7 @@ view Skyline(ranked: [Ranked], size: Size, cap: Cap?) {
           if cap is some(tenths) and @tallest == F64(tenths) / 10.0 {
             "Capped at {plan.cap_text(tenths)}"
           } else {
-            "Largest {story.times_text(@tallest)}"
+            "Largest {formats.times_text(@tallest)}"
           }
         </span>
       }
@@ -94,8 +94,8 @@ view Groups(ranked: List<Ranked>, traits: Str) {
   <data_table.Table table={@groups} label="Groups" class="groups">
     view cell(row, field) {
       match field {
-        "weight" => <b>{story.times_text(row.weight)}</b>
-        "share" => "{story.share_text(row.share)}"
+        "weight" => <b>{formats.times_text(row.weight)}</b>
+        "share" => "{formats.share_text(row.share)}"
         else => "{@groups.cell_text(row, field)}"
       }
     }

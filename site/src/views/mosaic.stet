@@ -1,7 +1,7 @@
 // The mosaic of groups, with a dot for each response.
 import ../playback
+import ../rules/formats
 import ../rules/raking { Run }
-import ../rules/story
 import ../rules/study { Trait }
 import ../rules/tiling { Column, Row, Tile, Tiling }
 import ../rules/weights
@@ -162,9 +162,9 @@ view RowNames(rows: [Row], room: Int) {
 
 view Patch(run: Run, tile: Tile, name: Str, ...div) {
   live people = tile.responses.size.with_noun("response", "responses")
-  live weight = story.times_text(tile.mean_weight)
+  live weight = formats.times_text(tile.mean_weight)
   live summary =
-    "{name}: {@people}, {@weight} on average, {story.share_text(tile.share())} of all the weight"
+    "{name}: {@people}, {@weight} on average, {formats.share_text(tile.share())} of all the weight"
 
   // The color is at its strongest for a weight of four or a quarter.
   live strength = min(tile.mean_weight.log2().abs() / 2.0, 1.0)

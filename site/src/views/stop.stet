@@ -4,11 +4,11 @@ import icons { Icon }
 import widgets/combobox
 import ../planning
 import ../rules/fit
+import ../rules/formats
 import ../rules/marking
 import ../rules/plan { Marked }
 import ../rules/sample { Obstacle }
 import ../rules/stoppage
-import ../rules/story
 import ../rules/study { Category, Trait }
 import ../workspace
 import ./marks { MarkList }
@@ -76,7 +76,7 @@ view Remedy(obstacle: Obstacle, scheme: Trait) {
       <h3>{@label}</h3>
       <p class="reason">
         if obstacle.respondents == 0 {
-          "has no respondents, and a target of {story.share_text(fit.percent(obstacle.category.target))}."
+          "has no respondents, and a target of {formats.share_text(fit.percent(obstacle.category.target))}."
         } else {
           "has {obstacle.respondents.with_noun("respondent", "respondents")}, but no share of the population."
         }

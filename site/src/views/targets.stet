@@ -1,8 +1,8 @@
 // Each category's weighted share, as a bar beside its population target.
 import ../playback
 import ../rules/fit { CategoryFit, TraitFit }
+import ../rules/formats
 import ../rules/raking { Run }
-import ../rules/story
 import ../workspace
 
 pub view Targets(run: Run) {
@@ -58,9 +58,9 @@ view Standing(now: TraitFit, before: TraitFit) {
     if now.is_within() {
       "✓ on target"
     } else if before.is_within() {
-      <strong>"knocked {story.points_text(now.gap())} off"</strong>
+      <strong>"knocked {formats.points_text(now.gap())} off"</strong>
     } else {
-      "{story.points_text(now.gap())} points off"
+      "{formats.points_text(now.gap())} points off"
     }
   </span>
 }
@@ -82,7 +82,7 @@ view Bar(category: CategoryFit, full_bar: F64) {
     </span>
     <span class="shares">
       <b>{category.share.to_fixed(1)}</b>
-      " / {story.share_text(category.target)}"
+      " / {formats.share_text(category.target)}"
     </span>
   </li>
 }

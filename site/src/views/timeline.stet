@@ -2,8 +2,8 @@
 // others a little less than the time before.
 import ../playback
 import ../rules/fit { TraitFit }
+import ../rules/formats
 import ../rules/raking { Run }
-import ../rules/story
 import ../workspace
 
 pub view Timeline(run: Run) {
@@ -55,7 +55,7 @@ view Miss(now: TraitFit, is_matched: Bool) {
       <span class="matched"></span>
     } else {
       <span class="bar" style.height="{bar_height(now.gap())}%"></span>
-      <span class="gap">{story.points_text(now.gap())}</span>
+      <span class="gap">{formats.points_text(now.gap())}</span>
     }
   </div>
 }

@@ -3,8 +3,8 @@ import fields
 import extra/data_table
 import ../planning
 import ../rules/fit
+import ../rules/formats
 import ../rules/outcome { Notation }
-import ../rules/story
 import ../rules/trial { Trial }
 import ../workspace
 
@@ -89,8 +89,8 @@ view Cell(line: Line, field: Str) {
       {line.verdict}
     </span>
     "estimate" => if workspace.headline is not none { "{line.estimate_text}" }
-    "effective_size" => "{story.count_text(line.effective_size)}"
-    "largest" => "{story.times_text(line.largest)}"
+    "effective_size" => "{formats.count_text(line.effective_size)}"
+    "largest" => "{formats.times_text(line.largest)}"
     else => if planning.trials.get(line.number) is some(tried) and tried.plan != workspace.plan {
       <button
         class="small"
