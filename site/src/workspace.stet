@@ -44,9 +44,7 @@ pub live typed_total = if @is_source_saved { @saved_total.value } else { @unsave
 
 pub live study = read(@source) catch _ { panic("only data that can be read is kept") }
 
-pub live reading_notices = notices.of_reading(@study, @source.shares) catch _ {
-  panic("it was read")
-}
+pub live reading_notices = notices.of_reading(@study)
 
 live attempted = rake(@study, @plan)
 

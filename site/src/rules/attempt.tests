@@ -42,7 +42,7 @@ fn expect_true_file(work: Fieldwork, study: Study, run: Run) {
   expect (file.effective_size.to_float() else 0.0).is_near(kish(by_row), 0.005001)
 
   // The note, the headline and the table of plans are about the same weights as the file.
-  note = report.method_note(run, study.scaled, work.plan().marks)
+  note = report.method_note(run, study.population.margins, work.plan().marks)
   expect work.unanswered().all(words => note.contains(" {words},"))
   expect note.split_text("gave no answer").list().size == work.unanswered().size + 1
   expect note.contains("for {work.turns().map(t => fieldwork.traits[t]).join(", ")}.")
@@ -80,7 +80,7 @@ test "for any survey and total, the file has the six-decimal file's weights in p
       == (plain.is_converged and work.turns().all(t => work.is_on_target(t, expected)))
     expect (file.effective_size.to_float() else 0.0).is_near(kish(expected), 0.005001)
 
-    note = report.method_note(run, study.scaled, work.plan().marks, total: total)
+    note = report.method_note(run, study.population.margins, work.plan().marks, total: total)
     (lightest, heaviest) = (expected.min() else 0, expected.max() else 0)
     expect note.contains("Raking converged") == file.is_converged
     if plain.is_converged and not file.is_converged {

@@ -1,15 +1,13 @@
 // Says what was changed or dropped as the tables were read, since it may not be what was meant.
 import unicode
-import ./pasted { Unreadable }
-import ./population { Counted, Scaled }
+import ./population { Margin }
 import ./study { Study }
 import ./survey { Spill }
 
-// `shares` is the text that the study's targets were read from.
-pub fn of_reading(study: Study, shares: Str) -> List<Text> fails Unreadable {
-  var sentences = study.scaled.map(scaled => about_scaling(scaled))
-  sentences.append(study.counted.map(counted => about_counts(counted)))
-  if population.headings(shares) is some(cells) and unicode.name_key(cells[0]) != "trait" {
+pub fn of_reading(study: Study) -> List<Text> {
+  margins = study.population.margins
+  var sentences = about_scaling(margins) + about_counts(margins)
+  if study.population.headings is some(cells) and unicode.name_key(cells[0]) != "trait" {
     sentences.push("The first row of shares was taken for headings: “{cells.join(",")}”.")
   }
 
@@ -17,15 +15,20 @@ pub fn of_reading(study: Study, shares: Str) -> List<Text> fails Unreadable {
   sentences
 }
 
-pub fn about_scaling(scaled: Scaled) -> Text {
-  doubt = if scaled.could_be_counts { ", if they're percentages and not head counts," } else { "" }
-  total = scaled.percent.without_exponent()
-  "The shares for {scaled.trait_name}{doubt} totalled {total}% and were scaled to 100%."
+pub fn about_scaling(margins: [Margin]) -> List<Text> {
+  margins.filter_map(margin => {
+    :scaled(percent, could_be_counts) = margin.reading else return none
+    doubt = if could_be_counts { ", if they're percentages and not head counts," } else { "" }
+    total = percent.without_exponent()
+    some("The shares for {margin.name}{doubt} totalled {total}% and were scaled to 100%.")
+  })
 }
 
-fn about_counts(counted: Counted) -> Text {
-  total = with_commas(counted.people)
-  "The numbers for {counted.trait_name} were read as head counts that total {total}."
+fn about_counts(margins: [Margin]) -> List<Text> {
+  margins.filter_map(margin => {
+    :counted(people) = margin.reading else return none
+    some("The numbers for {margin.name} were read as head counts that total {with_commas(people)}.")
+  })
 }
 
 fn with_commas(count: i128) -> Text {

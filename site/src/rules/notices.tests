@@ -1,7 +1,7 @@
 import ./fixtures { Style, study_of }
 
 fn said(shares: Str, responses: Str = "A,B\nx,x") -> List<Text> {
-  of_reading(study_of(responses, shares), shares)
+  of_reading(study_of(responses, shares))
 }
 
 fn scaled_from(total: Str) -> List<Text> {
@@ -55,7 +55,7 @@ test "mistyped percentages are refused, or the page gives their trait and their 
 ) {
   typed = [first * 10.pow(slips[0]), (100 - first) * 10.pow(slips[1])]
   shares = "B\tx\t100\nA\tx\t{style.write(typed[0] * 1000)}\nA\ty\t{style.write(typed[1] * 1000)}"
-  margins = population.read(shares) catch _ { return }
+  margins = (population.read(shares) catch _ { return }).margins
   if margins[1].targets[0].share == first * 10_000 { return }
   told = said(shares)
   expect told == counted(typed.sum().with_commas())

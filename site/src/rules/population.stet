@@ -10,20 +10,21 @@ pub type Share = Int where 0 <= it <= everyone
 
 pub data Target { category: Text, share: Share }
 
-// A trait whose percentages or proportions totalled `percent`, and not 100.
-pub data Scaled { trait_name: Text, percent: F64, could_be_counts: Bool }
-
-// A trait whose numbers were read as head counts. Enough of them could add up past an Int.
-pub data Counted { trait_name: Text, people: i128 }
+// How a trait's numbers were read. They were `scaled` if they were percentages or proportions that
+// totalled `percent`, and not 100. Enough head counts could add up past an Int.
+pub type Reading = as_given | scaled(percent: F64, could_be_counts: Bool) | counted(people: i128)
 
 pub type Margin {
   pub readonly name: Text,
   pub readonly targets: List<Target>,
-  pub readonly scaled: Scaled?,
-  pub readonly counted: Counted?,
+  pub readonly reading: Reading,
 }
   // No answer can match two targets.
   claim are_distinct(@targets.map(target => target.category))
+
+// A margin for each trait, in the order that they first appear, and the cells of a first row that
+// was taken for headings.
+pub data Population { margins: List<Margin>, headings: List<Text>? }
 
 pub spec fn are_distinct(names: [Text]) -> Bool {
   every a in 0..names.size {
@@ -37,21 +38,20 @@ data Entry { category: Text, written: Text, as_share: F64, as_count: F64 }
 // One trait's rows, before their numbers are turned into shares.
 data PastedTrait { name: Text, entries: List<Entry> = [] }
 
-// Returns a margin for each trait, in the order that they first appear. Headings are optional.
-pub fn read(text: Str) -> List<Margin> fails Unreadable {
+pub fn read(text: Str) -> Population fails Unreadable {
   // No row is lost, unless it's the first and is taken for headings.
   claim if succeeds and pasted.read_rows(text) returns lines {
-    every at, row in lines { (at == 0 and has_headings(lines)) or is_listed(row, result) }
+    every at, row in lines {
+      (at == 0 and has_headings(lines)) or is_listed(row, result.margins)
+    }
   }
 
   lines = pasted.read_rows(text)
-  to_margins(if has_headings(lines) { lines[1..] } else { lines })
-}
+  if not has_headings(lines) {
+    return Population { margins: to_margins(lines), headings: none }
+  }
 
-// The cells of the row that `read` takes for headings, if there is one.
-pub fn headings(text: Str) -> List<Text>? fails Unreadable {
-  lines = pasted.read_rows(text)
-  if has_headings(lines) { lines[0].cells } else { none }
+  Population { margins: to_margins(lines[1..]), headings: lines[0].cells }
 }
 
 spec fn is_listed(row: Row, margins: [Margin]) -> Bool {
@@ -138,29 +138,24 @@ fn to_margin(given: PastedTrait) -> Margin fails Unreadable {
     share: share_of(entry.amount(measure), total),
   })
 
-  Margin {
-    name: given.name,
-    targets,
-    scaled: scaling_of(given, measure),
-    counted: if measure == :head_counts { count_of(given) } else { none },
+  Margin { name: given.name, targets, reading: reading_of(given, measure) }
+}
+
+fn reading_of(given: PastedTrait, measure: Measure) -> Reading {
+  if measure == :head_counts {
+    return :counted(
+      given.entries.sum(it => i128(it.as_count.to_int() else panic("a count fits an Int")))
+    )
   }
-}
 
-fn count_of(given: PastedTrait) -> Counted {
-  people = given.entries.sum(it => i128(it.as_count.to_int() else panic("a count fits an Int")))
-  Counted { trait_name: given.name, people }
-}
-
-fn scaling_of(given: PastedTrait, measure: Measure) -> Scaled? {
-  if measure == :head_counts { return none }
   total = given.total(measure)
   are_percentages =
     total > 2.0 or given.entries.any(it => it.as_share > 0.0 and it.written.has('%'))
 
   // Rounding takes out what's only an error in adding floats.
   percent = (if are_percentages { total } else { total * 100.0 }).round_to(9)
-  if percent == 100.0 { return none }
-  Scaled { trait_name: given.name, percent, could_be_counts: measure == :either }
+  if percent == 100.0 { return :as_given }
+  :scaled(percent, measure == :either)
 }
 
 // Numbers such as 60,000 and 39,000 could be `either`, and give the same targets both ways.

@@ -1,7 +1,7 @@
 import ./fixtures { Style }
 
 fn shares(text: Str) -> List<Int> {
-  read(text).flat_map(margin => margin.targets.map(target => Int(target.share)))
+  read(text).margins.flat_map(margin => margin.targets.map(target => Int(target.share)))
 }
 
 fn complaint(text: Str) -> Text {
@@ -10,7 +10,8 @@ fn complaint(text: Str) -> Text {
 }
 
 test "traits keep the order in which they first appear" {
-  margins = read("trait,category,share\nRegion,Town,70\nAge,Young,60\nregion,Hills,30\nAge,Old,40")
+  margins =
+    read("trait,category,share\nRegion,Town,70\nAge,Young,60\nregion,Hills,30\nAge,Old,40").margins
   expect margins.map(margin => margin.name) == ["Region", "Age"]
   expect margins[0].targets.map(target => target.category) == ["Town", "Hills"]
 }
@@ -54,7 +55,7 @@ test "each row becomes one target of its own trait, however the traits are inter
     text.add("{if at % 2 == 0 { "T" } else { "t" }}{t},c{at},{1000 + Int(people) * 50}\n")
   }
 
-  margins = read(text)
+  margins = read(text).margins
   expect margins.map(margin => margin.name[1..].to_int())
     == Set.of(listed.map(it => Int(it.0))).keys().map(t => some(t))
   for margin in margins {
@@ -85,8 +86,8 @@ test "shares that could mean two things are refused" {
 // Expects the targets to be in proportion to `amounts`, and returns false if they're refused.
 fn is_read_as(cells: [Text], amounts: [Int]) -> Bool {
   rows = List.filled_by(cells.size, c => "A\tc{c}\t{cells[c]}")
-  margins = read(rows.join("\n")) catch _ { return false }
-  for c, target in margins[0].targets {
+  known = read(rows.join("\n")) catch _ { return false }
+  for c, target in known.margins[0].targets {
     expect F64(target.share).is_near(1e6 * F64(amounts[c]) / F64(amounts.sum()), 1.0)
   }
 

@@ -4,7 +4,7 @@ import ./fit
 import ./formats
 import ./notices
 import ./plan { Marked }
-import ./population { Scaled }
+import ./population { Margin }
 import ./raking { Run }
 import ./rounding { Total, suits }
 import ./survey { Survey }
@@ -100,25 +100,25 @@ pub fn file_name(run: Run, total: Total? = none) -> Text {
 }
 
 // A paragraph for the methods section of a report.
-pub fn method_note(run: Run, scaled: [Scaled], marks: [Marked], total: Total? = none) -> Text {
+pub fn method_note(run: Run, margins: [Margin], marks: [Marked], total: Total? = none) -> Text {
   require suits(run, total)
 
-  method_sentences(run, scaled, marks, total).join(" ")
+  method_sentences(run, margins, marks, total).join(" ")
 }
 
-fn method_sentences(run: Run, scaled: [Scaled], marks: [Marked], total: Total?) -> List<Text> {
+fn method_sentences(run: Run, margins: [Margin], marks: [Marked], total: Total?) -> List<Text> {
   require suits(run, total)
   claim result.any(it => it.starts_with("Raking converged")) == rounding.is_converged(run, total)
   claim result.any(it => it.starts_with("Raking did not converge")) == not run.ends_on_target()
 
-  setup_sentences(run, scaled, total)
+  setup_sentences(run, margins, total)
     + mark_sentences(marks)
     + unanswered_sentences(run)
     + [verdict_sentence(run, total)]
     + cost_sentences(run, total)
 }
 
-fn setup_sentences(run: Run, scaled: [Scaled], total: Total?) -> List<Text> {
+fn setup_sentences(run: Run, margins: [Margin], total: Total?) -> List<Text> {
   claim every sentence in result { not sentence.starts_with("Raking") }
 
   size = run.sample.size()
@@ -126,7 +126,7 @@ fn setup_sentences(run: Run, scaled: [Scaled], total: Total?) -> List<Text> {
   var sentences: List<Text> = [
     "We raked {size.with_noun("response", "responses")} to population shares for {names}.",
   ]
-  sentences.append(scaled.map(it => notices.about_scaling(it)))
+  sentences.append(notices.about_scaling(margins))
   merged = run.sample.merged_categories()
   if not merged.is_empty() { sentences.push("We merged {merged.join("; ")}.") }
   if run.cap is some(cap) {

@@ -3,7 +3,7 @@ import unicode
 import ./merging { is_merged, is_placed }
 import ./pasted { Unreadable }
 import ./plan { Plan }
-import ./population { Counted, Margin, Scaled, Share, Target, are_distinct }
+import ./population { Margin, Population, Share, Target, are_distinct }
 import ./survey { Survey }
 
 // A category has several members once it has been merged. One that turns up only in the responses
@@ -40,9 +40,8 @@ pub fn Column.has_row(self, answer: Text) -> Bool {
 
 pub type Study {
   pub readonly survey: Survey,
+  pub readonly population: Population,
   pub readonly columns: List<Column>,
-  pub readonly scaled: List<Scaled>,
-  pub readonly counted: List<Counted>,
 }
   claim every column in @columns { is_coded(@survey, column) }
 
@@ -74,21 +73,18 @@ pub spec fn keeps_targets(column: Column, margin: Margin) -> Bool {
     }
 }
 
-pub fn Study.new(take survey: Survey, margins: [Margin]) -> Study fails Unreadable {
-  claim succeeds == every margin in margins { survey.find_column(margin.name) is not none }
+pub fn Study.new(take survey: Survey, take population: Population) -> Study fails Unreadable {
+  claim succeeds
+    == every margin in population.margins { survey.find_column(margin.name) is not none }
   claim if succeeds {
     result.survey == survey
-      and result.columns.size == margins.size
-      and every t, margin in margins { keeps_targets(result.columns[t], margin) }
+      and identical(result.population, population)
+      and result.columns.size == population.margins.size
+      and every t, margin in population.margins { keeps_targets(result.columns[t], margin) }
   }
 
-  columns = margins.map(margin => code_column(survey, margin))
-  Study {
-    survey,
-    columns,
-    scaled: margins.filter_map(margin => margin.scaled),
-    counted: margins.filter_map(margin => margin.counted),
-  }
+  columns = population.margins.map(margin => code_column(survey, margin))
+  Study { survey, population, columns }
 }
 
 fn code_column(survey: Survey, margin: Margin) -> Column fails Unreadable {

@@ -85,7 +85,7 @@ pub view DataDialog(purpose: Purpose, on.close) {
 
 // Returns what's wrong with the responses, and what's wrong with the shares.
 fn find_problems(responses: Str, shares: Str) -> (Text?, Text?) {
-  margins = population.read(shares) catch in_shares {
+  known = population.read(shares) catch in_shares {
     _ = Survey.read(responses) catch in_responses {
       return (in_responses.message, in_shares.message)
     }
@@ -93,7 +93,7 @@ fn find_problems(responses: Str, shares: Str) -> (Text?, Text?) {
     return (none, in_shares.message)
   }
 
-  _ = Study(Survey.read(responses), margins) catch problem { return (problem.message, none) }
+  _ = Study(Survey.read(responses), known) catch problem { return (problem.message, none) }
   (none, none)
 }
 

@@ -22,7 +22,7 @@ pub view ExportDialog(run: Run, on.close) {
   live is_refused = @entry is :refused(_)
   live note: Text? = match @entry {
     :accepted(total) =>
-      report.method_note(run, workspace.study.scaled, workspace.marks, total: total)
+      report.method_note(run, workspace.study.population.margins, workspace.marks, total: total)
     :refused(_) => none
   }
 
