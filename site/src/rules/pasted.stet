@@ -1,6 +1,7 @@
 // Reads rows as people paste them, from a spreadsheet or a CSV file.
 import csv
 import unicode
+import ./dittos
 
 // Pasted text that can't be used, with a sentence that tells its author what to mend.
 pub data Unreadable { message: Text }
@@ -21,22 +22,11 @@ pub fn read_rows(text: Str) -> List<Row> fails Unreadable {
     }
 
     if not has_row { return rows }
-    if find_swallowed_rows(reader.row, separator) is some(at) {
-      fail runaway_quote(reader.line + reader.row[..at].sum(cell => count_breaks(cell)))
-    }
-
-    // Two ditto marks read as a quoted tab or line break, and their row isn't blank.
-    has_dittos = reader.row.any(cell => cell.has(separator) or cell.has('\n'))
+    dittos.refuse_swallowed_rows(reader.row, separator, reader.line)
     cells = as_written(reader.row, endings[reader.line - 1..])
-    if has_dittos or cells.any(cell => not cell.is_empty()) {
+    if cells.any(cell => not cell.is_empty()) or dittos.are_in_blank_row(reader.row, separator) {
       rows.push(Row { line: reader.line, cells, spilled: reader.row.count(cell => cell.has('\n')) })
     }
-  }
-}
-
-pub fn runaway_quote(line: Int) -> Unreadable {
-  Unreadable {
-    message: "Line {line} opens a quote that runs over the rows below it. Take out the quote mark, or the line break that it covers.",
   }
 }
 
@@ -81,8 +71,6 @@ fn as_written(cells: [Text], endings: [Str]) -> List<Text> {
   })
 }
 
-fn count_breaks(cell: Str) -> Int { cell.bytes.count(byte => byte == '\n') }
-
 // A spreadsheet puts tabs between its cells and leaves their commas unquoted, which can fool the
 // guess. If the first line has nothing to split it, there's just one column.
 fn separator_of(text: Str) -> csv.Separator {
@@ -91,21 +79,4 @@ fn separator_of(text: Str) -> csv.Separator {
   is_one_column = not first.bytes.any(byte => byte is ',' | ';' | '|' | '"')
   if is_one_column or (first.trim().has('\t') and second.has('\t')) { return '\t' }
   csv.guess_separator(text)
-}
-
-// Two stray quotes make one cell of all that's between them, which then has a line break and a
-// whole row's separators. Returns the position of that cell.
-fn find_swallowed_rows(cells: [Text], separator: csv.Separator) -> Size? {
-  quoted_separators = cells.sum(cell => cell.bytes.count(byte => byte == separator))
-  if quoted_separators < max(cells.size - 1, 1) { return none }
-  first = try cells.find_where(cell => could_be_rows(cell, separator))
-
-  // A real remark may come before the stray quote, in the same row.
-  cells.find_where(cell => could_be_rows(cell, separator) and cell.has(separator)) else first
-}
-
-// Real remarks have commas, so in a CSV file it takes a quote that stood alone.
-fn could_be_rows(cell: Str, separator: csv.Separator) -> Bool {
-  cell.cut('\n') is (first_line, some(_))
-    and (separator == '\t' or first_line.cut(separator).0.is_blank())
 }

@@ -1,5 +1,6 @@
 // The responses as they were pasted: a row of headings, and then a row for each respondent.
 import unicode
+import ./dittos
 import ./pasted { Row, Unreadable }
 
 // The page rakes as soon as it's asked to, and would keep someone waiting with more than this.
@@ -41,8 +42,7 @@ pub fn Survey.read(text: Str) -> Survey fails Unreadable {
       }
     }
 
-    // With one column, there are no separators to tell swallowed rows from a remark's lines.
-    if columns.size == 1 and row.spilled > 0 { fail pasted.runaway_quote(row.line) }
+    dittos.refuse_lone_spill(row)
     rows.push(row.cells)
   }
 
