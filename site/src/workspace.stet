@@ -1,11 +1,13 @@
 // The data, the plan for raking it, and everything that follows from those two.
 import json
 import storage
+import ./rules/answers { Answers }
 import ./rules/attempt { rake }
+import ./rules/estimate { Estimate }
 import ./rules/examples { Source }
 import ./rules/fit { TraitFit }
 import ./rules/notices
-import ./rules/outcome { Estimate, Notation, Outcome }
+import ./rules/outcome { Outcome }
 import ./rules/pasted { Unreadable }
 import ./rules/plan { Plan }
 import ./rules/population
@@ -57,12 +59,11 @@ pub live outcomes = outcome.choices(@study, @marks)
 live opening = outcome.opening(@outcomes, @study.survey)
 pub live headline: Outcome? = @outcomes.first_where(it => it.label == @outcome_label) else @opening
 
-pub live answers: List<F64?> = @headline.map(it => it.values(@study.survey, @marks)) else []
-pub live notation: Notation = @headline.map(it => it.notation(@answers)) else :plain
+pub live answers: Answers? = @headline.map(it => Answers.read(it, @study.survey, @marks))
 
 // The estimate at each step, if there's something to estimate.
-pub live estimates: List<Estimate> = if @run is some(run) and @headline is not none {
-  outcome.over_run(run, @answers)
+pub live estimates: List<Estimate> = if @run is some(run) and @answers is some(answers) {
+  estimate.over_run(run, answers.values)
 } else {
   []
 }

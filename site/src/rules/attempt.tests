@@ -1,3 +1,5 @@
+import ./answers { Answers }
+import ./estimate
 import ./fieldwork { Fieldwork, kish, nowhere }
 import ./fixtures { study_of }
 import ./outcome
@@ -50,10 +52,10 @@ fn expect_true_file(work: Fieldwork, study: Study, run: Run) {
   expect note.contains("effective sample size is {file.effective_size},")
   (lightest, heaviest) = (F64(by_row.min() else 0) / 1e6, F64(by_row.max() else 0) / 1e6)
   expect note.contains("from {lightest.to_fixed(6)} to {heaviest.to_fixed(6)}.")
-  answers = outcome.choices(study, [])[0].values(study.survey, [])
+  answers = Answers.read(outcome.choices(study, [])[0], study.survey, []).values
   tried = Trial.of(work.plan(), run)
-  expect outcome.over_run(run, answers)[run.last_step()].value.is_near(work.estimate(by_row), 1e-9)
-  expect tried.average(answers)?.is_near(work.estimate(by_row), 1e-9) == true
+  expect estimate.over_run(run, answers)[run.last_step()].value.is_near(work.estimate(by_row), 1e-9)
+  expect estimate.average(tried.by_response, answers)?.is_near(work.estimate(by_row), 1e-9) == true
   expect tried.effective_size.is_near(kish(by_row), 1e-9)
 }
 

@@ -1,13 +1,10 @@
-// The headline estimate: the share who gave some answer to a question, or the average answer.
+// What can be estimated: the share who gave some answer to a question, or the average answer.
 import unicode
 import ./numbers { DecimalSign }
 import ./plan { Marked }
-import ./raking { Run }
-import ./sample { Sample }
 import ./silence { cells_of, is_blank_or_na }
 import ./study { Study }
 import ./survey { Survey }
-import ./weights { Weight }
 
 // A column with more different answers than this is free text.
 const max_answers = 12
@@ -19,37 +16,6 @@ const max_id_answers = 3
 pub data Outcome { column: Size, label: Text, answer: Text? }
 
 pub fn Outcome.is_share(self) -> Bool { @answer is not none }
-
-// How all the figures of one estimate are written.
-pub type Notation = percent | plain | small(decimals: Int)
-
-const max_decimals = 12
-
-// An average is small if the mean size of its `values` is above 0 and under 0.1. It then gets the
-// decimals that give that mean three significant digits.
-pub fn Outcome.notation(self, values: [F64?]) -> Notation {
-  if @is_share() { return :percent }
-  sizes = values.filter_map(value => value?.abs())
-  if sizes.all(size => size == 0.0) { return :plain }
-  mean = sizes.sum() / F64(sizes.size)
-
-  // Rounding takes out what's only an error in adding floats.
-  if mean.round_to(max_decimals) >= 0.1 { return :plain }
-  var decimals = max_decimals
-  while (mean * 10.0.powi(decimals)).round() >= 1000.0 { decimals -= 1 }
-  :small(decimals)
-}
-
-// Writes an estimate, or a difference between two, with as many decimals as its size deserves.
-pub fn Notation.amount_text(self, amount: F64) -> Text {
-  if self is :small(decimals) { return amount.to_fixed(decimals) }
-  if amount.abs() >= 1000.0 { return amount.round().to_int_clamped().with_commas() }
-  amount.to_fixed(if self == :percent or amount.abs() >= 10.0 { 1 } else { 2 })
-}
-
-pub fn Notation.value_text(self, value: F64) -> Text {
-  if self == :percent { "{@amount_text(value)}%" } else { @amount_text(value) }
-}
 
 // Lists what can be estimated from the columns that aren't raked on.
 pub fn choices(study: Study, marks: [Marked]) -> List<Outcome> {
@@ -117,82 +83,4 @@ fn choices_in(survey: Survey, column: Size, marks: [Marked]) -> List<Outcome> {
   }
 
   outcomes
-}
-
-// Each response's value, which for a share is 100 or 0. It's none for someone who didn't answer.
-pub fn Outcome.values(self, survey: Survey, marks: [Marked]) -> List<F64?> {
-  cells = cells_of(survey, @column, marks)
-  sign = numbers.decimal_sign_of(cells)
-  cells.map(cell => @value_of(cell, sign))
-}
-
-fn Outcome.value_of(self, cell: Str, sign: DecimalSign) -> F64? {
-  if is_blank_or_na(cell) { return none }
-  wanted = @answer else return numbers.read(cell, sign: sign)
-  if unicode.name_key(cell) == wanted { 100.0 } else { 0.0 }
-}
-
-// Says which answers an average leaves out, and how it reads any that could mean two things.
-pub fn Outcome.caveats(self, survey: Survey, marks: [Marked]) -> List<Text> {
-  if @is_share() { return [] }
-  answers = cells_of(survey, @column, marks).filter(cell => not is_blank_or_na(cell))
-  unread = answers.filter(cell => numbers.read(cell) is none)
-  var caveats = List<Text>()
-  if unread.first() is some(example) {
-    caveats.push(
-      if unread.size == 1 {
-        "Leaves out 1 answer that isn't a number: “{example}”"
-      } else {
-        "Leaves out {unread.size.with_commas()} answers that aren't numbers, such as “{example}”"
-      }
-    )
-  }
-
-  doubtful = answers.first_where(cell => numbers.read(cell) != numbers.read(cell, sign: :comma))
-  if doubtful is some(cell)
-      and numbers.read(cell, sign: numbers.decimal_sign_of(answers)) is some(value) {
-    caveats.push("Reads “{cell}” as {value.without_exponent()}")
-  }
-
-  caveats
-}
-
-// A group's answers, added up once so that each step's estimate is quick.
-pub data Sums { answered: F64 = 0.0, values: F64 = 0.0, squares: F64 = 0.0 }
-
-pub fn sum_by_group(sample: Sample, values: [F64?]) -> List<Sums> {
-  var by_group = List.filled(sample.groups.size, Sums {})
-  for response, group in sample.group_of {
-    value = values[response] else continue
-    edit sums = by_group[group]
-    sums.answered += 1.0
-    sums.values += value
-    sums.squares += value * value
-  }
-
-  by_group
-}
-
-// `margin` is a rough 95% margin of error, from the effective size of those who answered.
-pub data Estimate { value: F64, margin: F64 }
-
-pub fn over_run(run: Run, values: [F64?]) -> List<Estimate> {
-  by_group = sum_by_group(run.sample, values)
-  run.steps.map(step => estimate(by_group, step.weights))
-}
-
-// Someone must have answered, as they have for every outcome that `choices` lists.
-pub fn estimate(by_group: [Sums], group_weights: [Weight]) -> Estimate {
-  var total = 0.0, weight_squares = 0.0, values = 0.0, squares = 0.0
-  for at, sums in by_group {
-    weight = weights.multiple(group_weights[at])
-    total += weight * sums.answered
-    weight_squares += weight * weight * sums.answered
-    values += weight * sums.values
-    squares += weight * sums.squares
-  }
-
-  mean = values / total
-  variance = max(0.0, squares / total - mean * mean)
-  Estimate { value: mean, margin: 1.96 * (variance * weight_squares).sqrt() / total }
 }

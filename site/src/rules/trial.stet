@@ -1,7 +1,9 @@
 // What came of one plan, kept so that it can be compared with the others.
+import ./answers { Answers }
+import ./estimate
 import ./fit
 import ./formats
-import ./outcome { Notation, Outcome }
+import ./notation { Notation }
 import ./plan { Plan }
 import ./raking { Run }
 import ./story { Verdict }
@@ -31,28 +33,11 @@ pub fn Trial.of(chosen: Plan, run: Run) -> Trial {
   }
 }
 
-// The estimate and its notation, under this trial's own marks. There's none if they take in the
-// answer that's being estimated, or leave nothing to average.
-pub fn Trial.estimate(self, wanted: Outcome, survey: Survey) -> (F64, Notation)? {
-  heading = survey.columns[wanted.column]
-  if wanted.answer is some(answer) and @plan.marks.any(it => it.matches(heading, answer)) {
-    return none
-  }
-
-  values = wanted.values(survey, @plan.marks)
-  (try @average(values), wanted.notation(values))
-}
-
-// The weighted average of the values that are there.
-pub fn Trial.average(self, values: [F64?]) -> F64? {
-  var total = 0.0, sum = 0.0
-  for response, weight in @by_response {
-    value = values[response] else continue
-    total += F64(weight)
-    sum += F64(weight) * value
-  }
-
-  if total > 0.0 { sum / total } else { none }
+// What the headline comes to under this trial's own weights and marks, and how to write it. There's
+// none if those marks take in the answer that's being estimated, or leave nothing to average.
+pub fn Trial.estimate(self, headline: Answers, survey: Survey) -> (F64, Notation)? {
+  own = try headline.under(@plan.marks, survey)
+  (try estimate.average(@by_response, own.values), headline.notation.for_tried_plan(own.notation))
 }
 
 // Lists the ways in which a plan differs from plain raking.

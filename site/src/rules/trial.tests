@@ -1,4 +1,5 @@
 import ./fixtures { even_shares, sample_of }
+import ./outcome { Outcome }
 import ./plan { Marked }
 
 const responses = "Region,Goats\nTown,2\nTown,99\nHills,5"
@@ -10,7 +11,8 @@ fn tried_with(answers: [Text]) -> Trial {
 
 fn goats(marked: List<Text>, answer: Text?) -> F64? {
   wanted = Outcome { column: 1, label: "Goats", answer }
-  tried_with(marked).estimate(wanted, Survey.read(responses))?.0
+  survey = Survey.read(responses)
+  tried_with(marked).estimate(Answers.read(wanted, survey, []), survey)?.0
 }
 
 // The town's weights are 0.75 and the hills' 1.5.

@@ -1,26 +1,27 @@
 // The headline estimate at the step on show, its path through the run, and what weighting costs.
 import ../playback
+import ../rules/answers { Answers }
 import ../rules/axis { Axis }
+import ../rules/estimate { Estimate }
 import ../rules/fit
 import ../rules/formats
-import ../rules/outcome { Estimate, Outcome }
 import ../rules/raking { Run }
 import ../workspace
 
 pub view Headline(run: Run) {
   <section class="panel headline" aria-label="Headline estimate">
     <h2>"Headline estimate"</h2>
-    if workspace.headline is some(chosen) {
+    if workspace.answers is some(answers) {
       <select
         aria-label="What to estimate"
-        value={chosen.label}
+        value={answers.outcome.label}
         on.change={workspace.choose_outcome(value)}
       >
         for choice in workspace.outcomes key choice.label {
           <option value={choice.label}>{choice.label}</option>
         }
       </select>
-      <Figure chosen={chosen} estimates={workspace.estimates}/>
+      <Figure answers={answers} estimates={workspace.estimates}/>
       <Trace estimates={workspace.estimates}/>
     } else {
       <p class="hint nothing">
@@ -31,13 +32,13 @@ pub view Headline(run: Run) {
   </section>
 }
 
-view Figure(chosen: Outcome, estimates: [Estimate]) {
+view Figure(answers: Answers, estimates: [Estimate]) {
   live now = estimates[playback.step]
   live shift = @now.value - estimates[0].value
-  live notation = workspace.notation
+  live notation = answers.notation
   live value = @notation.value_text(@now.value)
-  live unit = if chosen.is_share() { " points" } else { "" }
-  live caveats = chosen.caveats(workspace.study.survey, workspace.marks)
+  live unit = if answers.outcome.is_share() { " points" } else { "" }
+  live caveats = answers.caveats(workspace.study.survey)
 
   <div>
     <p class="figure">
@@ -58,8 +59,8 @@ view Figure(chosen: Outcome, estimates: [Estimate]) {
         "{@notation.amount_text(@shift.abs())}{@unit} {direction} the unweighted {@notation.value_text(estimates[0].value)}"
       }
     </p>
-    answered = workspace.answers.count(answer => answer is not none)
-    if answered < workspace.answers.size {
+    answered = answers.values.count(value => value is not none)
+    if answered < answers.values.size {
       <p class="hint answered">"Among the {answered.with_commas()} who answered"</p>
     }
     for caveat in @caveats { <p class="hint caveat">{caveat}</p> }

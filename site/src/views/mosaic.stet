@@ -196,9 +196,12 @@ view Patch(run: Run, tile: Tile, name: Str, ...div) {
 // A dot is the round end of a very short line, so it stays round however its tile is stretched.
 // Dots that look alike share a path, which is much quicker to animate than an element for each.
 view Dots(run: Run, responses: [Size]) {
-  live is_share = workspace.headline?.is_share() else false
-  live clusters =
-    tiling.scatter(run.sample, responses, if @is_share { workspace.answers[..] } else { [] })
+  live clusters = match workspace.answers {
+    some(answers) if answers.outcome.is_share() =>
+      tiling.scatter(run.sample, responses, answers.values)
+    else => tiling.scatter(run.sample, responses, [])
+  }
+
   live by_group = run.steps[playback.step].weights
 
   <svg class="dots" viewBox="0 0 100 100" preserveAspectRatio="none" aria-hidden="true">

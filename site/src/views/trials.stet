@@ -4,7 +4,6 @@ import extra/data_table
 import ../planning
 import ../rules/fit
 import ../rules/formats
-import ../rules/outcome { Notation }
 import ../rules/trial { Trial }
 import ../workspace
 
@@ -52,7 +51,12 @@ pub view Trials() {
 }
 
 fn line_of(tried: Trial, number: Int) -> Line {
-  estimate = estimate_of(tried)
+  estimate = if workspace.answers is some(headline) {
+    tried.estimate(headline, workspace.study.survey)
+  } else {
+    none
+  }
+
   Line {
     number,
     description: tried.description,
@@ -63,19 +67,6 @@ fn line_of(tried: Trial, number: Int) -> Line {
     effective_size: tried.effective_size,
     largest: fit.largest_weight(tried.by_response),
   }
-}
-
-fn estimate_of(tried: Trial) -> (F64, Notation)? {
-  chosen = try workspace.headline
-
-  // Reading a long column takes a while, and it has been read under the marks that are in use.
-  if tried.plan.marks == workspace.marks {
-    return (try tried.average(workspace.answers), workspace.notation)
-  }
-
-  // A small headline sets every plan's decimals. Otherwise a plan's own marks may make it small.
-  (value, own) = try tried.estimate(chosen, workspace.study.survey)
-  (value, if workspace.notation is :small(_) { workspace.notation } else { own })
 }
 
 view Cell(line: Line, field: Str) {
