@@ -3,7 +3,9 @@ import ./plan { Tolerance }
 import ./population { everyone }
 import ./raking { Run }
 import ./sample { Sample }
-import ./weights { Weight, meets_target, meets_targets }
+import ./sums { Tally }
+import ./tolerance { is_within, meets_target, meets_targets }
+import ./weights { Weight }
 
 // Shares are in percent of those who answered, so a gap is in percentage points.
 pub data CategoryFit { name: Text, respondents: Size, share: F64, target: F64, is_within: Bool }
@@ -76,17 +78,15 @@ fn of_step(
   claim every t, fit in result { is_fit_of(fit, sample, by_group, tolerance, t) }
   claim meets_targets(sample, by_group, tolerance) == every fit in result { fit.is_within() }
 
-  whole = weights.total(sample, by_group)
   List.filled_by(sample.traits.size, t => {
     scheme = sample.traits[t]
-    parts = weights.tally(sample, by_group, t)
-    answering = whole - parts[scheme.no_answer()]
+    Tally { parts, answering } = sums.tally(sample, by_group, t)
     categories = List.filled_by(scheme.categories.size, c => CategoryFit {
       name: scheme.categories[c].name(),
       respondents: respondents[t][c],
       share: 100.0 * F64(parts[c]) / F64(answering),
       target: percent(scheme.categories[c].target),
-      is_within: weights.is_within(parts[c], answering, scheme.categories[c].target, tolerance),
+      is_within: is_within(parts[c], answering, scheme.categories[c].target, tolerance),
     })
 
     TraitFit {

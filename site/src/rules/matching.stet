@@ -2,7 +2,8 @@
 // weights are checked here, in whole numbers, before they join a run.
 import ./plan { Cap }
 import ./sample { Sample }
-import ./weights { Weight, one, weight_in, weight_of_all }
+import ./sums { weight_in, weight_of_all }
+import ./weights { Weight, one }
 
 // The weights average one, and no category of trait `t` is short of its share of those who
 // answered, unless its responses are all at the cap. Rounding may move each response's weight by a
@@ -31,10 +32,10 @@ pub fn is_matched(sample: Sample, by_group: [Weight], t: Size, cap: Cap?, counts
   claim result == matches(sample, by_group, t, cap)
 
   size = sample.size()
-  if (weights.total(sample, by_group) - size * one).abs() > size { return false }
+  if (sums.total(sample, by_group) - size * one).abs() > size { return false }
   categories = sample.traits[t].categories
   all_targets = categories.sum(category => Int(category.target))
-  parts = weights.tally(sample, by_group, t)
+  parts = sums.tally(sample, by_group, t).parts
   to_share = size * one - parts[sample.traits[t].no_answer()]
   for c, category in categories {
     held = parts[c] + size

@@ -1,10 +1,12 @@
 // Raking: scale the weights to match one trait, then the next, and go round until all of them
 // match.
 import ./matching { matches }
+import ./misses
 import ./plan { Cap, Tolerance }
 import ./sample { Sample }
 import ./scaling { Part }
-import ./weights { Weight, meets_targets }
+import ./tolerance { are_on_target, meets_targets }
+import ./weights { Weight }
 
 // A run is reviewed after its first rounds and then at intervals, and goes on only if it's
 // improving.
@@ -83,7 +85,7 @@ spec fn is_closing_in(sample: Sample, steps: [Step], at: Int) -> Bool {
   earlier = at - 10 * sample.traits.size
   0 <= earlier <= at < steps.size
     and steps[earlier].weights.size == steps[at].weights.size == sample.groups.size
-    and weights.misses_by_less(sample, steps[earlier].weights, steps[at].weights)
+    and misses.misses_by_less(sample, steps[earlier].weights, steps[at].weights)
 }
 
 spec fn takes_turns(sample: Sample, steps: [Step], cap: Cap?) -> Bool {
@@ -132,7 +134,7 @@ pub fn Run.new(take sample: Sample, cap: Cap?, tolerance: Tolerance) -> Run {
   var round_start = copy uncapped
   var steps: List<Step> = [capped(uncapped, ceiling)]
   var ending = Ending.converged
-  while not weights.are_on_target(sample, steps[steps.size - 1].weights, tolerance) {
+  while not are_on_target(sample, steps[steps.size - 1].weights, tolerance) {
     invariant takes_turns(sample, steps, cap)
     invariant spares_unanswered(sample, steps)
     invariant steps[steps.size - 1] == capped(uncapped, ceiling)
@@ -154,7 +156,7 @@ pub fn Run.new(take sample: Sample, cap: Cap?, tolerance: Tolerance) -> Run {
       rounds = done / sample.traits.size
       if rounds >= first_rounds and rounds % review_rounds == 0 {
         earlier = steps[done - review_rounds * sample.traits.size]
-        if not weights.have_improved(sample, earlier.weights, steps[done].weights) {
+        if not misses.have_improved(sample, earlier.weights, steps[done].weights) {
           ending = :out_of_rounds
           break
         }

@@ -2,6 +2,7 @@ import random
 import ./fixtures { sample_of, village }
 import ./plan { Plan }
 import ./study { Coding }
+import ./sums
 
 fn multiples(step: Step) -> List<F64> {
   step.weights.map(weight => weights.multiple(weight).round_to(3))
@@ -119,7 +120,7 @@ test "the average weight stays at one under any cap" (
   run = Run(generated(people, pulls), tenths + 9, 1000)
   size = run.sample.size()
   for step in run.steps {
-    expect (weights.total(run.sample, step.weights) - size * weights.one).abs() <= size
+    expect (sums.total(run.sample, step.weights) - size * weights.one).abs() <= size
   }
 }
 
@@ -360,7 +361,7 @@ test "a review compares the worst misses among those who answered" (
     (before, after) = (run.steps[step - 1].weights, run.steps[step].weights)
     gain = 0.99 * plain_worst_miss(run.sample, before) - plain_worst_miss(run.sample, after)
     if gain.abs() > 1e-12 {
-      expect weights.have_improved(run.sample, before, after) == (gain > 0.0)
+      expect misses.have_improved(run.sample, before, after) == (gain > 0.0)
     }
   }
 }

@@ -1,6 +1,7 @@
 // Who ends up counting most.
 import fields
 import ./sample { Sample }
+import ./sums
 import ./weights { Weight }
 
 // `weight` is each of the group's responses' own, and `share` is their percent of all the weight.
@@ -9,7 +10,7 @@ pub Ranked is fields.Fields
 
 // Lists every group, the heaviest first.
 pub fn rank(sample: Sample, by_group: [Weight]) -> List<Ranked> {
-  whole = F64(weights.total(sample, by_group))
+  whole = F64(sums.total(sample, by_group))
   order = List.filled_by(sample.groups.size, at => at).sorted_by(at => -by_group[at])
   order.map(at => Ranked {
     group: at,

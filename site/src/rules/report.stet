@@ -2,12 +2,15 @@
 import csv
 import ./fit
 import ./formats
+import ./misses
 import ./notices
 import ./plan { Marked }
 import ./population { Margin }
 import ./raking { Run }
 import ./rounding { Total, suits }
+import ./sums
 import ./survey { Survey }
+import ./tolerance { meets_targets }
 import ./weights
 
 const usual_headings: List<Text> = ["weight", "effective_sample_size", "converged"]
@@ -87,8 +90,7 @@ pub fn renamed_columns(responses: Survey) -> List<(Text, Text)> {
 
 pub fn file_name(run: Run, total: Total? = none) -> Text {
   require suits(run, total)
-  spec is_on_target =
-    weights.meets_targets(run.sample, rounding.final_weights(run, total), run.tolerance)
+  spec is_on_target = meets_targets(run.sample, rounding.final_weights(run, total), run.tolerance)
   claim result
     == if run.ends_on_target() and is_on_target {
       "weights.csv"
@@ -174,7 +176,7 @@ fn cost_sentences(run: Run, total: Total?) -> List<Text> {
   lightest = final.min() else panic("a sample has a group")
   heaviest = final.max() else panic("a sample has a group")
   range = if total is some(people) {
-    sum = weights.total(run.sample, final)
+    sum = sums.total(run.sample, final)
     "Weights were scaled to a population total of {people.with_commas()} and rounded to whole numbers. They add up to {sum.with_commas()}, and run from {lightest.with_commas()} to {heaviest.with_commas()}."
   } else {
     "Weights average 1, and run from {weights.written(lightest)} to {weights.written(heaviest)}."
@@ -214,7 +216,7 @@ fn verdict_sentence(run: Run, total: Total?) -> Text {
 pub fn miss_sentence(run: Run, total: Total?) -> Text {
   require suits(run, total)
 
-  worst = weights.furthest_off(run.sample, rounding.final_weights(run, total))
+  worst = misses.furthest_off(run.sample, rounding.final_weights(run, total))
   scheme = run.sample.traits[worst.t]
   points = "{worst.hundredths / 100}.{(worst.hundredths % 100).zero_pad(2)}"
   "At worst, {scheme.name} “{scheme.categories[worst.c].name()}” misses by {points} points."

@@ -2,7 +2,8 @@
 import unicode
 import ./numbers
 import ./raking { Run }
-import ./weights { Weight, meets_targets }
+import ./tolerance { are_on_target, meets_targets }
+import ./weights { Weight }
 
 const largest_total = 10_000_000_000
 
@@ -86,7 +87,7 @@ pub fn is_converged(run: Run, total: Total?) -> Bool {
   claim if total is none { result == run.ends_on_target() }
 
   run.is_converged_at(run.last_step())
-    and weights.are_on_target(run.sample, final_weights(run, total), run.tolerance)
+    and are_on_target(run.sample, final_weights(run, total), run.tolerance)
 }
 
 // The exact figure is from half a person below `whole` up to, but short of, half a person above it.

@@ -9,6 +9,7 @@ import ./raking { Run }
 import ./ranking
 import ./stoppage
 import ./story
+import ./sums
 import ./weights
 
 // Each group's weight at a step, in the order that the groups first turn up.
@@ -70,7 +71,7 @@ test "with gaps, the order of the traits can move an estimate by several points"
   (order, answering) = each<(List<Text>, Text)>(([], "81.9"), (["Age", "Region"], "86.0"))
   run = Run(sample_of(responses, village_shares, Plan { order }), none, 1000)
   age = run.sample.traits.find_where(it => it.name == "Age") else panic("it's raked on")
-  parts = weights.tally(run.sample, run.final_weights(), age)
+  parts = sums.tally(run.sample, run.final_weights(), age).parts
   expect (100.0 * F64(parts[0] + parts[1]) / F64(parts.sum())).to_fixed(1) == answering
 }
 

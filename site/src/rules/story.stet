@@ -2,7 +2,7 @@
 import ./fit { CategoryFit, TraitFit }
 import ./formats { points_text, share_text, times_text, tolerance_text }
 import ./raking { Run }
-import ./weights { meets_targets }
+import ./tolerance { meets_targets }
 
 pub data Caption { title: Text, detail: Text }
 

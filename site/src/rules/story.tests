@@ -1,5 +1,6 @@
 import ./fixtures { sample_of, twins, village }
 import ./plan
+import ./weights
 
 fn told(run: Run, step: Size? = none) -> Text {
   said = caption(run, fit.of_run(run), step else run.last_step())

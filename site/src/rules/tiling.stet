@@ -3,6 +3,7 @@
 import unicode/wrapping
 import ./fit
 import ./sample { Sample }
+import ./sums
 import ./weights { Weight }
 
 pub data Span { start: F64, length: F64 }
@@ -35,7 +36,7 @@ pub data Tiling { columns: List<Column>, rows: List<Row>, tiles: List<Tile> }
 
 // If `across` and `down` are the same trait, each column is a single tile, and there are no rows.
 pub fn lay_out(sample: Sample, by_group: [Weight], across: Size, down: Size) -> Tiling {
-  parts = weights.tally(sample, by_group, across)
+  parts = sums.tally(sample, by_group, across).parts
   columns = lay_out_columns(sample, across, parts)
   var members = Map<(Size, Size), List<Size>>()
   for response, profile in sample.profiles {

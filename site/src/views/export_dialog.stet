@@ -8,7 +8,7 @@ import ../rules/formats
 import ../rules/raking { Run }
 import ../rules/report
 import ../rules/rounding { Total }
-import ../rules/weights
+import ../rules/sums
 import ../workspace
 
 type Entry = accepted(Total?) | refused(reason: Text)
@@ -104,7 +104,7 @@ view Summary(run: Run, total: Total?, note: Str) {
     <dl class="stats totals">
       <div><dt>"Your total"</dt><dd>{people.with_commas()}</dd></div>
       <div>
-        <dt>"Weights add up to"</dt><dd>{weights.total(run.sample, @final).with_commas()}</dd>
+        <dt>"Weights add up to"</dt><dd>{sums.total(run.sample, @final).with_commas()}</dd>
       </div>
     </dl>
   }
