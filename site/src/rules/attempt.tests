@@ -1,5 +1,6 @@
 import ./answers { Answers }
 import ./estimate
+import ./exporting { Export }
 import ./fieldwork { Fieldwork, kish, nowhere }
 import ./fixtures { study_of }
 import ./outcome
@@ -24,7 +25,8 @@ test "for any targets, gaps, merges, order, cap and tolerance, the file keeps th
 }
 
 fn expect_true_file(work: Fieldwork, study: Study, run: Run) {
-  file = work.read_back(report.weights_csv(study.survey, run))
+  export = Export(run, "")
+  file = work.read_back(report.weights_csv(study.survey, export))
   by_row = file.by_row
   expect by_row.all(weight => weight > 0)
   expect (by_row.sum() - by_row.size * 1_000_000).abs() <= by_row.size
@@ -44,7 +46,7 @@ fn expect_true_file(work: Fieldwork, study: Study, run: Run) {
   expect (file.effective_size.to_float() else 0.0).is_near(kish(by_row), 0.005001)
 
   // The note, the headline and the table of plans are about the same weights as the file.
-  note = report.method_note(run, study.population.margins, work.plan().marks)
+  note = report.method_note(export, study.population.margins, work.plan().marks)
   expect work.unanswered().all(words => note.contains(" {words},"))
   expect note.split_text("gave no answer").list().size == work.unanswered().size + 1
   expect note.contains("for {work.turns().map(t => fieldwork.traits[t]).join(", ")}.")
@@ -66,23 +68,23 @@ test "for any survey and total, the file has the six-decimal file's weights in p
 ) {
   study = study_of(work.responses(), work.shares())
   :raked(run) = rake(study, work.plan()) else return
-  plain = work.read_back(report.weights_csv(study.survey, run))
+  plain = work.read_back(report.weights_csv(study.survey, Export(run, "")))
   for scale in [0, 1, 101, 100_003] {
     people = plain.by_row.size + Int(extra) * scale
     expected = fieldwork.in_people(plain.by_row, people)
     if expected.has(0) {
-      expect rounding.read_total("{people}", run) fails Refusal.loses_weight(_)
+      expect Export(run, "{people}") fails Refusal.loses_weight(_)
       continue
     }
 
-    total = rounding.read_total(people.with_commas(), run)
-    file = work.read_back(report.weights_csv(study.survey, run, total: total))
+    export = Export(run, people.with_commas())
+    file = work.read_back(report.weights_csv(study.survey, export))
     expect file.by_row == expected.map(weight => weight * 1_000_000)
     expect file.is_converged
       == (plain.is_converged and work.turns().all(t => work.is_on_target(t, expected)))
     expect (file.effective_size.to_float() else 0.0).is_near(kish(expected), 0.005001)
 
-    note = report.method_note(run, study.population.margins, work.plan().marks, total: total)
+    note = report.method_note(export, study.population.margins, work.plan().marks)
     (lightest, heaviest) = (expected.min() else 0, expected.max() else 0)
     expect note.contains("Raking converged") == file.is_converged
     if plain.is_converged and not file.is_converged {

@@ -104,13 +104,21 @@ pub spec fn is_furthest(sample: Sample, weights: [Weight], t: Int, c: Int) -> Bo
     }
 }
 
+pub spec fn is_rounded_up(sample: Sample, weights: [Weight], worst: Furthest) -> Bool {
+  require weights.size == sample.groups.size
+  require worst.t < sample.traits.size, worst.c < sample.traits[worst.t].categories.size
+
+  hundredth = 100 * weight_answering(sample, weights, worst.t)
+  (worst.hundredths - 1) * hundredth
+    < miss(sample, weights, worst.t, worst.c)
+    <= worst.hundredths * hundredth
+}
+
 // Misses are compared as exact fractions, since floats would break ties and round up too far.
 pub fn furthest_off(sample: Sample, weights: [Weight]) -> Furthest {
   require weights.size == sample.groups.size
   claim is_furthest(sample, weights, result.t, result.c)
-  claim (result.hundredths - 1) * 100 * weight_answering(sample, weights, result.t)
-    < miss(sample, weights, result.t, result.c)
-    <= result.hundredths * 100 * weight_answering(sample, weights, result.t)
+  claim is_rounded_up(sample, weights, result)
 
   by_trait = List.filled_by(sample.traits.size, t => worst_miss(sample, weights, t))
   t = by_trait.find_where(own => by_trait.all(other => not other.exceeds(own)))

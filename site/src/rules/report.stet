@@ -1,41 +1,37 @@
 // What's exported: the responses with their final weights, and a note of how those were made.
 import csv
+import ./exporting { Export }
 import ./fit
 import ./formats
-import ./misses
+import ./misses { Furthest }
 import ./notices
 import ./plan { Marked }
 import ./population { Margin }
-import ./raking { Run }
-import ./rounding { Total, suits }
-import ./sums
+import ./sample { Sample }
 import ./survey { Survey }
-import ./tolerance { meets_targets }
 import ./weights
 
 const usual_headings: List<Text> = ["weight", "effective_sample_size", "converged"]
 
-pub fn weights_csv(responses: Survey, run: Run, total: Total? = none) -> Text {
-  require suits(run, total)
-
+pub fn weights_csv(responses: Survey, export: Export) -> Text {
   var out = csv.Writer.for_people(',')
-  for row in weights_table(responses, run, total) { out.write_row(row) }
+  for row in weights_table(responses, export) { out.write_row(row) }
 
-  // Excel needs this mark to read the file as UTF-8.
+  // Excel needs a byte-order mark to read the file as UTF-8.
   "\u{feff}{out.take_text()}"
 }
 
 // The effective sample size and the verdict go on every row, so that the file stays a plain table
 // and neither can be parted from the weights.
-fn weights_table(responses: Survey, run: Run, total: Total?) -> List<List<Text>> {
-  require suits(run, total)
-  require responses.rows.size == run.sample.size()
+fn weights_table(responses: Survey, export: Export) -> List<List<Text>> {
+  require responses.rows.size == export.run.sample.size()
   claim result.size == responses.rows.size + 1
   claim result[0].size == responses.columns.size + 3
     and result[0][..responses.columns.size] == responses.columns
 
   // Each response is in its own place, with its own cells and its group's last weight.
-  claim if total is none {
+  claim if export.weights is :millionths(_) {
+    run = export.run
     every at, row in responses.rows {
       result[at + 1]
         == row + [
@@ -47,25 +43,27 @@ fn weights_table(responses: Survey, run: Run, total: Total?) -> List<List<Text>>
   }
 
   // With a total, that weight is rounded, and the other two cells are about the rounded weights.
-  claim if total is not none {
-    rounded = rounding.final_weights(run, total)
+  claim if export.weights is :people(_, rounded) {
     every at, row in responses.rows {
       result[at + 1]
         == row + [
-          "{rounded[run.sample.group_of[at]]}",
-          fit.effective_size(run.sample, rounded).to_fixed(2),
-          if rounding.is_converged(run, total) { "yes" } else { "no" },
+          "{rounded[export.run.sample.group_of[at]]}",
+          fit.effective_size(export.run.sample, export.weights.judged()).to_fixed(2),
+          if export.is_converged() { "yes" } else { "no" },
         ]
     }
   }
 
-  final = rounding.final_weights(run, total)
-  effective_size = fit.effective_size(run.sample, final).to_fixed(2)
-  verdict: Text = if rounding.is_converged(run, total) { "yes" } else { "no" }
+  effective_size = export.effective_size.to_fixed(2)
+  verdict: Text = if export.verdict == :converged { "yes" } else { "no" }
   added = usual_headings.map(name => unused_heading(responses, name))
   var rows: List<List<Text>> = [responses.columns + added]
-  for at, weight in weights.of_responses(run.sample, final) {
-    written = if total is none { weights.written(weight) } else { "{weight}" }
+  for at, group in export.run.sample.group_of {
+    written = match export.weights {
+      :millionths(by_group) => weights.written(by_group[group])
+      :people(_, by_group) => "{by_group[group]}"
+    }
+
     rows.push(responses.rows[at] + [written, effective_size, verdict])
   }
 
@@ -88,41 +86,39 @@ pub fn renamed_columns(responses: Survey) -> List<(Text, Text)> {
   usual_headings.map(name => (name, unused_heading(responses, name))).filter(it => it.0 != it.1)
 }
 
-pub fn file_name(run: Run, total: Total? = none) -> Text {
-  require suits(run, total)
-  spec is_on_target = meets_targets(run.sample, rounding.final_weights(run, total), run.tolerance)
-  claim result
-    == if run.ends_on_target() and is_on_target {
-      "weights.csv"
-    } else {
-      "weights-not-converged.csv"
-    }
+pub fn file_name(export: Export) -> Text {
+  claim result == if export.is_converged() { "weights.csv" } else { "weights-not-converged.csv" }
 
-  if rounding.is_converged(run, total) { "weights.csv" } else { "weights-not-converged.csv" }
+  if export.verdict == :converged { "weights.csv" } else { "weights-not-converged.csv" }
 }
 
 // A paragraph for the methods section of a report.
-pub fn method_note(run: Run, margins: [Margin], marks: [Marked], total: Total? = none) -> Text {
-  require suits(run, total)
-
-  method_sentences(run, margins, marks, total).join(" ")
+pub fn method_note(export: Export, margins: [Margin], marks: [Marked]) -> Text {
+  method_sentences(export, margins, marks).join(" ")
 }
 
-fn method_sentences(run: Run, margins: [Margin], marks: [Marked], total: Total?) -> List<Text> {
-  require suits(run, total)
-  claim result.any(it => it.starts_with("Raking converged")) == rounding.is_converged(run, total)
-  claim result.any(it => it.starts_with("Raking did not converge")) == not run.ends_on_target()
+fn method_sentences(export: Export, margins: [Margin], marks: [Marked]) -> List<Text> {
+  claim result.any(it => it.starts_with("Raking converged")) == export.is_converged()
+  claim result.any(it => it.starts_with("Raking did not converge"))
+    == not export.run.ends_on_target()
 
-  setup_sentences(run, margins, total)
+  setup_sentences(export, margins)
     + mark_sentences(marks)
-    + unanswered_sentences(run)
-    + [verdict_sentence(run, total)]
-    + cost_sentences(run, total)
+    + unanswered_sentences(export.run.sample)
+    + [verdict_sentence(export)]
+    + cost_sentences(export)
 }
 
-fn setup_sentences(run: Run, margins: [Margin], total: Total?) -> List<Text> {
-  claim every sentence in result { not sentence.starts_with("Raking") }
+// The claims above know the verdict by its first words, so no other sentence may begin as it does.
+// One that began with a pasted name could otherwise pass for a second verdict.
+spec fn give_no_verdict(sentences: [Text]) -> Bool {
+  every sentence in sentences { not sentence.starts_with("Raking") }
+}
 
+fn setup_sentences(export: Export, margins: [Margin]) -> List<Text> {
+  claim give_no_verdict(result)
+
+  run = export.run
   size = run.sample.size()
   names = run.sample.traits.map(scheme => scheme.name).join(", ")
   var sentences: List<Text> = [
@@ -133,7 +129,7 @@ fn setup_sentences(run: Run, margins: [Margin], total: Total?) -> List<Text> {
   if not merged.is_empty() { sentences.push("We merged {merged.join("; ")}.") }
   if run.cap is some(cap) {
     // Rounding can take a weight over the cap.
-    proviso = if total is none { "" } else { ", before rounding" }
+    proviso = if export.weights is :millionths(_) { "" } else { ", before rounding" }
     sentences.push("Weights were capped at {plan.cap_text(cap)} the average{proviso}.")
   }
 
@@ -141,7 +137,7 @@ fn setup_sentences(run: Run, margins: [Margin], total: Total?) -> List<Text> {
 }
 
 fn mark_sentences(marks: [Marked]) -> List<Text> {
-  claim every sentence in result { not sentence.starts_with("Raking") }
+  claim give_no_verdict(result)
 
   var sentences = List<Text>()
   for column, own in marks.group_by(marked => marked.column) {
@@ -152,12 +148,12 @@ fn mark_sentences(marks: [Marked]) -> List<Text> {
   sentences
 }
 
-fn unanswered_sentences(run: Run) -> List<Text> {
-  claim every sentence in result { not sentence.starts_with("Raking") }
+fn unanswered_sentences(sample: Sample) -> List<Text> {
+  claim give_no_verdict(result)
 
   var sentences = List<Text>()
-  for t, scheme in run.sample.traits {
-    count = run.sample.unanswered(t)
+  for t, scheme in sample.traits {
+    count = sample.unanswered(t)
     if count == 0 { continue }
     sentences.push(
       "Of the respondents, {count.with_commas()} gave no answer to {scheme.name}, so its targets apply to those who answered."
@@ -167,57 +163,55 @@ fn unanswered_sentences(run: Run) -> List<Text> {
   sentences
 }
 
-fn cost_sentences(run: Run, total: Total?) -> List<Text> {
-  require suits(run, total)
-  claim every sentence in result { not sentence.starts_with("Raking") }
+fn cost_sentences(export: Export) -> List<Text> {
+  claim give_no_verdict(result)
 
-  size = run.sample.size()
-  final = rounding.final_weights(run, total)
-  lightest = final.min() else panic("a sample has a group")
-  heaviest = final.max() else panic("a sample has a group")
-  range = if total is some(people) {
-    sum = sums.total(run.sample, final)
-    "Weights were scaled to a population total of {people.with_commas()} and rounded to whole numbers. They add up to {sum.with_commas()}, and run from {lightest.with_commas()} to {heaviest.with_commas()}."
-  } else {
-    "Weights average 1, and run from {weights.written(lightest)} to {weights.written(heaviest)}."
+  range = match export.weights {
+    :millionths(by_group) => {
+      (lightest, heaviest) = range_of(by_group)
+      "Weights average 1, and run from {weights.written(lightest)} to {weights.written(heaviest)}."
+    }
+    :people(total, by_group) => {
+      (lightest, heaviest) = range_of(by_group)
+      "Weights were scaled to a population total of {total.with_commas()} and rounded to whole numbers. They add up to {export.sum().with_commas()}, and run from {lightest.with_commas()} to {heaviest.with_commas()}."
+    }
   }
 
-  effective_size = fit.effective_size(run.sample, final)
+  design_effect = F64(export.run.sample.size()) / export.effective_size
   [
     range,
-    "Kish's effective sample size is {effective_size.to_fixed(2)}, a design effect of {(F64(size) / effective_size).to_fixed(2)}.",
+    "Kish's effective sample size is {export.effective_size.to_fixed(2)}, a design effect of {design_effect.to_fixed(2)}.",
   ]
 }
 
-fn verdict_sentence(run: Run, total: Total?) -> Text {
-  require suits(run, total)
-  claim result.starts_with(
-    if not run.ends_on_target() {
-      "Raking did not converge"
-    } else if rounding.is_converged(run, total) {
-      "Raking converged"
-    } else {
-      "Raking met"
-    }
-  )
-
-  steps = run.last_step().with_noun("step", "steps")
-  tolerance = formats.tolerance_text(run.tolerance)
-  if rounding.is_converged(run, total) {
-    "Raking converged after {steps}, with every share within {tolerance} of its target."
-  } else if run.is_converged_at(run.last_step()) {
-    "Raking met every target after {steps}, but rounding left at least one share more than {tolerance} from its target, so these weights are marked as not converged. {miss_sentence(run, total)}"
-  } else {
-    "Raking did not converge: after {steps}, at least one share was more than {tolerance} from its target."
-  }
+fn range_of<T: Ordered + Copy>(by_group: [T]) -> (T, T) {
+  (some(lightest), some(heaviest)) =
+    (by_group.min(), by_group.max()) else panic("a sample has a group")
+  (lightest, heaviest)
 }
 
-// Names the target that the exported weights miss most.
-pub fn miss_sentence(run: Run, total: Total?) -> Text {
-  require suits(run, total)
+fn verdict_sentence(export: Export) -> Text {
+  claim result.starts_with("Raking converged") == (export.verdict is :converged)
+  claim result.starts_with("Raking met") == (export.verdict is :missed_by_rounding(_))
+  claim result.starts_with("Raking did not converge") == (export.verdict is :not_converged)
 
-  worst = misses.furthest_off(run.sample, rounding.final_weights(run, total))
-  scheme = run.sample.traits[worst.t]
+  steps = export.run.last_step().with_noun("step", "steps")
+  tolerance = formats.tolerance_text(export.run.tolerance)
+  sentence: Text = match export.verdict {
+    :converged =>
+      "Raking converged after {steps}, with every share within {tolerance} of its target."
+    :missed_by_rounding(worst) => "Raking met every target after {steps}, but rounding left at least one share more than {tolerance} from its target, so these weights are marked as not converged. {miss_sentence(export.run.sample, worst)}"
+    :not_converged => "Raking did not converge: after {steps}, at least one share was more than {tolerance} from its target."
+  }
+
+  // The second word's first letter tells the three apart, which spares the prover a long search.
+  prove (sentence[7] == 'd') == (export.verdict is :not_converged)
+  prove if sentence.starts_with("Raking did not converge") { sentence[7] == 'd' }
+  sentence
+}
+
+pub fn miss_sentence(sample: Sample, worst: Furthest) -> Text {
+  scheme = sample.traits[worst.t]
   points = "{worst.hundredths / 100}.{(worst.hundredths % 100).zero_pad(2)}"
   "At worst, {scheme.name} “{scheme.categories[worst.c].name()}” misses by {points} points."
 }

@@ -2,10 +2,11 @@ import ./fixtures {
   even_shares, sample_of, town_and_hills, village, village_responses, village_shares,
 }
 import ./plan { Plan }
+import ./raking { Run }
 
 fn exported(responses: Str, shares: Str, cap: plan.Cap? = none) -> List<Text> {
   run = Run(sample_of(responses, shares), cap, 1000)
-  file = weights_csv(Survey.read(responses), run)
+  file = weights_csv(Survey.read(responses), Export(run, ""))
   expect file.starts_with("\u{feff}")
   file.lines().map(line => Text(line))
 }
@@ -31,10 +32,12 @@ test "a column that's already called weight is kept, and no cell can run as a fo
   ]
 }
 
+fn note_on(run: Run, marks: List<Marked> = []) -> Text { method_note(Export(run, ""), [], marks) }
+
 test "the note gives the plan, the verdict and the cost" {
   var merging = Plan {}
   merging.merge("Age", ["Old", "Young"])
-  expect method_note(Run(sample_of(village_responses, village_shares, merging), 30, 1000), [], [])
+  expect note_on(Run(sample_of(village_responses, village_shares, merging), 30, 1000))
     == [
       "We raked 10 responses to population shares for Region, Age.",
       "We merged Age: Young + Old.",
@@ -43,7 +46,7 @@ test "the note gives the plan, the verdict and the cost" {
       "Weights average 1, and run from 0.625000 to 2.500000.",
       "Kish's effective sample size is 6.40, a design effect of 1.56.",
     ].join(" ")
-  expect method_note(Run(village(), 20, 1000), [], []).contains("Raking did not converge")
+  expect note_on(Run(village(), 20, 1000)).contains("Raking did not converge")
 }
 
 test "the note lists the marks by column" {
@@ -52,7 +55,7 @@ test "the note lists the marks by column" {
     chosen.mark(Marked { column, answer })
   }
 
-  expect method_note(Run(village(), none, 1000), [], chosen.marks).contains(
+  expect note_on(Run(village(), none, 1000), marks: chosen.marks).contains(
     "In the column Minutes, we treated “0”, “60” as no answer. In the column Water, we treated “no” as no answer."
   )
 }
@@ -61,13 +64,12 @@ test "the note lists the marks by column" {
 data Handed { name: Text, rows: List<Text>, note: Text }
 
 fn with_total(responses: Str, shares: Str, typed: Str, cap: plan.Cap? = none) -> Handed {
-  run = Run(sample_of(responses, shares), cap, 1000)
-  total = rounding.read_total(typed, run)
-  lines = weights_csv(Survey.read(responses), run, total: total).lines()
+  export = Export(Run(sample_of(responses, shares), cap, 1000), typed)
+  lines = weights_csv(Survey.read(responses), export).lines()
   Handed {
-    name: file_name(run, total: total),
+    name: file_name(export),
     rows: Set.of(lines[1..].map(line => Text(line))).keys(),
-    note: method_note(run, [], [], total: total),
+    note: method_note(export, [], []),
   }
 }
 
@@ -127,7 +129,9 @@ test "a tie for the worst miss goes to the trait that's matched first, and its f
     "Region,Hills,50\nRegion,Town,50\nAge,Old,50\nAge,Young,50",
     Plan { order },
   )
-  expect miss_sentence(Run(sample, none, 1000), 20) == "At worst, {named} misses by 6.25 points."
+  :missed_by_rounding(worst) =
+    Export(Run(sample, none, 1000), "20").verdict else panic("rounding misses")
+  expect miss_sentence(sample, worst) == "At worst, {named} misses by 6.25 points."
 }
 
 test "a run that didn't converge stays marked so, even if rounding puts it on target" {

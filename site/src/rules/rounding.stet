@@ -2,12 +2,14 @@
 import unicode
 import ./numbers
 import ./raking { Run }
-import ./tolerance { are_on_target, meets_targets }
 import ./weights { Weight }
 
 const largest_total = 10_000_000_000
 
 pub type Total = Int where 1 <= it <= largest_total
+
+// A weight once it has been rounded.
+pub type People = Int where 1 <= it <= weights.heaviest
 
 // A total under `least` would round a weight to 0.
 pub type Refusal = not_whole | too_large | too_few(responses: Int) | loses_weight(least: Int)
@@ -43,7 +45,7 @@ fn accept(number: Int, run: Run) -> Total fails Refusal {
 }
 
 // Having no total suits any run.
-pub fn suits(run: Run, total: Int?) -> Bool {
+pub spec fn suits(run: Run, total: Int?) -> Bool {
   people = total else return true
   run.sample.size() <= people <= 10_000_000_000 and keeps_everyone(run, people)
 }
@@ -63,31 +65,15 @@ pub fn Refusal.reason(self) -> Text {
   }
 }
 
-// The weight of each group as it's exported: in people if there's a total, and else in millionths.
-pub fn final_weights(run: Run, total: Total?) -> List<Weight> {
-  require suits(run, total)
+// The last weight of each group.
+pub fn all_in_people(run: Run, total: Total) -> List<People> {
+  proved require suits(run, total)
   claim result.size == run.sample.groups.size
-  claim if total is none { result == run.final_weights() }
-  claim if total is some(people) {
-    every g, whole in result {
-      whole >= 1 and is_nearest(whole, run.final_weights()[g], people, run.sample.size())
-    }
+  claim every g, whole in result {
+    whole >= 1 and is_nearest(whole, run.final_weights()[g], total, run.sample.size())
   }
 
-  people = total else return run.final_weights()
-  run.final_weights().map(weight => in_people(weight, people, run.sample.size()))
-}
-
-// Rounding can take a share out of tolerance, so the weights that are exported are judged again.
-pub fn is_converged(run: Run, total: Total?) -> Bool {
-  require suits(run, total)
-  claim result
-    == (run.ends_on_target()
-      and meets_targets(run.sample, final_weights(run, total), run.tolerance))
-  claim if total is none { result == run.ends_on_target() }
-
-  run.is_converged_at(run.last_step())
-    and are_on_target(run.sample, final_weights(run, total), run.tolerance)
+  run.final_weights().map(weight => in_people(weight, total, run.sample.size()))
 }
 
 // The exact figure is from half a person below `whole` up to, but short of, half a person above it.
@@ -98,10 +84,10 @@ pub spec fn is_nearest(whole: Int, millionths: Int, total: Int, responses: Int) 
 }
 
 // A weight times a total can pass 64 bits, and floats would put some halves on the wrong side.
-fn in_people(weight: Weight, total: Total, responses: Int) -> Weight {
+fn in_people(weight: Weight, total: Total, responses: Int) -> People {
   require responses >= 1
   claim is_nearest(result, weight, total, responses)
 
   all = i128(responses) * weights.one
-  Weight(Int((2 * i128(weight) * total + all) / (2 * all)))
+  People(Int((2 * i128(weight) * total + all) / (2 * all)))
 }

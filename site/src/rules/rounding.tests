@@ -1,10 +1,11 @@
+import ./exporting { Export }
 import ./fixtures { even_shares, sample_of, town_and_hills }
 
 fn run_of(town: Int, hills: Int, shares: Str = even_shares) -> Run {
   Run(sample_of(town_and_hills(town, hills), shares), none, 1000)
 }
 
-fn rounded(run: Run, typed: Str) -> List<Weight> { final_weights(run, read_total(typed, run)) }
+fn rounded(run: Run, typed: Str) -> List<Weight> { Export(run, typed).weights.judged() }
 
 test "a total may have its thousands grouped" {
   expect rounded(run_of(3, 1), each("12000", "12,000", "12 000", " 12\u{202f}000 ")) == [2000, 6000]

@@ -3,33 +3,31 @@ import browser
 import icons { Icon }
 import widgets/dialog
 import widgets/toasts
-import ../rules/fit
+import ../rules/exporting { Export }
 import ../rules/formats
 import ../rules/raking { Run }
 import ../rules/report
-import ../rules/rounding { Total }
-import ../rules/sums
 import ../workspace
 
-type Entry = accepted(Total?) | refused(reason: Text)
+type Entry = accepted(Export) | refused(reason: Text)
 
 fn entry_of(typed: Str, run: Run) -> Entry {
-  :accepted(rounding.read_total(typed, run) catch refusal { return :refused(refusal.reason()) })
+  :accepted(Export(run, typed) catch refusal { return :refused(refusal.reason()) })
 }
 
 pub view ExportDialog(run: Run, on.close) {
   live entry = entry_of(workspace.typed_total, run)
   live is_refused = @entry is :refused(_)
   live note: Text? = match @entry {
-    :accepted(total) =>
-      report.method_note(run, workspace.study.population.margins, workspace.marks, total: total)
+    :accepted(export) =>
+      report.method_note(export, workspace.study.population.margins, workspace.marks)
     :refused(_) => none
   }
 
   fn download() {
-    :accepted(total) = @entry else return
-    contents = report.weights_csv(workspace.study.survey, run, total: total)
-    Files.download(File([contents], report.file_name(run, total: total)))
+    :accepted(export) = @entry else return
+    contents = report.weights_csv(workspace.study.survey, export)
+    Files.download(File([contents], report.file_name(export)))
   }
 
   action copy_note() {
@@ -66,7 +64,7 @@ pub view ExportDialog(run: Run, on.close) {
       </label>
       match @entry {
         :refused(reason) => <p id="total-refusal" class="danger" role="alert">{reason}</p>
-        :accepted(total) => <Summary run={run} total={total} note={@note else ""}/>
+        :accepted(export) => <Summary export={export} note={@note else ""}/>
       }
       <div class="row">
         <button disabled={@is_refused} on.click={copy_note()}>
@@ -81,31 +79,32 @@ pub view ExportDialog(run: Run, on.close) {
   </dialog.Dialog>
 }
 
-view Summary(run: Run, total: Total?, note: Str) {
-  live final = rounding.final_weights(run, total)
-  live effective_size = fit.effective_size(run.sample, @final)
-
-  if not run.is_converged_at(run.last_step()) {
-    // Rounding may happen to put them on target.
-    miss = if total is none { "they miss" } else { "before rounding they missed" }
-    <p class="alert danger">
-      "These weights did not converge, so {miss} at least one target. The file says so too."
+view Summary(export: Export, note: Str) {
+  match export.verdict {
+    :converged => {}
+    :missed_by_rounding(worst) => <p class="alert danger">
+      "Once they're rounded, these weights miss at least one target, so the file is marked as not converged. {report.miss_sentence(export.run.sample, worst)} Clearing the total gives the unrounded weights."
     </p>
-  } else if not rounding.is_converged(run, total) {
-    <p class="alert danger">
-      "Once they're rounded, these weights miss at least one target, so the file is marked as not converged. {report.miss_sentence(run, total)} Clearing the total gives the unrounded weights."
-    </p>
+    :not_converged => {
+      // Rounding may happen to put them on target.
+      miss = if export.weights is :millionths(_) {
+        "they miss"
+      } else {
+        "before rounding they missed"
+      }
+      <p class="alert danger">
+        "These weights did not converge, so {miss} at least one target. The file says so too."
+      </p>
+    }
   }
   <dl class="stats">
-    <div><dt>"Responses"</dt><dd>{run.sample.size().with_commas()}</dd></div>
-    <div><dt>"Effective sample size"</dt><dd>{formats.count_text(@effective_size)}</dd></div>
+    <div><dt>"Responses"</dt><dd>{export.run.sample.size().with_commas()}</dd></div>
+    <div><dt>"Effective sample size"</dt><dd>{formats.count_text(export.effective_size)}</dd></div>
   </dl>
-  if total is some(people) {
+  if export.weights is :people(total, _) {
     <dl class="stats totals">
-      <div><dt>"Your total"</dt><dd>{people.with_commas()}</dd></div>
-      <div>
-        <dt>"Weights add up to"</dt><dd>{sums.total(run.sample, @final).with_commas()}</dd>
-      </div>
+      <div><dt>"Your total"</dt><dd>{total.with_commas()}</dd></div>
+      <div><dt>"Weights add up to"</dt><dd>{export.sum().with_commas()}</dd></div>
     </dl>
   }
   <p>
