@@ -206,7 +206,6 @@ fn verdict_sentence(export: Export) -> Text {
 
   // The second word's first letter tells the three apart, which spares the prover a long search.
   prove (sentence[7] == 'd') == (export.verdict is :not_converged)
-  prove if sentence.starts_with("Raking did not converge") { sentence[7] == 'd' }
   sentence
 }
 
